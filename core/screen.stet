@@ -1,0 +1,182 @@
+// A screen's memory, which is one flat array with a byte for each cell. A field begins at an
+// attribute cell and runs to the next, even around the end of the array.
+
+must not panic
+
+import ./ebcdic { Graphic }
+import ./wire { Address, CellCount, max_cells }
+
+// What a cell stores: a null, an attribute or a Graphic. An attribute is 0x20 plus the bits below,
+// which puts it among the codes that no character has. So two screens can be compared as bytes.
+internal type Code = u8 where it == 0 or 0x20 <= it <= 0xfe
+
+internal const null: Code = 0
+
+const protected_bit: u8 = 0x10
+const numeric_bit: u8 = 0x08
+const modified_bit: u8 = 0x01
+
+internal fn is_attribute(code: u8) -> Bool { 0x20 <= code < 0x40 }
+
+// These three are for an attribute's code.
+internal fn is_protected(code: Code) -> Bool { code & protected_bit != 0 }
+internal fn is_numeric(code: Code) -> Bool { code & numeric_bit != 0 }
+internal fn is_flagged(code: Code) -> Bool { code & modified_bit != 0 }
+
+internal fn flagged(code: Code) -> Code {
+  require is_attribute(code)
+
+  code | modified_bit
+}
+
+// The cases are in the order of their two bits. A selectable field looks normal, and can be picked
+// by a light pen.
+pub type Display = normal | selectable | bright | hidden
+
+// The cursor skips a field that's both protected and numeric.
+pub data Attribute {
+  is_protected: Bool = false,
+  is_numeric: Bool = false,
+  display: Display = :normal,
+}
+
+internal fn Attribute.code(self) -> Code {
+  claim is_attribute(result)
+
+  Code(0x20 + 16 * Int(@is_protected) + 8 * Int(@is_numeric) + 2 * Int(@display))
+}
+
+fn attribute_of(code: Code) -> Attribute {
+  Attribute {
+    is_protected: is_protected(code),
+    is_numeric: is_numeric(code),
+    display: Display.all[(code >> 1) & 3],
+  }
+}
+
+// A null looks like a space, but is never sent back.
+pub type Cell = null | character(Char) | attribute(Attribute)
+
+pub data BadSize { rows: Int, columns: Int }
+pub data Unprintable { character: Char }
+
+BadSize is Shown {
+  fn text(self) -> Text {
+    "a screen has 1 to {max_cells} cells, so it can't be {@rows}x{@columns}"
+  }
+}
+
+Unprintable is Shown {
+  fn text(self) -> Text {
+    "the station can't show U+{Int(@character).hex(4).upper_ascii()}"
+  }
+}
+
+pub type Screen { pub readonly columns: CellCount, internal cells: List<Code>, pub cursor: Address }
+  where cursor < cells.size <= max_cells
+
+pub Screen is Equal
+
+// Returns a screen of nulls, with no fields.
+pub fn Screen.new(rows: Int = 24, columns: Int = 80) -> Screen fails BadSize {
+  claim succeeds == (rows >= 1 and columns >= 1 and rows * columns <= max_cells)
+
+  height = CellCount.of(rows) else fail BadSize { rows, columns }
+  width = CellCount.of(columns) else fail BadSize { rows, columns }
+  size = CellCount.of(height * width) else fail BadSize { rows, columns }
+  Screen { columns: width, cells: List.filled(size, null), cursor: 0 }
+}
+
+pub fn Screen.size(self) -> CellCount { @cells.size }
+pub fn Screen.rows(self) -> Int { @cells.size / @columns }
+
+// Rows and columns are counted from 0. Returns none for a place that's off the screen.
+pub fn Screen.address(self, row: Int, column: Int) -> Address? {
+  claim if result is some(address) { address < @size() }
+
+  if not (0 <= row < @size() and 0 <= column < @columns) { return none }
+  address = row * @columns + column
+  if address < @size() { address } else { none }
+}
+
+// Returns the address that's some cells further on, going around the end of the screen.
+internal fn Screen.ahead(self, address: Address, count: Int) -> Address {
+  require address < @size(), 0 <= count <= @size()
+
+  if address + count < @size() { address + count } else { address + count - @size() }
+}
+
+internal fn Screen.behind(self, address: Address) -> Address {
+  require address < @size()
+
+  if address == 0 { @size() - 1 } else { address - 1 }
+}
+
+pub fn Screen.cell(self, address: Address) -> Cell {
+  require address < @size()
+
+  code = @cells[address]
+  if Graphic.of(code) is some(graphic) { return :character(ebcdic.decode(graphic)) }
+  if code == null { :null } else { :attribute(attribute_of(code)) }
+}
+
+// Changes any cell, as only the host may. A new attribute's field isn't modified.
+pub fn Screen.set(edit self, address: Address, cell: Cell) fails Unprintable {
+  require address < @size()
+
+  @cells[address] = match cell {
+    :null => null
+    :character(character) => ebcdic.encode(character) else fail Unprintable { character }
+    :attribute(attribute) => attribute.code()
+  }
+}
+
+pub fn Screen.clear(edit self) {
+  @cells.fill(null)
+  @cursor = 0
+}
+
+// Returns the address of the attribute whose field has this cell, or none if there are no fields.
+pub fn Screen.attribute_address(self, address: Address) -> Address? {
+  require address < @size()
+  claim if result is some(found) { found < @size() and is_attribute(@cells[found]) }
+
+  @cells[..address + 1].find_last_where(is_attribute) else @cells.find_last_where(is_attribute)
+}
+
+// Whether the field that has this cell would be sent back.
+pub fn Screen.is_modified(self, address: Address) -> Bool {
+  require address < @size()
+
+  @attribute_address(address) is some(found) and is_flagged(@cells[found])
+}
+
+// Has the field that has this cell sent back, as if the operator had typed in it.
+pub fn Screen.mark_modified(edit self, address: Address) {
+  require address < @size()
+
+  if @attribute_address(address) is some(found) { @cells[found] = flagged(@cells[found]) }
+}
+
+// Returns what the operator sees, with a line for each row. Attributes, nulls and the characters of
+// hidden fields are all spaces, which are left off the end of a line.
+pub fn Screen.text(self) -> Text {
+  var output = "", line = ""
+  var is_hidden = @attribute_address(0) is some(found) and hides(@cells[found])
+  for address, code in @cells {
+    if is_attribute(code) { is_hidden = hides(code) }
+    line.push_char(match Graphic.of(code) {
+      some(graphic) if not is_hidden => ebcdic.decode(graphic)
+      else => ' '
+    })
+
+    if (address + 1) % @columns == 0 {
+      output.add("{line.trim_end()}\n")
+      line.clear()
+    }
+  }
+
+  output
+}
+
+fn hides(code: Code) -> Bool { attribute_of(code).display is :hidden }
