@@ -29,6 +29,14 @@ internal fn flagged(code: Code) -> Code {
   code | modified_bit
 }
 
+// Turns off the flag if the code is an attribute's.
+internal fn unflagged(code: Code) -> Code {
+  if is_attribute(code) { code & ~modified_bit } else { code }
+}
+
+// On the wire an attribute has six bits, of which the second lowest is unused.
+internal fn attribute_from_wire(byte: u8) -> Code { 0x20 + (byte & 0x3c) / 2 + (byte & 1) }
+
 // The cases are in the order of their two bits. A selectable field looks normal, and can be picked
 // by a light pen.
 pub type Display = normal | selectable | bright | hidden

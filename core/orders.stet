@@ -1,0 +1,108 @@
+// Carries out the host's messages. A message is a command, a control byte, and then any number of
+// characters and orders:
+//
+//   11 address        position: go to that cell
+//   3c address code   repeat: store the code in each cell up to that one, but not in it
+//   1d attribute      start a field
+//   13                put the cursor here
+//
+// A character, a null or an attribute is stored in the current cell, and the next goes in the cell
+// after it. The first cell follows the last.
+
+must not panic
+
+import ./ebcdic { Graphic }
+import ./screen { Code, Screen, attribute_from_wire, null, unflagged }
+import ./wire { Address, Malformed, max_cells, position_order, read_address }
+
+// A write starts at the cursor. The other two start at the first cell of a cleared screen.
+internal const write_command: u8 = 0xf1
+internal const erase_command: u8 = 0xf5
+internal const erase_alternate_command: u8 = 0x7e
+
+// These are bits of the control byte. The flags are reset before any order is carried out.
+internal const reset_flags_bit: u8 = 0x01
+internal const unlock_keyboard_bit: u8 = 0x02
+
+internal const repeat_order: u8 = 0x3c
+internal const field_order: u8 = 0x1d
+internal const cursor_order: u8 = 0x13
+
+// Returns the screen as the message leaves it.
+pub fn apply(before: Screen, message: [u8]) -> Screen fails Malformed {
+  claim terminates
+  claim if succeeds {
+    result.size() == before.size() and result.columns == before.columns
+  }
+
+  [command, control, ..] = message else fail :truncated
+  var after = copy before
+  match command {
+    orders.write_command => if control & reset_flags_bit != 0 { reset_flags(edit after.cells) }
+    orders.erase_command | orders.erase_alternate_command => after.clear()
+    else => fail :unknown_code(0)
+  }
+
+  after.cursor = carry_out(message, edit after.cells, after.cursor)
+  after
+}
+
+internal simd fn reset_flags(edit cells: [Code]) {
+  for edit code in cells { code = unflagged(code) }
+}
+
+// Returns where the cursor ends up.
+fn carry_out(message: [u8], edit cells: [Code], start: Address) -> Address fails Malformed {
+  require start < cells.size <= max_cells
+  claim if succeeds { result < cells.size }
+
+  var cursor = start, address = start, offset: Size = 2
+  while offset < message.size {
+    match message[offset] {
+      wire.position_order => {
+        address = read_address(message, offset + 1, cells.size)
+        offset += 3
+      }
+      orders.repeat_order => {
+        stop = read_address(message, offset + 1, cells.size)
+        repeat(edit cells, address, stop, read_character(message, offset + 3))
+        address = stop
+        offset += 4
+      }
+      orders.field_order => {
+        cells[address] = attribute_from_wire(message.get(offset + 1) else fail :truncated)
+        address = if address + 1 < cells.size { address + 1 } else { 0 }
+        offset += 2
+      }
+      orders.cursor_order => {
+        cursor = address
+        offset += 1
+      }
+      else => {
+        cells[address] = read_character(message, offset)
+        address = if address + 1 < cells.size { address + 1 } else { 0 }
+        offset += 1
+      }
+    }
+  }
+
+  cursor
+}
+
+// An order that isn't known can't be skipped, since its operands would be taken for characters.
+fn read_character(message: [u8], offset: Size) -> Code fails Malformed {
+  byte = message.get(offset) else fail :truncated
+  if byte == null { null } else { Graphic.of(byte) else fail :unknown_code(offset) }
+}
+
+// A repeat that stops where it starts goes all the way around.
+fn repeat(edit cells: [Code], start: Address, stop: Address, code: Code) {
+  require start < cells.size, stop < cells.size
+
+  if start < stop {
+    cells[start..stop].fill(code)
+  } else {
+    cells[start..].fill(code)
+    cells[..stop].fill(code)
+  }
+}
