@@ -37,6 +37,13 @@ internal fn unflagged(code: Code) -> Code {
 // On the wire an attribute has six bits, of which the second lowest is unused.
 internal fn attribute_from_wire(byte: u8) -> Code { 0x20 + (byte & 0x3c) / 2 + (byte & 1) }
 
+internal fn attribute_to_wire(code: Code) -> u8 {
+  require is_attribute(code)
+  claim attribute_from_wire(result) == code
+
+  wire.printable((code & 0x1e) * 2 + (code & 1))
+}
+
 // The cases are in the order of their two bits. A selectable field looks normal, and can be picked
 // by a light pen.
 pub type Display = normal | selectable | bright | hidden

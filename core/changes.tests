@@ -1,0 +1,130 @@
+import codec
+import ./sketch { screen_of }
+
+// Some text that doesn't change is added, so that an update is shorter than a repaint.
+fn update_hex(before: Str, after: Str) -> Text {
+  rest = "]the rest of the screen"
+  codec.hex(update(screen_of(before + rest), screen_of(after + rest)))
+}
+
+fn hex(spaced: Str) -> Text { spaced.replace(" ", "") }
+
+test "a screen that hasn't changed only needs its keyboard unlocked" {
+  expect update_hex("[!a^b", "[!a^b") == "f1c2"
+}
+
+test "a gap is crossed in whichever way is shorter" {
+  expect update_hex("abcdef", "aXcdYf") == hex("f1c2 1140c1 e7 8384 e8")
+  expect update_hex("abcdef", "aXcdeY") == hex("f1c2 1140c1 e7 1140c5 e8")
+  expect update_hex("ab[def", "aX[Yef") == hex("f1c2 1140c1 e7 1d40 e8")
+  expect update_hex("ab[def", "aX[dYf") == hex("f1c2 1140c1 e7 1140c4 e8")
+}
+
+test "a repeat is used for five cells or more" {
+  expect update_hex("abcdefg", "a____fg") == hex("f1c2 1140c1 00000000")
+  expect update_hex("abcdefg", "a_____g") == hex("f1c2 1140c1 3c40c600")
+  expect update_hex("a_____g", "______g") == hex("f1c2 114040 00")
+  expect update_hex("ab____g", "______G") == hex("f1c2 114040 3c40c600 c7")
+}
+
+test "the cursor is placed on the way, if it can be" {
+  expect update_hex("abcde", "a^Xcde") == hex("f1c2 1140c1 13 e7")
+  expect update_hex("abcde", "aX^cde") == hex("f1c2 1140c1 e7 13")
+  expect update_hex("abcde", "abcd^e") == hex("f1c2 1140c4 13")
+}
+
+test "flags are reset together, unless most of them stay on" {
+  expect update_hex("[!a[!b[!c", "[a[b[c") == "f1c3"
+  expect update_hex("[!a[!b[!c", "[a[b[!c") == hex("f1c3 1140c4 1dc1")
+  expect update_hex("[!a[!b[!c", "[!a[!b[c") == hex("f1c2 1140c4 1d40")
+}
+
+test "the screen is erased if that's shorter" {
+  expect codec.hex(update(screen_of("abcdefgh"), screen_of("X_______"))) == hex("7ec3 e7")
+  expect codec.hex(repaint(Screen.new())) == "f5c3"
+}
+
+test "one repeat can fill the largest screen" {
+  var full = Screen.new(128, 128)
+  for address in 0..full.size() { full.set(address, :character('*')) }
+  expect codec.hex(repaint(full)) == hex("7ec3 3c00005c")
+  expect orders.apply(Screen.new(128, 128), repaint(full)) == full
+}
+
+fn check(before: Screen, after: Screen) {
+  message = update(before, after)
+  expect orders.apply(before, message) == after
+  expect orders.apply(before, repaint(after)) == after
+  expect message.size <= repaint(after).size
+}
+
+// Returns each screen of this size that can be made from the codes.
+fn all_screens(size: CellCount, codes: [Code]) -> List<Screen> {
+  List.filled_by(codes.size.pow(size), number => {
+    var drawn = Screen.new(1, size)
+    for at in 0..size {
+      drawn.cells[at] = codes[number / codes.size.pow(at) % codes.size]
+    }
+
+    drawn.cursor = number % size
+    drawn
+  })
+}
+
+test "every pair of tiny screens" {
+  screens = all_screens(each(1, 2, 3), [0, 0xc1, 0x20, 0x21, 0x30])
+  for before in screens {
+    for after in screens { check(before, after) }
+  }
+}
+
+test "every pair of screens with room for a repeat" {
+  screens = all_screens(7, [0, 0xc1])
+  for before in screens {
+    for after in screens { check(before, after) }
+  }
+}
+
+// Random cells would have no runs and nothing in common, so a screen is painted in strokes.
+type Ink = null | space | star | input | flagged_input | any(Code) | letters(u8)
+data Stroke { start: u16, length: u8, is_long: Bool, ink: Ink }
+
+fn paint(edit drawn: Screen, strokes: [Stroke]) {
+  for stroke in strokes {
+    for step in 0..if stroke.is_long { stroke.length } else { stroke.length % 8 } {
+      drawn.cells[(Int(stroke.start) + Int(step)) % drawn.size()] = match stroke.ink {
+        :null => 0
+        :space => 0x40
+        :star => 0x5c
+        :input => 0x20
+        :flagged_input => 0x21
+        :any(code) => code
+        :letters(seed) => Code(0xc1 + (Int(seed) + Int(step) * Int(step) / 3) % 9)
+      }
+    }
+  }
+}
+
+table Model | rows: Int | columns: Int {
+  short     | 1         | 13
+  odd       | 3         | 37
+  even      | 2         | 64
+  standard  | 24        | 80
+  wide      | 27        | 160
+}
+
+test "an update gives exactly the new screen" (
+  model: Model,
+  background: List<Stroke>,
+  edits: (List<Stroke>, List<Stroke>),
+  cursors: (u16, u16),
+) {
+  var before = Screen.new(model.rows, model.columns)
+  paint(edit before, background)
+  var after = copy before
+  paint(edit before, edits.0)
+  paint(edit after, edits.1)
+  before.cursor = Int(cursors.0) % before.size()
+  after.cursor = Int(cursors.1) % after.size()
+  check(before, after)
+}
