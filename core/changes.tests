@@ -1,53 +1,50 @@
-import codec
-import ./sketch { screen_of }
+import ./sketch { bytes_of, screen_of }
 
 // Some text that doesn't change is added, so that an update is shorter than a repaint.
-fn update_hex(before: Str, after: Str) -> Text {
+fn update_of(before: Str, after: Str) -> List<u8> {
   rest = "]the rest of the screen"
-  codec.hex(update(screen_of(before + rest), screen_of(after + rest)))
+  update(screen_of(before + rest), screen_of(after + rest))
 }
 
-fn hex(spaced: Str) -> Text { spaced.replace(" ", "") }
-
 test "a screen that hasn't changed only needs its keyboard unlocked" {
-  expect update_hex("[!a^b", "[!a^b") == "f1c2"
+  expect update_of("[!a^b", "[!a^b") == bytes_of("f1c2")
 }
 
 test "a gap is crossed in whichever way is shorter" {
-  expect update_hex("abcdef", "aXcdYf") == hex("f1c2 1140c1 e7 8384 e8")
-  expect update_hex("abcdef", "aXcdeY") == hex("f1c2 1140c1 e7 1140c5 e8")
-  expect update_hex("ab[def", "aX[Yef") == hex("f1c2 1140c1 e7 1d40 e8")
-  expect update_hex("ab[def", "aX[dYf") == hex("f1c2 1140c1 e7 1140c4 e8")
+  expect update_of("abcdef", "aXcdYf") == bytes_of("f1c2 1140c1 e7 8384 e8")
+  expect update_of("abcdef", "aXcdeY") == bytes_of("f1c2 1140c1 e7 1140c5 e8")
+  expect update_of("ab[def", "aX[Yef") == bytes_of("f1c2 1140c1 e7 1d40 e8")
+  expect update_of("ab[def", "aX[dYf") == bytes_of("f1c2 1140c1 e7 1140c4 e8")
 }
 
 test "a repeat is used for five cells or more" {
-  expect update_hex("abcdefg", "a____fg") == hex("f1c2 1140c1 00000000")
-  expect update_hex("abcdefg", "a_____g") == hex("f1c2 1140c1 3c40c600")
-  expect update_hex("a_____g", "______g") == hex("f1c2 114040 00")
-  expect update_hex("ab____g", "______G") == hex("f1c2 114040 3c40c600 c7")
+  expect update_of("abcdefg", "a____fg") == bytes_of("f1c2 1140c1 00000000")
+  expect update_of("abcdefg", "a_____g") == bytes_of("f1c2 1140c1 3c40c600")
+  expect update_of("a_____g", "______g") == bytes_of("f1c2 114040 00")
+  expect update_of("ab____g", "______G") == bytes_of("f1c2 114040 3c40c600 c7")
 }
 
 test "the cursor is placed on the way, if it can be" {
-  expect update_hex("abcde", "a^Xcde") == hex("f1c2 1140c1 13 e7")
-  expect update_hex("abcde", "aX^cde") == hex("f1c2 1140c1 e7 13")
-  expect update_hex("abcde", "abcd^e") == hex("f1c2 1140c4 13")
+  expect update_of("abcde", "a^Xcde") == bytes_of("f1c2 1140c1 13 e7")
+  expect update_of("abcde", "aX^cde") == bytes_of("f1c2 1140c1 e7 13")
+  expect update_of("abcde", "abcd^e") == bytes_of("f1c2 1140c4 13")
 }
 
 test "flags are reset together, unless most of them stay on" {
-  expect update_hex("[!a[!b[!c", "[a[b[c") == "f1c3"
-  expect update_hex("[!a[!b[!c", "[a[b[!c") == hex("f1c3 1140c4 1dc1")
-  expect update_hex("[!a[!b[!c", "[!a[!b[c") == hex("f1c2 1140c4 1d40")
+  expect update_of("[!a[!b[!c", "[a[b[c") == bytes_of("f1c3")
+  expect update_of("[!a[!b[!c", "[a[b[!c") == bytes_of("f1c3 1140c4 1dc1")
+  expect update_of("[!a[!b[!c", "[!a[!b[c") == bytes_of("f1c2 1140c4 1d40")
 }
 
 test "the screen is erased if that's shorter" {
-  expect codec.hex(update(screen_of("abcdefgh"), screen_of("X_______"))) == hex("7ec3 e7")
-  expect codec.hex(repaint(Screen.new())) == "f5c3"
+  expect update(screen_of("abcdefgh"), screen_of("X_______")) == bytes_of("7ec3 e7")
+  expect repaint(Screen.new()) == bytes_of("f5c3")
 }
 
 test "one repeat can fill the largest screen" {
   var full = Screen.new(128, 128)
   for address in 0..full.size() { full.set(address, :character('*')) }
-  expect codec.hex(repaint(full)) == hex("7ec3 3c00005c")
+  expect repaint(full) == bytes_of("7ec3 3c00005c")
   expect orders.apply(Screen.new(128, 128), repaint(full)) == full
 }
 

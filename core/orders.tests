@@ -1,11 +1,7 @@
-import codec
 import ./screen { Attribute }
-import ./sketch { screen_of, sketch_of }
+import ./sketch { bytes_of, screen_of, sketch_of }
 
-fn applied(sketch: Str, hex: Str) -> Text {
-  message = codec.from_hex(hex.replace(" ", "")) else panic("the test's message isn't hex")
-  sketch_of(apply(screen_of(sketch), message))
-}
+fn applied(sketch: Str, hex: Str) -> Text { sketch_of(apply(screen_of(sketch), bytes_of(hex))) }
 
 test "a message with every order" {
   expect applied("wxyz^wxyzwx", "f5c3 1d60 c1c2 1d40 13 3c40c74b 1140c9 1df0") == "]AB[^...__|"

@@ -5,6 +5,7 @@
 //
 // A ! after an attribute says that its field is modified, and a ^ comes before the cursor's cell.
 // Neither takes a cell.
+import codec
 import ./screen { Attribute, Cell, Screen }
 
 const symbols: List<(Char, Cell)> = [
@@ -47,4 +48,9 @@ pub fn sketch_of(drawn: Screen) -> Text {
   }
 
   sketch
+}
+
+// Returns the bytes for some hex digits, which may have spaces among them.
+pub fn bytes_of(hex: Str) -> List<u8> {
+  codec.from_hex(hex.replace(" ", "")) else panic("the test's bytes aren't hex")
 }

@@ -1,0 +1,128 @@
+// What a station sends when the operator presses an attention key. That's the key's code and the
+// cursor's address, and then for each modified field a position order and its characters. Nulls are
+// left out, so an erased field is a position with nothing after it.
+
+must not panic
+
+import ./ebcdic { Graphic }
+import ./screen { Code, Screen, is_attribute, is_flagged, null }
+import ./wire { Address, CellCount, Malformed, encode_address, position_order, read_address }
+
+pub type FunctionNumber = Int where 1 <= it <= 24
+pub type AttentionNumber = Int where 1 <= it <= 3
+
+// Enter and the function (PF) keys send the modified fields. The others send only their own code.
+pub type Attention = enter | pf(FunctionNumber) | pa(AttentionNumber) | clear
+
+const enter_code: u8 = 0x7d
+const clear_code: u8 = 0x6d
+const pa_codes: [u8; 3] = [0x6c, 0x6e, 0x6b]
+
+const pf_codes: [u8; 24] = [
+  0xf1, 0xf2, 0xf3, 0xf4, 0xf5, 0xf6, 0xf7, 0xf8, 0xf9, 0x7a, 0x7b, 0x7c,
+  0xc1, 0xc2, 0xc3, 0xc4, 0xc5, 0xc6, 0xc7, 0xc8, 0xc9, 0x4a, 0x4b, 0x4c,
+]
+
+pub fn Attention.sends_fields(self) -> Bool { self is :enter | :pf(_) }
+
+fn Attention.code(self) -> u8 {
+  match self {
+    :enter => enter_code
+    :pf(number) => pf_codes[number - 1]
+    :pa(number) => pa_codes[number - 1]
+    :clear => clear_code
+  }
+}
+
+fn attention_of(code: u8) -> Attention? {
+  if code == enter_code { return :enter }
+  if code == clear_code { return :clear }
+  if pf_codes.find(code) is some(index) { return :pf(index + 1) }
+  :pa((try pa_codes.find(code)) + 1)
+}
+
+internal fn build(buffer: Screen, key: Attention) -> List<u8> {
+  var bytes: List<u8> = [key.code()]
+  if not key.sends_fields() { return bytes }
+  size = buffer.size()
+  bytes.put_be16(encode_address(buffer.cursor, size))
+
+  cells = buffer.cells[..]
+  first = next_attribute(cells, 0)
+  if first == size { put_characters(edit bytes, cells) }
+
+  var owner = first
+  while owner < size {
+    end = next_attribute(cells, owner + 1)
+    if is_flagged(cells[owner]) {
+      bytes.push(position_order)
+      bytes.put_be16(encode_address(buffer.ahead(owner, 1), size))
+      put_characters(edit bytes, cells[owner + 1..end])
+      if end == size { put_characters(edit bytes, cells[..first]) }
+    }
+
+    owner = end
+  }
+
+  bytes
+}
+
+// Returns the number of cells if there's no later attribute.
+fn next_attribute(cells: [Code], from: Size) -> Size {
+  require from <= cells.size
+  claim from <= result <= cells.size
+
+  from + (cells[from..].find_where(is_attribute) else cells.size - from)
+}
+
+fn put_characters(edit bytes: List<u8>, cells: [Code]) {
+  for code in cells {
+    if code != null { bytes.push(code) }
+  }
+}
+
+// A modified field. Its address is that of the cell after its attribute.
+pub data Returned { address: Address, codes: [u8] }
+
+// Returns none if the field has a control code, such as the one that a Dup key stores.
+pub fn Returned.text(self) -> Text? {
+  var text = ""
+  for code in @codes { text.push_char(ebcdic.decode(try Graphic.of(code))) }
+  text
+}
+
+// It borrows the bytes that it was read from.
+pub data Reply {
+  key: Attention,
+
+  // This is none if the key doesn't send fields.
+  cursor: Address?,
+  fields: List<Returned>,
+
+  // A screen with no fields sends all of its characters here.
+  loose_codes: [u8],
+}
+
+// Reads a reply from a screen that has `size` cells.
+pub fn Reply.parse(bytes: [u8], size: CellCount) -> Reply fails Malformed {
+  claim terminates
+  claim if succeeds { result.fields.all(field => field.address < size) }
+
+  key = attention_of(bytes.first() else fail :truncated) else fail :unknown_code(0)
+  if not key.sends_fields() {
+    if bytes.size > 1 { fail :unknown_code(1) }
+    return Reply { key, cursor: none, fields: [], loose_codes: bytes[..0] }
+  }
+
+  cursor = read_address(bytes, 1, size)
+  var offset = 3 + bytes[3..].find_or_end(position_order), fields = List<Returned>()
+  loose_codes = bytes[3..offset]
+  while offset < bytes.size {
+    address = read_address(bytes, offset + 1, size)
+    start = offset + 3
+    offset = start + bytes[start..].find_or_end(position_order)
+    fields.push(Returned { address, codes: bytes[start..offset] })
+  }
+
+  Reply { key, cursor, fields, loose_codes }
+}
