@@ -47,6 +47,10 @@ pub fn apply(before: Screen, message: [u8]) -> Screen fails Malformed {
   after
 }
 
+internal fn unlocks_keyboard(message: [u8]) -> Bool {
+  message.get(1) is some(control) and control & unlock_keyboard_bit != 0
+}
+
 internal simd fn reset_flags(edit cells: [Code]) {
   for edit code in cells { code = unflagged(code) }
 }

@@ -8,11 +8,12 @@ import ./screen { Code, Screen, flagged, is_attribute, is_flagged, is_numeric, i
 import ./wire { Address }
 
 // Why a key did nothing.
-pub type Refusal = protected | not_numeric | field_full | unprintable
+pub type Refusal = locked | protected | not_numeric | field_full | unprintable
 
 Refusal is Shown {
   fn text(self) -> Text {
     match self {
+      :locked => "the keyboard is locked until the host answers"
       :protected => "the cursor isn't in an input field"
       :not_numeric => "this field only takes a number"
       :field_full => "there's no room left in this field"

@@ -1,0 +1,152 @@
+// A station, with its screen and its keyboard. It takes the host's messages and the operator's
+// keys, and makes the replies.
+
+must not panic
+
+import ./orders
+import ./replies { Attention }
+import ./screen { BadSize, Screen, is_attribute, is_numeric, is_protected }
+import ./typing { Refusal, edit_field, erase_input, is_typing }
+import ./wire { Address, Malformed }
+
+// The keys that don't involve the host.
+pub type Keystroke =
+  | character(Char)
+  | delete
+  | erase_to_end
+  | erase_input
+  | toggle_insert
+  | tab
+  | back_tab
+  | home
+  | left
+  | right
+  | up
+  | down
+
+pub type Terminal {
+  pub readonly screen: Screen,
+  pub readonly is_locked: Bool = false,
+  pub readonly is_inserting: Bool = false,
+}
+
+pub fn Terminal.new(rows: Int = 24, columns: Int = 80) -> Terminal fails BadSize {
+  Terminal { screen: Screen.new(rows, columns) }
+}
+
+// Carries out a message from the host.
+pub fn Terminal.receive(edit self, message: [u8]) fails Malformed {
+  claim if fails { identical(self, old self) }
+
+  @screen = orders.apply(@screen, message)
+  if orders.unlocks_keyboard(message) { @is_locked = false }
+}
+
+// Returns the reply for the host, and locks the keyboard until the host answers.
+pub fn Terminal.send(edit self, key: Attention) -> List<u8> fails Refusal {
+  claim fails == old @is_locked
+  claim @is_locked
+  claim key is :clear or @screen == old @screen
+
+  if @is_locked { fail :locked }
+  if key is :clear { @screen.clear() }
+  @is_locked = true
+  @is_inserting = false
+  replies.build(@screen, key)
+}
+
+// A key that's refused does nothing, and needs no reset.
+pub fn Terminal.press(edit self, key: Keystroke) fails Refusal {
+  claim is_typing(old @screen.cells, @screen.cells)
+  claim if old @is_locked { fails }
+  claim if fails { identical(self, old self) }
+
+  if @is_locked { fail :locked }
+  cursor = @screen.cursor
+  match key {
+    :character(typed) => {
+      edit_field(edit @screen, if @is_inserting { :insert(typed) } else { :overwrite(typed) })
+      @screen.cursor = cell_after_typing(@screen, cursor)
+    }
+    :delete => edit_field(edit @screen, :delete)
+    :erase_to_end => edit_field(edit @screen, :erase)
+    :erase_input => {
+      erase_input(edit @screen)
+      @screen.cursor = first_input(@screen)
+    }
+    :toggle_insert => @is_inserting = not @is_inserting
+    :tab => @screen.cursor = next_input(@screen, cursor)
+    :back_tab => @screen.cursor = previous_input(@screen, cursor)
+    :home => @screen.cursor = first_input(@screen)
+    :left => @screen.cursor = @screen.behind(cursor)
+    :right => @screen.cursor = @screen.ahead(cursor, 1)
+    :up => @screen.cursor = (cursor - @screen.columns).floor_mod(@screen.size())
+    :down => @screen.cursor = (cursor + @screen.columns) % @screen.size()
+  }
+}
+
+// Presses a key for each character, and stops at the first that's refused. As on a real station,
+// text that's too long for its field runs on into the next.
+pub fn Terminal.type_text(edit self, text: Str) fails Refusal {
+  claim is_typing(old @screen.cells, @screen.cells)
+
+  for character in text.chars {
+    invariant is_typing(old @screen.cells, @screen.cells)
+
+    @press(:character(character))
+  }
+}
+
+// After a field's last cell, the cursor passes over any attributes. If one of those is to be
+// skipped, it goes on to the next input field.
+fn cell_after_typing(buffer: Screen, typed_at: Address) -> Address {
+  require typed_at < buffer.size()
+  claim result < buffer.size()
+
+  for step in 1..buffer.size() {
+    address = buffer.ahead(typed_at, step)
+    code = buffer.cells[address]
+    if not is_attribute(code) { return address }
+    if is_protected(code) and is_numeric(code) { return next_input(buffer, address) }
+  }
+
+  typed_at
+}
+
+// These three return the first cell of an input field, or of the screen if it has no such field.
+internal fn first_input(buffer: Screen) -> Address {
+  claim result < buffer.size()
+
+  next_input(buffer, buffer.size() - 1)
+}
+
+fn next_input(buffer: Screen, from: Address) -> Address {
+  require from < buffer.size()
+  claim result < buffer.size()
+
+  for step in 1..=buffer.size() {
+    address = buffer.ahead(from, step)
+    if starts_input(buffer, address) { return address }
+  }
+
+  0
+}
+
+fn previous_input(buffer: Screen, from: Address) -> Address {
+  require from < buffer.size()
+  claim result < buffer.size()
+
+  for step in reverse 0..buffer.size() {
+    address = buffer.ahead(from, step)
+    if starts_input(buffer, address) { return address }
+  }
+
+  0
+}
+
+fn starts_input(buffer: Screen, address: Address) -> Bool {
+  require address < buffer.size()
+
+  before = buffer.cells[buffer.behind(address)]
+  is_attribute(before) and not is_protected(before) and not is_attribute(buffer.cells[address])
+}
