@@ -1,0 +1,115 @@
+// A named field, the values that it can hold, and how those are read from what was typed.
+
+must not panic
+
+import ./ebcdic
+import ./screen { Display }
+
+// A number is a whole one, from the first limit to the second, inclusive.
+pub type Kind = text | number(Int, Int)
+
+// The row and the column are those of the field's first character, counted from 0. Its attribute
+// takes the cell before that.
+pub data Field {
+  name: Text,
+  row: Int,
+  column: Int,
+  width: Int,
+  kind: Kind = :text,
+  is_protected: Bool = false,
+  is_required: Bool = false,
+  display: Display = :normal,
+}
+
+pub type Value = empty | text(Text) | number(Int)
+
+// Values by the names of their fields. A field that's left out is empty.
+pub type Record = Map<Text, Value>
+
+pub type Reason =
+  | missing
+  | not_a_number
+  | out_of_range(Int, Int)
+  | too_long
+  | unprintable
+  | not_text
+  | unknown_field
+
+// What's wrong with one field. It leaves the value out, since that may be hidden.
+pub data Problem { field: Text, reason: Reason }
+
+Problem is Shown {
+  fn text(self) -> Text {
+    match @reason {
+      :missing => "{@field} is required"
+      :not_a_number => "{@field} must be a whole number"
+      :out_of_range(low, high) => "{@field} must be from {low} to {high}"
+      :too_long => "{@field} is too long"
+      :unprintable => "{@field} has a character that can't be shown"
+      :not_text => "{@field} must be text"
+      :unknown_field => "the form has no field called {@field}"
+    }
+  }
+}
+
+// Returns why a value can't be shown in the field, if it can't.
+internal fn Field.misfit(self, value: Value) -> Reason? {
+  match value {
+    :empty => none
+    :text(text) => {
+      if @kind is not :text { return :not_a_number }
+      if text.char_count() > @width { return :too_long }
+      for character in text.chars {
+        if ebcdic.encode(character) is none { return :unprintable }
+      }
+
+      none
+    }
+    :number(number) => {
+      if @kind is :text { return :not_text }
+      if "{number}".size > @width { :too_long } else { none }
+    }
+  }
+}
+
+// Returns why a value can't be accepted for the field, if it can't.
+internal fn Field.fault(self, value: Value) -> Reason? {
+  claim if result is none { @allows(value) }
+
+  if @misfit(value) is some(reason) { return reason }
+  is_blank = value is :empty or (value is :text(text) and text.is_blank())
+  if @is_required and is_blank { return :missing }
+  if value is :number(number) and @kind is :number(low, high) and not (low <= number <= high) {
+    return :out_of_range(low, high)
+  }
+
+  none
+}
+
+// What a program may rely on, of a value in a record that was accepted.
+internal spec fn Field.allows(self, value: Value) -> Bool {
+  match value {
+    :empty => not @is_required
+    :text(text) =>
+      @kind is :text and text.char_count() <= @width and not (@is_required and text.is_blank())
+    :number(number) => @kind is :number(low, high) and low <= number <= high
+  }
+}
+
+// Operators often erase by typing spaces, so those at the end don't count.
+internal fn Field.parse(self, typed: Str) -> Value fails Reason {
+  claim if typed.is_empty() { succeeds and result is :empty }
+
+  if typed.is_blank() { return :empty }
+  :number(low, high) = @kind else return :text(typed.trim_end())
+  numeral = typed.trim()
+  if numeral.to_int() is some(number) { return :number(number) }
+
+  // Digits can only be unreadable if there are too many for an Int.
+  digits = numeral.trim_prefix("-")
+  if not digits.is_empty() and digits.bytes.all(byte => byte.is_digit()) {
+    fail :out_of_range(low, high)
+  }
+
+  fail :not_a_number
+}
