@@ -4,6 +4,8 @@
 pub module
 
 import ./core/changes
+import ./core/fields
+import ./core/form
 import ./core/orders
 import ./core/replies
 import ./core/screen
@@ -14,6 +16,17 @@ import ./core/wire
 pub type AttentionNumber = replies.AttentionNumber
 
 pub type FunctionNumber = replies.FunctionNumber
+
+// Forms and records.
+pub type Form = form.Form
+pub type Label = form.Label
+pub type BadLayout = form.BadLayout
+pub type Field = fields.Field
+pub type Kind = fields.Kind
+pub type Record = fields.Record
+pub type Value = fields.Value
+pub type Problem = fields.Problem
+pub type Reason = fields.Reason
 
 // Screen memory.
 pub type Screen = screen.Screen

@@ -1,0 +1,151 @@
+// Places named fields and labels on a screen, and draws records in them.
+
+must not panic
+
+import ./ebcdic
+import ./fields { Field, Problem, Reason, Record, Value }
+import ./screen { Attribute, BadSize, Display, Screen, Unprintable, null }
+import ./terminal { first_input }
+import ./wire { Address, CellCount }
+
+// Fixed text, which is placed as a protected field is.
+pub data Label { row: Int, column: Int, text: Text, display: Display = :normal }
+
+// Each case names a field, or gives a label's text.
+pub type BadLayout =
+  | off_screen(Text)
+  | bad_width(Text)
+  | empty_range(Text)
+  | duplicate_name(Text)
+  | overlap(Text, Text)
+
+BadLayout is Shown {
+  fn text(self) -> Text {
+    match self {
+      :off_screen(name) => "\"{name}\" starts off the screen"
+      :bad_width(name) => "\"{name}\" needs at least one cell, and room for its attribute"
+      :empty_range(name) => "no number is in the range of \"{name}\""
+      :duplicate_name(name) => "two fields are called \"{name}\""
+      :overlap(first, second) => "\"{second}\" or its attribute overlaps \"{first}\""
+    }
+  }
+}
+
+// The cells of a field's characters, which may wrap around the end of the screen.
+internal data Span { start: Address, width: CellCount }
+
+internal data Slot { field: Field, span: Span }
+
+// The template has the attributes and the labels, and its cursor is in the first input field.
+pub type Form { internal readonly template: Screen, internal readonly slots: Map<Text, Slot> }
+  claim every _, slot in @slots { slot.span.is_on(@template) }
+
+internal fn Span.is_on(self, buffer: Screen) -> Bool {
+  @start < buffer.size() and @width < buffer.size()
+}
+
+// Between fields the screen is protected, and the cursor skips to the next input field.
+const filler = Attribute { is_protected: true, is_numeric: true }
+
+pub fn Form.new(named: [Field], labels: [Label] = [], rows: Int = 24, columns: Int = 80) -> Form
+    fails BadLayout | BadSize | Unprintable {
+  var plan = Plan { buffer: Screen.new(rows, columns) }, slots = Map<Text, Slot>()
+  for field in named {
+    if slots.has(field.name) { fail BadLayout.duplicate_name(field.name) }
+    if field.kind is :number(low, high) and low > high { fail BadLayout.empty_range(field.name) }
+    span = plan.place(field.name, field.row, field.column, field.width, attribute_for(field))
+    slots[field.name] = Slot { field, span }
+  }
+
+  for label in labels {
+    attribute = Attribute { ..filler, display: label.display }
+    span = plan.place(label.text, label.row, label.column, label.text.char_count(), attribute)
+    write_text(edit plan.buffer, span, label.text)
+  }
+
+  // With no attribute at all, the operator could type anywhere.
+  if plan.names.is_empty() { plan.buffer.cells[0] = filler.code() }
+  plan.buffer.cursor = first_input(plan.buffer)
+  Form { template: plan.buffer, slots }
+}
+
+fn attribute_for(field: Field) -> Attribute {
+  if field.is_protected { return Attribute { ..filler, display: field.display } }
+  Attribute { is_numeric: field.kind is :number(_, _), display: field.display }
+}
+
+// A form that's being laid out. For each cell that's taken, `owners` has an index into `names`.
+type Plan { buffer: Screen, names: List<Text> = [], owners: Map<Address, Size> = Map() }
+  claim every _, index in @owners { index < @names.size }
+
+fn Plan.place(edit self, name: Str, row: Int, column: Int, width: Int, attribute: Attribute) -> Span
+    fails BadLayout {
+  claim @buffer.size() == (old @buffer).size()
+  claim if succeeds { result.is_on(@buffer) }
+
+  start = @buffer.address(row, column) else fail :off_screen(name)
+  if not (1 <= width < @buffer.size()) { fail :bad_width(name) }
+  attribute_at = @buffer.behind(start)
+  @names.push(name)
+  for step in 0..width + 1 {
+    if @owners.put(@buffer.ahead(attribute_at, step), @names.size - 1) is some(other) {
+      fail :overlap(@names[other], name)
+    }
+  }
+
+  @buffer.cells[attribute_at] = attribute.code()
+
+  // A filler ends the field, unless the next one's attribute does. It takes no cell from a field
+  // that's placed later, whose own attribute just replaces it.
+  end = @buffer.ahead(start, width)
+  if not @owners.has(end) { @buffer.cells[end] = filler.code() }
+  Span { start, width }
+}
+
+// The text has to fit in the span.
+fn write_text(edit buffer: Screen, span: Span, text: Str) fails Unprintable {
+  require span.is_on(buffer)
+  claim buffer.size() == (old buffer).size()
+
+  var address = span.start
+  for character in text.chars {
+    buffer.cells[address] = ebcdic.encode(character) else fail Unprintable { character }
+    address = buffer.ahead(address, 1)
+  }
+}
+
+// Returns the address of a field's first character.
+pub fn Form.address_of(self, name: Str) -> Address? {
+  claim if result is some(address) { address < @template.size() }
+
+  @slots.get(name)?.span.start
+}
+
+// Returns the screen that shows a record, with no field modified. A value is never cut to fit. An
+// input field may show one that's missing or out of range, since the operator can put that right.
+pub fn Form.render(self, record: Record) -> Screen fails Problem {
+  claim if succeeds { result.size() == @template.size() }
+
+  var buffer = copy @template
+  for name, value in record {
+    slot = @slots.get(name) else fail Problem { field: name, reason: :unknown_field }
+    if slot.field.misfit(value) is some(reason) { fail Problem { field: name, reason } }
+    text = match value {
+      :empty => ""
+      :text(given) => given
+      :number(number) => "{number}"
+    }
+
+    write_text(edit buffer, slot.span, text) catch _ {
+      fail Problem { field: name, reason: :unprintable }
+    }
+  }
+
+  for name, slot in @slots {
+    if slot.field.is_protected and slot.field.fault(record.get(name) else :empty) is some(reason) {
+      fail Problem { field: name, reason }
+    }
+  }
+
+  buffer
+}

@@ -1,0 +1,65 @@
+import ./sketch { sketch_of }
+
+fn field(name: Str, column: Int, width: Int) -> Field { Field { name, row: 0, column, width } }
+
+fn line(named: [Field], labels: [Label] = []) -> Form { Form.new(named, labels, 1, 12) }
+
+test "a field has an attribute before it, and a filler after it" {
+  form = line([field("a", 5, 3)], [Label { row: 0, column: 1, text: "No" }])
+  expect sketch_of(form.render(Record())) == "|No|[^___|___"
+  expect form.address_of("a") == 5 and form.address_of("b") is none
+}
+
+test "neighbors share an attribute cell, in whichever order they're given" {
+  (a, b) = (field("a", 1, 2), Field { ..field("b", 4, 2), kind: :number(0, 9) })
+  expect sketch_of(line(each([a, b], [b, a])).render(Record())) == "[^__#__|_____"
+}
+
+test "a field and its attribute may wrap around the end" {
+  record: Record = Map.of_pairs([("a", Value.text("wxyz"))])
+  expect sketch_of(line([field("a", 10, 4)]).render(record)) == "yz|______[^wx"
+  expect sketch_of(line([field("a", 0, 4)]).render(record)) == "^wxyz|______["
+  expect sketch_of(line([field("a", 10, 11)]).render(record)) == "yz_______[^wx"
+}
+
+test "a form with no fields can't be typed on" {
+  expect sketch_of(line([]).render(Record())) == "^|___________"
+}
+
+test "fields can't overlap each other's cells or attributes" {
+  other = each(field("b", 7, 1), field("b", 2, 2), field("b", 5, 1), field("b", 11, 5))
+  expect line([field("a", 4, 3), other]) fails BadLayout.overlap("a", "b")
+  expect line(
+    [field("a", 4, 3)],
+    [Label { row: 0, column: 1, text: "Name" }],
+  ) fails BadLayout.overlap("a", "Name")
+}
+
+test "other mistakes in a layout" {
+  expect line([field("a", each(-1, 12), 1)]) fails BadLayout.off_screen("a")
+  expect line([field("a", 1, each(0, -1, 12, Int.max_value()))]) fails BadLayout.bad_width("a")
+  expect line([field("a", 1, 1), field("a", 5, 1)]) fails BadLayout.duplicate_name("a")
+  expect line([Field { ..field("a", 1, 1), kind: :number(1, 0) }]) fails BadLayout.empty_range("a")
+  expect line([], [Label { row: 0, column: 1, text: "€" }]) fails Unprintable { .. }
+}
+
+fn counts() -> Form {
+  input = Field { ..field("input", 5, 3), kind: :number(1, 9) }
+  line([input, Field { ..input, name: "output", column: 1, is_protected: true }])
+}
+
+fn drawn(name: Str, value: Value) -> Text {
+  sketch_of(counts().render(Map.of_pairs([(name, value)])))
+}
+
+test "a value that doesn't fit is refused" {
+  expect drawn("input", :number(1000)) fails Problem { field: "input", reason: :too_long }
+  expect drawn("input", :text("1")) fails Problem { field: "input", reason: :not_a_number }
+  expect drawn("imput", :empty) fails Problem { field: "imput", reason: :unknown_field }
+}
+
+test "a value that's out of range is only shown where the operator can correct it" {
+  expect drawn("input", :number(-12)) == "|___#^-12|___"
+  expect drawn("output", :number(3)) == "|3__#^___|___"
+  expect drawn("output", :number(12)) fails Problem { field: "output", reason: :out_of_range(1, 9) }
+}
