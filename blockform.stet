@@ -27,6 +27,8 @@ pub type Record = fields.Record
 pub type Value = fields.Value
 pub type Problem = fields.Problem
 pub type Reason = fields.Reason
+pub type Rejected = form.Rejected
+pub type Mismatch = form.Mismatch
 
 // Screen memory.
 pub type Screen = screen.Screen

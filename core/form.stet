@@ -1,11 +1,14 @@
 // Places named fields and labels on a screen, and draws records in them.
 
+part reading
+
 must not panic
 
 import ./ebcdic
 import ./fields { Field, Problem, Reason, Record, Value }
+import ./replies { Reply, Returned }
 import ./screen { Attribute, BadSize, Display, Screen, Unprintable, null }
-import ./terminal { first_input }
+import ./terminal { first_input, starts_input }
 import ./wire { Address, CellCount }
 
 // Fixed text, which is placed as a protected field is.

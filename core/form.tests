@@ -1,4 +1,4 @@
-import ./sketch { sketch_of }
+import ./sketch { bytes_of, sketch_of }
 
 fn field(name: Str, column: Int, width: Int) -> Field { Field { name, row: 0, column, width } }
 
@@ -62,4 +62,64 @@ test "a value that's out of range is only shown where the operator can correct i
   expect drawn("input", :number(-12)) == "|___#^-12|___"
   expect drawn("output", :number(3)) == "|3__#^___|___"
   expect drawn("output", :number(12)) fails Problem { field: "output", reason: :out_of_range(1, 9) }
+}
+
+// The fields start at addresses 1, 5 and 9.
+fn order_form() -> Form {
+  line([
+    Field { ..field("job", 1, 3), is_protected: true },
+    Field { ..field("count", 5, 3), kind: :number(1, 500), is_required: true },
+    field("note", 9, 3),
+  ])
+}
+
+fn order(count: Value, note: Value) -> Record {
+  Map.of_pairs([("job", Value.text("J1")), ("count", count), ("note", note)])
+}
+
+fn answered(hex: Str, earlier: Record = order(:number(12), :text("ok "))) -> Record {
+  bytes = bytes_of(hex)
+  order_form().read(earlier, Reply.parse(bytes, 16))
+}
+
+test "an untouched field keeps its value exactly" {
+  expect answered("7d4040") == order(:number(12), :text("ok "))
+  expect answered("7d4040 1140c5 f7") == order(:number(7), :text("ok "))
+}
+
+test "a field that was erased or filled with spaces is empty" {
+  expect answered("7d4040 1140c9" + each("", "404040")) == order(:number(12), :empty)
+}
+
+test "the record has every field, even those that the earlier one left out" {
+  expect answered("7d4040 1140c5 f7", Record()).values() == [:empty, :number(7), :empty]
+}
+
+test "all the problems are reported, in the form's order" {
+  expect answered("7d4040 1140c9 1c 1140c5") fails Rejected {
+    problems: [
+      Problem { field: "count", reason: :missing },
+      Problem { field: "note", reason: :unprintable },
+    ],
+  }
+}
+
+test "an untouched field is checked too" {
+  expect answered("7d4040", order(:number(0), :empty)) fails Rejected {
+    problems: [Problem { field: "count", reason: :out_of_range(1, 500) }],
+  }
+
+  expect answered("7d4040", Map.of_pairs([("cuont", Value.empty)])) fails Problem {
+    field: "cuont",
+    reason: :unknown_field,
+  }
+}
+
+test "a reply that this form couldn't have caused is refused" {
+  expect answered("7d4040 1140c1 c1") fails Mismatch.not_an_input(1)
+  expect answered("7d4040 1140c6 f1") fails Mismatch.not_an_input(6)
+  expect answered("7d4040 11404f f1") fails Mismatch.not_an_input(15)
+  expect answered("7d4040 1140c5 f1 1140c5 f2") fails Mismatch.repeated(5)
+  expect answered("7d4040 1140c5 f0f0f0f1") fails Mismatch.overfull(5)
+  expect answered(each("6c", "6d", "7d4040 c1")) fails Mismatch.no_fields
 }

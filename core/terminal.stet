@@ -144,7 +144,7 @@ fn previous_input(buffer: Screen, from: Address) -> Address {
   0
 }
 
-fn starts_input(buffer: Screen, address: Address) -> Bool {
+internal fn starts_input(buffer: Screen, address: Address) -> Bool {
   require address < buffer.size()
 
   before = buffer.cells[buffer.behind(address)]
