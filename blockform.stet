@@ -9,6 +9,7 @@ import ./core/form
 import ./core/orders
 import ./core/replies
 import ./core/screen
+import ./core/session
 import ./core/terminal
 import ./core/typing
 import ./core/wire
@@ -16,6 +17,10 @@ import ./core/wire
 pub type AttentionNumber = replies.AttentionNumber
 
 pub type FunctionNumber = replies.FunctionNumber
+
+// The host's side of a conversation with one station.
+pub type Session = session.Session
+pub type Outcome = session.Outcome
 
 // Forms and records.
 pub type Form = form.Form

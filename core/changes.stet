@@ -54,14 +54,14 @@ fn is_worth_resetting(before: [Code], after: [Code]) -> Bool {
   gain > 0
 }
 
-fn or_repaint(take message: List<u8>, wanted: Screen) -> List<u8> {
+internal fn or_repaint(take message: List<u8>, wanted: Screen) -> List<u8> {
   whole = repaint(wanted)
   if whole.size < message.size { whole } else { message }
 }
 
 // A write starts at the station's cursor, but the operator may have moved that. So its first order
 // is always a position.
-fn write(known: [Code], wanted: [Code], control: u8, cursor: Address?) -> List<u8> {
+internal fn write(known: [Code], wanted: [Code], control: u8, cursor: Address?) -> List<u8> {
   require known.size == wanted.size, 1 <= wanted.size <= max_cells, control < 64
   require if cursor is some(address) { address < wanted.size }
 

@@ -34,6 +34,7 @@ pub type Reason =
   | unprintable
   | not_text
   | unknown_field
+  | not_protected
 
 // What's wrong with one field. It leaves the value out, since that may be hidden.
 pub data Problem { field: Text, reason: Reason }
@@ -48,6 +49,7 @@ Problem is Shown {
       :unprintable => "{@field} has a character that can't be shown"
       :not_text => "{@field} must be text"
       :unknown_field => "the form has no field called {@field}"
+      :not_protected => "{@field} is an input field, so it can't be refreshed"
     }
   }
 }

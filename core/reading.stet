@@ -10,11 +10,17 @@ Rejected is Shown {
 }
 
 // A reply that has no record in it, or that no station showing this form could have sent.
-pub type Mismatch = no_fields | not_an_input(Address) | repeated(Address) | overfull(Address)
+pub type Mismatch =
+  | not_shown
+  | no_fields
+  | not_an_input(Address)
+  | repeated(Address)
+  | overfull(Address)
 
 Mismatch is Shown {
   fn text(self) -> Text {
     match self {
+      :not_shown => "the station isn't known to be showing the form"
       :no_fields => "the reply doesn't say which of the form's fields were changed"
       :not_an_input(address) => "no input field starts at address {address}"
       :repeated(address) => "the field at address {address} was sent twice"
