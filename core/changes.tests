@@ -48,11 +48,57 @@ test "one repeat can fill the largest screen" {
   expect orders.apply(Screen.new(128, 128), repaint(full)) == full
 }
 
+// The orders that put_changes should make, worked out one cell at a time.
+fn plain_orders(known: [Code], wanted: [Code], cursor: Int) -> List<u8> {
+  size = wanted.size
+  var bytes = List<u8>(), current: Int? = none, is_cursor_placed = false
+  for at in 0..size {
+    if known[at] == wanted[at] or at < (current else 0) { continue }
+    position = [0x11] + encode_address(at, size).be_bytes().list()
+    bytes.append(match current {
+      some(from) if plain_cells(wanted[from..at]).size < 3 => plain_cells(wanted[from..at])
+      else => position
+    })
+
+    if at == cursor {
+      bytes.push(0x13)
+      is_cursor_placed = true
+    }
+
+    stop = at + (wanted[at..].find_where(code => code != wanted[at]) else size - at)
+    end = min(stop + 1, size)
+    if not is_attribute(wanted[at])
+        and stop - at > 4
+        and known[at + 4..end] != wanted[at + 4..end] {
+      bytes.append([0x3c] + encode_address(stop % size, size).be_bytes().list() + [wanted[at]])
+      current = stop
+    } else {
+      bytes.append(plain_cells(wanted[at..at + 1]))
+      current = at + 1
+    }
+  }
+
+  if is_cursor_placed { return bytes }
+  if current != cursor {
+    bytes.append([0x11] + encode_address(cursor, size).be_bytes().list())
+  }
+
+  bytes + [0x13]
+}
+
+fn plain_cells(cells: [Code]) -> List<u8> {
+  cells.flat_map(code => if is_attribute(code) { [0x1d, attribute_to_wire(code)] } else { [code] })
+}
+
 fn check(before: Screen, after: Screen) {
+  expect write(before.cells, after.cells, 0, after.cursor)[2..]
+    == plain_orders(before.cells, after.cells, after.cursor)
+
   message = update(before, after)
   expect orders.apply(before, message) == after
   expect orders.apply(before, repaint(after)) == after
   expect message.size <= repaint(after).size
+  expect least_repaint_size(after.cells) <= repaint(after).size - 2
 }
 
 // Returns each screen of this size that can be made from the codes.
@@ -124,4 +170,19 @@ test "an update gives exactly the new screen" (
   before.cursor = Int(cursors.0) % before.size()
   after.cursor = Int(cursors.1) % after.size()
   check(before, after)
+}
+
+test "a run, an attribute or the cursor may be anywhere in a block of 32 cells" {
+  ink = each(Ink.null, :star, :input)
+  var text = Screen.new(1, 80)
+  paint(edit text, [Stroke { start: 0, length: 80, is_long: true, ink: :letters(0) }])
+  for start in 0..80 {
+    for length in [1, 2, 3, 4, 5, 33] {
+      var after = copy text
+      paint(edit after, [Stroke { start: u16(start), length: u8(length), is_long: true, ink }])
+      after.cursor = (start + 40) % 80
+      check(Screen.new(1, 80), after)
+      check(text, after)
+    }
+  }
 }
