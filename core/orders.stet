@@ -11,6 +11,7 @@
 
 must not panic
 
+import masks
 import ./ebcdic { Graphic }
 import ./screen { Code, Screen, attribute_from_wire, null, unflagged }
 import ./wire { Address, Malformed, max_cells, position_order, read_address }
@@ -56,7 +57,7 @@ internal simd fn reset_flags(edit cells: [Code]) {
 }
 
 // Returns where the cursor ends up.
-fn carry_out(message: [u8], edit cells: [Code], start: Address) -> Address fails Malformed {
+simd fn carry_out(message: [u8], edit cells: [Code], start: Address) -> Address fails Malformed {
   require start < cells.size <= max_cells
   claim if succeeds { result < cells.size }
 
@@ -84,8 +85,9 @@ fn carry_out(message: [u8], edit cells: [Code], start: Address) -> Address fails
       }
       else => {
         cells[address] = read_character(message, offset)
-        address = if address + 1 < cells.size { address + 1 } else { 0 }
-        offset += 1
+        count = 1 + copy_characters(message[offset + 1..], edit cells[address + 1..])
+        address = if address + count < cells.size { address + count } else { 0 }
+        offset += count
       }
     }
   }
@@ -93,8 +95,23 @@ fn carry_out(message: [u8], edit cells: [Code], start: Address) -> Address fails
   cursor
 }
 
+// Copies up to 32 characters at once, and returns how many. It copies none near the end of either
+// slice.
+inline fn copy_characters(bytes: [u8], edit cells: [Code]) -> Size {
+  claim result <= cells.size
+
+  if bytes.size < 32 or cells.size < 32 { return 0 }
+  count = masks.bitmask_x32(lane => Graphic.of(bytes[lane]) is none).trailing_zeros()
+  for lane in 0..32 {
+    byte = bytes[lane]
+    cells[lane] = if u8(lane) < u8(count) and 0x40 <= byte <= 0xfe { byte } else { cells[lane] }
+  }
+
+  count
+}
+
 // An order that isn't known can't be skipped, since its operands would be taken for characters.
-fn read_character(message: [u8], offset: Size) -> Code fails Malformed {
+inline fn read_character(message: [u8], offset: Size) -> Code fails Malformed {
   byte = message.get(offset) else fail :truncated
   if byte == null { null } else { Graphic.of(byte) else fail :unknown_code(offset) }
 }

@@ -45,3 +45,24 @@ test "a failure says where the problem is" {
   expect applied("abc", "f1c2 1140c3") fails :bad_address(3)
   expect applied("abc", "f1c2 c1 3c40c3c1") fails :bad_address(4)
 }
+
+// Long text is copied in blocks, which mustn't reach past it or hide a bad code in it.
+test "text of any length may start anywhere" {
+  letters = "abcdefghi".repeat(8)
+  for start in 0..80 {
+    for length in [1, 31, 32, 33, 34, 70] {
+      var expected = screen_of(".".repeat(80))
+      before = copy expected
+      var message: List<u8> = [0xf1, 0xc2, 0x11, 0, u8(start)]
+      for step in 0..length {
+        message.push(u8(0x81 + step % 9))
+        expected.set((start + step) % 80, :character(Char(letters[step])))
+      }
+
+      padding = [0x11, 0x40, 0x40].repeat(12).map(byte => u8(byte))
+      expect apply(before, message + padding) == expected
+      message.push(0xff)
+      expect apply(before, message + padding) fails Malformed.unknown_code(5 + length)
+    }
+  }
+}

@@ -4,6 +4,7 @@
 
 must not panic
 
+import masks
 import ./ebcdic { Graphic }
 import ./screen { Code, Screen, is_attribute, is_flagged, null }
 import ./wire { Address, CellCount, Malformed, encode_address, position_order, read_address }
@@ -41,38 +42,43 @@ fn attention_of(code: u8) -> Attention? {
   :pa((try pa_codes.find(code)) + 1)
 }
 
-internal fn build(buffer: Screen, key: Attention) -> List<u8> {
+internal simd fn build(buffer: Screen, key: Attention) -> List<u8> {
   var bytes: List<u8> = [key.code()]
   if not key.sends_fields() { return bytes }
   size = buffer.size()
   bytes.put_be16(encode_address(buffer.cursor, size))
 
   cells = buffer.cells[..]
-  first = next_attribute(cells, 0)
+  first = next_where(cells, 0, is_attribute)
   if first == size { put_characters(edit bytes, cells) }
 
-  var owner = first
-  while owner < size {
-    end = next_attribute(cells, owner + 1)
-    if is_flagged(cells[owner]) {
-      bytes.push(position_order)
-      bytes.put_be16(encode_address(buffer.ahead(owner, 1), size))
-      put_characters(edit bytes, cells[owner + 1..end])
-      if end == size { put_characters(edit bytes, cells[..first]) }
-    }
-
-    owner = end
+  var end = first
+  loop {
+    owner = next_where(cells, end, code => is_attribute(code) & is_flagged(code))
+    if owner == size { break }
+    end = next_where(cells, owner + 1, is_attribute)
+    bytes.push(position_order)
+    bytes.put_be16(encode_address(buffer.ahead(owner, 1), size))
+    put_characters(edit bytes, cells[owner + 1..end])
+    if end == size { put_characters(edit bytes, cells[..first]) }
   }
 
   bytes
 }
 
-// Returns the number of cells if there's no later attribute.
-fn next_attribute(cells: [Code], from: Size) -> Size {
+// Searches 32 cells at a time. Returns the number of cells if none matches.
+inline fn next_where(cells: [Code], from: Size, matches: fn(Code) -> Bool) -> Size {
   require from <= cells.size
   claim from <= result <= cells.size
 
-  from + (cells[from..].find_where(is_attribute) else cells.size - from)
+  var at = from
+  while at + 32 <= cells.size {
+    found = masks.bitmask_x32(lane => matches(cells[at + lane]))
+    if found != 0 { return at + found.trailing_zeros() }
+    at += 32
+  }
+
+  at + (cells[at..].find_where(matches) else cells.size - at)
 }
 
 fn put_characters(edit bytes: List<u8>, cells: [Code]) {

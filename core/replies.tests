@@ -56,3 +56,17 @@ test "a damaged reply is refused" {
   expect Reply.parse(bytes_of("7d40c9"), 9) fails :bad_address(1)
   expect Reply.parse(bytes_of("7d4040 1140c9"), 9) fails :bad_address(4)
 }
+
+test "a field is found anywhere on a screen of several blocks" {
+  for owner in 0..100 {
+    for width in [0, 1, 31, 32, 33, 98] {
+      var buffer = screen_of("A".repeat(100))
+      buffer.set(owner, :attribute(screen.Attribute {}))
+      buffer.set((owner + width + 1) % 100, :attribute(screen.Attribute {}))
+      buffer.mark_modified(owner)
+      bytes = build(buffer, :enter)
+      [field] = Reply.parse(bytes, 100).fields else panic("just one field is modified")
+      expect field.address == (owner + 1) % 100 and field.text() == "A".repeat(width)
+    }
+  }
+}

@@ -75,7 +75,9 @@ fn Session.known_cells(self, buffer: Screen) -> List<Code> {
   for _, slot in @form.slots {
     if slot.field.is_protected { continue }
     if @typed is some(addresses) and not addresses.has(slot.span.start) { continue }
-    for step in 0..slot.span.width { known[buffer.ahead(slot.span.start, step)] = unknown }
+    end = slot.span.start + slot.span.width
+    known[slot.span.start..min(end, known.size)].fill(unknown)
+    if end > known.size { known[..end - known.size].fill(unknown) }
   }
 
   known
