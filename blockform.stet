@@ -3,6 +3,8 @@
 
 pub module
 
+must not panic
+
 import ./core/changes
 import ./core/fields
 import ./core/form

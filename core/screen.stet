@@ -56,7 +56,7 @@ pub data Attribute {
 }
 
 internal fn Attribute.code(self) -> Code {
-  claim is_attribute(result)
+  claim is_attribute(result) and attribute_of(result) == self and not is_flagged(result)
 
   Code(0x20 + 16 * Int(@is_protected) + 8 * Int(@is_numeric) + 2 * Int(@display))
 }

@@ -31,6 +31,11 @@ internal fn edit_field(edit buffer: Screen, change: Edit) fails Refusal {
   claim if fails { buffer.cells == old buffer.cells }
   claim buffer.cursor == old buffer.cursor
 
+  // Even an erase that finds only nulls is reported to the host.
+  claim every at in 0..buffer.size() {
+    if succeeds and owns(old buffer.cells, at, buffer.cursor) { is_flagged(buffer.cells[at]) }
+  }
+
   cursor = buffer.cursor
   owner = buffer.attribute_address(cursor)
   if owner is some(at) and (at == cursor or is_protected(buffer.cells[at])) { fail :protected }
