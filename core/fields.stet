@@ -23,6 +23,17 @@ pub data Field {
 
 pub type Value = empty | text(Text) | number(Int)
 
+// A value prints as it's shown in its field.
+Value is Shown {
+  fn text(self) -> Text {
+    match self {
+      :empty => ""
+      :text(text) => text
+      :number(number) => "{number}"
+    }
+  }
+}
+
 // Values by the names of their fields. A field that's left out is empty.
 pub type Record = Map<Text, Value>
 

@@ -6,5 +6,5 @@ test "the corrected count is saved, with the erased note and the untouched shift
   expect code == 0
   printed = stdout.out.utf8_lossy()
   expect printed.contains("| good must be from 0 to 500 ")
-  expect printed.contains("Saved good=number(480) shift=text(\"Night\") note=empty\n")
+  expect printed.contains("Saved good=480 shift=Night note=\n")
 }
