@@ -13,3 +13,19 @@
 4. Whatever I change is sent back, and nothing else is.
 5. A record that's accepted passes every field's check, and no reply can change a protected field.
 6. A damaged message or reply is refused whole. It changes no cell, and crashes nothing.
+
+## Other rules
+- An update is short, and never longer than a repaint, but it isn't always the shortest possible. Every message that the package builds unlocks the keyboard.
+- A screen has one size. A 24x80 one is repainted by Erase/Write and any other by Erase/Write Alternate, and the terminal treats the two alike.
+- Cells between fields are protected. When an input field is full, the cursor skips to the next one.
+- A numeric field takes digits, `-` and `.` from the keyboard, but only a whole number is accepted.
+- Insert and Delete move the rest of the field, across rows. An insert needs a null at or after the cursor, so spaces leave no room.
+- A refused key doesn't lock the keyboard.
+- A screen with no attributes is edited as one field, which doesn't wrap.
+- Values are shown from the left. One that doesn't fit is refused, and is never cut.
+- An input field may be shown with a value that's missing or out of range, but that isn't accepted back, even untouched. A protected field can't be shown with one.
+- Nulls in a returned field are dropped, so `1`, a null and `2` read as 12. Spaces at the end are dropped too, even in a hidden field, so a field of spaces is empty.
+- A name that isn't one of the form's fields is refused, in a record or as the focus.
+- A reply is refused whole if it has a protected or unknown field, has one twice, or has more characters than a field has cells. The next message then repaints the screen.
+- A field's earlier value is the one that the host last showed. After Clear, `refresh` repaints those values, and what was typed is gone.
+- A session expects each reply to be read before the next message is built. It can't detect one that crosses a message on the line.
