@@ -90,11 +90,7 @@ pub fn Terminal.press(edit self, key: Keystroke) fails Refusal {
 pub fn Terminal.type_text(edit self, text: Str) fails Refusal {
   claim is_typing(old @screen.cells, @screen.cells)
 
-  for character in text.chars {
-    invariant is_typing(old @screen.cells, @screen.cells)
-
-    @press(:character(character))
-  }
+  for character in text.chars { @press(:character(character)) }
 }
 
 // After a field's last cell, the cursor passes over any attributes. If one of those is to be
