@@ -13,6 +13,7 @@ must not panic
 
 import masks
 import ./ebcdic { Graphic }
+import ./effects { Effect, no_effect, text_is_stored }
 import ./screen { Code, Screen, attribute_from_wire, null, unflagged }
 import ./wire { Address, Malformed, max_cells, position_order, read_address }
 
@@ -36,6 +37,13 @@ pub fn apply(before: Screen, message: [u8]) -> Screen fails Malformed {
     result.size() == before.size() and result.columns == before.columns
   }
 
+  // It accepts every message that has a meaning and no other, and does just what that means.
+  claim succeeds == (effect_of(before, message) is not none)
+  claim if succeeds and effect_of(before, message) is some(effect) {
+    effect.turns(first_cells(before, message), result.cells)
+      and result.cursor == (effect.cursor else first_address(before, message))
+  }
+
   [command, control, ..] = message else fail :truncated
   var after = copy before
   match command {
@@ -48,44 +56,83 @@ pub fn apply(before: Screen, message: [u8]) -> Screen fails Malformed {
   after
 }
 
+internal spec fn effect_of(before: Screen, message: [u8]) -> Effect? {
+  if message.size < 2 or message[0] is not 0xf1 | 0xf5 | 0x7e { return none }
+  no_effect(before.cells.size, first_address(before, message)).after(message[2..])
+}
+
+// These two say what a message's first order finds.
+internal spec fn first_address(before: Screen, message: [u8]) -> Int {
+  require message.size >= 2
+
+  if message[0] == 0xf1 { before.cursor } else { 0 }
+}
+
+internal spec fn first_cells(before: Screen, message: [u8]) -> [u8] {
+  require message.size >= 2
+
+  before.cells.map(code => {
+    if message[0] != 0xf1 { null } else if message[1] % 2 == 1 { unflagged(code) } else { code }
+  })
+}
+
 internal fn unlocks_keyboard(message: [u8]) -> Bool {
   message.get(1) is some(control) and control & unlock_keyboard_bit != 0
 }
 
 internal simd fn reset_flags(edit cells: [Code]) {
+  claim cells.size == old cells.size
+  claim every at, code in old cells { cells[at] == unflagged(code) }
+
   for edit code in cells { code = unflagged(code) }
 }
 
 // Returns where the cursor ends up.
 simd fn carry_out(message: [u8], edit cells: [Code], start: Address) -> Address fails Malformed {
-  require start < cells.size <= max_cells
+  require start < cells.size <= max_cells, message.size >= 2
+  spec whole = no_effect(cells.size, start).after(message[2..])
   claim if succeeds { result < cells.size }
+  claim succeeds == (whole is not none)
+  claim if succeeds and whole is some(effect) {
+    effect.turns(old cells, cells) and result == (effect.cursor else start)
+  }
 
   var cursor = start, address = start, offset: Size = 2
+  spec var done = no_effect(cells.size, start)
   while offset < message.size {
+    invariant offset <= message.size and done.after(message[offset..]) == whole
+    invariant done.turns(old cells, cells)
+    invariant done.current == address and (done.cursor else start) == cursor
+
     match message[offset] {
       wire.position_order => {
         address = read_address(message, offset + 1, cells.size)
+        spec done = Effect { ..done, current: address }
         offset += 3
       }
       orders.repeat_order => {
         stop = read_address(message, offset + 1, cells.size)
         repeat(edit cells, address, stop, read_character(message, offset + 3))
+        spec done = done.repeating(address, stop, message[offset + 3])
         address = stop
         offset += 4
       }
       orders.field_order => {
         cells[address] = attribute_from_wire(message.get(offset + 1) else fail :truncated)
+        spec done = done.storing(address, [attribute_from_wire(message[offset + 1])])
         address = if address + 1 < cells.size { address + 1 } else { 0 }
         offset += 2
       }
       orders.cursor_order => {
         cursor = address
+        spec done = Effect { ..done, cursor: address }
         offset += 1
       }
       else => {
         cells[address] = read_character(message, offset)
         count = 1 + copy_characters(message[offset + 1..], edit cells[address + 1..])
+        proof text_is_stored(done, address, message[offset..], count)
+        spec done = done.storing(address, message[offset..][..count])
         address = if address + count < cells.size { address + count } else { 0 }
         offset += count
       }
@@ -98,7 +145,11 @@ simd fn carry_out(message: [u8], edit cells: [Code], start: Address) -> Address 
 // Copies up to 32 characters at once, and returns how many. It copies none near the end of either
 // slice.
 inline fn copy_characters(bytes: [u8], edit cells: [Code]) -> Size {
-  claim result <= cells.size
+  claim result <= cells.size, result <= bytes.size
+  claim every at in 0..result { 0x40 <= bytes[at] <= 0xfe }
+  claim every at, code in old cells {
+    cells[at] == if at < result { bytes[at] } else { code }
+  }
 
   if bytes.size < 32 or cells.size < 32 { return 0 }
   count = masks.bitmask_x32(lane => Graphic.of(bytes[lane]) is none).trailing_zeros()

@@ -45,10 +45,17 @@ pub fn printable(bits: Int) -> u8 {
 // read. A larger one gets a plain 14-bit number.
 pub fn encode_address(address: Address, size: CellCount) -> u16 {
   require address < size
-  claim decode_address(result) == address
+  claim address_in(u8(result / 256), u8(result % 256)) == address
 
   if size > 4096 { return u16(address) }
   u16(printable(address / 64)) * 256 + u16(printable(address % 64))
+}
+
+// The address that two bytes stand for.
+pub spec fn address_in(high: u8, low: u8) -> Int {
+  claim 0 <= result < max_cells
+
+  if high < 0x40 { high * 256 + low } else { high % 64 * 64 + low % 64 }
 }
 
 // The top two bits say which form an address has.
@@ -58,6 +65,10 @@ fn decode_address(code: u16) -> Address {
 
 pub fn read_address(bytes: [u8], offset: Size, size: CellCount) -> Address fails Malformed {
   claim if succeeds { result < size and offset + 2 <= bytes.size }
+  claim if offset + 2 <= bytes.size {
+    meant = address_in(bytes[offset], bytes[offset + 1])
+    if meant < size { succeeds and result == meant } else { fails }
+  }
 
   address = decode_address(bytes.be16(offset) else fail :truncated)
   if address >= size { fail :bad_address(offset) }
