@@ -61,12 +61,21 @@ pub type Malformed = wire.Malformed
 // Returns a short message that turns one screen into the other, with its flags and its cursor.
 pub fn update(before: Screen, after: Screen) -> List<u8> {
   require before.size() == after.size(), before.columns == after.columns
+  claim apply(before, result) == after
 
   changes.update(before, after)
 }
 
 // Returns a message that draws the screen, whatever the station showed before.
-pub fn repaint(wanted: Screen) -> List<u8> { changes.repaint(wanted) }
+pub fn repaint(wanted: Screen) -> List<u8> {
+  claim every before: Screen {
+    if before.size() == wanted.size() and before.columns == wanted.columns {
+      apply(before, result) == wanted
+    }
+  }
+
+  changes.repaint(wanted)
+}
 
 // Returns the screen as a message leaves it.
 pub fn apply(before: Screen, message: [u8]) -> Screen fails Malformed {

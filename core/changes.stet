@@ -1,11 +1,14 @@
 // Builds short messages that turn one screen into another. orders.stet describes their format.
 
+part proofs/changes
+
 must not panic
 
 import masks
+import ./effects { Effect, is_text, no_effect, order_size, orders_join, text_is_stored }
 import ./orders
 import ./screen { Code, Screen, attribute_to_wire, is_attribute, is_flagged, null, unflagged }
-import ./wire { Address, CellCount, encode_address, max_cells }
+import ./wire { Address, CellCount, address_in, encode_address, max_cells }
 
 // These are the sizes of two orders, in bytes.
 const position_size = 3
@@ -15,6 +18,12 @@ const blank: [Code; max_cells] = [null; max_cells]
 
 // Returns a message that draws the screen, whatever the station showed before.
 pub fn repaint(wanted: Screen) -> List<u8> {
+  claim every before: Screen {
+    if before.has_shape_of(wanted) { orders.apply(before, result) == wanted }
+  }
+
+  claim orders.unlocks_keyboard(result)
+
   // A plain erase puts a station in its default size, and the other in its alternate size.
   is_default = wanted.columns == 80 and wanted.rows() == 24
   command = if is_default { orders.erase_command } else { orders.erase_alternate_command }
@@ -27,7 +36,8 @@ pub fn repaint(wanted: Screen) -> List<u8> {
 // Returns a message that turns one screen into the other, with its flags and its cursor.
 pub fn update(before: Screen, after: Screen) -> List<u8> {
   require before.size() == after.size(), before.columns == after.columns
-  tested claim orders.apply(before, result) == after
+  claim orders.apply(before, result) == after
+  claim orders.unlocks_keyboard(result)
 
   cursor: Address? = if after.cursor == before.cursor { none } else { after.cursor }
   message = if is_worth_resetting(before.cells, after.cells) {
@@ -82,14 +92,53 @@ simd fn least_repaint_size(cells: [Code]) -> Int {
 internal fn write(known: [Code], wanted: [Code], control: u8, cursor: Address?) -> List<u8> {
   require known.size == wanted.size, 1 <= wanted.size <= max_cells, control < 64
   require if cursor is some(address) { address < wanted.size }
+  claim result.size >= 2 and result[0] == orders.write_command and result[1] % 2 == control % 2
+  claim orders.unlocks_keyboard(result)
+
+  // This holds whatever the station shows, even if that isn't what's known.
+  claim every before: Screen {
+    if before.size() == wanted.size {
+      orders.effect_of(before, result) is some(effect)
+        and draws(effect.stored, known, wanted, wanted.size)
+        and keeps_to_changed_fields(effect.stored, known, wanted)
+        and effect.cursor == cursor
+    }
+  }
 
   var message = header(orders.write_command, control, 256)
   put_changes(edit message, known, wanted, none, cursor)
   message
 }
 
+// Whether the stores put the wanted code in each changed cell before `end`, and no other code
+// anywhere.
+internal spec fn draws(stored: [u8?], known: [Code], wanted: [Code], end: Int) -> Bool {
+  stored.size == known.size == wanted.size and every at in 0..wanted.size {
+    match stored[at] {
+      some(code) => code == wanted[at] and at < end
+      none => known[at] == wanted[at] or at >= end
+    }
+  }
+}
+
+// A cell that hasn't changed is only stored if it's an attribute just before one that has, or is
+// text that follows another store. So a field with no change is left alone.
+internal spec fn keeps_to_changed_fields(stored: [u8?], known: [Code], wanted: [Code]) -> Bool {
+  stored.size == known.size == wanted.size and every at in 0..wanted.size {
+    if stored[at] is not none and known[at] == wanted[at] {
+      if is_attribute(wanted[at]) {
+        at + 1 < wanted.size and known[at + 1] != wanted[at + 1]
+      } else {
+        at > 0 and stored[at - 1] is not none
+      }
+    }
+  }
+}
+
 fn header(command: u8, control: u8, likely_size: Size) -> List<u8> {
   require control < 64
+  claim result.size == 2 and result[0] == command and result[1] % 2 == control % 2
+  claim orders.unlocks_keyboard(result)
 
   var message = List<u8>()
   message.reserve(likely_size)
@@ -108,25 +157,57 @@ simd fn put_changes(
 ) {
   require known.size == wanted.size, 1 <= wanted.size <= max_cells
   require if cursor is some(address) { address < wanted.size }
+  proved require message.size == 2, start is none or start == 0
+  claim message.size >= 2 and message[0] == (old message)[0] and message[1] == (old message)[1]
+  claim written(message, wanted.size, start) is some(effect)
+    and draws(effect.stored, known, wanted, wanted.size)
+    and (start is not none or keeps_to_changed_fields(effect.stored, known, wanted))
+    and effect.cursor == cursor
 
   size: CellCount = wanted.size
   var current: Int? = start, pending_cursor = cursor, at: Size = 0
+  spec var done = no_effect(size, start)
   loop {
+    invariant message.size >= 2
+      and message[0] == (old message)[0]
+      and message[1] == (old message)[1]
+    invariant written(message, size, start) == done and draws(done.stored, known, wanted, at)
+    invariant start is not none or keeps_to_changed_fields(done.stored, known, wanted)
+    invariant match current {
+      some(from) => from == at
+        and done.current == (if at < size { at } else { 0 })
+        and (start is not none or (at > 0 and done.stored[at - 1] is not none))
+      none => done.current is none
+    }
+
+    invariant if pending_cursor is none { done.cursor == cursor } else { pending_cursor == cursor }
+
     at = next_change(known, wanted, at)
     if at == size { break }
 
     // Sending a cell or two again is shorter than going around them.
     if current is some(from) and 0 <= from <= at and is_cheap(wanted[from..at]) {
+      spec earlier = message
       for code in wanted[from..at] { put_cell(edit message, code) }
+      proof cells_are_added(earlier, message, start, done, from, wanted[from..at])
+      spec done = done.storing(from, wanted[from..at])
     } else {
       put_position(edit message, at, size)
+      spec done = Effect { ..done, current: at }
     }
+
+    prove written(message, size, start) == done and done.current == at
+    prove draws(done.stored, known, wanted, at)
+    prove start is not none or keeps_to_changed_fields(done.stored, known, wanted)
 
     if pending_cursor == at {
       message.push(orders.cursor_order)
+      spec done = Effect { ..done, cursor: at }
       pending_cursor = none
     }
 
+    prove written(message, size, start) == done
+    spec earlier = message
     code = wanted[at]
     length = literal_length(known, wanted, at)
     if length > 0 {
@@ -137,14 +218,18 @@ simd fn put_changes(
       }
 
       message.extend(wanted[at..end])
+      proof text_is_added(earlier, message, start, done, at, wanted[at..end])
+      spec done = done.storing(at, wanted[at..end])
       at = end
     } else if repeat_stop(known, wanted, at) is some(stop) {
       message.push(orders.repeat_order)
       message.put_be16(encode_address(stop % size, size))
       message.push(code)
+      spec done = done.repeating(at, stop % size, code)
       at = stop
     } else {
       put_cell(edit message, code)
+      spec done = done.storing(at, [code])
       at += 1
     }
 
@@ -153,6 +238,7 @@ simd fn put_changes(
 
   if pending_cursor is some(address) and address < size {
     if current != address { put_position(edit message, address, size) }
+    prove written(message, size, start) == Effect { ..done, current: address }
     message.push(orders.cursor_order)
   }
 }
@@ -161,6 +247,8 @@ simd fn put_changes(
 inline fn next_change(known: [Code], wanted: [Code], from: Size) -> Size {
   require known.size == wanted.size, from <= wanted.size
   claim from <= result <= wanted.size
+  claim every at in from..result { known[at] == wanted[at] }
+  claim result == wanted.size or known[result] != wanted[result]
 
   var at = from
   while at + 32 <= wanted.size {
@@ -179,6 +267,7 @@ inline fn next_change(known: [Code], wanted: [Code], from: Size) -> Size {
 inline fn literal_length(known: [Code], wanted: [Code], at: Size) -> Size {
   require known.size == wanted.size
   claim result == 0 or at + result <= wanted.size
+  claim every cell in at..at + result { known[cell] != wanted[cell] and is_text(wanted[cell]) }
 
   if at + 32 + repeat_size > wanted.size { return 0 }
   stops = masks.bitmask_x32(lane => {
@@ -200,6 +289,9 @@ inline fn is_cheap(cells: [Code]) -> Bool {
 inline fn repeat_stop(known: [Code], wanted: [Code], at: Size) -> Size? {
   require known.size == wanted.size, at < wanted.size
   claim if result is some(stop) { at < stop <= wanted.size }
+  claim if result is some(stop) {
+    is_text(wanted[at]) and every cell in at..stop { wanted[cell] == wanted[at] }
+  }
 
   if is_attribute(wanted[at]) { return none }
   var stop = at + 1
@@ -211,12 +303,18 @@ inline fn repeat_stop(known: [Code], wanted: [Code], at: Size) -> Size? {
 
 inline fn put_position(edit message: List<u8>, address: Address, size: CellCount) {
   require address < size
+  spec at = old message.size
+  claim message.size == at + 3 and (old message).is_prefix_of(message)
+  claim message[at] == wire.position_order
+    and address_in(message[at + 1], message[at + 2]) == address
 
   message.push(wire.position_order)
   message.put_be16(encode_address(address, size))
 }
 
 inline fn put_cell(edit message: List<u8>, code: Code) {
+  claim message == old message + cell_order(code)
+
   if is_attribute(code) {
     message.extend([orders.field_order, attribute_to_wire(code)])
   } else {

@@ -108,3 +108,16 @@ internal proof fn text_is_stored(effect: Effect, at: Int, orders: [u8], count: I
       == effect.storing(at, orders[..count])
   }
 }
+
+// Orders that follow whole ones carry on from where those stopped.
+internal proof fn orders_join(effect: Effect, first: [u8], second: [u8]) {
+  decreases first.size
+  claim if effect.after(first) is some(middle) {
+    effect.after(first + second) == middle.after(second)
+  }
+
+  if first.size > 0 and first.size >= order_size(first[0]) {
+    size = order_size(first[0])
+    if effect.after_one(first[..size]) is some(next) { orders_join(next, first[size..], second) }
+  }
+}

@@ -105,6 +105,10 @@ pub fn Screen.new(rows: Int = 24, columns: Int = 80) -> Screen fails BadSize {
 pub fn Screen.size(self) -> CellCount { @cells.size }
 pub fn Screen.rows(self) -> Int { @cells.size / @columns }
 
+internal spec fn Screen.has_shape_of(self, other: Screen) -> Bool {
+  @cells.size == other.cells.size and @columns == other.columns
+}
+
 // Rows and columns are counted from 0. Returns none for a place that's off the screen.
 pub fn Screen.address(self, row: Int, column: Int) -> Address? {
   claim if result is some(address) { address < @size() }
