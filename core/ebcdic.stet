@@ -32,6 +32,11 @@ fn inverted() -> [u8; 256] {
 }
 
 // Returns none for a character that the station can't show.
-pub fn encode(character: Char) -> Graphic? { Graphic.of(try codes.get(Int(character))) }
+pub fn encode(character: Char) -> Graphic? {
+  claim (result is not none) == (character is ' '..='~' | '\u{a0}'..='ÿ')
+  claim if result is some(code) { decode(code) == character }
+
+  Graphic.of(try codes.get(Int(character)))
+}
 
 pub fn decode(code: Graphic) -> Char { Char(latin1[code - 0x40]) }

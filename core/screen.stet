@@ -155,10 +155,28 @@ pub fn Screen.clear(edit self) {
   @cursor = 0
 }
 
+// How many steps forward it is from one cell to another.
+internal spec fn distance(from: Int, to: Int, size: Int) -> Int {
+  if from <= to { to - from } else { to - from + size }
+}
+
+// Whether `owner` is the nearest attribute at or before an address, going around the screen.
+internal spec fn owns(cells: [Code], owner: Int, address: Int) -> Bool {
+  0 <= owner < cells.size and is_attribute(cells[owner]) and every other in 0..cells.size {
+    if is_attribute(cells[other]) {
+      distance(owner, address, cells.size) <= distance(other, address, cells.size)
+    }
+  }
+}
+
 // Returns the address of the attribute whose field has this cell, or none if there are no fields.
 pub fn Screen.attribute_address(self, address: Address) -> Address? {
   require address < @size()
   claim if result is some(found) { found < @size() and is_attribute(@cells[found]) }
+  claim match result {
+    some(found) => owns(@cells, found, address)
+    none => every code in @cells { not is_attribute(code) }
+  }
 
   @cells[..address + 1].find_last_where(is_attribute) else @cells.find_last_where(is_attribute)
 }

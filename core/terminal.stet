@@ -5,8 +5,8 @@ must not panic
 
 import ./orders
 import ./replies { Attention }
-import ./screen { BadSize, Screen, is_attribute, is_numeric, is_protected }
-import ./typing { Refusal, edit_field, erase_input, is_typing }
+import ./screen { BadSize, Screen, is_attribute, is_flagged, is_numeric, is_protected, null, owns }
+import ./typing { Refusal, edit_field, erase_input, is_erased, is_in_rest, is_input, is_typing }
 import ./wire { Address, Malformed }
 
 // The keys that don't involve the host.
@@ -23,6 +23,28 @@ pub type Keystroke =
   | right
   | up
   | down
+
+// Whether the key, if it's accepted, counts as a change to the field that has this attribute.
+internal spec fn Keystroke.touches(self, buffer: Screen, owner: Int) -> Bool {
+  match self {
+    :character(_) | :delete | :erase_to_end => owns(buffer.cells, owner, buffer.cursor)
+    :erase_input => owns(buffer.cells, owner, owner)
+      and not is_protected(buffer.cells[owner])
+      and not is_erased(buffer.cells, owner)
+    :toggle_insert | :tab | :back_tab | :home | :left | :right | :up | :down => false
+  }
+}
+
+internal spec fn Keystroke.erases(self, buffer: Screen, address: Int) -> Bool {
+  require 0 <= address < buffer.cells.size
+
+  match self {
+    :erase_to_end =>
+      is_input(buffer.cells, buffer.cursor) and is_in_rest(buffer.cells, buffer.cursor, address)
+    :erase_input => is_input(buffer.cells, address)
+    else => false
+  }
+}
 
 pub type Terminal {
   pub readonly screen: Screen,
@@ -60,6 +82,29 @@ pub fn Terminal.press(edit self, key: Keystroke) fails Refusal {
   claim is_typing(old @screen.cells, @screen.cells)
   claim if old @is_locked { fails }
   claim if fails { identical(self, old self) }
+  claim @screen.columns == old @screen.columns and @is_locked == old @is_locked
+
+  // A key flags the fields that it touches, and changes no cell or flag of any other.
+  claim every owner in 0..@screen.size() {
+    if succeeds and key.touches(old @screen, owner) {
+      is_flagged(@screen.cells[owner])
+    } else {
+      every at in 0..@screen.size() {
+        if owns(old @screen.cells, owner, at) { @screen.cells[at] == (old @screen.cells)[at] }
+      }
+    }
+  }
+
+  claim if succeeds and key is :character(typed) {
+    @screen.cell(old @screen.cursor) == :character(typed)
+  }
+
+  // The two erase keys work wherever they should, and leave only nulls.
+  claim if not old @is_locked {
+    every at in 0..@screen.size() {
+      if key.erases(old @screen, at) { succeeds and @screen.cells[at] == null }
+    }
+  }
 
   if @is_locked { fail :locked }
   cursor = @screen.cursor

@@ -4,7 +4,9 @@
 must not panic
 
 import ./ebcdic
-import ./screen { Code, Screen, flagged, is_attribute, is_flagged, is_numeric, is_protected, null }
+import ./screen {
+  Code, Screen, distance, flagged, is_attribute, is_flagged, is_numeric, is_protected, null, owns,
+}
 import ./wire { Address }
 
 // Why a key did nothing.
@@ -34,6 +36,27 @@ internal fn edit_field(edit buffer: Screen, change: Edit) fails Refusal {
   // Even an erase that finds only nulls is reported to the host.
   claim every at in 0..buffer.size() {
     if succeeds and owns(old buffer.cells, at, buffer.cursor) { is_flagged(buffer.cells[at]) }
+  }
+
+  // Of all the cells and flags, it only changes those from the cursor to the end of its field, and
+  // that field's flag.
+  claim every at in 0..buffer.size() {
+    if not owns(old buffer.cells, at, buffer.cursor)
+        and not is_in_rest(old buffer.cells, buffer.cursor, at) {
+      buffer.cells[at] == (old buffer.cells)[at]
+    }
+  }
+
+  claim if succeeds and change is :overwrite(character) | :insert(character) {
+    buffer.cell(buffer.cursor) == :character(character)
+  }
+
+  claim fails :protected == not is_input(old buffer.cells, buffer.cursor)
+  claim if change is :erase | :delete and is_input(old buffer.cells, buffer.cursor) { succeeds }
+  claim if succeeds and change is :erase {
+    every at in 0..buffer.size() {
+      if is_in_rest(old buffer.cells, buffer.cursor, at) { buffer.cells[at] == null }
+    }
   }
 
   cursor = buffer.cursor
@@ -66,6 +89,12 @@ internal fn edit_field(edit buffer: Screen, change: Edit) fails Refusal {
 
 fn rest_of_field(buffer: Screen, from: Address) -> List<Code> {
   require from < buffer.size()
+  claim result.size <= buffer.size()
+  claim every at in 0..buffer.size() {
+    is_in_rest(buffer.cells, from, at) == (distance(from, at, buffer.size()) < result.size)
+  }
+
+  claim every code in result { not is_attribute(code) }
 
   if buffer.cells[from..].find_where(is_attribute) is some(length) {
     return copy buffer.cells[from..from + length]
@@ -82,10 +111,33 @@ fn typed_code(character: Char, takes_numbers: Bool) -> Code fails Refusal {
 // Erases every input field, and flags each one that had something in it.
 internal fn erase_input(edit buffer: Screen) {
   claim is_typing(old buffer.cells, buffer.cells)
+  claim every at in 0..buffer.size() {
+    if is_input(old buffer.cells, at) { buffer.cells[at] == null }
+  }
+
+  claim every owner in 0..buffer.size() {
+    if is_attribute((old buffer.cells)[owner]) and is_erased(old buffer.cells, owner) {
+      buffer.cells[owner] == (old buffer.cells)[owner]
+    }
+  }
 
   var owner = buffer.attribute_address(0)
   for address in 0..buffer.size() {
     invariant is_typing(old buffer.cells, buffer.cells)
+    invariant every at in 0..address {
+      if is_input(old buffer.cells, at) { buffer.cells[at] == null }
+    }
+
+    invariant every at in address..buffer.size() {
+      if not is_attribute(buffer.cells[at]) { buffer.cells[at] == (old buffer.cells)[at] }
+    }
+
+    invariant every at in 0..buffer.size() {
+      if is_attribute((old buffer.cells)[at]) and is_erased(old buffer.cells, at) {
+        buffer.cells[at] == (old buffer.cells)[at]
+      }
+    }
+
     invariant match owner {
       some(at) => owns(old buffer.cells, at, max(address - 1, 0))
       none => every code in old buffer.cells { not is_attribute(code) }
@@ -107,17 +159,28 @@ internal fn erase_input(edit buffer: Screen) {
 
 // The rules of typing are stated in the definitions below, which share no search with the code.
 
-// How many steps forward it is from one cell to another.
-spec fn distance(from: Int, to: Int, size: Int) -> Int {
-  if from <= to { to - from } else { to - from + size }
+// Whether the operator may change this cell.
+internal spec fn is_input(cells: [Code], address: Int) -> Bool {
+  require 0 <= address < cells.size
+
+  not is_attribute(cells[address]) and every owner in 0..cells.size {
+    if owns(cells, owner, address) { not is_protected(cells[owner]) }
+  }
 }
 
-// Whether `owner` is the nearest attribute at or before an address, going around the screen.
-internal spec fn owns(cells: [Code], owner: Int, address: Int) -> Bool {
-  0 <= owner < cells.size and is_attribute(cells[owner]) and every other in 0..cells.size {
+// Whether a cell is one of those from the cursor to the end of its field.
+internal spec fn is_in_rest(cells: [Code], cursor: Int, address: Int) -> Bool {
+  (cursor <= address or any code in cells { is_attribute(code) }) and every other in 0..cells.size {
     if is_attribute(cells[other]) {
-      distance(owner, address, cells.size) <= distance(other, address, cells.size)
+      distance(cursor, address, cells.size) < distance(cursor, other, cells.size)
     }
+  }
+}
+
+// Whether the field that has this attribute holds only nulls.
+internal spec fn is_erased(cells: [Code], owner: Int) -> Bool {
+  every address in 0..cells.size {
+    if address != owner and owns(cells, owner, address) { cells[address] == null }
   }
 }
 
