@@ -1,13 +1,16 @@
 // Places named fields and labels on a screen, and draws records in them.
 
-part reading
+part layout, reading, proofs/form
 
 must not panic
 
 import ./ebcdic
 import ./fields { Field, Problem, Reason, Record, Value }
 import ./replies { Reply, Returned }
-import ./screen { Attribute, BadSize, Display, Screen, Unprintable, null }
+import ./screen {
+  Attribute, BadSize, Code, Display, Screen, Unprintable, distance, is_attribute, is_flagged,
+  is_protected, null, owns,
+}
 import ./terminal { first_input, starts_input }
 import ./wire { Address, CellCount }
 
@@ -42,6 +45,12 @@ internal data Slot { field: Field, span: Span }
 // The template has the attributes and the labels, and its cursor is in the first input field.
 pub type Form { internal readonly template: Screen, internal readonly slots: Map<Text, Slot> }
   claim every _, slot in @slots { slot.span.is_on(@template) }
+  // Each slot is exactly one field of the screen, and shares no cell with another.
+  claim every _, slot in @slots { slot.is_placed_on(@template) }
+  claim are_disjoint(@slots, @template.size())
+  // The operator can type nowhere else.
+  claim has_no_other_inputs(@slots, @template.cells)
+  claim any code in @template.cells { is_attribute(code) }
 
 internal fn Span.is_on(self, buffer: Screen) -> Bool {
   @start < buffer.size() and @width < buffer.size()
@@ -52,18 +61,45 @@ const filler = Attribute { is_protected: true, is_numeric: true }
 
 pub fn Form.new(named: [Field], labels: [Label] = [], rows: Int = 24, columns: Int = 80) -> Form
     fails BadLayout | BadSize | Unprintable {
+  // The form has the size and the fields that were asked for, and no other fields.
+  claim if succeeds {
+    result.template.size() == rows * columns and result.template.columns == columns
+  }
+
+  claim if succeeds {
+    result.slots.size == named.size
+      and every field in named { result.slots.get(field.name)?.field == field }
+  }
+
   var plan = Plan { buffer: Screen.new(rows, columns) }, slots = Map<Text, Slot>()
-  for field in named {
+  for index, field in named {
+    invariant plan.is_tidy() and plan.holds(slots) and are_disjoint(slots, plan.buffer.size())
+    invariant plan.buffer.size() == rows * columns and plan.buffer.columns == columns
+    invariant slots.size == index
+      and every done in named[..index] { slots.get(done.name)?.field == done }
+
     if slots.has(field.name) { fail BadLayout.duplicate_name(field.name) }
     if field.kind is :number(low, high) and low > high { fail BadLayout.empty_range(field.name) }
+    spec before = plan
     span = plan.place(field.name, field.row, field.column, field.width, attribute_for(field))
+    proof placing_keeps_slots(before, plan, span, attribute_for(field).code(), slots)
+    prove Slot { field, span }.is_placed_on(plan.buffer) and plan.has_taken(span)
     slots[field.name] = Slot { field, span }
+    prove has_no_other_inputs(slots, plan.buffer.cells)
   }
 
   for label in labels {
+    invariant plan.is_tidy() and plan.holds(slots)
+    invariant plan.buffer.size() == rows * columns and plan.buffer.columns == columns
+
     attribute = Attribute { ..filler, display: label.display }
+    spec before = plan
     span = plan.place(label.text, label.row, label.column, label.text.char_count(), attribute)
+    proof placing_keeps_slots(before, plan, span, attribute.code(), slots)
+    prove plan.holds(slots)
+    spec placed = plan
     write_text(edit plan.buffer, span, label.text)
+    proof label_keeps_slots(placed, plan, span, slots)
   }
 
   // With no attribute at all, the operator could type anywhere.
@@ -83,14 +119,32 @@ type Plan { buffer: Screen, names: List<Text> = [], owners: Map<Address, Size> =
 
 fn Plan.place(edit self, name: Str, row: Int, column: Int, width: Int, attribute: Attribute) -> Span
     fails BadLayout {
+  proved require @is_tidy()
   claim @buffer.size() == (old @buffer).size()
   claim if succeeds { result.is_on(@buffer) }
+  claim @buffer.columns == old @buffer.columns
+  claim if succeeds {
+    result.start == row * @buffer.columns + column
+      and result.width == width
+      and not @names.is_empty()
+  }
+
+  claim if succeeds { @adds(old self, result, attribute.code()) }
+  claim if succeeds { @is_tidy() and result.is_blank_field_of(@buffer.cells) }
 
   start = @buffer.address(row, column) else fail :off_screen(name)
   if not (1 <= width < @buffer.size()) { fail :bad_width(name) }
   attribute_at = @buffer.behind(start)
   @names.push(name)
   for step in 0..width + 1 {
+    invariant every at in 0..@buffer.size() {
+      if distance(attribute_at, at, @buffer.size()) < step {
+        @owners.has(at) and not (old @owners).has(at)
+      } else {
+        @owners.has(at) == (old @owners).has(at)
+      }
+    }
+
     if @owners.put(@buffer.ahead(attribute_at, step), @names.size - 1) is some(other) {
       fail :overlap(@names[other], name)
     }
@@ -102,16 +156,24 @@ fn Plan.place(edit self, name: Str, row: Int, column: Int, width: Int, attribute
   // that's placed later, whose own attribute just replaces it.
   end = @buffer.ahead(start, width)
   if not @owners.has(end) { @buffer.cells[end] = filler.code() }
+  proof placing_is_tidy(old self, self, Span { start, width }, attribute.code())
   Span { start, width }
 }
 
 // The text has to fit in the span.
 fn write_text(edit buffer: Screen, span: Span, text: Str) fails Unprintable {
   require span.is_on(buffer)
-  claim buffer.size() == (old buffer).size()
+  proved require utf8_chars(text).size <= span.width
+  claim buffer.size() == (old buffer).size() and buffer.columns == old buffer.columns
+  claim span.has_all_changes(old buffer.cells, buffer.cells)
 
   var address = span.start
+  spec var count = 0
   for character in text.chars {
+    invariant 0 <= count and count + utf8_chars(_rest).size == utf8_chars(text).size
+    invariant address < buffer.size() and distance(span.start, address, buffer.size()) == count
+
+    spec count += 1
     buffer.cells[address] = ebcdic.encode(character) else fail Unprintable { character }
     address = buffer.ahead(address, 1)
   }

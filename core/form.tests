@@ -123,3 +123,34 @@ test "a reply that this form couldn't have caused is refused" {
   expect answered("7d4040 1140c5 f0f0f0f1") fails Mismatch.overfull(5)
   expect answered(each("6c", "6d", "7d4040 c1")) fails Mismatch.no_fields
 }
+
+type Column = Int where 0 <= it < 12
+type Width = Int where 1 <= it <= 4
+
+// The claims would hold of a `Form.new` that refused every layout, and don't cover a label's text.
+test "a layout is accepted just when nothing overlaps" (
+  places: [(Column, Width); 3],
+  field_count: Width,
+) {
+  var named = List<Field>(), labels = List<Label>(), taken = List<Int>()
+  for index, (column, width) in places {
+    taken.append(List.filled_by(width + 1, step => (column + 11 + step) % 12))
+    if index + 1 < field_count {
+      named.push(field("f{index}", column, width))
+    } else {
+      labels.push(Label { row: 0, column, text: "é" + "{index}xy".first_bytes(width - 1) })
+    }
+  }
+
+  if Set.of(taken).size < taken.size {
+    expect line(named, labels) fails BadLayout.overlap(_, _)
+    return
+  }
+
+  shown = line(named, labels).render(Record())
+  for label in labels {
+    for step, character in label.text.char_list() {
+      expect shown.cell((label.column + step) % 12) == :character(character)
+    }
+  }
+}

@@ -1,0 +1,90 @@
+// What claims say about the places of a form's fields. None of this is compiled.
+
+part of form
+
+internal spec fn Span.has(self, address: Int, size: Int) -> Bool {
+  distance(@start, address, size) < @width
+}
+
+internal spec fn Span.attribute_at(self, size: Int) -> Int {
+  if @start == 0 { size - 1 } else { @start - 1 }
+}
+
+// The span's cells and its attribute's.
+internal spec fn Span.takes(self, address: Int, size: Int) -> Bool {
+  address == @attribute_at(size) or @has(address, size)
+}
+
+// The address after the span's last cell.
+internal spec fn Span.end(self, size: Int) -> Int {
+  if @start + @width < size { @start + @width } else { @start + @width - size }
+}
+
+// Whether the span is the whole of one field: an attribute comes before it, another comes after it,
+// and there's none inside.
+internal spec fn Span.is_field_of(self, cells: [Code]) -> Bool {
+  @start < cells.size
+    and @width < cells.size
+    and is_attribute(cells[@attribute_at(cells.size)])
+    and is_attribute(cells[@end(cells.size)])
+    and every at in 0..cells.size {
+      if @has(at, cells.size) { not is_attribute(cells[at]) }
+    }
+}
+
+spec fn Span.is_blank_field_of(self, cells: [Code]) -> Bool {
+  @is_field_of(cells) and every at in 0..cells.size {
+    if @has(at, cells.size) { cells[at] == null }
+  }
+}
+
+// Whether the only changes are to the span's cells, and none of them adds an attribute.
+spec fn Span.has_all_changes(self, before: [Code], after: [Code]) -> Bool {
+  after.size == before.size and every at, code in before {
+    after[at] == code or (@has(at, before.size) and not is_attribute(after[at]))
+  }
+}
+
+// Whether the slot is an empty field of the screen, with the place, the width and the attribute
+// that were asked for.
+spec fn Slot.is_placed_on(self, buffer: Screen) -> Bool {
+  size = buffer.cells.size
+  @span.start == @field.row * buffer.columns + @field.column
+    and @span.width == @field.width
+    and @span.is_blank_field_of(buffer.cells)
+    and buffer.cell(@span.attribute_at(size)) is :attribute(attribute)
+    and attribute.is_protected == @field.is_protected
+    and attribute.is_numeric == (@field.is_protected or @field.kind is :number(_, _))
+    and attribute.display == @field.display
+}
+
+spec fn Span.is_apart_from(self, other: Span, size: Int) -> Bool {
+  every at in 0..size { not (@takes(at, size) and other.takes(at, size)) }
+}
+
+spec fn are_disjoint(slots: Map<Text, Slot>, size: Int) -> Bool {
+  every name, slot in slots {
+    every other_name, other in slots {
+      name == other_name or slot.span.is_apart_from(other.span, size)
+    }
+  }
+}
+
+// No field is flagged, and each that isn't protected is one of the slots.
+spec fn has_no_other_inputs(slots: Map<Text, Slot>, cells: [Code]) -> Bool {
+  every at, code in cells {
+    if is_attribute(code) {
+      not is_flagged(code)
+        and (is_protected(code)
+          or any _, slot in slots { slot.span.attribute_at(cells.size) == at })
+    }
+  }
+}
+
+// A span that's a field has just the cells that its attribute owns.
+internal proof fn field_owns_span(span: Span, cells: [Code]) {
+  require span.is_field_of(cells)
+  claim every at in 0..cells.size {
+    owns(cells, span.attribute_at(cells.size), at) == span.takes(at, cells.size)
+  }
+}

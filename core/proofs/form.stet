@@ -1,0 +1,90 @@
+// Why placing a field or a label spares those that are already there.
+
+part of form
+
+// What follows a free cell is blank, unless it's the attribute of something that has been placed.
+spec fn Plan.is_tidy(self) -> Bool {
+  every at in 0..@buffer.cells.size {
+    if not @owners.has(@buffer.behind(at)) {
+      if @owners.has(at) { is_attribute(@buffer.cells[at]) } else { @buffer.cells[at] == null }
+    }
+  }
+}
+
+spec fn Plan.has_taken(self, span: Span) -> Bool {
+  every at in 0..@buffer.cells.size {
+    if span.takes(at, @buffer.cells.size) { @owners.has(at) }
+  }
+}
+
+spec fn Plan.holds(self, slots: Map<Text, Slot>) -> Bool {
+  has_no_other_inputs(slots, @buffer.cells)
+    and (every _, slot in slots { slot.is_placed_on(@buffer) and @has_taken(slot.span) })
+    and if @names.is_empty() {
+      slots.is_empty()
+    } else {
+      any code in @buffer.cells { is_attribute(code) }
+    }
+}
+
+// Whether this is an earlier plan with one more span, in cells that were free.
+spec fn Plan.adds(self, before: Plan, span: Span, attribute: Code) -> Bool {
+  size = @buffer.cells.size
+  @buffer.has_shape_of(before.buffer)
+    and span.is_on(@buffer)
+    and is_attribute(attribute)
+    and every at in 0..size {
+      code = if at == span.attribute_at(size) {
+        attribute
+      } else if at == span.end(size) and not @owners.has(at) {
+        filler.code()
+      } else {
+        before.buffer.cells[at]
+      }
+
+      @buffer.cells[at] == code
+        and if span.takes(at, size) {
+          @owners.has(at) and not before.owners.has(at)
+        } else {
+          @owners.has(at) == before.owners.has(at)
+        }
+    }
+}
+
+proof fn placing_is_tidy(before: Plan, after: Plan, span: Span, attribute: Code) {
+  require before.is_tidy(), after.adds(before, span, attribute)
+  claim after.is_tidy() and span.is_blank_field_of(after.buffer.cells)
+
+  size = after.buffer.cells.size
+  prove every at in 0..size {
+    if span.has(at, size) or at == span.end(size) {
+      span.takes(after.buffer.behind(at), size) and not before.owners.has(before.buffer.behind(at))
+    }
+  }
+}
+
+proof fn placing_keeps_slots(
+  before: Plan,
+  after: Plan,
+  span: Span,
+  attribute: Code,
+  slots: Map<Text, Slot>,
+) {
+  require after.adds(before, span, attribute), before.holds(slots)
+  claim every _, slot in slots {
+    slot.is_placed_on(after.buffer) and after.has_taken(slot.span)
+  }
+
+  claim every _, slot in slots { span.is_apart_from(slot.span, after.buffer.size()) }
+}
+
+proof fn label_keeps_slots(before: Plan, after: Plan, span: Span, slots: Map<Text, Slot>) {
+  require before.is_tidy(), before.holds(slots), before.has_taken(span)
+  require span.is_blank_field_of(before.buffer.cells)
+  require every _, slot in slots { span.is_apart_from(slot.span, before.buffer.size()) }
+  require after.buffer.has_shape_of(before.buffer),
+    identical(after.owners, before.owners),
+    after.names == before.names
+  require span.has_all_changes(before.buffer.cells, after.buffer.cells)
+  claim after.is_tidy() and after.holds(slots)
+}
