@@ -31,10 +31,14 @@ fn inverted() -> [u8; 256] {
   inverse
 }
 
+// The code for a Unicode code point, or 0 if it has none.
+pub spec fn code_of(point: Int) -> u8 { codes.get(point) else 0 }
+
 // Returns none for a character that the station can't show.
 pub fn encode(character: Char) -> Graphic? {
   claim (result is not none) == (character is ' '..='~' | '\u{a0}'..='ÿ')
   claim if result is some(code) { decode(code) == character }
+  claim (result else 0) == code_of(Int(character))
 
   Graphic.of(try codes.get(Int(character)))
 }

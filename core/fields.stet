@@ -34,6 +34,15 @@ Value is Shown {
   }
 }
 
+// The characters that show a value, as code points.
+internal spec fn Value.spelling(self) -> [Int] {
+  match self {
+    :empty => []
+    :text(text) => utf8_chars(text)
+    :number(number) => utf8_chars(signed_decimal(number))
+  }
+}
+
 // Values by the names of their fields. A field that's left out is empty.
 pub type Record = Map<Text, Value>
 
@@ -67,6 +76,8 @@ Problem is Shown {
 
 // Returns why a value can't be shown in the field, if it can't.
 internal fn Field.misfit(self, value: Value) -> Reason? {
+  claim (result is none) == @fits(value)
+
   match value {
     :empty => none
     :text(text) => {
@@ -85,9 +96,16 @@ internal fn Field.misfit(self, value: Value) -> Reason? {
   }
 }
 
+internal spec fn Field.fits(self, value: Value) -> Bool {
+  value is :empty
+    or ((value is :text(_)) == (@kind is :text)
+      and value.spelling().size <= @width
+      and every point in value.spelling() { ebcdic.code_of(point) != 0 })
+}
+
 // Returns why a value can't be accepted for the field, if it can't.
 internal fn Field.fault(self, value: Value) -> Reason? {
-  claim if result is none { @allows(value) }
+  claim (result is none) == (@fits(value) and @allows(value))
 
   if @misfit(value) is some(reason) { return reason }
   is_blank = value is :empty or (value is :text(text) and text.is_blank())

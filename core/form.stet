@@ -165,12 +165,17 @@ fn write_text(edit buffer: Screen, span: Span, text: Str) fails Unprintable {
   require span.is_on(buffer)
   proved require utf8_chars(text).size <= span.width
   claim buffer.size() == (old buffer).size() and buffer.columns == old buffer.columns
-  claim span.has_all_changes(old buffer.cells, buffer.cells)
+  claim span.has_all_changes(old buffer.cells, buffer.cells) and buffer.cursor == old buffer.cursor
+  claim succeeds == every point in utf8_chars(text) { ebcdic.code_of(point) != 0 }
+  claim if succeeds and span.shows(old buffer.cells, []) {
+    span.shows(buffer.cells, utf8_chars(text))
+  }
 
   var address = span.start
   spec var count = 0
   for character in text.chars {
-    invariant 0 <= count and count + utf8_chars(_rest).size == utf8_chars(text).size
+    invariant 0 <= count <= utf8_chars(text).size and utf8_chars(_rest) == utf8_chars(text)[count..]
+
     invariant address < buffer.size() and distance(span.start, address, buffer.size()) == count
 
     spec count += 1
@@ -190,9 +195,28 @@ pub fn Form.address_of(self, name: Str) -> Address? {
 // input field may show one that's missing or out of range, since the operator can put that right.
 pub fn Form.render(self, record: Record) -> Screen fails Problem {
   claim if succeeds { result.size() == @template.size() }
+  claim succeeds == @can_show(record)
+  claim if succeeds {
+    @shows(result.cells, record)
+      and result.columns == @template.columns
+      and result.cursor == @template.cursor
+  }
 
   var buffer = copy @template
   for name, value in record {
+    invariant buffer.has_shape_of(@template) and buffer.cursor == @template.cursor
+    invariant @has_frame(buffer.cells)
+    invariant every done, given in record {
+      _rest.has(done) or (@slots.get(done) is some(its) and its.field.fits(given))
+    }
+
+    invariant every other, its in @slots {
+      its.span.shows(
+        buffer.cells,
+        (if _rest.has(other) { Value.empty } else { record.get(other) else :empty }).spelling(),
+      )
+    }
+
     slot = @slots.get(name) else fail Problem { field: name, reason: :unknown_field }
     if slot.field.misfit(value) is some(reason) { fail Problem { field: name, reason } }
     text = match value {
@@ -201,9 +225,14 @@ pub fn Form.render(self, record: Record) -> Screen fails Problem {
       :number(number) => "{number}"
     }
 
+    prove utf8_chars(text) == value.spelling()
+    spec before = buffer.cells
     write_text(edit buffer, slot.span, text) catch _ {
       fail Problem { field: name, reason: :unprintable }
     }
+
+    prove slot.span.shows(buffer.cells, value.spelling())
+    proof writing_spares_others(self, name, before, buffer.cells)
   }
 
   for name, slot in @slots {

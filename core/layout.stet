@@ -81,6 +81,39 @@ spec fn has_no_other_inputs(slots: Map<Text, Slot>, cells: [Code]) -> Bool {
   }
 }
 
+// Whether the span holds these characters, from the left, and then nulls.
+internal spec fn Span.shows(self, cells: [Code], characters: [Int]) -> Bool {
+  characters.size <= @width and every at in 0..cells.size {
+    step = distance(@start, at, cells.size)
+    if step < @width {
+      cells[at] == if 0 <= step < characters.size { ebcdic.code_of(characters[step]) } else { null }
+    }
+  }
+}
+
+// Whether each field shows its own value, and every other cell is the template's.
+internal spec fn Form.shows(self, cells: [Code], record: Record) -> Bool {
+  @has_frame(cells) and every name, slot in @slots {
+    slot.span.shows(cells, (record.get(name) else :empty).spelling())
+  }
+}
+
+// Whether the cells only differ from the template's in the text of its slots.
+internal spec fn Form.has_frame(self, cells: [Code]) -> Bool {
+  cells.size == @template.cells.size and every at, code in @template.cells {
+    cells[at] == code
+      or (not is_attribute(cells[at]) and any _, slot in @slots { slot.span.has(at, cells.size) })
+  }
+}
+
+// Each value has a field that it fits, and each protected field's passes its checks.
+internal spec fn Form.can_show(self, record: Record) -> Bool {
+  (every name, value in record { @slots.get(name) is some(slot) and slot.field.fits(value) })
+    and every name, slot in @slots {
+      if slot.field.is_protected { slot.field.allows(record.get(name) else :empty) }
+    }
+}
+
 // A span that's a field has just the cells that its attribute owns.
 internal proof fn field_owns_span(span: Span, cells: [Code]) {
   require span.is_field_of(cells)

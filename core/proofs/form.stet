@@ -88,3 +88,14 @@ proof fn label_keeps_slots(before: Plan, after: Plan, span: Span, slots: Map<Tex
   require span.has_all_changes(before.buffer.cells, after.buffer.cells)
   claim after.is_tidy() and after.holds(slots)
 }
+
+proof fn writing_spares_others(form: Form, name: Text, before: [Code], after: [Code]) {
+  require form.has_frame(before)
+  require form.slots.get(name) is some(slot) and slot.span.has_all_changes(before, after)
+  claim form.has_frame(after)
+  claim every other_name, other in form.slots {
+    every at in 0..before.size {
+      if other_name != name and other.span.has(at, before.size) { after[at] == before[at] }
+    }
+  }
+}
