@@ -106,6 +106,13 @@ internal spec fn Form.has_frame(self, cells: [Code]) -> Bool {
   }
 }
 
+// Whether the cell is one of an input field's, or its attribute.
+internal spec fn Form.is_for_input(self, address: Int) -> Bool {
+  any _, slot in @slots {
+    not slot.field.is_protected and slot.span.takes(address, @template.cells.size)
+  }
+}
+
 // Each value has a field that it fits, and each protected field's passes its checks.
 internal spec fn Form.can_show(self, record: Record) -> Bool {
   (every name, value in record { @slots.get(name) is some(slot) and slot.field.fits(value) })

@@ -4,14 +4,18 @@
 // The host never learns exactly what's in a field that was typed in, since a reply leaves out its
 // nulls. So such a field is either rewritten whole, or left alone.
 
+part proofs/session
+
 must not panic
 
-import ./changes
+import ./changes { draws, keeps_to_changed_fields }
+import ./effects { Effect }
 import ./fields { Problem, Record }
-import ./form { Form, Mismatch, Rejected, Span }
+import ./form { Form, Mismatch, Rejected, Span, field_owns_span }
 import ./orders
 import ./replies { Attention, Reply }
-import ./screen { Code, Screen }
+import ./screen { Code, Screen, is_attribute, is_flagged, owns, unflagged }
+import ./typing { is_typing }
 import ./wire { Address, Malformed }
 
 // This stands for a cell that may hold anything. It's an attribute's code, so it differs from
@@ -41,6 +45,28 @@ pub type Session {
   typed: Set<Address>? = none,
 }
   claim if @shown is some(buffer) { buffer.size() == @form.template.size() }
+  claim if @shown is some(buffer) {
+    @form.can_show(@record)
+      and @form.shows(buffer.cells, @record)
+      and buffer.columns == @form.template.columns
+  }
+
+// Whether the session is right about what a station with this screen shows. That's what it last
+// sent, apart from typing, which it may know to be in just some of the fields.
+internal spec fn Session.matches(self, station: Screen) -> Bool {
+  station.has_shape_of(@form.template)
+    and if @shown is some(buffer) {
+      is_typing(buffer.cells, station.cells) and every _, slot in @form.slots {
+        if is_flagged(station.cells[slot.span.attribute_at(station.cells.size)]) {
+          @may_be_typed(slot.span)
+        }
+      }
+    }
+}
+
+spec fn Session.may_be_typed(self, span: Span) -> Bool {
+  if @typed is some(addresses) { addresses.has(span.start) }
+}
 
 pub fn Session.new(take form: Form) -> Session { Session { form } }
 
@@ -48,15 +74,36 @@ pub fn Session.new(take form: Form) -> Session { Session { form } }
 // typed. The cursor goes to the field that's named by `focus`, or else to the first input field.
 pub fn Session.show(edit self, take record: Record, focus: Str? = none) -> List<u8> fails Problem {
   claim if fails { identical(self, old self) }
+  claim succeeds == (@form.can_show(old record) and @can_focus(focus))
+  claim identical(@form, old @form)
+  claim if succeeds {
+    identical(@record, old record)
+      and @shown is not none
+      and @typed is none
+      and orders.unlocks_keyboard(result)
+  }
+
+  // Whatever was typed, the station then shows just the record, with no field flagged.
+  claim every station: Screen {
+    if succeeds and (old self).matches(station) {
+      orders.apply(station, result) returns after
+        and @shown == after
+        and after.cursor == (@focused(focus) else @form.template.cursor)
+    }
+  }
 
   var wanted = @form.render(record)
   if focus is some(name) { wanted.cursor = @cursor_for(name) }
   message = if @shown is some(buffer) {
     known = @known_cells(buffer)
-    changes.or_repaint(
-      changes.write(known, wanted.cells, orders.reset_flags_bit, wanted.cursor),
-      wanted,
-    )
+    edits = changes.write(known, wanted.cells, orders.reset_flags_bit, wanted.cursor)
+    prove every station: Screen {
+      if @matches(station) { orders.apply(station, edits) == wanted }
+    } by {
+      known_cells_are_right(self, station, known, wanted.cells)
+    }
+
+    changes.or_repaint(edits, wanted)
   } else {
     changes.repaint(wanted)
   }
@@ -70,9 +117,15 @@ pub fn Session.show(edit self, take record: Record, focus: Str? = none) -> List<
 fn Session.known_cells(self, buffer: Screen) -> List<Code> {
   require buffer.size() == @form.template.size()
   claim result.size == buffer.size()
+  claim @forgets_typing(buffer.cells, result)
 
   var known = copy buffer.cells
   for _, slot in @form.slots {
+    invariant every at, code in known {
+      code == buffer.cells[at]
+        or (code == unknown and any _, its in @form.slots { its.span.has(at, known.size) })
+    }
+
     if slot.field.is_protected { continue }
     if @typed is some(addresses) and not addresses.has(slot.span.start) { continue }
     end = slot.span.start + slot.span.width
@@ -83,14 +136,83 @@ fn Session.known_cells(self, buffer: Screen) -> List<Code> {
   known
 }
 
+spec fn Session.forgets_typing(self, shown: [Code], known: [Code]) -> Bool {
+  known.size == shown.size
+    and (every at, code in known {
+      code == shown[at]
+        or (code == unknown and any _, slot in @form.slots { slot.span.has(at, known.size) })
+    })
+    and every _, slot in @form.slots {
+      if not slot.field.is_protected and @may_be_typed(slot.span) {
+        every at, code in known {
+          if slot.span.has(at, known.size) { code == unknown }
+        }
+      }
+    }
+}
+
 // Returns a message that changes some protected fields, such as a status line, and unlocks the
 // keyboard. What the operator typed stays, and so do its flags, so it's all in the next reply. The
 // cursor only moves if there's a `focus`.
 pub fn Session.refresh(edit self, outputs: Record, focus: Str? = none) -> List<u8> fails Problem {
   claim if fails { identical(self, old self) }
+  claim identical(@form, old @form)
+  claim if succeeds {
+    @shown is not none and @typed is none and orders.unlocks_keyboard(result)
+  }
+
+  claim if succeeds {
+    every name: Text {
+      @record.get(name) == (outputs.get(name) else (old @record).get(name))
+    }
+  }
+
+  claim if succeeds {
+    every name, slot in @form.slots { slot.field.is_protected or not outputs.has(name) }
+  }
+
+  claim if old @shown is not none and @can_focus(focus) {
+    succeeds == every name, value in outputs {
+      @form.slots.get(name) is some(slot)
+        and slot.field.is_protected
+        and slot.field.fits(value)
+        and slot.field.allows(value)
+    }
+  }
+
+  // The input fields keep their cells and their flags, and the rest of the screen shows the record.
+  claim every station: Screen {
+    if succeeds and (old self).matches(station) and old @shown is not none {
+      orders.apply(station, result) returns after
+        and @shown is some(drawn)
+        and is_overlay(@form, after.cells, station.cells, drawn.cells)
+        and after.cursor == (@focused(focus) else station.cursor)
+        and @matches(after)
+    }
+  }
+
+  // After Clear or a reply that was refused, it repaints.
+  claim every station: Screen {
+    if succeeds and (old self).matches(station) and old @shown is none {
+      orders.apply(station, result) returns after and @shown == after
+    }
+  }
 
   var record = copy @record
   for name, value in outputs {
+    invariant every other: Text {
+      record.get(other)
+        == if outputs.has(other) and not _rest.has(other) {
+          outputs.get(other)
+        } else {
+          @record.get(other)
+        }
+    }
+
+    invariant every other, slot in @form.slots {
+      slot.field.is_protected or not outputs.has(other) or _rest.has(other)
+    }
+
     if @form.slots.get(name) is some(slot) and not slot.field.is_protected {
       fail Problem { field: name, reason: :not_protected }
     }
@@ -104,11 +226,38 @@ pub fn Session.refresh(edit self, outputs: Record, focus: Str? = none) -> List<u
 
   // A write only stores cells of fields that have a change, so it can't reach an input field.
   message = changes.write(buffer.cells, wanted.cells, 0, cursor)
+  proof inputs_are_unchanged(@form, buffer.cells, @record, wanted.cells, record)
+  prove every station: Screen {
+    if @matches(station) {
+      orders.apply(station, message) returns after
+        and is_overlay(@form, after.cells, station.cells, wanted.cells)
+        and is_typing(wanted.cells, after.cells)
+    }
+  } by {
+    if orders.effect_of(station, message) is some(effect)
+        and orders.apply(station, message) returns after {
+      refresh_is_overlay(@form, buffer.cells, wanted.cells, station.cells, effect, after.cells)
+    }
+  }
+
   @record = record
   @shown = wanted
   @typed = none
   message
 }
+
+// Whether the cells that input fields take are those of one array, and the rest are the other's.
+spec fn is_overlay(form: Form, cells: [Code], inputs: [Code], rest: [Code]) -> Bool {
+  cells.size == inputs.size == rest.size and every at, code in cells {
+    code == if form.is_for_input(at) { inputs[at] } else { rest[at] }
+  }
+}
+
+spec fn Session.can_focus(self, focus: Str?) -> Bool {
+  if focus is some(name) { @form.slots.has(name) }
+}
+
+spec fn Session.focused(self, focus: Str?) -> Address? { @form.slots.get(try focus)?.span.start }
 
 fn Session.cursor_for(self, name: Str) -> Address fails Problem {
   claim if succeeds { result < @form.template.size() }
