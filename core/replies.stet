@@ -2,12 +2,16 @@
 // cursor's address, and then for each modified field a position order and its characters. Nulls are
 // left out, so an erased field is a position with nothing after it.
 
+part reports, proofs/replies
+
 must not panic
 
 import masks
 import ./ebcdic { Graphic }
 import ./screen { Code, Screen, is_attribute, is_flagged, null }
-import ./wire { Address, CellCount, Malformed, encode_address, position_order, read_address }
+import ./wire {
+  Address, CellCount, Malformed, address_in, encode_address, position_order, read_address,
+}
 
 pub type FunctionNumber = Int where 1 <= it <= 24
 pub type AttentionNumber = Int where 1 <= it <= 3
@@ -27,6 +31,8 @@ const pf_codes: [u8; 24] = [
 pub fn Attention.sends_fields(self) -> Bool { self is :enter | :pf(_) }
 
 fn Attention.code(self) -> u8 {
+  claim attention_of(result) == self
+
   match self {
     :enter => enter_code
     :pf(number) => pf_codes[number - 1]
@@ -43,6 +49,10 @@ fn attention_of(code: u8) -> Attention? {
 }
 
 internal simd fn build(buffer: Screen, key: Attention) -> List<u8> {
+  claim Reply.parse(result, buffer.size()) returns reply
+    and reply.key == key
+    and if key.sends_fields() { reply.reports(buffer) }
+
   var bytes: List<u8> = [key.code()]
   if not key.sends_fields() { return bytes }
   size = buffer.size()
@@ -52,17 +62,31 @@ internal simd fn build(buffer: Screen, key: Attention) -> List<u8> {
   first = next_where(cells, 0, is_attribute)
   if first == size { put_characters(edit bytes, cells) }
 
+  spec head = bytes
+  prove every at in 3..head.size { head[at] != position_order }
+  spec var body: [u8] = []
   var end = first
   loop {
+    invariant fields_in(body, size) == modified_fields(cells, end)
+
     owner = next_where(cells, end, code => is_attribute(code) & is_flagged(code))
+    proof unflagged_are_skipped(cells, end, owner)
     if owner == size { break }
+    spec start = bytes.size
     end = next_where(cells, owner + 1, is_attribute)
     bytes.push(position_order)
     bytes.put_be16(encode_address(buffer.ahead(owner, 1), size))
     put_characters(edit bytes, cells[owner + 1..end])
     if end == size { put_characters(edit bytes, cells[..first]) }
+
+    proof text_is_in_pieces(cells, first, owner, end)
+    prove bytes[start..][3..] == text_after(cells, owner)
+    proof unflagged_are_skipped(cells, owner + 1, end)
+    proof field_is_added(body, bytes[start..], size)
+    spec body = body + bytes[start..]
   }
 
+  prove 3 + text_size(bytes[3..]) == head.size and bytes[head.size..] == body
   bytes
 }
 
@@ -70,6 +94,8 @@ internal simd fn build(buffer: Screen, key: Attention) -> List<u8> {
 inline fn next_where(cells: [Code], from: Size, matches: fn(Code) -> Bool) -> Size {
   require from <= cells.size
   claim from <= result <= cells.size
+  claim every at in from..result { not matches(cells[at]) }
+  claim result == cells.size or matches(cells[result])
 
   var at = from
   while at + 32 <= cells.size {
@@ -82,6 +108,8 @@ inline fn next_where(cells: [Code], from: Size, matches: fn(Code) -> Bool) -> Si
 }
 
 fn put_characters(edit bytes: List<u8>, cells: [Code]) {
+  claim bytes == old bytes + cells.filter(code => code != null)
+
   for code in cells {
     if code != null { bytes.push(code) }
   }
@@ -114,6 +142,20 @@ pub fn Reply.parse(bytes: [u8], size: CellCount) -> Reply fails Malformed {
   claim terminates
   claim if succeeds { result.fields.all(field => field.address < size) }
 
+  // It accepts just the replies that are whole, and loses none of their fields.
+  claim succeeds
+    == (bytes.size >= 1
+      and attention_of(bytes[0]) is some(key)
+      and if key.sends_fields() { fields_of(bytes, size) is not none } else { bytes.size == 1 })
+
+  claim if succeeds and result.key.sends_fields() {
+    as_sent(result.fields) == fields_of(bytes, size)
+      and result.cursor == address_in(bytes[1], bytes[2])
+      and result.loose_codes == bytes[3..3 + text_size(bytes[3..])]
+  }
+
+  claim if succeeds { result.key == attention_of(bytes[0]) }
+
   key = attention_of(bytes.first() else fail :truncated) else fail :unknown_code(0)
   if not key.sends_fields() {
     if bytes.size > 1 { fail :unknown_code(1) }
@@ -124,6 +166,12 @@ pub fn Reply.parse(bytes: [u8], size: CellCount) -> Reply fails Malformed {
   var offset = 3 + bytes[3..].find_or_end(position_order), fields = List<Returned>()
   loose_codes = bytes[3..offset]
   while offset < bytes.size {
+    invariant offset == bytes.size or (offset < bytes.size and bytes[offset] == position_order)
+    invariant fields_of(bytes, size) == match fields_in(bytes[offset..], size) {
+      some(rest) => some(as_sent(fields) + rest)
+      none => none
+    }
+
     address = read_address(bytes, offset + 1, size)
     start = offset + 3
     offset = start + bytes[start..].find_or_end(position_order)
