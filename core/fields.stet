@@ -127,9 +127,26 @@ internal spec fn Field.allows(self, value: Value) -> Bool {
   }
 }
 
+const spaces = ascii_set(" \t\n\r\u{c}")
+
+// Whether this is the value that the operator meant by some text.
+internal spec fn Field.is_meant(self, typed: [u8], value: Value) -> Bool {
+  is_blank = every point in utf8_chars(typed) { is_blank_char(point) }
+  match value {
+    :empty => is_blank
+    :text(text) => not is_blank and @kind is :text and text.bytes == typed.trim_end_chars(spaces)
+    :number(number) =>
+      not is_blank and @kind is :number(_, _) and parsed_int(typed.trim_chars(spaces)) == number
+  }
+}
+
 // Operators often erase by typing spaces, so those at the end don't count.
 internal fn Field.parse(self, typed: Str) -> Value fails Reason {
   claim if typed.is_empty() { succeeds and result is :empty }
+  claim if succeeds { @is_meant(typed, result) }
+  claim every value: Value {
+    if @is_meant(typed, value) { succeeds and result == value }
+  }
 
   if typed.is_blank() { return :empty }
   :number(low, high) = @kind else return :text(typed.trim_end())

@@ -32,13 +32,13 @@ Mismatch is Shown {
 // Returns the record that was shown, with the operator's changes. It has a value for every field.
 pub fn Form.read(self, earlier: Record, reply: Reply) -> Record
     fails Rejected | Mismatch | Problem {
-  claim if succeeds {
-    every name, slot in @slots {
-      result.get(name) is some(value)
-        and slot.field.allows(value)
-        and follows_reply(slot, earlier.get(name) else :empty, value, reply.fields)
-    }
-  }
+  claim if succeeds { @is_answer(earlier, reply.fields, result) }
+
+  // It only refuses a reply that no station showing the form could send, and only rejects one for
+  // the fields that are wrong.
+  claim fails Problem(_) == any name, _ in earlier { not @slots.has(name) }
+  claim if not fails Problem(_) { fails Mismatch(_) == not @could_send(reply) }
+  claim if fails Rejected(rejected) { @are_faults(earlier, reply.fields, rejected.problems) }
 
   for name, _ in earlier {
     if not @slots.has(name) { fail Problem { field: name, reason: :unknown_field } }
@@ -51,8 +51,19 @@ pub fn Form.read(self, earlier: Record, reply: Reply) -> Record
     invariant every done_name, done in @slots {
       if problems.is_empty() and not _rest.has(done_name) {
         record.get(done_name) is some(kept)
-          and done.field.allows(kept)
-          and follows_reply(done, earlier.get(done_name) else :empty, kept, reply.fields)
+          and done.accepts(earlier.get(done_name) else :empty, reply.fields, kept)
+      }
+    }
+
+    invariant every kept_name, _ in record { @slots.has(kept_name) }
+    invariant every done_name, done in @slots {
+      _rest.has(done_name) or done.has_room_for(reply.fields)
+    }
+
+    invariant every problem in problems { @is_faulty(earlier, reply.fields, problem.field) }
+    invariant every done_name, _ in @slots {
+      if not _rest.has(done_name) and @is_faulty(earlier, reply.fields, done_name) {
+        any problem in problems { problem.field == done_name }
       }
     }
 
@@ -73,20 +84,84 @@ pub fn Form.read(self, earlier: Record, reply: Reply) -> Record
   record
 }
 
+// Whether the record has the right value for each field, and nothing else.
+internal spec fn Form.is_answer(
+  self,
+  earlier: Record,
+  returned: [Returned],
+  record: Record,
+) -> Bool {
+  (every name, _ in record { @slots.has(name) }) and every name, slot in @slots {
+    record.get(name) is some(value) and slot.accepts(earlier.get(name) else :empty, returned, value)
+  }
+}
+
+// Whether the problems name all of the fields that have no acceptable value, and no others.
+internal spec fn Form.are_faults(
+  self,
+  earlier: Record,
+  returned: [Returned],
+  problems: [Problem],
+) -> Bool {
+  problems.size > 0
+    and (every problem in problems { @is_faulty(earlier, returned, problem.field) })
+    and every name, _ in @slots {
+      if @is_faulty(earlier, returned, name) {
+        any problem in problems { problem.field == name }
+      }
+    }
+}
+
+internal spec fn Form.is_faulty(self, earlier: Record, returned: [Returned], name: Text) -> Bool {
+  @slots.get(name) is some(slot) and every value: Value {
+    not slot.accepts(earlier.get(name) else :empty, returned, value)
+  }
+}
+
+internal spec fn Slot.accepts(self, before: Value, returned: [Returned], after: Value) -> Bool {
+  @field.fits(after) and @field.allows(after) and follows_reply(self, before, after, returned)
+}
+
 // An erased field is empty, and one that's protected or wasn't sent back keeps its value.
 spec fn follows_reply(slot: Slot, before: Value, after: Value, returned: [Returned]) -> Bool {
   if slot.field.is_protected or every sent in returned { sent.address != slot.span.start } {
     after == before
   } else {
     every sent in returned {
-      if sent.address == slot.span.start and sent.codes.is_empty() { after is :empty }
+      if sent.address == slot.span.start {
+        (if sent.codes.is_empty() { after is :empty }) and slot.reads_as(sent.codes, after)
+      }
     }
+  }
+}
+
+internal spec fn Slot.reads_as(self, codes: [u8], value: Value) -> Bool {
+  are_graphics(codes) and @field.is_meant(decoded(codes), value)
+}
+
+// Whether the reply has only input fields, has none twice, and has no more than they can hold.
+internal spec fn Form.could_send(self, reply: Reply) -> Bool {
+  @has_inputs_for(reply) and every _, slot in @slots { slot.has_room_for(reply.fields) }
+}
+
+spec fn Form.has_inputs_for(self, reply: Reply) -> Bool {
+  reply.key.sends_fields() and reply.loose_codes.is_empty() and every index, sent in reply.fields {
+    (any _, slot in @slots {
+      not slot.field.is_protected and slot.span.start == sent.address
+    }) and every other in 0..index { reply.fields[other].address != sent.address }
+  }
+}
+
+spec fn Slot.has_room_for(self, returned: [Returned]) -> Bool {
+  @field.is_protected or every sent in returned {
+    if sent.address == @span.start { sent.codes.size <= @span.width }
   }
 }
 
 // Returns where each field's address is in the reply. A station isn't trusted, since one that was
 // tampered with can send any field it likes.
 fn Form.positions_in(self, reply: Reply) -> Map<Address, Size> fails Mismatch {
+  claim succeeds == @has_inputs_for(reply)
   claim if succeeds {
     every index, sent in reply.fields { result.get(sent.address) == index }
   }
@@ -103,6 +178,12 @@ fn Form.positions_in(self, reply: Reply) -> Map<Address, Size> fails Mismatch {
   var positions = Map<Address, Size>()
   positions.reserve(reply.fields.size)
   for index, sent in reply.fields {
+    invariant every address, earlier in positions {
+      earlier < index and reply.fields[earlier].address == address
+    }
+
+    invariant every earlier in 0..index { positions.get(reply.fields[earlier].address) == earlier }
+
     if sent.address >= @template.size() or not starts_input(@template, sent.address) {
       fail :not_an_input(sent.address)
     }
@@ -115,6 +196,11 @@ fn Form.positions_in(self, reply: Reply) -> Map<Address, Size> fails Mismatch {
 
 fn typed_value(slot: Slot, sent: Returned) -> Value fails Reason | Mismatch {
   claim if sent.codes.is_empty() { succeeds and result is :empty }
+  claim fails Mismatch(_) == (sent.codes.size > slot.span.width)
+  claim if succeeds { slot.reads_as(sent.codes, result) }
+  claim every value: Value {
+    if slot.reads_as(sent.codes, value) { fails Mismatch(_) or (succeeds and result == value) }
+  }
 
   if sent.codes.size > slot.span.width { fail Mismatch.overfull(sent.address) }
   slot.field.parse(sent.text() else fail Reason.unprintable)

@@ -63,7 +63,6 @@ internal simd fn build(buffer: Screen, key: Attention) -> List<u8> {
   if first == size { put_characters(edit bytes, cells) }
 
   spec head = bytes
-  prove every at in 3..head.size { head[at] != position_order }
   spec var body: [u8] = []
   var end = first
   loop {
@@ -120,6 +119,9 @@ pub data Returned { address: Address, codes: [u8] }
 
 // Returns none if the field has a control code, such as the one that a Dup key stores.
 pub fn Returned.text(self) -> Text? {
+  claim (result is not none) == are_graphics(@codes)
+  claim if result is some(text) { text.bytes == decoded(@codes) }
+
   var text = ""
   for code in @codes { text.push_char(ebcdic.decode(try Graphic.of(code))) }
   text

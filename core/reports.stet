@@ -43,6 +43,19 @@ internal spec fn as_sent(fields: [Returned]) -> [Sent] {
   fields.map(field => Sent { address: field.address, codes: field.codes })
 }
 
+internal spec fn are_graphics(codes: [u8]) -> Bool {
+  every code in codes { 0x40 <= code <= 0xfe }
+}
+
+// The UTF-8 for some characters' codes.
+internal spec fn decoded(codes: [u8]) -> [u8] {
+  codes.flat_map(code => if Graphic.of(code) is some(graphic) {
+    "{ebcdic.decode(graphic)}".bytes
+  } else {
+    []
+  })
+}
+
 // Where the text that starts these bytes ends.
 spec fn text_size(bytes: [u8]) -> Int { bytes.find_where(byte => byte == 0x11) else bytes.size }
 
