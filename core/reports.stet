@@ -27,6 +27,18 @@ internal spec fn sent_for(cells: [Code], owner: Int) -> Sent {
 
 // The modified fields whose attributes come before `end`.
 internal spec fn modified_fields(cells: [Code], end: Int) -> [Sent] {
+  claim every index, sent in result {
+    owner = if sent.address == 0 { cells.size - 1 } else { sent.address - 1 }
+    owner < end
+      and is_sent(cells, owner)
+      and sent == sent_for(cells, owner)
+      and every other in 0..index { result[other].address != sent.address }
+  }
+
+  claim every owner in 0..end {
+    if is_sent(cells, owner) { result.has(sent_for(cells, owner)) }
+  }
+
   if end <= 0 { return [] }
   earlier = modified_fields(cells, end - 1)
   if is_sent(cells, end - 1) { earlier + [sent_for(cells, end - 1)] } else { earlier }

@@ -10,12 +10,14 @@ must not panic
 
 import ./changes { draws, keeps_to_changed_fields }
 import ./effects { Effect }
-import ./fields { Problem, Record }
-import ./form { Form, Mismatch, Rejected, Span, field_owns_span }
+import ./fields { Problem, Record, Value }
+import ./form { Form, Mismatch, Rejected, Slot, Span, field_owns_span }
 import ./orders
-import ./replies { Attention, Reply }
-import ./screen { Code, Screen, is_attribute, is_flagged, owns, unflagged }
-import ./typing { is_typing }
+import ./replies {
+  Attention, Reply, Returned, as_sent, is_sent, modified_fields, sent_for, text_after,
+}
+import ./screen { Code, Screen, is_attribute, is_flagged, null, owns, unflagged }
+import ./typing { is_erased, is_typing }
 import ./wire { Address, Malformed }
 
 // This stands for a cell that may hold anything. It's an attribute's code, so it differs from
@@ -32,17 +34,17 @@ pub type Outcome =
 // Every message that it returns has to reach the station, in order. If one may have been lost,
 // start a new session.
 pub type Session {
-  form: Form,
+  internal readonly form: Form,
 
   // The values that were last shown, which untouched fields keep.
   pub readonly record: Record = Record(),
 
   // The screen without the operator's typing, or none if it has to be repainted.
-  shown: Screen? = none,
+  internal readonly shown: Screen? = none,
 
   // The addresses of the fields that were typed in. They're only known from a reply until the next
   // message, which is while the keyboard is locked.
-  typed: Set<Address>? = none,
+  internal readonly typed: Set<Address>? = none,
 }
   claim if @shown is some(buffer) { buffer.size() == @form.template.size() }
   claim if @shown is some(buffer) {
@@ -269,6 +271,41 @@ fn Session.cursor_for(self, name: Str) -> Address fails Problem {
 // which repaints the screen if it was cleared or if this call failed.
 pub fn Session.receive(edit self, bytes: [u8]) -> Outcome fails Malformed | Mismatch | Problem {
   claim identical(@record, old @record)
+  claim identical(@form, old @form)
+  claim if fails { @shown is none }
+
+  // A true report of the station's screen is never refused, and gives each field the value that the
+  // operator left there.
+  claim every station: Screen {
+    if (old self).matches(station) and old @shown is not none and is_report_of(bytes, station) {
+      succeeds and @matches(station) and @follows_screen(station.cells, result)
+    }
+  }
+
+  // These hold for any bytes, even those of a station that was tampered with.
+  claim if succeeds {
+    Reply.parse(bytes, @form.template.size()) returns reply and match result {
+      :accepted(key, record) => key == reply.key
+        and @form.could_send(reply)
+        and @form.is_answer(@record, reply.fields, record)
+      :rejected(key, problems) => key == reply.key
+        and @form.could_send(reply)
+        and @form.are_faults(@record, reply.fields, problems)
+      :interrupted(key) => key == reply.key and not key.sends_fields()
+    }
+  }
+
+  claim if Reply.parse(bytes, @form.template.size()) returns reply {
+    succeeds
+        == (not reply.key.sends_fields() or (old @shown is not none and @form.could_send(reply)))
+      and if succeeds {
+        @shown == (if reply.key is :clear { none } else { old @shown })
+          and (@typed is none) == not reply.key.sends_fields()
+          and every sent in reply.fields {
+            if @typed is some(addresses) { addresses.has(sent.address) }
+          }
+      }
+  }
 
   shown = @shown.take()
   @typed = none
@@ -278,6 +315,14 @@ pub fn Session.receive(edit self, bytes: [u8]) -> Outcome fails Malformed | Mism
     return :interrupted(reply.key)
   }
 
+  prove every station: Screen {
+    if (old self).matches(station) and shown is not none and reply.reports(station) {
+      @form.could_send(reply) and is_read_alike(@form, station.cells, reply.fields)
+    }
+  } by {
+    report_is_read(old self, station, reply)
+  }
+
   if shown is none { fail Mismatch.not_shown }
   outcome: Outcome = :accepted(reply.key, @form.read(@record, reply)) catch Rejected(rejected) {
     :rejected(reply.key, rejected.problems)
@@ -285,5 +330,50 @@ pub fn Session.receive(edit self, bytes: [u8]) -> Outcome fails Malformed | Mism
 
   @shown = shown
   @typed = Set.of(reply.fields.map(field => field.address))
+  prove every station: Screen {
+    if (old self).matches(station) and reply.reports(station) {
+      @matches(station) and @follows_screen(station.cells, outcome)
+    }
+  } by {
+    flags_are_remembered(old self, self, station, reply.fields)
+    outcome_follows_screen(self, station.cells, reply.fields, outcome)
+  }
+
   outcome
+}
+
+internal spec fn is_report_of(bytes: [u8], station: Screen) -> Bool {
+  bytes.size <= Size.max_items()
+    and Reply.parse(bytes, station.size()) returns reply
+    and reply.key.sends_fields()
+    and reply.reports(station)
+}
+
+// Whether a record has the value that the screen gives each field, or a rejection names just the
+// fields that have no such value.
+internal spec fn Session.follows_screen(self, cells: [Code], outcome: Outcome) -> Bool {
+  every name, slot in @form.slots {
+    earlier = @record.get(name) else :empty
+    match outcome {
+      :accepted(_, record) =>
+        record.get(name) is some(value) and is_left_in(slot, cells, earlier, value)
+      :rejected(_, problems) => (any problem in problems { problem.field == name })
+        == every value: Value { not is_left_in(slot, cells, earlier, value) }
+      :interrupted(_) => false
+    }
+  }
+}
+
+// Whether the value passes the field's checks, and is the one that the operator left in it. That's
+// the earlier one if the field isn't flagged, and otherwise what its cells say.
+internal spec fn is_left_in(slot: Slot, cells: [Code], earlier: Value, value: Value) -> Bool {
+  owner = slot.span.attribute_at(cells.size)
+  slot.field.fits(value)
+    and slot.field.allows(value)
+    and if is_sent(cells, owner) {
+      slot.reads_as(text_after(cells, owner), value)
+        and if is_erased(cells, owner) { value is :empty }
+    } else {
+      value == earlier
+    }
 }

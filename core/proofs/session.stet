@@ -122,3 +122,130 @@ proof fn inputs_are_unchanged(
     if form.is_for_input(at) { shown[at] == wanted[at] }
   }
 }
+
+// Whether the returned fields are those that the cells have flagged, and give the same values.
+spec fn is_read_alike(form: Form, cells: [Code], returned: [Returned]) -> Bool {
+  every _, slot in form.slots { is_returned_right(slot, cells, returned) }
+}
+
+spec fn is_returned_right(slot: Slot, cells: [Code], returned: [Returned]) -> Bool {
+  owner = slot.span.attribute_at(cells.size)
+  if is_sent(cells, owner) {
+    not slot.field.is_protected
+      and text_after(cells, owner).size <= slot.span.width
+      and (if is_erased(cells, owner) { text_after(cells, owner).size == 0 })
+      and (any sent in returned { sent.address == slot.span.start })
+      and every sent in returned {
+        if sent.address == slot.span.start { sent.codes == text_after(cells, owner) }
+      }
+  } else {
+    every sent in returned { sent.address != slot.span.start }
+  }
+}
+
+proof fn report_is_read(host: Session, station: Screen, reply: Reply) {
+  require host.matches(station),
+    host.shown is not none,
+    reply.key.sends_fields(),
+    reply.reports(station)
+  claim host.form.could_send(reply) and is_read_alike(host.form, station.cells, reply.fields)
+
+  cells = station.cells
+  prove every at, code in host.form.template.cells {
+    is_attribute(cells[at]) == is_attribute(code)
+      and if is_sent(cells, at) {
+        any _, slot in host.form.slots {
+          not slot.field.is_protected and slot.span.attribute_at(cells.size) == at
+        }
+      }
+  } by {
+    if host.shown is some(buffer) { typing_is_in_fields(host.form, buffer.cells, cells, at) }
+  }
+
+  prove every _, slot in host.form.slots { is_returned_right(slot, cells, reply.fields) } by {
+    prove slot.span.is_field_of(cells)
+    text_is_in_span(slot.span, cells)
+    prove if is_sent(cells, slot.span.attribute_at(cells.size)) { not slot.field.is_protected }
+    field_is_returned(slot, cells, reply.fields)
+  }
+
+  prove every index, sent in reply.fields {
+    as_sent(reply.fields)[index].address == sent.address
+      and is_sent(cells, station.behind(sent.address))
+  }
+}
+
+proof fn field_is_returned(slot: Slot, cells: [Code], returned: [Returned]) {
+  require as_sent(returned) == modified_fields(cells, cells.size), slot.span.start < cells.size
+
+  spec owner = slot.span.attribute_at(cells.size)
+  claim is_sent(cells, owner) == any sent in returned { sent.address == slot.span.start }
+  claim every sent in returned {
+    if sent.address == slot.span.start { sent.codes == text_after(cells, owner) }
+  }
+
+  prove every index, sent in returned {
+    modified_fields(cells, cells.size)[index].address == sent.address
+      and modified_fields(cells, cells.size)[index].codes == sent.codes
+  }
+}
+
+proof fn text_is_in_span(span: Span, cells: [Code]) {
+  require span.is_field_of(cells)
+
+  spec owner = span.attribute_at(cells.size)
+  claim text_after(cells, owner).size <= span.width
+  claim if is_erased(cells, owner) { text_after(cells, owner).size == 0 }
+
+  around = cells[owner + 1..] + cells[..owner + 1]
+  prove every step in 0..span.width + 1 {
+    at = if span.start + step < cells.size {
+      span.start + step
+    } else {
+      span.start + step - cells.size
+    }
+
+    around[step] == cells[at] and (step == span.width or span.has(at, cells.size))
+  }
+}
+
+proof fn flags_are_remembered(
+  before: Session,
+  after: Session,
+  station: Screen,
+  returned: [Returned],
+) {
+  require before.matches(station), identical(after.form, before.form), after.shown == before.shown
+  require is_read_alike(after.form, station.cells, returned)
+  require after.typed is some(addresses) and every sent in returned { addresses.has(sent.address) }
+  claim after.matches(station)
+
+  prove every _, slot in after.form.slots {
+    if after.shown is not none {
+      is_attribute(station.cells[slot.span.attribute_at(station.size())])
+    }
+  }
+}
+
+proof fn outcome_follows_screen(
+  host: Session,
+  cells: [Code],
+  returned: [Returned],
+  outcome: Outcome,
+) {
+  require is_read_alike(host.form, cells, returned)
+  require match outcome {
+    :accepted(_, record) => host.form.is_answer(host.record, returned, record)
+    :rejected(_, problems) => host.form.are_faults(host.record, returned, problems)
+    :interrupted(_) => false
+  }
+
+  claim host.follows_screen(cells, outcome)
+
+  prove every name, slot in host.form.slots {
+    every value: Value {
+      earlier = host.record.get(name) else :empty
+      slot.accepts(earlier, returned, value) == is_left_in(slot, cells, earlier, value)
+    }
+  }
+}
