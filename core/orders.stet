@@ -15,7 +15,7 @@ import masks
 import ./ebcdic { Graphic }
 import ./effects { Effect, no_effect, text_is_stored }
 import ./screen { Code, Screen, attribute_from_wire, null, unflagged }
-import ./wire { Address, Malformed, max_cells, position_order, read_address }
+import ./wire { Address, Malformed, max_cells, read_address }
 
 // A write starts at the cursor. The other two start at the first cell of a cleared screen.
 internal const write_command: u8 = 0xf1

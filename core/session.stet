@@ -13,10 +13,8 @@ import ./effects { Effect }
 import ./fields { Problem, Record, Value }
 import ./form { Form, Mismatch, Rejected, Slot, Span, field_owns_span }
 import ./orders
-import ./replies {
-  Attention, Reply, Returned, as_sent, is_sent, modified_fields, sent_for, text_after,
-}
-import ./screen { Code, Screen, is_attribute, is_flagged, null, owns, unflagged }
+import ./replies { Attention, Reply, Returned, as_sent, is_sent, modified_fields, text_after }
+import ./screen { Code, Screen, is_attribute, is_flagged, owns, unflagged }
 import ./typing { is_erased, is_typing }
 import ./wire { Address, Malformed }
 
@@ -249,7 +247,7 @@ pub fn Session.refresh(edit self, outputs: Record, focus: Str? = none) -> List<u
 }
 
 // Whether the cells that input fields take are those of one array, and the rest are the other's.
-spec fn is_overlay(form: Form, cells: [Code], inputs: [Code], rest: [Code]) -> Bool {
+internal spec fn is_overlay(form: Form, cells: [Code], inputs: [Code], rest: [Code]) -> Bool {
   cells.size == inputs.size == rest.size and every at, code in cells {
     code == if form.is_for_input(at) { inputs[at] } else { rest[at] }
   }

@@ -3,7 +3,7 @@
 part of session
 
 // Typing on a form only changes the cells that its input fields take, and flags those fields.
-proof fn typing_is_in_fields(form: Form, shown: [Code], typed: [Code], at: Int) {
+internal proof fn typing_is_in_fields(form: Form, shown: [Code], typed: [Code], at: Int) {
   require form.has_frame(shown), is_typing(shown, typed), 0 <= at < shown.size
   claim typed[at] == shown[at] or any _, slot in form.slots {
     not slot.field.is_protected

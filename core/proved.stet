@@ -1,0 +1,196 @@
+// The rules that span a whole conversation. No program uses this module. It joins a real session to
+// a real terminal, so its claims hold for any sequence of the calls below, on any form.
+
+must not panic
+
+import ./fields { Problem, Record, Value }
+import ./form { Form, Mismatch, Slot }
+import ./replies { Attention, is_sent, text_after }
+import ./screen { Code, is_attribute, is_flagged, owns }
+import ./session { Outcome, Session, is_overlay, is_report_of, typing_is_in_fields }
+import ./terminal { Keystroke, Terminal }
+import ./typing { Refusal, is_erased, is_typing }
+import ./wire { Malformed }
+
+pub type Conversation {
+  host: Session,
+  station: Terminal,
+
+  // For each attribute's address, whether a key has touched its field since the form was drawn.
+  touched: ProofOnly<List<Bool>>,
+}
+  // The host is never wrong about the station's screen.
+  claim @host.matches(@station.screen)
+  claim @host.typed is none or @station.is_locked
+  // The fields that will be sent back are just those that the operator touched.
+  claim @touched.size == @station.screen.size()
+  claim if @host.shown is not none {
+    every at, code in @station.screen.cells {
+      if is_attribute(code) { is_flagged(code) == @touched[at] }
+    }
+  }
+
+spec fn untouched(station: Terminal) -> List<Bool> { station.screen.cells.map(_ => false) }
+
+// Returns none if the station's screen isn't the form's size.
+pub fn Conversation.new(take form: Form, take station: Terminal) -> Conversation? {
+  claim (result is not none) == (old station).screen.has_shape_of((old form).template)
+
+  if station.screen.size() != form.template.size()
+      or station.screen.columns != form.template.columns {
+    return none
+  }
+
+  touched: ProofOnly<List<Bool>> = proof_only(untouched(station))
+  Conversation { host: Session.new(form), station, touched }
+}
+
+pub fn Conversation.show(edit self, take record: Record, focus: Str?) fails Problem | Malformed {
+  claim never fails Malformed(_)
+  claim if succeeds {
+    @host.form.shows(@station.screen.cells, old record)
+      and not @station.is_locked
+      and identical(@host.record, old record)
+      and @touched == untouched(@station)
+  }
+
+  @station.receive(@host.show(record, focus))
+  @touched = proof_only(untouched(@station))
+}
+
+pub fn Conversation.refresh(edit self, outputs: Record, focus: Str?) fails Problem | Malformed {
+  claim never fails Malformed(_)
+  claim if succeeds { not @station.is_locked }
+  claim if succeeds {
+    every name, slot in @host.form.slots {
+      if slot.field.is_protected or old @host.shown is none {
+        slot.span.shows(@station.screen.cells, (@host.record.get(name) else :empty).spelling())
+      } else {
+        every at, code in old @station.screen.cells {
+          if slot.span.takes(at, @station.screen.size()) { @station.screen.cells[at] == code }
+        }
+      }
+    }
+  }
+
+  spec is_repainted = @host.shown is none
+  spec before = @station.screen
+  message = @host.refresh(outputs, focus)
+  @station.receive(message)
+  prove if is_repainted { @host.shown == @station.screen }
+  proof if not is_repainted and (old @host).shown is some(shown) and @host.shown is some(drawn) {
+    overlay_keeps_fields(
+      @host.form, @host.record, shown.cells, before.cells, drawn.cells, @station.screen.cells,
+    )
+  }
+
+  @touched = proof_only(if is_repainted { untouched(@station) } else { @touched })
+}
+
+pub fn Conversation.press(edit self, key: Keystroke) fails Refusal {
+  spec before = @station.screen
+  @station.press(key)
+  @touched =
+    proof_only(range_list(0, before.size()).map(at => @touched[at] or key.touches(before, at)))
+}
+
+pub fn Conversation.send(edit self, key: Attention) -> Outcome
+    fails Refusal | Malformed | Mismatch | Problem {
+  claim if not old @station.is_locked and old @host.shown is not none { succeeds }
+  claim if succeeds { (result is :interrupted(_)) == not key.sends_fields() }
+
+  // An untouched field keeps its earlier value. One that was touched has what's in its cells, and
+  // is empty if they were erased.
+  claim if succeeds and result is :accepted(_, record) {
+    every name, slot in @host.form.slots {
+      cells = @station.screen.cells
+      owner = slot.span.attribute_at(cells.size)
+      record.get(name) is some(value)
+        and if @touched[owner] {
+          not slot.field.is_protected
+            and slot.reads_as(text_after(cells, owner), value)
+            and if slot.span.shows(cells, []) { value is :empty }
+        } else {
+          value == (@host.record.get(name) else :empty)
+        }
+    }
+  }
+
+  bytes = @station.send(key)
+  prove if key.sends_fields() { is_report_of(bytes, @station.screen) }
+  outcome = @host.receive(bytes)
+  prove if key.sends_fields() {
+    (old @host).shown is not none and @host.follows_screen(@station.screen.cells, outcome)
+  }
+
+  prove every _, slot in @host.form.slots {
+    if key.sends_fields() {
+      cells = @station.screen.cells
+      owner = slot.span.attribute_at(cells.size)
+      is_sent(cells, owner) == @touched[owner]
+        and (if @touched[owner] { not slot.field.is_protected })
+        and if slot.span.shows(cells, []) { is_erased(cells, owner) }
+    }
+  } by {
+    if key.sends_fields() and @host.shown is some(shown) {
+      typed_slot_is_field(@host.form, slot, shown.cells, @station.screen.cells)
+    }
+  }
+
+  outcome
+}
+
+// The host gets some other bytes in place of the station's reply, and refuses them.
+pub fn Conversation.damage(edit self, key: Attention, bytes: [u8]) fails Refusal {
+  claim identical(@host.record, old @host.record)
+
+  var host = copy @host
+  _ = host.receive(bytes) catch _ {
+    _ = @station.send(key)
+    @host = host
+    return
+  }
+}
+
+proof fn overlay_keeps_fields(
+  form: Form,
+  record: Record,
+  shown: [Code],
+  typed: [Code],
+  drawn: [Code],
+  after: [Code],
+) {
+  require form.has_frame(shown),
+    is_typing(shown, typed),
+    form.shows(drawn, record),
+    is_overlay(form, after, typed, drawn)
+  claim every at, code in after {
+    if is_attribute(code) { code == typed[at] }
+  }
+
+  claim every name, slot in form.slots {
+    if slot.field.is_protected {
+      slot.span.shows(after, (record.get(name) else :empty).spelling())
+    } else {
+      every at, code in typed {
+        if slot.span.takes(at, after.size) { after[at] == code }
+      }
+    }
+  }
+
+  prove every at, code in after {
+    if is_attribute(code) { code == typed[at] }
+  } by {
+    typing_is_in_fields(form, shown, typed, at)
+  }
+}
+
+proof fn typed_slot_is_field(form: Form, slot: Slot, shown: [Code], typed: [Code]) {
+  require form.has_frame(shown), is_typing(shown, typed), any _, its in form.slots { its == slot }
+
+  spec owner = slot.span.attribute_at(typed.size)
+  claim is_attribute(typed[owner]) and if is_flagged(typed[owner]) { not slot.field.is_protected }
+  claim if slot.span.shows(typed, []) { is_erased(typed, owner) }
+
+  prove slot.span.is_field_of(shown) and owns(shown, owner, owner)
+}

@@ -1,0 +1,15 @@
+import ./fields { Field }
+
+// The claims are about a conversation that exists, and in which a record gets through.
+test "an erased field is empty, and an untouched one keeps its value" {
+  first = Field { name: "first", row: 0, column: 1, width: 3 }
+  form = Form.new([first, Field { ..first, name: "second", column: 5 }], [], 1, 9)
+  var talk = Conversation.new(form, Terminal.new(1, 9)) else panic("the sizes agree")
+  talk.show(Map.of_pairs([("first", Value.text("a")), ("second", :text("b"))]), none)
+  talk.press(:character('x'))
+  talk.damage(:enter, [0x7d])
+  talk.refresh(Record(), "second")
+  talk.press(:erase_to_end)
+  expect talk.send(:enter)
+    == :accepted(:enter, Map.of_pairs([("first", Value.text("a")), ("second", :empty)]))
+}
