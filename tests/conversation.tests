@@ -1,63 +1,122 @@
 // Runs a host and a station against each other on generated forms. What the host should get is
 // worked out from the cells that the operator sees, and from which fields the operator touched.
-import blockform { Field, Form, Keystroke, Record, Screen, Session, Terminal, Value }
+import blockform {
+  Attention, AttentionNumber, Display, Field, Form, FunctionNumber, Keystroke, Label, Record, Reply,
+  Screen, Session, Terminal, Value,
+}
 
-const rows = 4
-const columns = 12
-const size = rows * columns
 const largest = 700
 
-type Place = Int where 0 <= it < size
+// Wider fields cross the blocks of 32 cells, and the last screen needs 14-bit addresses.
+table Model | rows: Int | columns: Int | stretch: Int {
+  small     | 4         | 12           | 1
+  odd       | 3         | 37           | 5
+  standard  | 24        | 80           | 17
+  wide      | 27        | 160          | 90
+}
+
+fn Model.size(self) -> Int { @rows * @columns }
+
 type Width = Int where 1 <= it <= 9
+type Gap = Int where 0 <= it <= 2
+type Role = input | required_input | output | label
 
-data Shape { width: Width, has_gap: Bool, is_protected: Bool, is_number: Bool, is_required: Bool }
+data Shape {
+  width: Width,
+  is_stretched: Bool,
+  gap: Gap,
+  role: Role,
+  is_number: Bool,
+  display: Display,
+}
 
-// The fields follow one another from `origin`, around the end of the screen, until it's full.
-fn fields_of(origin: Place, shapes: [Shape]) -> List<Field> {
-  var fields = List<Field>(), used = 0
+data Layout { model: Model, fields: List<Field> = [], labels: List<Label> = [] }
+
+// The shapes follow one another from `origin`, around the end of the screen, until it's full.
+fn layout_of(model: Model, origin: i16, shapes: [Shape]) -> Layout {
+  var layout = Layout { model }, used = 0
   for index, shape in shapes {
-    start = (origin + used + 1) % size
-    used += 1 + shape.width + 2 * Int(shape.has_gap)
-    if used > size { break }
-    fields.push(Field {
+    start = (Int(origin) + used + 1).floor_mod(model.size())
+    (row, column) = (start / model.columns, start % model.columns)
+    width = shape.width * if shape.is_stretched { model.stretch } else { 1 }
+    used += 1 + width + shape.gap
+    if used > model.size() { break }
+    if shape.role is :label {
+      layout.labels.push(Label { row, column, text: "L".repeat(width), display: shape.display })
+      continue
+    }
+
+    layout.fields.push(Field {
       name: "f{index}",
-      row: start / columns,
-      column: start % columns,
-      width: shape.width,
+      row,
+      column,
+      width,
       kind: if shape.is_number { :number(0, largest) } else { :text },
-      is_protected: shape.is_protected,
-      is_required: shape.is_required and not shape.is_protected,
+      is_protected: shape.role is :output,
+      is_required: shape.role is :required_input,
+      display: shape.display,
     })
   }
 
-  fields
+  layout
+}
+
+fn Layout.cells_from(self, row: Int, column: Int, count: Int) -> List<Int> {
+  List.filled_by(count, step => (row * @model.columns + column + step) % @model.size())
+}
+
+fn Layout.cells_of(self, field: Field) -> List<Int> {
+  @cells_from(field.row, field.column, field.width)
+}
+
+// What the operator should see of a record, with a line for each row.
+fn Layout.picture(self, record: Record) -> Text {
+  var seen = List.filled(@model.size(), Char(' '))
+  texts = @labels + @fields.map(field => {
+    Label {
+      row: field.row,
+      column: field.column,
+      text: "{record[field.name]}",
+      display: field.display,
+    }
+  })
+
+  for label in texts.filter(label => label.display is not :hidden) {
+    characters = label.text.char_list()
+    for step, at in @cells_from(label.row, label.column, characters.size) {
+      seen[at] = characters[step]
+    }
+  }
+
+  var picture = ""
+  for row in seen.chunks(@model.columns) {
+    picture.add("{row.map(c => "{c}").join("").trim_end()}\n")
+  }
+
+  picture
 }
 
 fn record_of(fields: [Field], seed: u8) -> Record {
   var record = Record()
   for index, field in fields {
-    pick = (Int(seed) / (index + 1)) % 4
-    word = ["", "a", "*********", " x  y z  "][pick]
+    pick = (Int(seed) / (index + 1)) % 5
+    words: List<Text> = ["", "a", "*".repeat(field.width), " x  y z  ", "éa ".repeat(field.width)]
     record[field.name] = if pick == 0 {
       :empty
     } else if field.kind is :text {
-      :text(word.first_bytes(field.width))
+      :text(words[pick].first_bytes(field.width))
     } else {
-      :number(pick * 111 % 10.pow(field.width))
+      :number(pick * 111 % 10.pow(min(field.width, 3)))
     }
   }
 
   record
 }
 
-fn cells_of(field: Field) -> List<Int> {
-  List.filled_by(field.width, step => (field.row * columns + field.column + step) % size)
-}
-
 // Returns none if what's on the screen isn't a value of the field's kind.
-fn value_seen(field: Field, seen: Screen) -> Value? {
+fn Layout.value_seen(self, field: Field, seen: Screen) -> Value? {
   var text = ""
-  for at in cells_of(field) {
+  for at in @cells_of(field) {
     if seen.cell(at) is :character(shown) { text.push_char(shown) }
   }
 
@@ -66,54 +125,66 @@ fn value_seen(field: Field, seen: Screen) -> Value? {
 }
 
 type Run {
-  fields: List<Field>,
+  layout: Layout,
   form: Form,
   host: Session,
   station: Terminal,
   record: Record = Record(),
   touched: Set<Text> = Set(),
+
+  // Whether the host has lost track of the screen, and so has to repaint it.
+  is_lost: Bool = false,
 }
 
-fn Run.show(edit self, take record: Record) {
-  @station.receive(@host.show(record))
-  expect @station.screen == @form.render(record)
-  for field in @fields {
-    text = match record[field.name] {
-      :empty => ""
-      :text(given) => given
-      :number(number) => "{number}"
-    }
-
-    for step, at in cells_of(field) {
-      expect @station.screen.cell(at)
-        == if step < text.size { :character(Char(text[step])) } else { :null }
-    }
-  }
-
+fn Run.show(edit self, take record: Record, focus: Field?) {
+  @station.receive(@host.show(record, focus?.name[..]))
   @record = record
-  @touched = Set()
+  @expect_fresh_screen(focus)
 }
 
-fn Run.refresh(edit self, seed: u8) {
-  before = @station.screen
-  outputs = record_of(@fields.filter(field => field.is_protected), seed)
-  @station.receive(@host.refresh(outputs))
-  for name, value in outputs { @record[name] = value }
-
-  drawn = @form.render(@record)
-  inputs = @fields.filter(field => not field.is_protected).flat_map(cells_of)
-  expect @station.screen.cursor == before.cursor
-  for at in 0..size {
-    expect @station.screen.cell(at) == if inputs.has(at) { before.cell(at) } else { drawn.cell(at) }
-    expect @station.screen.is_modified(at) == before.is_modified(at)
+fn Run.expect_fresh_screen(edit self, focus: Field?) {
+  var drawn = @form.render(@record)
+  starts =
+    @layout.fields.filter(field => not field.is_protected).map(field => @layout.cells_of(field)[0])
+  expect drawn.cursor == (starts.min() else 0)
+  if focus is some(field) { drawn.cursor = @layout.cells_of(field)[0] }
+  expect @station.screen == drawn
+  expect @station.screen.text() == @layout.picture(@record)
+  for field in @layout.fields {
+    text = "{@record[field.name]}".char_list()
+    for step, at in @layout.cells_of(field) {
+      expect @station.screen.cell(at)
+        == if step < text.size { :character(text[step]) } else { :null }
+    }
   }
+
+  @touched = Set()
+  @is_lost = false
+}
+
+fn Run.refresh(edit self, seed: u8, focus: Field?) {
+  before = @station.screen
+  outputs = record_of(@layout.fields.filter(field => field.is_protected), seed)
+  @station.receive(@host.refresh(outputs, focus?.name[..]))
+  for name, value in outputs { @record[name] = value }
+  if @is_lost { return @expect_fresh_screen(focus) }
+
+  var expected = @form.render(@record)
+  for field in @layout.fields.filter(field => not field.is_protected) {
+    places = @layout.cells_of(field)
+    for at in places { expected.set(at, before.cell(at)) }
+    if before.is_modified(places[0]) { expected.mark_modified(places[0]) }
+  }
+
+  expected.cursor = if focus is some(field) { @layout.cells_of(field)[0] } else { before.cursor }
+  expect @station.screen == expected
 }
 
 fn Run.press(edit self, key: Keystroke) {
   before = @station.screen
   @station.press(key) catch _ { return }
-  for field in @fields {
-    places = cells_of(field)
+  for field in @layout.fields {
+    places = @layout.cells_of(field)
     is_edited = key is :character(_) | :delete | :erase_to_end and places.has(before.cursor)
     if is_edited or places.any(at => @station.screen.cell(at) != before.cell(at)) {
       expect not field.is_protected
@@ -122,11 +193,11 @@ fn Run.press(edit self, key: Keystroke) {
   }
 }
 
-fn Run.enter(edit self) {
+fn Run.send(edit self, key: Attention) {
   var expected = Record(), faulty = List<Text>()
-  for field in @fields {
+  for field in @layout.fields {
     seen = if @touched.has(field.name) {
-      value_seen(field, @station.screen)
+      @layout.value_seen(field, @station.screen)
     } else {
       @record[field.name]
     }
@@ -145,25 +216,40 @@ fn Run.enter(edit self) {
     }
   }
 
-  match @host.receive(@station.send(:enter)) {
-    :accepted(_, record) => expect faulty.is_empty() and record == expected
-    :rejected(_, problems) => {
-      expect not faulty.is_empty() and problems.map(problem => problem.field) == faulty
+  bytes = @station.send(key)
+  starts = @layout.fields
+    .filter(field => @touched.has(field.name))
+    .map(field => @layout.cells_of(field)[0])
+  expect Reply.parse(bytes, @layout.model.size()).fields.map(sent => Int(sent.address)).sorted()
+    == starts.sorted()
+
+  match @host.receive(bytes) {
+    :accepted(pressed, record) => expect pressed == key and faulty.is_empty() and record == expected
+    :rejected(pressed, problems) => {
+      expect pressed == key
+        and not faulty.is_empty()
+        and problems.map(problem => problem.field) == faulty
     }
-    :interrupted(_) => panic("Enter sends the fields")
+    :interrupted(_) => panic("the key sends the fields")
   }
 }
 
-type Answer = show(u8) | show_again | refresh(u8)
+// The focus is a field's position, counted around the form.
+type Answer = show(u8, u8?) | show_again | refresh(u8, u8?)
+
+fn Run.field_at(self, position: u8?) -> Field? {
+  if @layout.fields.is_empty() { return none }
+  @layout.fields[Int(try position) % @layout.fields.size]
+}
 
 fn Run.answer(edit self, answer: Answer) {
   match answer {
-    :show(seed) => @show(record_of(@fields, seed))
-    :show_again => @show(@record)
-    :refresh(seed) => @refresh(seed)
+    :show(seed, focus) => @show(record_of(@layout.fields, seed), @field_at(focus))
+    :show_again => @show(@record, none)
+    :refresh(seed, focus) => @refresh(seed, @field_at(focus))
   }
 
-  expect not @station.is_locked
+  expect not @station.is_locked and @host.record == @record
 }
 
 type Step =
@@ -173,38 +259,62 @@ type Step =
   | erase_next
   | unasked(Answer)
   | enter(Answer)
-  | interrupt(Answer)
-  | clear
+  | function_key(FunctionNumber, Answer)
+  | interrupt(AttentionNumber, Answer)
+  | clear(Answer)
 
+fn Run.take_step(edit self, step: Step) {
+  match step {
+    :key(key) => @press(key)
+    :number(number) => for digit in "{number}".chars { @press(:character(digit)) }
+    :spaces => for _ in 0..2 { @press(:character(' ')) }
+    :erase_next => for key in [Keystroke.tab, :erase_to_end] { @press(key) }
+    :unasked(answer) => @answer(answer)
+    :enter(answer) => {
+      @send(:enter)
+      @answer(answer)
+    }
+    :function_key(number, answer) => {
+      @send(:pf(number))
+      @answer(answer)
+    }
+    :interrupt(number, answer) => {
+      expect @host.receive(@station.send(:pa(number))) == :interrupted(:pa(number))
+      @answer(answer)
+    }
+    :clear(answer) => {
+      expect @host.receive(@station.send(:clear)) == :interrupted(:clear)
+      @is_lost = true
+      @answer(answer)
+    }
+  }
+}
+
+fn converse(layout: Layout, seed: u8, steps: [Step]) {
+  (rows, columns) = (layout.model.rows, layout.model.columns)
+  form = Form.new(layout.fields, layout.labels, rows, columns)
+  var run = Run { layout, form, host: Session.new(form), station: Terminal.new(rows, columns) }
+  run.answer(:show(seed, none))
+  for step in steps + [Step.enter(:show_again)] { run.take_step(step) }
+}
+
+// A small screen is soon full, so its fields often meet around the end.
 test "the host and the station stay in step" (
-  origin: Place,
+  origin: i16,
   shapes: (Shape, Shape, List<Shape>),
   seed: u8,
   steps: List<Step>,
 ) {
-  fields = fields_of(origin, [shapes.0, shapes.1] + shapes.2)
-  form = Form.new(fields, [], rows, columns)
-  var run = Run { fields, form, host: Session.new(form), station: Terminal.new(rows, columns) }
-  run.answer(:show(seed))
-  for step in steps + [Step.enter(:show_again)] {
-    match step {
-      :key(key) => run.press(key)
-      :number(number) => for digit in "{number}".chars { run.press(:character(digit)) }
-      :spaces => for _ in 0..2 { run.press(:character(' ')) }
-      :erase_next => for key in [Keystroke.tab, :erase_to_end] { run.press(key) }
-      :unasked(answer) => run.answer(answer)
-      :enter(answer) => {
-        run.enter()
-        run.answer(answer)
-      }
-      :interrupt(answer) => {
-        expect run.host.receive(run.station.send(:pa(1))) == :interrupted(:pa(1))
-        run.answer(answer)
-      }
-      :clear => {
-        expect run.host.receive(run.station.send(:clear)) == :interrupted(:clear)
-        run.answer(:show_again)
-      }
-    }
-  }
+  converse(layout_of(:small, origin, [shapes.0, shapes.1] + shapes.2), seed, steps)
+}
+
+test "they stay in step on larger screens" (
+  model: Model,
+  origin: i16,
+  shapes: (Shape, Shape, List<Shape>),
+  seed: u8,
+  steps: List<Step>,
+) {
+  set_time_limit(120s)
+  converse(layout_of(model, origin, [shapes.0, shapes.1] + shapes.2), seed, steps)
 }
