@@ -1,8 +1,8 @@
 // Runs a host and a station against each other on generated forms. What the host should get is
 // worked out from the cells that the operator sees, and from which fields the operator touched.
 import blockform {
-  Attention, AttentionNumber, Display, Field, Form, FunctionNumber, Keystroke, Label, Record, Reply,
-  Screen, Session, Terminal, Value,
+  Attention, AttentionNumber, Display, Field, Form, FunctionNumber, Keystroke, Label, Malformed,
+  Mismatch, Record, Reply, Screen, Session, Terminal, Value,
 }
 
 const largest = 700
@@ -124,6 +124,16 @@ fn Layout.value_seen(self, field: Field, seen: Screen) -> Value? {
   if field.kind is :text { :text(text.trim_end()) } else { :number(try text.to_int()) }
 }
 
+fn is_good(field: Field, value: Value) -> Bool {
+  match value {
+    :empty => not field.is_required
+    :text(text) => field.kind is :text
+      and text.char_count() <= field.width
+      and not (field.is_required and text.is_blank())
+    :number(number) => field.kind is not :text and 0 <= number <= largest
+  }
+}
+
 type Run {
   layout: Layout,
   form: Form,
@@ -202,14 +212,7 @@ fn Run.send(edit self, key: Attention) {
       @record[field.name]
     }
 
-    is_good = match seen {
-      some(:empty) => not field.is_required
-      some(:text(text)) => not (field.is_required and text.is_blank())
-      some(:number(number)) => 0 <= number <= largest
-      none => false
-    }
-
-    if is_good and seen is some(value) {
+    if seen is some(value) and is_good(field, value) {
       expected[field.name] = value
     } else {
       faulty.push(field.name)
@@ -231,6 +234,56 @@ fn Run.send(edit self, key: Attention) {
         and problems.map(problem => problem.field) == faulty
     }
     :interrupted(_) => panic("the key sends the fields")
+  }
+}
+
+// Damage that a host can always notice. The number is a field's position.
+type Damage = bad_key | cut_cursor | cut_position | off_screen | loose_text | forged(u8)
+
+// The position order for an address, in the 14-bit form that any screen accepts.
+fn position(address: Int) -> List<u8> { [0x11, u8(address / 256), u8(address % 256)] }
+
+fn Run.send_damaged(edit self, damage: Damage) {
+  bytes = @station.send(:enter)
+  match damage {
+    :bad_key => expect @host.receive([0x00] + bytes[1..]) fails Malformed.unknown_code(0)
+    :cut_cursor => expect @host.receive(bytes[..2]) fails Malformed.truncated
+    :cut_position => expect @host.receive(bytes + position(0)[..2]) fails Malformed.truncated
+    :off_screen => {
+      expect @host.receive(bytes + position(@layout.model.size())) fails Malformed.bad_address(
+        bytes.size + 1
+      )
+    }
+    :loose_text => expect @host.receive(bytes[..3] + [0xc1] + bytes[3..]) fails Mismatch.no_fields
+    :forged(number) => {
+      field = @field_at(number)
+      start = if field is some(chosen) { @layout.cells_of(chosen)[0] } else { 0 }
+      forged = bytes + position(start) + List.filled((field?.width else 0) + 1, u8(0xf1))
+      if field?.is_protected else true {
+        expect @host.receive(forged) fails Mismatch.not_an_input(start)
+      } else if field is some(chosen) and @touched.has(chosen.name) {
+        expect @host.receive(forged) fails Mismatch.repeated(start)
+      } else {
+        expect @host.receive(forged) fails Mismatch.overfull(start)
+      }
+    }
+  }
+
+  @is_lost = true
+}
+
+// A reply has no checksum, so a changed byte or a cut may leave one that a station could have sent.
+// Even then it can't change a protected field, or get a bad value accepted.
+fn Run.try_garbled(self, place: u16, byte: u8?) {
+  var host = copy @host, station = copy @station
+  var bytes = station.send(:enter)
+  at = Int(place) % bytes.size
+  if byte is some(wrong) { bytes[at] = wrong } else { bytes.truncate(at) }
+  :accepted(_, record) = (host.receive(bytes) catch _ { return }) else return
+  expect record.size == @layout.fields.size
+  for field in @layout.fields {
+    expect is_good(field, record[field.name])
+    if field.is_protected { expect record[field.name] == @record[field.name] }
   }
 }
 
@@ -262,6 +315,8 @@ type Step =
   | function_key(FunctionNumber, Answer)
   | interrupt(AttentionNumber, Answer)
   | clear(Answer)
+  | damaged(Damage, Answer)
+  | garbled(u16, u8?)
 
 fn Run.take_step(edit self, step: Step) {
   match step {
@@ -287,6 +342,11 @@ fn Run.take_step(edit self, step: Step) {
       @is_lost = true
       @answer(answer)
     }
+    :damaged(damage, answer) => {
+      @send_damaged(damage)
+      @answer(answer)
+    }
+    :garbled(place, byte) => @try_garbled(place, byte)
   }
 }
 
