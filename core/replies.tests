@@ -70,3 +70,13 @@ test "a field is found anywhere on a screen of several blocks" {
     }
   }
 }
+
+test "each key has the code of the reference card's character" {
+  for index, character in "123456789:#@ABCDEFGHI¢.<".char_list() {
+    expect Attention.pf(index + 1).code() == ebcdic.encode(character)
+  }
+
+  for index, character in "%>,".char_list() {
+    expect Attention.pa(index + 1).code() == ebcdic.encode(character)
+  }
+}

@@ -1,3 +1,5 @@
+import ./ebcdic
+
 test "addresses from the 3270's reference card" {
   expect encode_address(0, 1920) == 0x4040
   expect encode_address(80, 1920) == 0xc150
@@ -18,4 +20,10 @@ test "either form is read on any screen" {
 test "an address has to be whole, and on the screen" {
   expect read_address([0x11, 0x40], 1, 1920) fails :truncated
   expect read_address([0x11, 0x5e, 0x40], 1, 1920) fails :bad_address(1)
+}
+
+// A reader ignores the top two bits, so no round trip would notice a mistake in them.
+test "six bits are sent as the reference card's characters" {
+  card = ` ABCDEFGHI¢.<(+|&JKLMNOPQR!$*);¬-/STUVWXYZ¦,%_>?0123456789:#@'="`
+  expect List.filled_by(64, bits => ebcdic.decode(printable(bits))) == card.char_list()
 }
