@@ -61,6 +61,7 @@ pub type Malformed = wire.Malformed
 // Returns a short message that turns one screen into the other, with its flags and its cursor.
 pub fn update(before: Screen, after: Screen) -> List<u8> {
   require before.size() == after.size(), before.columns == after.columns
+  claim terminates
   claim apply(before, result) == after
 
   changes.update(before, after)
@@ -68,6 +69,7 @@ pub fn update(before: Screen, after: Screen) -> List<u8> {
 
 // Returns a message that draws the screen, whatever the station showed before.
 pub fn repaint(wanted: Screen) -> List<u8> {
+  claim terminates
   claim every before: Screen {
     if before.size() == wanted.size() and before.columns == wanted.columns {
       apply(before, result) == wanted

@@ -56,6 +56,7 @@ pub fn Session.new(take form: Form) -> Session { Session { form } }
 // Returns a message that makes the station show exactly this record, in place of anything that was
 // typed. The cursor goes to the field that's named by `focus`, or else to the first input field.
 pub fn Session.show(edit self, take record: Record, focus: Str? = none) -> List<u8> fails Problem {
+  claim terminates
   claim if fails { identical(self, old self) }
   claim succeeds == (@form.can_show(old record) and @can_focus(focus))
   claim identical(@form, old @form)
@@ -123,6 +124,7 @@ fn Session.known_cells(self, buffer: Screen) -> List<Code> {
 // keyboard. What the operator typed stays, and so do its flags, so it's all in the next reply. The
 // cursor only moves if there's a `focus`.
 pub fn Session.refresh(edit self, outputs: Record, focus: Str? = none) -> List<u8> fails Problem {
+  claim terminates
   claim if fails { identical(self, old self) }
   claim identical(@form, old @form)
   claim if succeeds {
@@ -223,6 +225,7 @@ fn Session.cursor_for(self, name: Str) -> Address fails Problem {
 // Reads the station's reply. Its keyboard then stays locked until the next `show` or `refresh`,
 // which repaints the screen if it was cleared or if this call failed.
 pub fn Session.receive(edit self, bytes: [u8]) -> Outcome fails Malformed | Mismatch | Problem {
+  claim terminates
   claim identical(@record, old @record)
   claim identical(@form, old @form)
   claim if fails { @shown is none }

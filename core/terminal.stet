@@ -66,6 +66,7 @@ pub fn Terminal.receive(edit self, message: [u8]) fails Malformed {
 
 // Returns the reply for the host, and locks the keyboard until the host answers.
 pub fn Terminal.send(edit self, key: Attention) -> List<u8> fails Refusal {
+  claim terminates
   claim fails == old @is_locked
   claim @is_locked
   claim key is :clear or @screen == old @screen
@@ -79,6 +80,7 @@ pub fn Terminal.send(edit self, key: Attention) -> List<u8> fails Refusal {
 
 // A key that's refused does nothing, and needs no reset.
 pub fn Terminal.press(edit self, key: Keystroke) fails Refusal {
+  claim terminates
   claim is_typing(old @screen.cells, @screen.cells)
   claim if old @is_locked { fails }
   claim if fails { identical(self, old self) }
