@@ -4,7 +4,7 @@
 must not panic
 
 import ./orders
-import ./replies { Attention }
+import ./replies { Attention, Reply }
 import ./screen { BadSize, Screen, is_attribute, is_flagged, is_numeric, is_protected, null, owns }
 import ./typing { Refusal, edit_field, erase_input, is_erased, is_in_rest, is_input, is_typing }
 import ./wire { Address, Malformed }
@@ -70,6 +70,11 @@ pub fn Terminal.send(edit self, key: Attention) -> List<u8> fails Refusal {
   claim fails == old @is_locked
   claim @is_locked
   claim key is :clear or @screen == old @screen
+  claim if succeeds {
+    Reply.parse(result, @screen.size()) returns reply
+      and reply.key == key
+      and if key.sends_fields() { reply.reports(@screen) }
+  }
 
   if @is_locked { fail :locked }
   if key is :clear { @screen.clear() }
