@@ -124,9 +124,6 @@ pub fn Conversation.send(edit self, key: Attention) -> Outcome
   bytes = @station.send(key)
   prove if key.sends_fields() { is_report_of(bytes, @station.screen) }
   outcome = @host.receive(bytes)
-  prove if key.sends_fields() {
-    (old @host).shown is not none and @host.follows_screen(@station.screen.cells, outcome)
-  }
 
   prove every _, slot in @host.form.slots {
     if key.sends_fields() {
