@@ -70,6 +70,21 @@ test "a refresh doesn't disturb an operator who is typing" {
   expect host.refresh(Record(), focus: "x") fails Problem { field: "x", reason: :unknown_field }
 }
 
+test "the keyboard stays locked when a refresh crosses a reply on the line" {
+  var (host, station) = started()
+  station.type_text("345")
+  reply = station.send(:enter)
+  station.receive(host.refresh(status("12:00")))
+
+  // The host would learn of neither of these until it had moved on to the next record.
+  expect station.press(:erase_to_end) fails :locked
+  expect station.send(:enter) fails :locked
+
+  expect host.receive(reply) == :accepted(:enter, order(345, "ab", :text("12:00")))
+  station.receive(host.show(order(7, "ab")))
+  expect sketch_of(station.screen) == "|Order#^7__[ab____|______" and not station.is_locked
+}
+
 test "the form is repainted after Clear, or a reply that makes no sense" {
   var (host, station) = started()
   bytes = station.send(:clear)
