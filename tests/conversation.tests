@@ -144,6 +144,9 @@ type Run {
 
   // Whether the host has lost track of the screen, and so has to repaint it.
   is_lost: Bool = false,
+
+  // The seeds of the refreshes that the host will send while the next reply is on the line.
+  crossings: List<u8> = [],
 }
 
 fn Run.show(edit self, take record: Record, focus: Field?) {
@@ -172,11 +175,15 @@ fn Run.expect_fresh_screen(edit self, focus: Field?) {
   @is_lost = false
 }
 
-fn Run.refresh(edit self, seed: u8, focus: Field?) {
-  before = @station.screen
+fn Run.deliver_refresh(edit self, seed: u8, focus: Field?) {
   outputs = record_of(@layout.fields.filter(field => field.is_protected), seed)
   @station.receive(@host.refresh(outputs, focus?.name[..]))
   for name, value in outputs { @record[name] = value }
+}
+
+fn Run.refresh(edit self, seed: u8, focus: Field?) {
+  before = @station.screen
+  @deliver_refresh(seed, focus)
   if @is_lost { return @expect_fresh_screen(focus) }
 
   var expected = @form.render(@record)
@@ -203,7 +210,16 @@ fn Run.press(edit self, key: Keystroke) {
   }
 }
 
+// Until the host has read a reply, the operator mustn't be able to change anything or send another.
+fn Run.reply(edit self, key: Attention) -> List<u8> {
+  bytes = @station.send(key)
+  for seed in replace(edit @crossings, []) { @deliver_refresh(seed, none) }
+  expect @station.is_locked
+  bytes
+}
+
 fn Run.send(edit self, key: Attention) {
+  bytes = @reply(key)
   var expected = Record(), faulty = List<Text>()
   for field in @layout.fields {
     seen = if @touched.has(field.name) {
@@ -219,7 +235,6 @@ fn Run.send(edit self, key: Attention) {
     }
   }
 
-  bytes = @station.send(key)
   starts = @layout.fields
     .filter(field => @touched.has(field.name))
     .map(field => @layout.cells_of(field)[0])
@@ -244,7 +259,7 @@ type Damage = bad_key | cut_cursor | cut_position | off_screen | loose_text | fo
 fn position(address: Int) -> List<u8> { [0x11, u8(address / 256), u8(address % 256)] }
 
 fn Run.send_damaged(edit self, damage: Damage) {
-  bytes = @station.send(:enter)
+  bytes = @reply(:enter)
   match damage {
     :bad_key => expect @host.receive([0x00] + bytes[1..]) fails Malformed.unknown_code(0)
     :cut_cursor => expect @host.receive(bytes[..2]) fails Malformed.truncated
@@ -311,6 +326,7 @@ type Step =
   | spaces
   | erase_next
   | unasked(Answer)
+  | cross_next_reply(u8)
   | enter(Answer)
   | function_key(FunctionNumber, Answer)
   | interrupt(AttentionNumber, Answer)
@@ -325,6 +341,7 @@ fn Run.take_step(edit self, step: Step) {
     :spaces => for _ in 0..2 { @press(:character(' ')) }
     :erase_next => for key in [Keystroke.tab, :erase_to_end] { @press(key) }
     :unasked(answer) => @answer(answer)
+    :cross_next_reply(seed) => @crossings.push(seed)
     :enter(answer) => {
       @send(:enter)
       @answer(answer)
@@ -334,11 +351,13 @@ fn Run.take_step(edit self, step: Step) {
       @answer(answer)
     }
     :interrupt(number, answer) => {
-      expect @host.receive(@station.send(:pa(number))) == :interrupted(:pa(number))
+      bytes = @reply(:pa(number))
+      expect @host.receive(bytes) == :interrupted(:pa(number))
       @answer(answer)
     }
     :clear(answer) => {
-      expect @host.receive(@station.send(:clear)) == :interrupted(:clear)
+      bytes = @reply(:clear)
+      expect @host.receive(bytes) == :interrupted(:clear)
       @is_lost = true
       @answer(answer)
     }
