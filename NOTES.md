@@ -16,7 +16,7 @@
 6. A damaged message or reply is refused whole. It changes no cell, and crashes nothing.
 
 ## Other rules
-- An update is short, and never longer than a repaint, but it isn't always the shortest possible. Every message that the package builds unlocks the keyboard.
+- An update is short, and never longer than a repaint, but it isn't always the shortest possible.
 - A screen has one size. A 24x80 one is repainted by Erase/Write and any other by Erase/Write Alternate, and the terminal treats the two alike.
 - Cells between fields are protected. When an input field is full, the cursor skips to the next one.
 - A numeric field takes digits, `-` and `.` from the keyboard, but only a whole number is accepted.
@@ -29,4 +29,4 @@
 - A name that isn't one of the form's fields is refused, in a record or as the focus.
 - A reply is refused whole if it has a protected or unknown field, has one twice, or has more characters than a field has cells. The next message then repaints the screen.
 - A field's earlier value is the one that the host last showed. After Clear, `refresh` repaints those values, and what was typed is gone.
-- A session expects each reply to be read before the next message is built. It can't detect one that crosses a message on the line.
+- Every message that the package builds unlocks the keyboard, except a `refresh` that answers no reply. That one may cross a reply on the line, whose keyboard has to stay locked until it's read. So if a reply is lost, it takes a `show` to free the keyboard.

@@ -6,7 +6,7 @@ must not panic
 
 import masks
 import ./effects { Effect, is_text, no_effect, order_size, orders_join, text_is_stored }
-import ./orders
+import ./orders { reset_flags_bit, unlock_keyboard_bit }
 import ./screen { Code, Screen, attribute_to_wire, is_attribute, is_flagged, null, unflagged }
 import ./wire { Address, CellCount, address_in, encode_address, max_cells }
 
@@ -27,7 +27,7 @@ pub fn repaint(wanted: Screen) -> List<u8> {
   // A plain erase puts a station in its default size, and the other in its alternate size.
   is_default = wanted.columns == 80 and wanted.rows() == 24
   command = if is_default { orders.erase_command } else { orders.erase_alternate_command }
-  var message = header(command, orders.reset_flags_bit, wanted.size())
+  var message = header(command, reset_flags_bit | unlock_keyboard_bit, wanted.size())
   cursor: Address? = if wanted.cursor == 0 { none } else { wanted.cursor }
   put_changes(edit message, blank[..wanted.size()], wanted.cells, 0, cursor)
   message
@@ -43,9 +43,9 @@ pub fn update(before: Screen, after: Screen) -> List<u8> {
   message = if is_worth_resetting(before.cells, after.cells) {
     var known = copy before.cells
     orders.reset_flags(edit known)
-    write(known, after.cells, orders.reset_flags_bit, cursor)
+    write(known, after.cells, reset_flags_bit | unlock_keyboard_bit, cursor)
   } else {
-    write(before.cells, after.cells, 0, cursor)
+    write(before.cells, after.cells, unlock_keyboard_bit, cursor)
   }
 
   or_repaint(message, after)
@@ -93,7 +93,7 @@ internal fn write(known: [Code], wanted: [Code], control: u8, cursor: Address?) 
   require known.size == wanted.size, 1 <= wanted.size <= max_cells, control < 64
   require if cursor is some(address) { address < wanted.size }
   claim result.size >= 2 and result[0] == orders.write_command and result[1] % 2 == control % 2
-  claim orders.unlocks_keyboard(result)
+  claim orders.unlocks_keyboard(result) == (control & unlock_keyboard_bit != 0)
 
   // This holds whatever the station shows, even if that isn't what's known.
   claim every before: Screen {
@@ -138,11 +138,11 @@ internal spec fn keeps_to_changed_fields(stored: [u8?], known: [Code], wanted: [
 fn header(command: u8, control: u8, likely_size: Size) -> List<u8> {
   require control < 64
   claim result.size == 2 and result[0] == command and result[1] % 2 == control % 2
-  claim orders.unlocks_keyboard(result)
+  claim orders.unlocks_keyboard(result) == (control & unlock_keyboard_bit != 0)
 
   var message = List<u8>()
   message.reserve(likely_size)
-  message.extend([command, wire.printable(control | orders.unlock_keyboard_bit)])
+  message.extend([command, wire.printable(control)])
   message
 }
 

@@ -22,6 +22,8 @@ pub type Conversation {
   // The host is never wrong about the station's screen.
   claim @host.matches(@station.screen)
   claim @host.typed is none or @station.is_locked
+  // An operator who is waiting is owed an answer, so the next message unlocks the keyboard.
+  claim @host.is_answer_due or not @station.is_locked
   // The fields that will be sent back are just those that the operator touched.
   claim @touched.size == @station.screen.size()
   claim if @host.shown is not none {

@@ -12,7 +12,7 @@ import ./changes { draws, keeps_to_changed_fields }
 import ./effects { Effect }
 import ./fields { Problem, Record, Value }
 import ./form { Form, Mismatch, Rejected, Slot, Span, field_owns_span }
-import ./orders
+import ./orders { reset_flags_bit, unlock_keyboard_bit }
 import ./replies { Attention, Reply, Returned, as_sent, is_sent, modified_fields, text_after }
 import ./screen { Code, Screen, is_attribute, is_flagged, owns, unflagged }
 import ./typing { is_erased, is_typing }
@@ -43,7 +43,11 @@ pub type Session {
   // The addresses of the fields that were typed in. They're only known from a reply until the next
   // message, which is while the keyboard is locked.
   internal readonly typed: Set<Address>? = none,
+
+  // Whether the station is waiting for a message, as it is at first and once its reply is read.
+  internal readonly is_answer_due: Bool = true,
 }
+  claim @shown is not none or @is_answer_due
   claim if @shown is some(buffer) { buffer.size() == @form.template.size() }
   claim if @shown is some(buffer) {
     @form.can_show(@record)
@@ -64,6 +68,7 @@ pub fn Session.show(edit self, take record: Record, focus: Str? = none) -> List<
     identical(@record, old record)
       and @shown is not none
       and @typed is none
+      and not @is_answer_due
       and orders.unlocks_keyboard(result)
   }
 
@@ -80,7 +85,7 @@ pub fn Session.show(edit self, take record: Record, focus: Str? = none) -> List<
   if focus is some(name) { wanted.cursor = @cursor_for(name) }
   message = if @shown is some(buffer) {
     known = @known_cells(buffer)
-    edits = changes.write(known, wanted.cells, orders.reset_flags_bit, wanted.cursor)
+    edits = changes.write(known, wanted.cells, reset_flags_bit | unlock_keyboard_bit, wanted.cursor)
     prove every station: Screen {
       if @matches(station) { orders.apply(station, edits) == wanted }
     } by {
@@ -95,6 +100,7 @@ pub fn Session.show(edit self, take record: Record, focus: Str? = none) -> List<
   @record = record
   @shown = wanted
   @typed = none
+  @is_answer_due = false
   message
 }
 
@@ -120,16 +126,18 @@ fn Session.known_cells(self, buffer: Screen) -> List<Code> {
   known
 }
 
-// Returns a message that changes some protected fields, such as a status line, and unlocks the
-// keyboard. What the operator typed stays, and so do its flags, so it's all in the next reply. The
-// cursor only moves if there's a `focus`.
+// Returns a message that changes some protected fields, such as a status line. What the operator
+// typed stays, and so do its flags, so it's all in the next reply. The cursor only moves if there's
+// a `focus`. It unlocks the keyboard if it answers a reply, and may also be sent unasked.
 pub fn Session.refresh(edit self, outputs: Record, focus: Str? = none) -> List<u8> fails Problem {
   claim terminates
   claim if fails { identical(self, old self) }
   claim identical(@form, old @form)
-  claim if succeeds {
-    @shown is not none and @typed is none and orders.unlocks_keyboard(result)
-  }
+  claim if succeeds { @shown is not none and @typed is none and not @is_answer_due }
+
+  // An unasked one may cross a reply on the line. If it unlocked the keyboard, the operator could
+  // then change fields that the host takes for untouched, or send the same typing again.
+  claim if succeeds { orders.unlocks_keyboard(result) == old @is_answer_due }
 
   claim if succeeds {
     every name: Text {
@@ -194,8 +202,10 @@ pub fn Session.refresh(edit self, outputs: Record, focus: Str? = none) -> List<u
   wanted = @form.render(record)
   cursor: Address? = if focus is some(name) { @cursor_for(name) } else { none }
 
+  control: u8 = if @is_answer_due { unlock_keyboard_bit } else { 0 }
+
   // A write only stores cells of fields that have a change, so it can't reach an input field.
-  message = changes.write(buffer.cells, wanted.cells, 0, cursor)
+  message = changes.write(buffer.cells, wanted.cells, control, cursor)
   proof inputs_are_unchanged(@form, buffer.cells, @record, wanted.cells, record)
   prove every station: Screen {
     if @matches(station) {
@@ -213,6 +223,7 @@ pub fn Session.refresh(edit self, outputs: Record, focus: Str? = none) -> List<u
   @record = record
   @shown = wanted
   @typed = none
+  @is_answer_due = false
   message
 }
 
@@ -228,6 +239,7 @@ pub fn Session.receive(edit self, bytes: [u8]) -> Outcome fails Malformed | Mism
   claim terminates
   claim identical(@record, old @record)
   claim identical(@form, old @form)
+  claim @is_answer_due
   claim if fails { @shown is none }
 
   // A true report of the station's screen is never refused, and gives each field the value that the
@@ -263,6 +275,7 @@ pub fn Session.receive(edit self, bytes: [u8]) -> Outcome fails Malformed | Mism
       }
   }
 
+  @is_answer_due = true
   shown = @shown.take()
   @typed = none
   reply = Reply.parse(bytes, @form.template.size())
