@@ -102,3 +102,19 @@ test "no record is accepted from a station that wasn't shown the form" {
   var host = Session.new(order_form())
   expect host.receive(bytes_of("7d4040")) fails Mismatch.not_shown
 }
+
+test "a reply whose position order became a control code is refused whole" {
+  name = Field { name: "name", row: 0, column: 1, width: 6 }
+  form = Form.new([name, Field { name: "note", row: 0, column: 8, width: 2 }], [], 1, 11)
+  var host = Session.new(form), station = Terminal.new(1, 11)
+  station.receive(host.show(Record()))
+  station.type_text("A")
+  station.press(:tab)
+  station.type_text("B")
+  expect station.send(:enter) == bytes_of("7d40c9 1140c1 c1 1140c8 c2")
+
+  // One bit is lost, so the note looks like part of the name.
+  expect host.receive(bytes_of("7d40c9 1140c1 c1 1040c8 c2")) fails Mismatch(_)
+  station.receive(host.show(Record()))
+  expect sketch_of(station.screen) == "[^______[__|"
+}
