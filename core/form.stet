@@ -6,7 +6,7 @@ must not panic
 
 import ./ebcdic
 import ./fields { Field, Problem, Reason, Record, Value }
-import ./replies { Reply, Returned, are_graphics, decoded }
+import ./replies { Reply, Returned, are_graphics, are_keyed, decoded }
 import ./screen {
   Attribute, BadSize, Code, Display, Screen, Unprintable, distance, is_attribute, is_flagged,
   is_protected, null, owns,

@@ -124,6 +124,28 @@ test "a reply that this form couldn't have caused is refused" {
   expect answered(each("6c", "6d", "7d4040 c1")) fails Mismatch.no_fields
 }
 
+test "a field may only have codes that a key stores" {
+  for code in 0..256 {
+    if code == 0x11 { continue }  // It would start another field.
+    for text in ["{code.hex(2)}", "f1 {code.hex(2)} f1", "1c {code.hex(2)}"] {
+      for address in ["40c5", "40c9"] {
+        is_refused = {
+          _ = answered("7d4040 11 {address} {text}")
+          false
+        } catch e {
+          e is Mismatch(_)
+        }
+
+        expect is_refused == (code is not 0x40..=0xfe | 0x1c | 0x1e)
+      }
+    }
+  }
+
+  expect answered("7d4040 1140c9 c1" + each("1c", "1e")) fails Rejected {
+    problems: [Problem { field: "note", reason: :unprintable }],
+  }
+}
+
 type Column = Int where 0 <= it < 12
 type Width = Int where 1 <= it <= 4
 

@@ -57,7 +57,7 @@ pub fn Form.read(self, earlier: Record, reply: Reply) -> Record
 
     invariant every kept_name, _ in record { @slots.has(kept_name) }
     invariant every done_name, done in @slots {
-      _rest.has(done_name) or done.has_room_for(reply.fields)
+      _rest.has(done_name) or done.could_hold(reply.fields)
     }
 
     invariant every problem in problems { @is_faulty(earlier, reply.fields, problem.field) }
@@ -139,9 +139,9 @@ internal spec fn Slot.reads_as(self, codes: [u8], value: Value) -> Bool {
   are_graphics(codes) and @field.is_meant(decoded(codes), value)
 }
 
-// Whether the reply has only input fields, has none twice, and has no more than they can hold.
+// Whether the reply has only input fields, has none twice, and has only what they can hold.
 internal spec fn Form.could_send(self, reply: Reply) -> Bool {
-  @has_inputs_for(reply) and every _, slot in @slots { slot.has_room_for(reply.fields) }
+  @has_inputs_for(reply) and every _, slot in @slots { slot.could_hold(reply.fields) }
 }
 
 spec fn Form.has_inputs_for(self, reply: Reply) -> Bool {
@@ -152,9 +152,9 @@ spec fn Form.has_inputs_for(self, reply: Reply) -> Bool {
   }
 }
 
-spec fn Slot.has_room_for(self, returned: [Returned]) -> Bool {
+spec fn Slot.could_hold(self, returned: [Returned]) -> Bool {
   @field.is_protected or every sent in returned {
-    if sent.address == @span.start { sent.codes.size <= @span.width }
+    if sent.address == @span.start { sent.codes.size <= @span.width and are_keyed(sent.codes) }
   }
 }
 

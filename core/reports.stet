@@ -59,6 +59,11 @@ internal spec fn are_graphics(codes: [u8]) -> Bool {
   every code in codes { 0x40 <= code <= 0xfe }
 }
 
+// Whether each code is one that a key stores: a character, Dup or Field Mark.
+internal spec fn are_keyed(codes: [u8]) -> Bool {
+  every code in codes { code is 0x40..=0xfe | 0x1c | 0x1e }
+}
+
 // The UTF-8 for some characters' codes.
 internal spec fn decoded(codes: [u8]) -> [u8] {
   codes.flat_map(code => if Graphic.of(code) is some(graphic) {
