@@ -25,8 +25,8 @@
 - A screen with no attributes is edited as one field, which doesn't wrap.
 - Values are shown from the left. One that doesn't fit is refused, and is never cut.
 - An input field may be shown with a value that's missing or out of range, but that isn't accepted back, even untouched. A protected field can't be shown with one.
-- Nulls in a returned field are dropped, so `1`, a null and `2` read as 12. Spaces at the end are dropped too, even in a hidden field, so a field of spaces is empty. So is one of no-break spaces, though those are kept after other text.
+- A station leaves the nulls out of a returned field, so `1`, a null and `2` read as 12. Spaces at the end are dropped too, even in a hidden field, so a field of spaces is empty. So is one of no-break spaces, though those are kept after other text.
 - A name that isn't one of the form's fields is refused, in a record or as the focus.
-- A reply is refused whole if it has a protected or unknown field, has one twice, or has more characters than a field has cells. The next message then repaints the screen.
+- A reply is refused whole if it has a protected or unknown field, has one twice, has more characters than a field has cells, or has a control code in a field. The next message then repaints the screen. The codes of the Dup and Field Mark keys only count as the operator's mistake.
 - A field's earlier value is the one that the host last showed. After Clear, `refresh` repaints those values, and what was typed is gone.
 - Every message that the package builds unlocks the keyboard, except a `refresh` that answers no reply. That one may cross a reply on the line, whose keyboard has to stay locked until it's read. So if a reply is lost, it takes a `show` to free the keyboard.

@@ -16,6 +16,7 @@ pub type Mismatch =
   | not_an_input(Address)
   | repeated(Address)
   | overfull(Address)
+  | garbled(Address)
 
 Mismatch is Shown {
   fn text(self) -> Text {
@@ -25,6 +26,7 @@ Mismatch is Shown {
       :not_an_input(address) => "no input field starts at address {address}"
       :repeated(address) => "the field at address {address} was sent twice"
       :overfull(address) => "the field at address {address} has more characters than cells"
+      :garbled(address) => "the field at address {address} has a code that no key stores"
     }
   }
 }
@@ -196,12 +198,16 @@ fn Form.positions_in(self, reply: Reply) -> Map<Address, Size> fails Mismatch {
 
 fn typed_value(slot: Slot, sent: Returned) -> Value fails Reason | Mismatch {
   claim if sent.codes.is_empty() { succeeds and result is :empty }
-  claim fails Mismatch(_) == (sent.codes.size > slot.span.width)
+  claim fails Mismatch(_) == (sent.codes.size > slot.span.width or not are_keyed(sent.codes))
   claim if succeeds { slot.reads_as(sent.codes, result) }
   claim every value: Value {
     if slot.reads_as(sent.codes, value) { fails Mismatch(_) or (succeeds and result == value) }
   }
 
   if sent.codes.size > slot.span.width { fail Mismatch.overfull(sent.address) }
-  slot.field.parse(sent.text() else fail Reason.unprintable)
+  if sent.text() is some(text) { return slot.field.parse(text) }
+
+  // A stray code may be a damaged position order, which would hide the next field in this one.
+  if sent.is_garbled() { fail Mismatch.garbled(sent.address) }
+  fail Reason.unprintable
 }

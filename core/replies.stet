@@ -127,6 +127,16 @@ pub fn Returned.text(self) -> Text? {
   text
 }
 
+// The Dup and Field Mark keys store these, and no key stores any other control code.
+const dup_code: u8 = 0x1c
+const field_mark_code: u8 = 0x1e
+
+internal fn Returned.is_garbled(self) -> Bool {
+  claim result == not are_keyed(@codes)
+
+  @codes.any(code => Graphic.of(code) is none and code != dup_code and code != field_mark_code)
+}
+
 // It borrows the bytes that it was read from.
 pub data Reply {
   key: Attention,

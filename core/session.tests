@@ -114,7 +114,7 @@ test "a reply whose position order became a control code is refused whole" {
   expect station.send(:enter) == bytes_of("7d40c9 1140c1 c1 1140c8 c2")
 
   // One bit is lost, so the note looks like part of the name.
-  expect host.receive(bytes_of("7d40c9 1140c1 c1 1040c8 c2")) fails Mismatch(_)
+  expect host.receive(bytes_of("7d40c9 1140c1 c1 1040c8 c2")) fails Mismatch.garbled(1)
   station.receive(host.show(Record()))
   expect sketch_of(station.screen) == "[^______[__|"
 }
