@@ -39,5 +39,5 @@ test "anything else isn't a number" {
 }
 
 test "a number that's too large for an Int is out of range" {
-  expect count.parse(each("", "-") + "9".repeat(30)) fails :out_of_range(-5, 500)
+  expect count.parse(each("", "-", "+") + "9".repeat(30)) fails :out_of_range(-5, 500)
 }
