@@ -150,14 +150,7 @@ internal fn Field.parse(self, typed: Str) -> Value fails Reason {
 
   if typed.is_blank() { return :empty }
   :number(low, high) = @kind else return :text(typed.trim_end())
-  numeral = typed.trim()
-  if numeral.to_int() is some(number) { return :number(number) }
-
-  // Digits can only be unreadable if there are too many for an Int.
-  digits = numeral.trim_prefix("-")
-  if not digits.is_empty() and digits.bytes.all(byte => byte.is_digit()) {
-    fail :out_of_range(low, high)
-  }
-
-  fail :not_a_number
+  :number(typed.trim().parse_int() catch e {
+    fail if e is :too_large { Reason.out_of_range(low, high) } else { Reason.not_a_number }
+  })
 }

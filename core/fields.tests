@@ -36,6 +36,7 @@ test "a number may have a sign, zeros and spaces around it" {
 
 test "anything else isn't a number" {
   expect count.parse(each("-", "1.5", "1 2", "1-", "--1", "x", "1_0")) fails :not_a_number
+  expect count.parse("9".repeat(30) + each("x", ".5", "-")) fails :not_a_number
 }
 
 test "a number that's too large for an Int is out of range" {
