@@ -1,7 +1,9 @@
 # Notes
 
 ## Open questions
-- **Can the line damage a reply?** The data stream has no checksum or length, so rule 6 can only cover damage that leaves bytes which no station or host could have sent. A reply that's cut inside a field's text, or between two fields, is taken as it stands. The lost fields then count as untouched, and the next `show` may leave their typing on the screen. So the link has to deliver each message and reply whole.
+- **Can the line damage a reply?** The data stream has no checksum or length, so rule 6 can only cover damage that leaves bytes which no station or host could have sent. A reply that's cut inside a field's text, or between two fields, is taken as it stands. The lost fields then count as untouched, and the next `show` may leave their typing on the screen. Its flag is then off, so Enter returns a value that isn't the one on the screen. So the link has to deliver each message and reply whole. The alternative is for `show` to rewrite every input field, which would clear that typing but make most messages nearly as long as a repaint.
+- **May a host `show` another record unasked?** It's allowed, but a reply doesn't say which record it was typed on. If the two cross on the line, the typing for job A is accepted as job B's. The same goes for an unasked `refresh` of a field that names the job. The alternative is a hidden serial number that comes back in each reply, which would take some cells from every form.
+- **Should an accepted record become the earlier values?** It doesn't until it's shown. So if the host answers with `refresh`, and the operator presses Clear and then Enter, the values from before the save are shown and accepted again. The alternative is to repaint the last accepted record, even though the program may have turned it down.
 - **Which terminal?** SPEC.md names none. Its attribute cells, modified flags and position and repeat orders are those of IBM's 3270, so messages use the basic 3270 data stream, in code page 037. They haven't been tried on a real station.
 - **Is the modified flag part of the attribute?** On the wire it is, yet typing has to set it and may never change an attribute. So here an attribute means protection, numeric lock and display, and the flag is a separate fact about the field.
 - **Does Erase Input count as erasing?** A real 3270 turns the flags off for that key, so the host takes the erased fields for untouched ones. That would break rule 3, so this package's terminal turns them on. On a station that doesn't, operators have to use Erase EOF.
@@ -24,6 +26,7 @@
 - A refused key doesn't lock the keyboard.
 - A screen with no attributes is edited as one field, which doesn't wrap.
 - Values are shown from the left. One that doesn't fit is refused, and is never cut.
+- A numeric field's range isn't checked against its width, so a field may be too narrow for some or all of its numbers.
 - An input field may be shown with a value that's missing or out of range, but that isn't accepted back, even untouched. A protected field can't be shown with one.
 - A station leaves the nulls out of a returned field, so `1`, a null and `2` read as 12. Spaces at the end are dropped too, even in a hidden field, so a field of spaces is empty. So is one of no-break spaces, though those are kept after other text.
 - A name that isn't one of the form's fields is refused, in a record or as the focus.

@@ -29,8 +29,8 @@ pub type Outcome =
   | rejected(Attention, List<Problem>)
   | interrupted(Attention)
 
-// Every message that it returns has to reach the station, in order. If one may have been lost,
-// start a new session.
+// Every message that it returns has to reach the station, in order. If one may have been lost, or
+// anything else has written to the station, start a new session.
 pub type Session {
   internal readonly form: Form,
 
