@@ -1,0 +1,80 @@
+// The rules for whose turn it is. No program uses this module. It joins a real session to a real
+// terminal by a line that delivers whole and in order, but as late as it likes, so any messages and
+// replies may cross.
+
+must not panic
+
+import ./fields { Problem, Record }
+import ./form { Form, Mismatch }
+import ./orders { unlocks_keyboard }
+import ./replies { Attention }
+import ./session { Outcome, Session }
+import ./terminal { Keystroke, Terminal }
+import ./typing { Refusal }
+import ./wire { Malformed }
+
+pub type Line {
+  host: Session,
+  station: Terminal,
+
+  // What has been sent each way and hasn't arrived, oldest first.
+  to_station: List<List<u8>> = [],
+  to_host: List<List<u8>> = [],
+}
+  // There's always just one turn. It's the operator's, the host's, or on its way to one of them.
+  claim Int(not @station.is_locked)
+      + @to_host.size
+      + Int(@host.is_answer_due)
+      + @to_station.count(message => unlocks_keyboard(message))
+    == 1
+
+// The operator can't type, and won't be able to until the host sends more. No reply is unread.
+spec fn Line.is_waiting(self) -> Bool {
+  @station.is_locked
+    and @to_host.is_empty()
+    and every message in @to_station { not unlocks_keyboard(message) }
+}
+
+// The line starts empty, once the station has the session's first message.
+pub fn Line.new(take form: Form, take station: Terminal, take record: Record) -> Line {
+  var host = Session.new(form)
+  station.receive(host.show(record))
+  Line { host, station }
+}
+
+pub fn Line.show(edit self, take record: Record, focus: Str?) {
+  // The record is never replaced while the operator may be typing on it, or their reply is unread.
+  claim (old self).is_waiting() or (fails and identical(self, old self))
+
+  // An operator who is waiting can always be given another.
+  claim if (old self).is_waiting() and @host.form.can_show(old record) and focus is none {
+    succeeds
+  }
+
+  @to_station.push(@host.show(record, focus))
+}
+
+pub fn Line.refresh(edit self, outputs: Record, focus: Str?) {
+  // This may come at any time, so it never replaces a value that the operator can type over.
+  claim every name, slot in @host.form.slots {
+    slot.field.is_protected or @host.record.get(name) == (old @host.record).get(name)
+  }
+
+  @to_station.push(@host.refresh(outputs, focus))
+}
+
+pub fn Line.deliver(edit self) fails Malformed {
+  if @to_station.is_empty() { return }
+  @station.receive(@to_station[0])
+  _ = @to_station.remove(0)
+}
+
+pub fn Line.press(edit self, key: Keystroke) fails Refusal { @station.press(key) }
+
+pub fn Line.send(edit self, key: Attention) fails Refusal { @to_host.push(@station.send(key)) }
+
+// Returns none if no reply is on the line.
+pub fn Line.read(edit self) -> Outcome? fails Malformed | Mismatch | Problem {
+  if @to_host.is_empty() { return none }
+  @host.receive(@to_host.remove(0))
+}
