@@ -23,6 +23,7 @@ pub type FunctionNumber = replies.FunctionNumber
 // The host's side of a conversation with one station.
 pub type Session = session.Session
 pub type Outcome = session.Outcome
+pub type OutOfTurn = session.OutOfTurn
 
 // Forms and records.
 pub type Form = form.Form

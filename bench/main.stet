@@ -44,6 +44,8 @@ fn measure(rows: Int, columns: Int) {
   }
 
   typed = timing.inputs([copy station])
+  var idle = Terminal.new(rows, columns)
+  interruption = idle.send(:pa(1))
   replies = timing.inputs([station.send(:enter)])
   records = timing.inputs([copy record])
 
@@ -68,7 +70,10 @@ fn measure(rows: Int, columns: Int) {
       replies,
       bytes => form.read(record, Reply.parse(bytes, first.size())),
     )
-    bench.time("session show", records, values => host.show(values))
+    bench.time("session show", records, values => {
+      _ = host.receive(interruption)  // A record can only be shown in answer to a reply.
+      host.show(values)
+    })
   })
 
   Console.print("{rows}x{columns}, with {count} fields\n{report.text()}")

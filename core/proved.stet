@@ -7,7 +7,7 @@ import ./fields { Problem, Record, Value }
 import ./form { Form, Mismatch, Slot }
 import ./replies { Attention, is_sent, text_after }
 import ./screen { Code, is_attribute, is_flagged, owns }
-import ./session { Outcome, Session, is_overlay, is_report_of, typing_is_in_fields }
+import ./session { OutOfTurn, Outcome, Session, is_overlay, is_report_of, typing_is_in_fields }
 import ./terminal { Keystroke, Terminal }
 import ./typing { Refusal, is_erased, is_typing }
 import ./wire { Malformed }
@@ -47,7 +47,8 @@ pub fn Conversation.new(take form: Form, take station: Terminal) -> Conversation
   Conversation { host: Session.new(form), station, touched }
 }
 
-pub fn Conversation.show(edit self, take record: Record, focus: Str?) fails Problem | Malformed {
+pub fn Conversation.show(edit self, take record: Record, focus: Str?)
+    fails OutOfTurn | Problem | Malformed {
   claim never fails Malformed(_)
   claim if succeeds {
     @host.form.shows(@station.screen.cells, old record)

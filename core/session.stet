@@ -29,6 +29,15 @@ pub type Outcome =
   | rejected(Attention, List<Problem>)
   | interrupted(Attention)
 
+// A record was offered while the station wasn't waiting for an answer.
+pub data OutOfTurn {}
+
+OutOfTurn is Shown {
+  fn text(self) -> Text {
+    "a record can only be shown while the station is waiting for an answer"
+  }
+}
+
 // Every message that it returns has to reach the station, in order. If one may have been lost, or
 // anything else has written to the station, start a new session.
 pub type Session {
@@ -59,10 +68,15 @@ pub fn Session.new(take form: Form) -> Session { Session { form } }
 
 // Returns a message that makes the station show exactly this record, in place of anything that was
 // typed. The cursor goes to the field that's named by `focus`, or else to the first input field.
-pub fn Session.show(edit self, take record: Record, focus: Str? = none) -> List<u8> fails Problem {
+//
+// It has to be the session's first message, or the first since a reply was read. A reply doesn't
+// say which record it was typed on, so at any other time this one could get the last one's typing.
+pub fn Session.show(edit self, take record: Record, focus: Str? = none) -> List<u8>
+    fails OutOfTurn | Problem {
   claim terminates
   claim if fails { identical(self, old self) }
-  claim succeeds == (@form.can_show(old record) and @can_focus(focus))
+  claim fails OutOfTurn(_) == not old @is_answer_due
+  claim succeeds == (old @is_answer_due and @form.can_show(old record) and @can_focus(focus))
   claim identical(@form, old @form)
   claim if succeeds {
     identical(@record, old record)
@@ -81,6 +95,7 @@ pub fn Session.show(edit self, take record: Record, focus: Str? = none) -> List<
     }
   }
 
+  if not @is_answer_due { fail OutOfTurn {} }
   var wanted = @form.render(record)
   if focus is some(name) { wanted.cursor = @cursor_for(name) }
   message = if @shown is some(buffer) {
@@ -198,7 +213,10 @@ pub fn Session.refresh(edit self, outputs: Record, focus: Str? = none) -> List<u
     record[name] = value
   }
 
-  buffer = @shown else return @show(record, focus)
+  buffer = @shown else {
+    return @show(record, focus) catch OutOfTurn(_) { panic("a repaint always answers a reply") }
+  }
+
   wanted = @form.render(record)
   cursor: Address? = if focus is some(name) { @cursor_for(name) } else { none }
 

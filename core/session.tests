@@ -41,10 +41,8 @@ test "after a reply, only the typed fields and the changes are sent" {
 test "typing that the host hasn't seen is replaced too" {
   var (host, station) = started()
   station.type_text("999xyz")
-  if each(true, false) {
-    expect host.receive(station.send(:pa(1))) == :interrupted(:pa(1))
-  }
-
+  expect host.show(order(12, "ab")) fails OutOfTurn {}
+  expect host.receive(station.send(:pa(1))) == :interrupted(:pa(1))
   station.receive(host.show(order(12, "ab"), focus: "note"))
   expect sketch_of(station.screen) == "|Order#12_[^ab____|______"
 }

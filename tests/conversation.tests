@@ -2,7 +2,7 @@
 // worked out from the cells that the operator sees, and from which fields the operator touched.
 import blockform {
   Attention, AttentionNumber, Display, Field, Form, FunctionNumber, Keystroke, Label, Malformed,
-  Mismatch, Record, Reply, Screen, Session, Terminal, Value,
+  Mismatch, OutOfTurn, Record, Reply, Screen, Session, Terminal, Value,
 }
 
 const largest = 700
@@ -145,14 +145,19 @@ type Run {
   // Whether the host has lost track of the screen, and so has to repaint it.
   is_lost: Bool = false,
 
-  // The seeds of the refreshes that the host will send while the next reply is on the line.
-  crossings: List<u8> = [],
+  // What the host will try to send while the next reply is on the line.
+  crossings: List<Answer> = [],
 }
 
 fn Run.show(edit self, take record: Record, focus: Field?) {
   @station.receive(@host.show(record, focus?.name[..]))
   @record = record
   @expect_fresh_screen(focus)
+}
+
+fn Run.show_out_of_turn(edit self, record: Record, focus: Field?) {
+  expect @host.show(record, focus?.name[..]) fails OutOfTurn {}
+  expect @host.record == @record
 }
 
 fn Run.expect_fresh_screen(edit self, focus: Field?) {
@@ -213,7 +218,14 @@ fn Run.press(edit self, key: Keystroke) {
 // Until the host has read a reply, the operator mustn't be able to change anything or send another.
 fn Run.reply(edit self, key: Attention) -> List<u8> {
   bytes = @station.send(key)
-  for seed in replace(edit @crossings, []) { @deliver_refresh(seed, none) }
+  for crossing in replace(edit @crossings, []) {
+    match crossing {
+      :refresh(seed, _) => @deliver_refresh(seed, none)
+      :show(seed, focus) => @show_out_of_turn(record_of(@layout.fields, seed), @field_at(focus))
+      :show_again => @show_out_of_turn(@record, none)
+    }
+  }
+
   expect @station.is_locked
   bytes
 }
@@ -326,7 +338,7 @@ type Step =
   | spaces
   | erase_next
   | unasked(Answer)
-  | cross_next_reply(u8)
+  | cross_next_reply(Answer)
   | enter(Answer)
   | function_key(FunctionNumber, Answer)
   | interrupt(AttentionNumber, Answer)
@@ -340,8 +352,11 @@ fn Run.take_step(edit self, step: Step) {
     :number(number) => for digit in "{number}".chars { @press(:character(digit)) }
     :spaces => for _ in 0..2 { @press(:character(' ')) }
     :erase_next => for key in [Keystroke.tab, :erase_to_end] { @press(key) }
-    :unasked(answer) => @answer(answer)
-    :cross_next_reply(seed) => @crossings.push(seed)
+    :unasked(:refresh(seed, focus)) => @answer(:refresh(seed, focus))
+    :unasked(:show(seed, focus)) =>
+      @show_out_of_turn(record_of(@layout.fields, seed), @field_at(focus))
+    :unasked(:show_again) => @show_out_of_turn(@record, none)
+    :cross_next_reply(crossing) => @crossings.push(crossing)
     :enter(answer) => {
       @send(:enter)
       @answer(answer)

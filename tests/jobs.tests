@@ -1,5 +1,7 @@
 // A host offers jobs to an operator, and saves what's reported for each.
-import blockform { Field, Form, Outcome, Record, Session, Terminal, Value }
+import blockform {
+  Field, Form, Malformed, OutOfTurn, Outcome, Problem, Record, Session, Terminal, Value,
+}
 
 fn job_form() -> Form {
   fields = [
@@ -38,20 +40,64 @@ fn showing_job_a() -> Desk {
 
 fn Desk.show(edit self, record: Record) { @station.receive(@host.show(record)) }
 
+fn Desk.refresh(edit self, status: Str? = none) {
+  var outputs = Record()
+  if status is some(text) { outputs["status"] = :text(text) }
+  @station.receive(@host.refresh(outputs))
+}
+
 fn Desk.enter(edit self) -> Outcome { @host.receive(@station.send(:enter)) }
 
 test "a reply that's unread stays with its job" {
   var desk = showing_job_a()
   desk.station.type_text("48")
   reply = desk.station.send(:enter)
-  desk.show(job_b()) catch _ {}
+  expect desk.show(job_b()) fails OutOfTurn {}
   expect desk.host.receive(reply) == :accepted(:enter, job("A", 48, "Rush"))
+
+  desk.show(job_b())
+  expect desk.enter() == :accepted(:enter, job_b())
 }
 
 test "a count that's half typed stays with its job" {
   var desk = showing_job_a()
   desk.station.type_text("4")
-  desk.show(job_b()) catch _ {}
+  expect desk.show(job_b()) fails OutOfTurn {}
+  desk.refresh("Job B waits")
   desk.station.type_text("8")
-  expect desk.enter() == :accepted(:enter, job("A", 48, "Rush"))
+  expect desk.enter() == :accepted(:enter, job("A", 48, "Rush", "Job B waits"))
+
+  desk.refresh()
+  expect desk.show(job_b()) fails OutOfTurn {}
+}
+
+type Asking = interruption | clear | rejected | refused
+
+test "any reply earns one answer, which a call that fails doesn't use up" {
+  var desk = showing_job_a()
+  match each(Asking.all) {
+    :interruption => expect desk.host.receive(desk.station.send(:pa(1))) == :interrupted(:pa(1))
+    :clear => expect desk.host.receive(desk.station.send(:clear)) == :interrupted(:clear)
+    :rejected => {
+      desk.station.type_text("600")
+      expect desk.enter() is :rejected(:enter, _)
+    }
+    :refused => {
+      _ = desk.station.send(:enter)
+      expect desk.host.receive([0x7d, 0x40]) fails Malformed.truncated
+    }
+  }
+
+  too_long = job("B", 7, "x".repeat(11))
+  expect desk.show(too_long) fails Problem { field: "note", reason: :too_long }
+  expect desk.refresh("x".repeat(20)) fails Problem { field: "status", reason: :too_long }
+  desk.show(job_b())
+  expect desk.show(each(job_b(), too_long)) fails OutOfTurn {}
+  expect desk.enter() == :accepted(:enter, job_b())
+}
+
+test "a refresh that's a session's first message takes the first turn" {
+  var desk = Desk { host: Session.new(job_form()), station: Terminal.new(4, 20) }
+  desk.refresh("Idle")
+  expect desk.show(job_a()) fails OutOfTurn {}
 }
