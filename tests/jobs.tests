@@ -1,6 +1,7 @@
 // A host offers jobs to an operator, and saves what's reported for each.
 import blockform {
-  Field, Form, Malformed, OutOfTurn, Outcome, Problem, Record, Session, Terminal, Value,
+  Field, Form, Keystroke, Malformed, OutOfTurn, Outcome, Problem, Record, Reply, Session, Terminal,
+  Value,
 }
 
 fn job_form() -> Form {
@@ -100,4 +101,58 @@ test "a refresh that's a session's first message takes the first turn" {
   var desk = Desk { host: Session.new(job_form()), station: Terminal.new(4, 20) }
   desk.refresh("Idle")
   expect desk.show(job_a()) fails OutOfTurn {}
+}
+
+fn Desk.clear(edit self) {
+  expect @host.receive(@station.send(:clear)) == :interrupted(:clear)
+  @refresh()
+}
+
+fn Desk.rows(self) -> List<Text> { @station.screen.text().lines().map(row => Text(row.trim())) }
+
+fn Desk.has_flags(self) -> Bool {
+  List.filled_by(80, at => @station.screen.is_modified(at)).has(true)
+}
+
+test "a record that was saved is still there after Clear" {
+  var desk = showing_job_a()
+  desk.station.type_text("48")
+  for key in [Keystroke.tab, :erase_to_end] { desk.station.press(key) }
+  expect desk.enter() == :accepted(:enter, job("A", 48, ""))
+  desk.refresh("Saved")
+
+  desk.clear()
+  expect desk.rows() == ["A", "48", "", "Saved"] and not desk.has_flags()
+  reply = desk.station.send(:enter)
+  expect Reply.parse(reply, 80).fields.is_empty()
+  expect desk.host.receive(reply) == :accepted(:enter, job("A", 48, "", "Saved"))
+}
+
+test "a repaint draws what was last accepted, and not what was rejected or refused" {
+  var desk = showing_job_a()
+  desk.station.type_text("048")
+  expect desk.host.receive(desk.station.send(:pf(5))) == :accepted(:pf(5), job("A", 48, "Rush"))
+  desk.refresh()
+  expect desk.rows() == ["A", "048", "Rush", ""] and desk.has_flags()
+
+  desk.station.press(:home)
+  desk.station.type_text("600")
+  expect desk.enter() is :rejected(:enter, _)
+  desk.refresh()
+  reply = desk.station.send(:enter)
+  expect desk.host.receive(reply[..2]) fails Malformed.truncated
+  desk.refresh()
+  expect desk.rows() == ["A", "48", "Rush", ""]
+  expect desk.enter() == :accepted(:enter, job("A", 48, "Rush"))
+}
+
+test "a job that's shown replaces the one that was accepted" {
+  var desk = showing_job_a()
+  desk.station.type_text("48")
+  expect desk.enter() == :accepted(:enter, job("A", 48, "Rush"))
+  desk.show(job_b())
+
+  desk.clear()
+  expect desk.rows() == ["B", "7", "Slow", ""]
+  expect desk.enter() == :accepted(:enter, job_b())
 }
