@@ -18,12 +18,20 @@ pub type Conversation {
 
   // For each attribute's address, whether a key has touched its field since the form was drawn.
   touched: ProofOnly<List<Bool>>,
+
+  // The record that the program last showed, or was last given as accepted.
+  latest: ProofOnly<Record>,
 }
   // The host is never wrong about the station's screen.
   claim @host.matches(@station.screen)
   claim @host.typed is none or @station.is_locked
   // An operator who is waiting is owed an answer, so the next message unlocks the keyboard.
   claim @host.is_answer_due or not @station.is_locked
+  // Its earlier values are never those of an older record.
+  claim every name, slot in @host.form.slots {
+    slot.field.is_protected or @host.record.get(name) == @latest.get(name)
+  }
+
   // The fields that will be sent back are just those that the operator touched.
   claim @touched.size == @station.screen.size()
   claim if @host.shown is not none {
@@ -44,7 +52,7 @@ pub fn Conversation.new(take form: Form, take station: Terminal) -> Conversation
   }
 
   touched: ProofOnly<List<Bool>> = proof_only(untouched(station))
-  Conversation { host: Session.new(form), station, touched }
+  Conversation { host: Session.new(form), station, touched, latest: proof_only(Record()) }
 }
 
 pub fn Conversation.show(edit self, take record: Record, focus: Str?)
@@ -57,7 +65,9 @@ pub fn Conversation.show(edit self, take record: Record, focus: Str?)
       and @touched == untouched(@station)
   }
 
+  spec offered = record
   @station.receive(@host.show(record, focus))
+  @latest = proof_only(offered)
   @touched = proof_only(untouched(@station))
 }
 
@@ -73,6 +83,14 @@ pub fn Conversation.refresh(edit self, outputs: Record, focus: Str?) fails Probl
           if slot.span.takes(at, @station.screen.size()) { @station.screen.cells[at] == code }
         }
       }
+    }
+  }
+
+  // If it draws an input field at all, it's with the latest record's value, and with no flag.
+  claim if succeeds and old @host.shown is none {
+    @touched == untouched(@station) and every name, slot in @host.form.slots {
+      slot.field.is_protected
+        or slot.span.shows(@station.screen.cells, ((old @latest).get(name) else :empty).spelling())
     }
   }
 
@@ -119,7 +137,7 @@ pub fn Conversation.send(edit self, key: Attention) -> Outcome
             and slot.reads_as(text_after(cells, owner), value)
             and if slot.span.shows(cells, []) { value is :empty }
         } else {
-          value == (@host.record.get(name) else :empty)
+          value == ((old @host.record).get(name) else :empty)
         }
     }
   }
@@ -127,6 +145,7 @@ pub fn Conversation.send(edit self, key: Attention) -> Outcome
   bytes = @station.send(key)
   prove if key.sends_fields() { is_report_of(bytes, @station.screen) }
   outcome = @host.receive(bytes)
+  @latest = proof_only(if outcome is :accepted(_, record) { record } else { @latest })
 
   prove every _, slot in @host.form.slots {
     if key.sends_fields() {

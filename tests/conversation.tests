@@ -139,6 +139,8 @@ type Run {
   form: Form,
   host: Session,
   station: Terminal,
+
+  // What was last shown or accepted, with each protected field's latest value.
   record: Record = Record(),
   touched: Set<Text> = Set(),
 
@@ -254,7 +256,10 @@ fn Run.send(edit self, key: Attention) {
     == starts.sorted()
 
   match @host.receive(bytes) {
-    :accepted(pressed, record) => expect pressed == key and faulty.is_empty() and record == expected
+    :accepted(pressed, record) => {
+      expect pressed == key and faulty.is_empty() and record == expected
+      @record = expected
+    }
     :rejected(pressed, problems) => {
       expect pressed == key
         and not faulty.is_empty()
