@@ -2,7 +2,6 @@
 
 ## Open questions
 - **Can the line damage a reply?** The data stream has no checksum or length, so rule 6 can only cover damage that leaves bytes which no station or host could have sent. A reply that's cut inside a field's text, or between two fields, is taken as it stands. The lost fields then count as untouched, and the next `show` may leave their typing on the screen. Its flag is then off, so Enter returns a value that isn't the one on the screen. So the link has to deliver each message and reply whole. The alternative is for `show` to rewrite every input field, which would clear that typing but make most messages nearly as long as a repaint.
-- **Should an accepted record become the earlier values?** It doesn't until it's shown. So if the host answers with `refresh`, and the operator presses Clear and then Enter, the values from before the save are shown and accepted again. The alternative is to repaint the last accepted record, even though the program may have turned it down.
 - **Which terminal?** SPEC.md names none. Its attribute cells, modified flags and position and repeat orders are those of IBM's 3270, so messages use the basic 3270 data stream, in code page 037. They haven't been tried on a real station.
 - **Is the modified flag part of the attribute?** On the wire it is, yet typing has to set it and may never change an attribute. So here an attribute means protection, numeric lock and display, and the flag is a separate fact about the field.
 - **Does Erase Input count as erasing?** A real 3270 turns the flags off for that key, so the host takes the erased fields for untouched ones. That would break rule 3, so this package's terminal turns them on. On a station that doesn't, operators have to use Erase EOF.
@@ -16,6 +15,7 @@
 5. A record that's accepted passes every field's check, and no reply can change a protected field.
 6. A damaged message or reply is refused whole. It changes no cell, and crashes nothing.
 7. A session never replaces the record while I may be typing on it, or while my reply is unread.
+8. A refresh never brings back a value that a later accepted record replaced.
 
 ## Other rules
 - An update is short, and never longer than a repaint, but it isn't always the shortest possible.
@@ -31,6 +31,6 @@
 - A station leaves the nulls out of a returned field, so `1`, a null and `2` read as 12. Spaces at the end are dropped too, even in a hidden field, so a field of spaces is empty. So is one of no-break spaces, though those are kept after other text.
 - A name that isn't one of the form's fields is refused, in a record or as the focus.
 - A reply is refused whole if it has a protected or unknown field, has one twice, has more characters than a field has cells, or has a control code in a field. The next message then repaints the screen. The codes of the Dup and Field Mark keys only count as the operator's mistake.
-- A field's earlier value is the one that the host last showed. After Clear, `refresh` repaints those values, and what was typed is gone.
+- A repaint draws the earlier values as `show` would, so a count that was accepted as `048` then reads 48, and typing that wasn't accepted is gone. Until then, typing stays as it was typed, and its fields come back in every reply.
 - Every message that the package builds unlocks the keyboard, except a `refresh` that answers no reply. That one may cross a reply on the line, whose keyboard has to stay locked until it's read. So if a reply is lost, it takes a new session to free the keyboard.
 - A `show` that's out of turn is refused as that, even if it has a bad value too. A `refresh` that's a session's first message takes the turn, as one that answers a reply does.

@@ -70,6 +70,7 @@ fn measure(rows: Int, columns: Int) {
       replies,
       bytes => form.read(record, Reply.parse(bytes, first.size())),
     )
+    bench.time("session receive", replies, bytes => host.receive(bytes))
     bench.time("session show", records, values => {
       _ = host.receive(interruption)  // A record can only be shown in answer to a reply.
       host.show(values)

@@ -14,7 +14,7 @@ import ./fields { Problem, Record, Value }
 import ./form { Form, Mismatch, Rejected, Slot, Span, field_owns_span }
 import ./orders { reset_flags_bit, unlock_keyboard_bit }
 import ./replies { Attention, Reply, Returned, as_sent, is_sent, modified_fields, text_after }
-import ./screen { Code, Screen, is_attribute, is_flagged, owns, unflagged }
+import ./screen { Code, Screen, is_attribute, is_flagged, is_protected, owns, unflagged }
 import ./typing { is_erased, is_typing }
 import ./wire { Address, Malformed }
 
@@ -43,10 +43,12 @@ OutOfTurn is Shown {
 pub type Session {
   internal readonly form: Form,
 
-  // The values that were last shown, which untouched fields keep.
+  // The values that were last shown or accepted. Untouched fields keep them, and a repaint draws
+  // them.
   pub readonly record: Record = Record(),
 
-  // The screen without the operator's typing, or none if it has to be repainted.
+  // The screen that shows the record, or none if the station has to be repainted. The station's
+  // only differs in the fields that are flagged.
   internal readonly shown: Screen? = none,
 
   // The addresses of the fields that were typed in. They're only known from a reply until the next
@@ -252,10 +254,16 @@ fn Session.cursor_for(self, name: Str) -> Address fails Problem {
 }
 
 // Reads the station's reply. Its keyboard then stays locked until the next `show` or `refresh`,
-// which repaints the screen if it was cleared or if this call failed.
+// which repaints the screen if it was cleared or if this call failed. A record that's accepted
+// becomes the earlier values, even if the program goes on to turn it down.
 pub fn Session.receive(edit self, bytes: [u8]) -> Outcome fails Malformed | Mismatch | Problem {
   claim terminates
-  claim identical(@record, old @record)
+  claim if succeeds and result is :accepted(_, record) {
+    identical(@record, record)
+  } else {
+    identical(@record, old @record)
+  }
+
   claim identical(@form, old @form)
   claim @is_answer_due
   claim if fails { @shown is none }
@@ -264,7 +272,7 @@ pub fn Session.receive(edit self, bytes: [u8]) -> Outcome fails Malformed | Mism
   // operator left there.
   claim every station: Screen {
     if (old self).matches(station) and old @shown is not none and is_report_of(bytes, station) {
-      succeeds and @matches(station) and @follows_screen(station.cells, result)
+      succeeds and @matches(station) and (old self).follows_screen(station.cells, result)
     }
   }
 
@@ -273,10 +281,10 @@ pub fn Session.receive(edit self, bytes: [u8]) -> Outcome fails Malformed | Mism
     Reply.parse(bytes, @form.template.size()) returns reply and match result {
       :accepted(key, record) => key == reply.key
         and @form.could_send(reply)
-        and @form.is_answer(@record, reply.fields, record)
+        and @form.is_answer(old @record, reply.fields, record)
       :rejected(key, problems) => key == reply.key
         and @form.could_send(reply)
-        and @form.are_faults(@record, reply.fields, problems)
+        and @form.are_faults(old @record, reply.fields, problems)
       :interrupted(key) => key == reply.key and not key.sends_fields()
     }
   }
@@ -285,7 +293,11 @@ pub fn Session.receive(edit self, bytes: [u8]) -> Outcome fails Malformed | Mism
     succeeds
         == (not reply.key.sends_fields() or (old @shown is not none and @form.could_send(reply)))
       and if succeeds {
-        @shown == (if reply.key is :clear { none } else { old @shown })
+        (if result is :accepted(_, _) {
+          @shown is not none
+        } else {
+          @shown == (if reply.key is :clear { none } else { old @shown })
+        })
           and (@typed is none) == not reply.key.sends_fields()
           and every sent in reply.fields {
             if @typed is some(addresses) { addresses.has(sent.address) }
@@ -319,11 +331,24 @@ pub fn Session.receive(edit self, bytes: [u8]) -> Outcome fails Malformed | Mism
   @typed = Set.of(reply.fields.map(field => field.address))
   prove every station: Screen {
     if (old self).matches(station) and reply.reports(station) {
-      @matches(station) and @follows_screen(station.cells, outcome)
+      @matches(station) and (old self).follows_screen(station.cells, outcome)
     }
   } by {
     flags_are_remembered(old self, self, station, reply.fields)
-    outcome_follows_screen(self, station.cells, reply.fields, outcome)
+    outcome_follows_screen(old self, station.cells, reply.fields, outcome)
+  }
+
+  // Only flagged fields have new values, so the station still differs from `shown` in just those.
+  if outcome is :accepted(_, record) {
+    spec before = self
+    drawn = @form.render(record)
+    @shown = drawn
+    @record = record
+    prove every station: Screen {
+      if (old self).matches(station) and reply.reports(station) { @matches(station) }
+    } by {
+      accepting_keeps_match(before, self, station)
+    }
   }
 
   outcome

@@ -2,8 +2,8 @@
 
 part of session
 
-// Whether the session is right about what a station with this screen shows. That's what it last
-// sent, apart from typing, which it may know to be in just some of the fields.
+// Whether the session is right about what a station with this screen shows. That's its record,
+// apart from typing, which it may know to be in just some of the fields.
 internal spec fn Session.matches(self, station: Screen) -> Bool {
   station.has_shape_of(@form.template)
     and if @shown is some(buffer) {

@@ -249,3 +249,67 @@ proof fn outcome_follows_screen(
     }
   }
 }
+
+// An accepted record only has new values in flagged fields, which may hold anything.
+proof fn accepting_keeps_match(before: Session, after: Session, station: Screen) {
+  require before.matches(station), before.shown is not none, after.shown is not none
+  require identical(after.form, before.form), identical(after.typed, before.typed)
+  require before.follows_screen(station.cells, :accepted(:enter, after.record))
+  claim after.matches(station)
+
+  if before.shown is some(shown) and after.shown is some(drawn) {
+    new_values_are_flagged(
+      before.form, shown.cells, before.record, drawn.cells, after.record, station.cells,
+    )
+  }
+}
+
+proof fn new_values_are_flagged(
+  form: Form,
+  shown: [Code],
+  earlier: Record,
+  drawn: [Code],
+  record: Record,
+  typed: [Code],
+) {
+  require form.shows(shown, earlier), form.shows(drawn, record), is_typing(shown, typed)
+  require every name, slot in form.slots {
+    is_sent(typed, slot.span.attribute_at(typed.size))
+      or (record.get(name) else :empty) == (earlier.get(name) else :empty)
+  }
+
+  claim is_typing(drawn, typed)
+
+  prove every _, slot in form.slots {
+    owner = slot.span.attribute_at(typed.size)
+    if is_sent(typed, owner) { not is_protected(shown[owner]) }
+  }
+
+  prove every at in 0..shown.size {
+    if is_attribute(shown[at]) or is_attribute(drawn[at]) { shown[at] == drawn[at] }
+  }
+
+  prove every at in 0..shown.size {
+    every owner in 0..shown.size { owns(drawn, owner, at) == owns(shown, owner, at) }
+  }
+
+  prove every _, slot in form.slots {
+    every at in 0..shown.size {
+      every owner in 0..shown.size {
+        if slot.span.has(at, shown.size) and owns(shown, owner, at) {
+          owner == slot.span.attribute_at(shown.size)
+        }
+      }
+    }
+  } by {
+    field_owns_span(slot.span, shown)
+  }
+
+  prove every at in 0..shown.size {
+    every owner in 0..shown.size {
+      if owns(shown, owner, at) and shown[at] != drawn[at] {
+        is_flagged(typed[owner]) and not is_protected(shown[owner])
+      }
+    }
+  }
+}
