@@ -43,6 +43,27 @@ test "other mistakes in a layout" {
   expect line([], [Label { row: 0, column: 1, text: "€" }]) fails Unprintable { .. }
 }
 
+fn numeric(low: Int, high: Int, width: Int) -> Field {
+  Field { ..field("a", 1, width), kind: :number(low, high) }
+}
+
+test "a field is refused if it's too narrow for every number in its range" {
+  narrow = each(numeric(1000, 9999, 3), numeric(-99, -10, 2), numeric(-9, -1, 1))
+  asked = Field { ..narrow, is_required: each(true, false), is_protected: each(true, false) }
+  expect line([asked]) fails BadLayout(_)
+}
+
+test "a field may be too narrow for just some of its range" {
+  allowed = each(
+    numeric(1000, 9999, 4),
+    numeric(-99, -10, 3),
+    numeric(1, 500, 2),
+    numeric(-99, -9, 2),
+    numeric(-500, 500, 1),
+  )
+  expect line([allowed]).address_of("a") == 1
+}
+
 fn counts() -> Form {
   input = Field { ..field("input", 5, 3), kind: :number(1, 9) }
   line([input, Field { ..input, name: "output", column: 1, is_protected: true }])
