@@ -127,6 +127,13 @@ internal spec fn Field.allows(self, value: Value) -> Bool {
   }
 }
 
+// Whether the field is numeric, and yet there's no number that could be accepted for it.
+internal spec fn Field.takes_no_number(self) -> Bool {
+  @kind is :number(_, _) and every value: Value {
+    if value is :number(_) { not (@fits(value) and @allows(value)) }
+  }
+}
+
 const spaces = ascii_set(" \t\n\r\u{c}")
 
 // Whether this is the value that the operator meant by some text.

@@ -71,6 +71,10 @@ pub fn Form.new(named: [Field], labels: [Label] = [], rows: Int = 24, columns: I
       and every field in named { result.slots.get(field.name)?.field == field }
   }
 
+  claim if succeeds {
+    every field in named { not field.takes_no_number() }
+  }
+
   var plan = Plan { buffer: Screen.new(rows, columns) }, slots = Map<Text, Slot>()
   for index, field in named {
     invariant plan.is_tidy() and plan.holds(slots) and are_disjoint(slots, plan.buffer.size())
