@@ -26,7 +26,7 @@
 - A refused key doesn't lock the keyboard.
 - A screen with no attributes is edited as one field, which doesn't wrap.
 - Values are shown from the left. One that doesn't fit is refused, and is never cut.
-- A numeric field's range isn't checked against its width, so a field may be too narrow for some or all of its numbers.
+- A numeric field may be too narrow for some of its range. If no number in it fits, the layout is refused, even for an optional or protected field.
 - An input field may be shown with a value that's missing or out of range, but that isn't accepted back, even untouched. A protected field can't be shown with one.
 - A station leaves the nulls out of a returned field, so `1`, a null and `2` read as 12. Spaces at the end are dropped too, even in a hidden field, so a field of spaces is empty. So is one of no-break spaces, though those are kept after other text.
 - A name that isn't one of the form's fields is refused, in a record or as the focus.

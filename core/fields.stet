@@ -1,5 +1,7 @@
 // A named field, the values that it can hold, and how those are read from what was typed.
 
+part proofs/fields
+
 must not panic
 
 import ./ebcdic
@@ -125,6 +127,24 @@ internal spec fn Field.allows(self, value: Value) -> Bool {
       @kind is :text and text.char_count() <= @width and not (@is_required and text.is_blank())
     :number(number) => @kind is :number(low, high) and low <= number <= high
   }
+}
+
+internal fn Field.is_too_narrow(self) -> Bool {
+  require if @kind is :number(low, high) { low <= high }
+  claim result == @takes_no_number()
+
+  :number(low, high) = @kind else return false
+  nearest_zero = 0.clamp(low, high)
+  prove every value: Value {
+    if value is :number(_) and @allows(value) {
+      Value.number(nearest_zero).spelling().size <= value.spelling().size
+    }
+  } by {
+    if value is :number(number) { nearer_zero_is_shorter(nearest_zero, number) }
+  }
+
+  proof number_is_ascii(nearest_zero)
+  @misfit(:number(nearest_zero)) is not none
 }
 
 // Whether the field is numeric, and yet there's no number that could be accepted for it.

@@ -22,6 +22,7 @@ pub type BadLayout =
   | off_screen(Text)
   | bad_width(Text)
   | empty_range(Text)
+  | too_narrow(Text)
   | duplicate_name(Text)
   | overlap(Text, Text)
 
@@ -31,6 +32,7 @@ BadLayout is Shown {
       :off_screen(name) => "\"{name}\" starts off the screen"
       :bad_width(name) => "\"{name}\" needs at least one cell, and room for its attribute"
       :empty_range(name) => "no number is in the range of \"{name}\""
+      :too_narrow(name) => "\"{name}\" is too narrow for any number in its range"
       :duplicate_name(name) => "two fields are called \"{name}\""
       :overlap(first, second) => "\"{second}\" or its attribute overlaps \"{first}\""
     }
@@ -75,6 +77,10 @@ pub fn Form.new(named: [Field], labels: [Label] = [], rows: Int = 24, columns: I
     every field in named { not field.takes_no_number() }
   }
 
+  claim if fails BadLayout.too_narrow(name) {
+    any field in named { field.name == name and field.takes_no_number() }
+  }
+
   var plan = Plan { buffer: Screen.new(rows, columns) }, slots = Map<Text, Slot>()
   for index, field in named {
     invariant plan.is_tidy() and plan.holds(slots) and are_disjoint(slots, plan.buffer.size())
@@ -86,6 +92,7 @@ pub fn Form.new(named: [Field], labels: [Label] = [], rows: Int = 24, columns: I
     if field.kind is :number(low, high) and low > high { fail BadLayout.empty_range(field.name) }
     spec before = plan
     span = plan.place(field.name, field.row, field.column, field.width, attribute_for(field))
+    if field.is_too_narrow() { fail BadLayout.too_narrow(field.name) }
     proof placing_keeps_slots(before, plan, span, attribute_for(field).code(), slots)
     prove Slot { field, span }.is_placed_on(plan.buffer) and plan.has_taken(span)
     slots[field.name] = Slot { field, span }

@@ -38,6 +38,7 @@ test "fields can't overlap each other's cells or attributes" {
 test "other mistakes in a layout" {
   expect line([field("a", each(-1, 12), 1)]) fails BadLayout.off_screen("a")
   expect line([field("a", 1, each(0, -1, 12, Int.max_value()))]) fails BadLayout.bad_width("a")
+  expect line([numeric(1, 9, 0)]) fails BadLayout.bad_width("a")
   expect line([field("a", 1, 1), field("a", 5, 1)]) fails BadLayout.duplicate_name("a")
   expect line([Field { ..field("a", 1, 1), kind: :number(1, 0) }]) fails BadLayout.empty_range("a")
   expect line([], [Label { row: 0, column: 1, text: "€" }]) fails Unprintable { .. }
@@ -50,7 +51,7 @@ fn numeric(low: Int, high: Int, width: Int) -> Field {
 test "a field is refused if it's too narrow for every number in its range" {
   narrow = each(numeric(1000, 9999, 3), numeric(-99, -10, 2), numeric(-9, -1, 1))
   asked = Field { ..narrow, is_required: each(true, false), is_protected: each(true, false) }
-  expect line([asked]) fails BadLayout(_)
+  expect line([asked]) fails BadLayout.too_narrow("a")
 }
 
 test "a field may be too narrow for just some of its range" {
@@ -62,6 +63,14 @@ test "a field may be too narrow for just some of its range" {
     numeric(-500, 500, 1),
   )
   expect line([allowed]).address_of("a") == 1
+}
+
+test "a range may reach the ends of Int" {
+  (least, most) = (Int.min_value(), Int.max_value())
+  expect line([numeric(least, most, 1)]).address_of("a") == 1
+  expect line([
+    each(numeric(least, least, 11), numeric(most, most, 11)),
+  ]) fails BadLayout.too_narrow("a")
 }
 
 fn counts() -> Form {
