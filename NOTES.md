@@ -1,11 +1,7 @@
 # Notes
 
 ## Open questions
-- **Can the line damage a reply?** The data stream has no checksum or length, so rule 6 can only cover damage that leaves bytes which no station or host could have sent. A reply that's cut inside a field's text, or between two fields, is taken as it stands. The lost fields then count as untouched, and the next `show` may leave their typing on the screen. Its flag is then off, so Enter returns a value that isn't the one on the screen. So the link has to deliver each message and reply whole. The alternative is for `show` to rewrite every input field, which would clear that typing but make most messages nearly as long as a repaint.
-- **Which terminal?** SPEC.md names none. Its attribute cells, modified flags and position and repeat orders are those of IBM's 3270, so messages use the basic 3270 data stream, in code page 037. They haven't been tried on a real station.
-- **Is the modified flag part of the attribute?** On the wire it is, yet typing has to set it and may never change an attribute. So here an attribute means protection, numeric lock and display, and the flag is a separate fact about the field.
-- **Does Erase Input count as erasing?** A real 3270 turns the flags off for that key, so the host takes the erased fields for untouched ones. That would break rule 3, so this package's terminal turns them on. On a station that doesn't, operators have to use Erase EOF.
-- **Is Clear typing?** No. It blanks the whole screen, attributes too, and asks the host to draw it again.
+- **Can a station send before its first message arrives?** Rule 7 takes it that one on a new connection can't, but a new `Terminal` has an unlocked keyboard. If the operator presses Enter on the blank screen while job A is on its way, that reply is accepted as A untouched. `show` is then allowed while they're typing on A, and their count can be saved under job B. The host can't tell such a reply from a later one. If the stations allow this, a program should wait for a key press, and start its session in answer to that.
 
 ## Rules that must always hold
 1. Typing never changes a protected cell or an attribute.
@@ -13,11 +9,16 @@
 3. A field that I erased comes back empty, and one that I didn't touch keeps its earlier value.
 4. Whatever I change is sent back, and nothing else is.
 5. A record that's accepted passes every field's check, and no reply can change a protected field.
-6. A damaged message or reply is refused whole. It changes no cell, and crashes nothing.
+6. A damaged message or reply is refused whole. It changes no cell, and crashes nothing. This covers only damage that can be noticed, which leaves bytes that no station or host could have sent.
 7. A session never replaces the record while I may be typing on it, or while my reply is unread.
 8. A refresh never brings back a value that a later accepted record replaced.
 
 ## Other rules
+- The link delivers each message and reply whole and in order. There's no checksum, and `show` stays short: after a reply with fields, it only rewrites those and what has changed.
+- The stream is the basic 3270's, in code page 037.
+- Erase Input counts as erasing, and our stations flag the fields that it erases.
+- The modified flag isn't part of the attribute, which is a field's protection, numeric lock and display.
+- Clear isn't typing. It blanks the whole screen, attributes too, and asks the host to draw it again.
 - An update is short, and never longer than a repaint, but it isn't always the shortest possible.
 - A screen has one size. A 24x80 one is repainted by Erase/Write and any other by Erase/Write Alternate, and the terminal treats the two alike.
 - Cells between fields are protected. When an input field is full, the cursor skips to the next one.
@@ -32,5 +33,5 @@
 - A name that isn't one of the form's fields is refused, in a record or as the focus.
 - A reply is refused whole if it has a protected or unknown field, has one twice, has more characters than a field has cells, or has a control code in a field. The next message then repaints the screen. The codes of the Dup and Field Mark keys only count as the operator's mistake.
 - A repaint draws the earlier values as `show` would, so a count that was accepted as `048` then reads 48, and typing that wasn't accepted is gone. Until then, typing stays as it was typed, and its fields come back in every reply.
-- Every message that the package builds unlocks the keyboard, except a `refresh` that answers no reply. That one may cross a reply on the line, whose keyboard has to stay locked until it's read. So if a reply is lost, it takes a new session to free the keyboard.
+- Every message that the package builds unlocks the keyboard, except a `refresh` that answers no reply. That one may cross a reply on the line, whose keyboard has to stay locked until it's read.
 - A `show` that's out of turn is refused as that, even if it has a bad value too. A `refresh` that's a session's first message takes the turn, as one that answers a reply does.
