@@ -35,3 +35,23 @@ test "one field that goes all the way around" {
   expect host.receive(station.send(:enter)) == :accepted(:enter, record)
   expect host.show(record).size < 16
 }
+
+test "8,192 numbers that were accepted are still there after Clear" {
+  set_time_limit(120s)
+  fields = List.filled_by(side * side / 2, index => {
+    (row, column) = (index * 2 / side, index * 2 % side)
+    Field { name: "f{index}", row, column, width: 1, kind: :number(1, 500) }
+  })
+
+  form = Form.new(fields, [], side, side)
+  var host = Session.new(form), station = Terminal.new(side, side)
+  station.receive(host.show(Record()))
+  station.type_text("7".repeat(fields.size))
+  typed: Record = Map.of(fields, field => (field.name, Value.number(7)))
+  expect host.receive(station.send(:enter)) == :accepted(:enter, typed)
+  station.receive(host.refresh(Record()))
+
+  expect host.receive(station.send(:clear)) == :interrupted(:clear)
+  station.receive(host.refresh(Record()))
+  expect station.screen == form.render(typed)
+}
