@@ -1,7 +1,7 @@
 # Notes
 
 ## Open questions
-- **Can a station send before its first message arrives?** Rule 7 takes it that one on a new connection can't, but a new `Terminal` has an unlocked keyboard. If the operator presses Enter on the blank screen while job A is on its way, that reply is accepted as A untouched. `show` is then allowed while they're typing on A, and their count can be saved under job B. The host can't tell such a reply from a later one. If the stations allow this, a program should wait for a key press, and start its session in answer to that.
+None.
 
 ## Rules that must always hold
 1. Typing never changes a protected cell or an attribute.
@@ -12,9 +12,12 @@
 6. A damaged message or reply is refused whole. It changes no cell, and crashes nothing. This covers only damage that can be noticed, which leaves bytes that no station or host could have sent.
 7. A session never replaces the record while I may be typing on it, or while my reply is unread.
 8. A refresh never brings back a value that a later accepted record replaced.
+9. What I type on a line stays with that line. Turning pages never loses it, and never gives it to another line.
+10. Every rule for fields and records holds for each line too, whether or not it's on the screen.
 
 ## Other rules
 - The link delivers each message and reply whole and in order. There's no checksum, and `show` stays short: after a reply with fields, it only rewrites those and what has changed.
+- A station may send before its first message, so a program should start its session in answer to a key press. Rule 7 relies on that.
 - The stream is the basic 3270's, in code page 037.
 - Erase Input counts as erasing, and our stations flag the fields that it erases.
 - The modified flag isn't part of the attribute, which is a field's protection, numeric lock and display.
@@ -32,6 +35,17 @@
 - A station leaves the nulls out of a returned field, so `1`, a null and `2` read as 12. Spaces at the end are dropped too, even in a hidden field, so a field of spaces is empty. So is one of no-break spaces, though those are kept after other text.
 - A name that isn't one of the form's fields is refused, in a record or as the focus.
 - A reply is refused whole if it has a protected or unknown field, has one twice, has more characters than a field has cells, or has a control code in a field. The next message then repaints the screen. The codes of the Dup and Field Mark keys only count as the operator's mistake.
-- A repaint draws the earlier values as `show` would, so a count that was accepted as `048` then reads 48, and typing that wasn't accepted is gone. Until then, typing stays as it was typed, and its fields come back in every reply.
+- A repaint draws the earlier values as `show` would, so a count that was accepted as `048` then reads 48, and typing that wasn't accepted or kept by a turn is gone. A turn draws its page the same way. Until one of those, typing stays as it was typed, and its fields come back in every reply.
 - Every message that the package builds unlocks the keyboard, except a `refresh` that answers no reply. That one may cross a reply on the line, whose keyboard has to stay locked until it's read.
 - A `show` that's out of turn is refused as that, even if it has a bad value too. A `refresh` that's a session's first message takes the turn, as one that answers a reply does.
+
+### Tables
+- A form may have one table, of at least one row and one column. Each copy of a column is placed and checked like any field, and a column can't share its name with a field or another column.
+- `show` checks every line first. Lines fill the pages in order, and no lines make one empty page. It opens at the focus's page, or else page 1. Rows past the last line are blank and protected.
+- PF7 and PF8 turn the page if the form has a table. They check only the fields that came back, and let a required one be blank. If none is wrong, the typing becomes the earlier values, even at either end, where the page stays.
+- Enter and the other PF keys check the heading and every line. A rejection lists the problems on the screen first, and within that the heading, then lines in order, each in its columns' order. If none is on the screen, the typing is kept and the page turns to the first problem's. No other rejection changes an earlier value or the page.
+- The refresh that answers a turn draws the page with no field flagged. Without a focus, the cursor goes to the table's first input field, which is the leftmost of its first row, or else to the form's. `show` and a repaint put it in the form's.
+- A refresh may change a protected column in any line. Its focus must be on the page that it shows. After Clear or a refused reply it repaints the same page, and PA keys don't turn it.
+- Naming a line that doesn't exist is refused. So are lines for a form with no table, a focus on a column with no line, and one on a line with no column.
+- A reply with fields is refused whole if it's read between a turn and its answer. The keyboard is locked then, and the station still has the last page.
+- A turn takes about as long with 10,000 lines as with ten.
