@@ -129,6 +129,31 @@ internal spec fn Field.allows(self, value: Value) -> Bool {
   }
 }
 
+// A value is never cut to fit. An input field may show one that's missing or out of range, since
+// the operator can put that right.
+internal fn check_showable(named: Map<Text, Field>, record: Record) fails Problem {
+  claim succeeds == is_showable(named, record)
+
+  for name, value in record {
+    field = named.get(name) else fail Problem { field: name, reason: :unknown_field }
+    if field.misfit(value) is some(reason) { fail Problem { field: name, reason } }
+  }
+
+  for name, field in named {
+    if field.is_protected and field.fault(record.get(name) else :empty) is some(reason) {
+      fail Problem { field: name, reason }
+    }
+  }
+}
+
+// Each value has a field that it fits, and each protected field's passes its checks.
+internal spec fn is_showable(named: Map<Text, Field>, record: Record) -> Bool {
+  (every name, value in record { named.get(name) is some(field) and field.fits(value) })
+    and every name, field in named {
+      if field.is_protected { field.allows(record.get(name) else :empty) }
+    }
+}
+
 internal fn Field.is_too_narrow(self) -> Bool {
   require if @kind is :number(low, high) { low <= high }
   claim result == @takes_no_number()

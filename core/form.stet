@@ -5,7 +5,7 @@ part layout, reading, proofs/form
 must not panic
 
 import ./ebcdic
-import ./fields { Field, Problem, Reason, Record, Value }
+import ./fields { Field, Problem, Reason, Record, Value, check_showable, is_showable }
 import ./replies { Reply, Returned, are_graphics, are_keyed, decoded }
 import ./screen {
   Attribute, BadSize, Code, Display, Screen, Unprintable, distance, is_attribute, is_flagged,
@@ -45,7 +45,12 @@ internal data Span { start: Address, width: CellCount }
 internal data Slot { field: Field, span: Span }
 
 // The template has the attributes and the labels, and its cursor is in the first input field.
-pub type Form { internal readonly template: Screen, internal readonly slots: Map<Text, Slot> }
+pub type Form {
+  internal readonly template: Screen,
+  internal readonly slots: Map<Text, Slot>,
+  internal readonly fields: Map<Text, Field>,
+}
+  claim every name: Text { @fields.get(name) == @slots.get(name)?.field }
   claim every _, slot in @slots { slot.span.is_on(@template) }
   // Each slot is exactly one field of the screen, and shares no cell with another.
   claim every _, slot in @slots { slot.is_placed_on(@template) }
@@ -116,7 +121,7 @@ pub fn Form.new(named: [Field], labels: [Label] = [], rows: Int = 24, columns: I
   // With no attribute at all, the operator could type anywhere.
   if plan.names.is_empty() { plan.buffer.cells[0] = filler.code() }
   plan.buffer.cursor = first_input(plan.buffer)
-  Form { template: plan.buffer, slots }
+  Form { template: plan.buffer, slots, fields: Map.of(named, field => (field.name, field)) }
 }
 
 fn attribute_for(field: Field) -> Attribute {
@@ -213,14 +218,19 @@ pub fn Form.render(self, record: Record) -> Screen fails Problem {
       and result.cursor == @template.cursor
   }
 
+  check_showable(@fields, record)
+  @draw(record)
+}
+
+internal fn Form.draw(self, record: Record) -> Screen {
+  proved require @can_show(record)
+  claim result.has_shape_of(@template) and result.cursor == @template.cursor
+  claim @shows(result.cells, record)
+
   var buffer = copy @template
-  for name, value in record {
+  for name, slot in @slots {
     invariant buffer.has_shape_of(@template) and buffer.cursor == @template.cursor
     invariant @has_frame(buffer.cells)
-    invariant every done, given in record {
-      _rest.has(done) or (@slots.get(done) is some(its) and its.field.fits(given))
-    }
-
     invariant every other, its in @slots {
       its.span.shows(
         buffer.cells,
@@ -228,29 +238,22 @@ pub fn Form.render(self, record: Record) -> Screen fails Problem {
       )
     }
 
-    slot = @slots.get(name) else fail Problem { field: name, reason: :unknown_field }
-    if slot.field.misfit(value) is some(reason) { fail Problem { field: name, reason } }
-    text = match value {
-      :empty => ""
-      :text(given) => given
-      :number(number) => "{number}"
-    }
-
-    prove utf8_chars(text) == value.spelling()
+    value = record.get(name) else continue
     spec before = buffer.cells
-    write_text(edit buffer, slot.span, text) catch _ {
-      fail Problem { field: name, reason: :unprintable }
-    }
-
-    prove slot.span.shows(buffer.cells, value.spelling())
+    write_value(edit buffer, slot.span, value) catch _ { panic("the value was checked") }
     proof writing_spares_others(self, name, before, buffer.cells)
   }
 
-  for name, slot in @slots {
-    if slot.field.is_protected and slot.field.fault(record.get(name) else :empty) is some(reason) {
-      fail Problem { field: name, reason }
-    }
-  }
-
   buffer
+}
+
+fn write_value(edit buffer: Screen, span: Span, value: Value) fails Unprintable {
+  require span.is_on(buffer)
+  proved require value.spelling().size <= span.width
+
+  match value {
+    :empty => {}
+    :text(text) => write_text(edit buffer, span, text)
+    :number(number) => write_text(edit buffer, span, "{number}")
+  }
 }

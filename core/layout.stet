@@ -113,13 +113,7 @@ internal spec fn Form.is_for_input(self, address: Int) -> Bool {
   }
 }
 
-// Each value has a field that it fits, and each protected field's passes its checks.
-internal spec fn Form.can_show(self, record: Record) -> Bool {
-  (every name, value in record { @slots.get(name) is some(slot) and slot.field.fits(value) })
-    and every name, slot in @slots {
-      if slot.field.is_protected { slot.field.allows(record.get(name) else :empty) }
-    }
-}
+internal spec fn Form.can_show(self, record: Record) -> Bool { is_showable(@fields, record) }
 
 // A span that's a field has just the cells that its attribute owns.
 internal proof fn field_owns_span(span: Span, cells: [Code]) {

@@ -341,7 +341,7 @@ pub fn Session.receive(edit self, bytes: [u8]) -> Outcome fails Malformed | Mism
   // Only flagged fields have new values, so the station still differs from `shown` in just those.
   if outcome is :accepted(_, record) {
     spec before = self
-    drawn = @form.render(record)
+    drawn = @form.draw(record)
     @shown = drawn
     @record = record
     prove every station: Screen {
