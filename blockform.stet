@@ -28,6 +28,8 @@ pub type OutOfTurn = session.OutOfTurn
 // Forms and records.
 pub type Form = form.Form
 pub type Label = form.Label
+pub type Table = form.Table
+pub type Column = form.Column
 pub type BadLayout = form.BadLayout
 pub type Field = fields.Field
 pub type Kind = fields.Kind

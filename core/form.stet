@@ -5,7 +5,7 @@ part layout, reading, proofs/form
 must not panic
 
 import ./ebcdic
-import ./fields { Field, Problem, Reason, Record, Value, check_showable, is_showable }
+import ./fields { Field, Problem, Reason, Record, Kind, Value, check_showable, is_showable }
 import ./replies { Reply, Returned, are_graphics, are_keyed, decoded }
 import ./screen {
   Attribute, BadSize, Code, Display, Screen, Unprintable, distance, is_attribute, is_flagged,
@@ -17,7 +17,34 @@ import ./wire { Address, CellCount }
 // Fixed text, which is placed as a protected field is.
 pub data Label { row: Int, column: Int, text: Text, display: Display = :normal }
 
-// Each case names a field, or gives a label's text.
+// A field that's repeated on each row of a table.
+pub data Column {
+  name: Text,
+  column: Int,
+  width: Int,
+  kind: Kind = :text,
+  is_protected: Bool = false,
+  is_required: Bool = false,
+  display: Display = :normal,
+}
+
+internal fn Column.on_row(self, row: Int) -> Field {
+  Field {
+    name: @name,
+    row,
+    column: @column,
+    width: @width,
+    kind: @kind,
+    is_protected: @is_protected,
+    is_required: @is_required,
+    display: @display,
+  }
+}
+
+// Rows of the screen that show a record's lines, a page at a time.
+pub data Table { first_row: Int, rows: Int, columns: List<Column> }
+
+// A case that has text names a field or a column, or gives a label's text.
 pub type BadLayout =
   | off_screen(Text)
   | bad_width(Text)
@@ -25,6 +52,8 @@ pub type BadLayout =
   | too_narrow(Text)
   | duplicate_name(Text)
   | overlap(Text, Text)
+  | no_rows
+  | no_columns
 
 BadLayout is Shown {
   fn text(self) -> Text {
@@ -35,6 +64,8 @@ BadLayout is Shown {
       :too_narrow(name) => "\"{name}\" is too narrow for any number in its range"
       :duplicate_name(name) => "two fields are called \"{name}\""
       :overlap(first, second) => "\"{second}\" or its attribute overlaps \"{first}\""
+      :no_rows => "a table needs at least one row"
+      :no_columns => "a table needs at least one column"
     }
   }
 }
@@ -42,15 +73,26 @@ BadLayout is Shown {
 // The cells of a field's characters, which may wrap around the end of the screen.
 internal data Span { start: Address, width: CellCount }
 
+// A field of the heading, or a column's copy on one of the table's rows, counted from 0.
+internal data Place { name: Text, row: Size? = none }
+
 internal data Slot { field: Field, span: Span }
 
 // The template has the attributes and the labels, and its cursor is in the first input field.
 pub type Form {
   internal readonly template: Screen,
-  internal readonly slots: Map<Text, Slot>,
+
+  // The heading's come first, and then each row's in the order of its columns.
+  internal readonly slots: Map<Place, Slot>,
+
+  // What a record is checked against, and what each of its lines is. A column is its first copy.
   internal readonly fields: Map<Text, Field>,
+  internal readonly columns: Map<Text, Field>,
+
+  // This is 0 if there's no table.
+  internal readonly table_rows: Size,
 }
-  claim every name: Text { @fields.get(name) == @slots.get(name)?.field }
+  claim are_copies(@slots, @fields, @columns, @table_rows)
   claim every _, slot in @slots { slot.span.is_on(@template) }
   // Each slot is exactly one field of the screen, and shares no cell with another.
   claim every _, slot in @slots { slot.is_placed_on(@template) }
@@ -66,42 +108,50 @@ internal fn Span.is_on(self, buffer: Screen) -> Bool {
 // Between fields the screen is protected, and the cursor skips to the next input field.
 const filler = Attribute { is_protected: true, is_numeric: true }
 
-pub fn Form.new(named: [Field], labels: [Label] = [], rows: Int = 24, columns: Int = 80) -> Form
-    fails BadLayout | BadSize | Unprintable {
+pub fn Form.new(
+  named: [Field],
+  labels: [Label] = [],
+  rows: Int = 24,
+  columns: Int = 80,
+  table: Table? = none,
+) -> Form fails BadLayout | BadSize | Unprintable {
   // The form has the size and the fields that were asked for, and no other fields.
   claim if succeeds {
     result.template.size() == rows * columns and result.template.columns == columns
   }
 
   claim if succeeds {
-    result.slots.size == named.size
-      and every field in named { result.slots.get(field.name)?.field == field }
+    result.fields.size == named.size
+      and every field in named { result.slots.get(Place { name: field.name })?.field == field }
   }
 
   claim if succeeds {
-    every field in named { not field.takes_no_number() }
+    match table {
+      some(asked) => result.has_table(asked)
+      none => result.table_rows == 0 and result.columns.is_empty()
+    }
+  }
+
+  claim if succeeds {
+    every _, slot in result.slots { not slot.field.takes_no_number() }
   }
 
   claim if fails BadLayout.too_narrow(name) {
-    any field in named { field.name == name and field.takes_no_number() }
+    (any field in named { field.name == name and field.takes_no_number() })
+      or (table is some(asked) and asked.has_too_narrow(name))
   }
 
-  var plan = Plan { buffer: Screen.new(rows, columns) }, slots = Map<Text, Slot>()
-  for index, field in named {
-    invariant plan.is_tidy() and plan.holds(slots) and are_disjoint(slots, plan.buffer.size())
-    invariant plan.buffer.size() == rows * columns and plan.buffer.columns == columns
-    invariant slots.size == index
-      and every done in named[..index] { slots.get(done.name)?.field == done }
+  var plan = Plan { buffer: Screen.new(rows, columns) }, slots = Map<Place, Slot>()
+  var heading = Map<Text, Field>()
+  for field in named {
+    if heading.put(field.name, field) is not none { fail BadLayout.duplicate_name(field.name) }
+    plan.place_field(edit slots, Place { name: field.name }, field)
+  }
 
-    if slots.has(field.name) { fail BadLayout.duplicate_name(field.name) }
-    if field.kind is :number(low, high) and low > high { fail BadLayout.empty_range(field.name) }
-    spec before = plan
-    span = plan.place(field.name, field.row, field.column, field.width, attribute_for(field))
-    if field.is_too_narrow() { fail BadLayout.too_narrow(field.name) }
-    proof placing_keeps_slots(before, plan, span, attribute_for(field).code(), slots)
-    prove Slot { field, span }.is_placed_on(plan.buffer) and plan.has_taken(span)
-    slots[field.name] = Slot { field, span }
-    prove has_no_other_inputs(slots, plan.buffer.cells)
+  var first_copies = Map<Text, Field>()
+  if table is some(asked) {
+    first_copies = asked.first_copies(heading)
+    plan.place_table(edit slots, asked)
   }
 
   for label in labels {
@@ -121,7 +171,26 @@ pub fn Form.new(named: [Field], labels: [Label] = [], rows: Int = 24, columns: I
   // With no attribute at all, the operator could type anywhere.
   if plan.names.is_empty() { plan.buffer.cells[0] = filler.code() }
   plan.buffer.cursor = first_input(plan.buffer)
-  Form { template: plan.buffer, slots, fields: Map.of(named, field => (field.name, field)) }
+  Form {
+    template: plan.buffer,
+    slots,
+    fields: heading,
+    columns: first_copies,
+    table_rows: table?.rows else 0,
+  }
+}
+
+fn Table.first_copies(self, heading: Map<Text, Field>) -> Map<Text, Field> fails BadLayout {
+  if @rows < 1 { fail :no_rows }
+  if @columns.is_empty() { fail :no_columns }
+
+  var copies = Map<Text, Field>()
+  for column in @columns {
+    if heading.has(column.name) or copies.has(column.name) { fail :duplicate_name(column.name) }
+    copies[column.name] = column.on_row(@first_row)
+  }
+
+  copies
 }
 
 fn attribute_for(field: Field) -> Attribute {
@@ -132,6 +201,27 @@ fn attribute_for(field: Field) -> Attribute {
 // A form that's being laid out. For each cell that's taken, `owners` has an index into `names`.
 type Plan { buffer: Screen, names: List<Text> = [], owners: Map<Address, Size> = Map() }
   claim every _, index in @owners { index < @names.size }
+
+fn Plan.place_table(edit self, edit slots: Map<Place, Slot>, table: Table) fails BadLayout {
+  for row in 0..table.rows {
+    for column in table.columns {
+      field = column.on_row(table.first_row + row)
+      @place_field(edit slots, Place { name: column.name, row }, field)
+    }
+  }
+}
+
+fn Plan.place_field(edit self, edit slots: Map<Place, Slot>, place: Place, field: Field)
+    fails BadLayout {
+  if field.kind is :number(low, high) and low > high { fail :empty_range(field.name) }
+  spec before = self
+  span = @place(field.name, field.row, field.column, field.width, attribute_for(field))
+  if field.is_too_narrow() { fail :too_narrow(field.name) }
+  proof placing_keeps_slots(before, self, span, attribute_for(field).code(), slots)
+  prove Slot { field, span }.is_placed_on(@buffer) and @has_taken(span)
+  slots[place] = Slot { field, span }
+  prove has_no_other_inputs(slots, @buffer.cells)
+}
 
 fn Plan.place(edit self, name: Str, row: Int, column: Int, width: Int, attribute: Attribute) -> Span
     fails BadLayout {
@@ -204,18 +294,18 @@ fn write_text(edit buffer: Screen, span: Span, text: Str) fails Unprintable {
 pub fn Form.address_of(self, name: Str) -> Address? {
   claim if result is some(address) { address < @template.size() }
 
-  @slots.get(name)?.span.start
+  @slots.get(Place { name })?.span.start
 }
 
-// Returns the screen that shows a record, with no field modified. A value is never cut to fit. An
-// input field may show one that's missing or out of range, since the operator can put that right.
+// Returns the screen that shows a record, with no field modified and no lines in a table. A value
+// is never cut to fit. An input field may show one that's missing or out of range.
 pub fn Form.render(self, record: Record) -> Screen fails Problem {
   claim if succeeds { result.size() == @template.size() }
   claim succeeds == @can_show(record)
   claim if succeeds {
     @shows(result.cells, record)
       and result.columns == @template.columns
-      and result.cursor == @template.cursor
+      and if @table_rows == 0 { result.cursor == @template.cursor }
   }
 
   check_showable(@fields, record)
@@ -224,26 +314,36 @@ pub fn Form.render(self, record: Record) -> Screen fails Problem {
 
 internal fn Form.draw(self, record: Record) -> Screen {
   proved require @can_show(record)
-  claim result.has_shape_of(@template) and result.cursor == @template.cursor
+  claim result.has_shape_of(@template) and if @table_rows == 0 { result.cursor == @template.cursor }
   claim @shows(result.cells, record)
 
   var buffer = copy @template
-  for name, slot in @slots {
+  for place, slot in @slots {
     invariant buffer.has_shape_of(@template) and buffer.cursor == @template.cursor
     invariant @has_frame(buffer.cells)
     invariant every other, its in @slots {
       its.span.shows(
         buffer.cells,
-        (if _rest.has(other) { Value.empty } else { record.get(other) else :empty }).spelling(),
+        (if _rest.has(other) {
+          Value.empty
+        } else {
+          record.get(other.name) else :empty
+        }).spelling(),
       )
     }
 
-    value = record.get(name) else continue
+    if place.row is not none {
+      buffer.cells[buffer.behind(slot.span.start)] = filler.code()
+      continue
+    }
+
+    value = record.get(place.name) else continue
     spec before = buffer.cells
     write_value(edit buffer, slot.span, value) catch _ { panic("the value was checked") }
-    proof writing_spares_others(self, name, before, buffer.cells)
+    proof writing_spares_others(self, place, before, buffer.cells)
   }
 
+  if @table_rows > 0 { buffer.cursor = first_input(buffer) }
   buffer
 }
 

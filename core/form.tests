@@ -176,12 +176,12 @@ test "a field may only have codes that a key stores" {
   }
 }
 
-type Column = Int where 0 <= it < 12
+type Start = Int where 0 <= it < 12
 type Width = Int where 1 <= it <= 4
 
 // The claims would hold of a `Form.new` that refused every layout, and don't cover a label's text.
 test "a layout is accepted just when nothing overlaps" (
-  places: [(Column, Width); 3],
+  places: [(Start, Width); 3],
   field_count: Width,
 ) {
   var named = List<Field>(), labels = List<Label>(), taken = List<Int>()

@@ -62,16 +62,52 @@ spec fn Span.is_apart_from(self, other: Span, size: Int) -> Bool {
   every at in 0..size { not (@takes(at, size) and other.takes(at, size)) }
 }
 
-spec fn are_disjoint(slots: Map<Text, Slot>, size: Int) -> Bool {
-  every name, slot in slots {
-    every other_name, other in slots {
-      name == other_name or slot.span.is_apart_from(other.span, size)
+spec fn are_disjoint(slots: Map<Place, Slot>, size: Int) -> Bool {
+  every place, slot in slots {
+    every other_place, other in slots {
+      place == other_place or slot.span.is_apart_from(other.span, size)
     }
   }
 }
 
+// Whether there's a slot for each field, and for each column on each row, and no other.
+spec fn are_copies(
+  slots: Map<Place, Slot>,
+  heading: Map<Text, Field>,
+  columns: Map<Text, Field>,
+  rows: Int,
+) -> Bool {
+  every place: Place {
+    match place.row {
+      none => slots.get(place)?.field == heading.get(place.name)
+      some(row) => if row < rows and columns.get(place.name) is some(first) {
+        slots.get(place) is some(slot)
+          and slot.field.row == first.row + row
+          and Field { ..slot.field, row: first.row } == first
+      } else {
+        not slots.has(place)
+      }
+    }
+  }
+}
+
+// Whether the form has the table's rows and columns, and no others.
+spec fn Form.has_table(self, table: Table) -> Bool {
+  @table_rows == table.rows >= 1
+    and @columns.size == table.columns.size >= 1
+    and every column in table.columns {
+      @columns.get(column.name) == column.on_row(table.first_row) and not @fields.has(column.name)
+    }
+}
+
+spec fn Table.has_too_narrow(self, name: Text) -> Bool {
+  any column in @columns {
+    column.name == name and column.on_row(@first_row).takes_no_number()
+  }
+}
+
 // No field is flagged, and each that isn't protected is one of the slots.
-spec fn has_no_other_inputs(slots: Map<Text, Slot>, cells: [Code]) -> Bool {
+spec fn has_no_other_inputs(slots: Map<Place, Slot>, cells: [Code]) -> Bool {
   every at, code in cells {
     if is_attribute(code) {
       not is_flagged(code)
@@ -93,8 +129,8 @@ internal spec fn Span.shows(self, cells: [Code], characters: [Int]) -> Bool {
 
 // Whether each field shows its own value, and every other cell is the template's.
 internal spec fn Form.shows(self, cells: [Code], record: Record) -> Bool {
-  @has_frame(cells) and every name, slot in @slots {
-    slot.span.shows(cells, (record.get(name) else :empty).spelling())
+  @has_frame(cells) and every place, slot in @slots {
+    slot.span.shows(cells, (record.get(place.name) else :empty).spelling())
   }
 }
 

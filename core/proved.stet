@@ -28,8 +28,8 @@ pub type Conversation {
   // An operator who is waiting is owed an answer, so the next message unlocks the keyboard.
   claim @host.is_answer_due or not @station.is_locked
   // Its earlier values are never those of an older record.
-  claim every name, slot in @host.form.slots {
-    slot.field.is_protected or @host.record.get(name) == @latest.get(name)
+  claim every place, slot in @host.form.slots {
+    slot.field.is_protected or @host.record.get(place.name) == @latest.get(place.name)
   }
 
   // The fields that will be sent back are just those that the operator touched.
@@ -75,9 +75,12 @@ pub fn Conversation.refresh(edit self, outputs: Record, focus: Str?) fails Probl
   claim never fails Malformed(_)
   claim if succeeds { not @station.is_locked }
   claim if succeeds {
-    every name, slot in @host.form.slots {
+    every place, slot in @host.form.slots {
       if slot.field.is_protected or old @host.shown is none {
-        slot.span.shows(@station.screen.cells, (@host.record.get(name) else :empty).spelling())
+        slot.span.shows(
+          @station.screen.cells,
+          (@host.record.get(place.name) else :empty).spelling(),
+        )
       } else {
         every at, code in old @station.screen.cells {
           if slot.span.takes(at, @station.screen.size()) { @station.screen.cells[at] == code }
@@ -88,9 +91,12 @@ pub fn Conversation.refresh(edit self, outputs: Record, focus: Str?) fails Probl
 
   // If it draws an input field at all, it's with the latest record's value, and with no flag.
   claim if succeeds and old @host.shown is none {
-    @touched == untouched(@station) and every name, slot in @host.form.slots {
+    @touched == untouched(@station) and every place, slot in @host.form.slots {
       slot.field.is_protected
-        or slot.span.shows(@station.screen.cells, ((old @latest).get(name) else :empty).spelling())
+        or slot.span.shows(
+          @station.screen.cells,
+          ((old @latest).get(place.name) else :empty).spelling(),
+        )
     }
   }
 
@@ -128,16 +134,16 @@ pub fn Conversation.send(edit self, key: Attention) -> Outcome
   // An untouched field keeps its earlier value. One that was touched has what's in its cells, and
   // is empty if they were erased.
   claim if succeeds and result is :accepted(_, record) {
-    every name, slot in @host.form.slots {
+    every place, slot in @host.form.slots {
       cells = @station.screen.cells
       owner = slot.span.attribute_at(cells.size)
-      record.get(name) is some(value)
+      record.get(place.name) is some(value)
         and if @touched[owner] {
           not slot.field.is_protected
             and slot.reads_as(text_after(cells, owner), value)
             and if slot.span.shows(cells, []) { value is :empty }
         } else {
-          value == ((old @host.record).get(name) else :empty)
+          value == ((old @host.record).get(place.name) else :empty)
         }
     }
   }
@@ -192,9 +198,9 @@ proof fn overlay_keeps_fields(
     if is_attribute(code) { code == typed[at] }
   }
 
-  claim every name, slot in form.slots {
+  claim every place, slot in form.slots {
     if slot.field.is_protected {
-      slot.span.shows(after, (record.get(name) else :empty).spelling())
+      slot.span.shows(after, (record.get(place.name) else :empty).spelling())
     } else {
       every at, code in typed {
         if slot.span.takes(at, after.size) { after[at] == code }

@@ -38,37 +38,43 @@ pub fn Form.read(self, earlier: Record, reply: Reply) -> Record
 
   // It only refuses a reply that no station showing the form could send, and only rejects one for
   // the fields that are wrong.
-  claim fails Problem(_) == any name, _ in earlier { not @slots.has(name) }
+  claim fails Problem(_) == any name, _ in earlier { not @fields.has(name) }
   claim if not fails Problem(_) { fails Mismatch(_) == not @could_send(reply) }
   claim if fails Rejected(rejected) { @are_faults(earlier, reply.fields, rejected.problems) }
 
   for name, _ in earlier {
-    if not @slots.has(name) { fail Problem { field: name, reason: :unknown_field } }
+    if not @fields.has(name) { fail Problem { field: name, reason: :unknown_field } }
   }
 
   positions = @positions_in(reply)
   var record = Record(), problems = List<Problem>()
-  record.reserve(@slots.size)
-  for name, slot in @slots {
-    invariant every done_name, done in @slots {
-      if problems.is_empty() and not _rest.has(done_name) {
-        record.get(done_name) is some(kept)
-          and done.accepts(earlier.get(done_name) else :empty, reply.fields, kept)
+  record.reserve(@fields.size)
+  for place, slot in @slots {
+    invariant every done_place, done in @slots {
+      if problems.is_empty() and not _rest.has(done_place) {
+        record.get(done_place.name) is some(kept)
+          and done.accepts(earlier.get(done_place.name) else :empty, reply.fields, kept)
       }
     }
 
-    invariant every kept_name, _ in record { @slots.has(kept_name) }
-    invariant every done_name, done in @slots {
-      _rest.has(done_name) or done.could_hold(reply.fields)
+    invariant every kept_name, _ in record { @fields.has(kept_name) }
+    invariant every done_place, done in @slots {
+      _rest.has(done_place) or done.could_hold(reply.fields)
     }
 
     invariant every problem in problems { @is_faulty(earlier, reply.fields, problem.field) }
-    invariant every done_name, _ in @slots {
-      if not _rest.has(done_name) and @is_faulty(earlier, reply.fields, done_name) {
-        any problem in problems { problem.field == done_name }
+    invariant every done_place, _ in @slots {
+      if not _rest.has(done_place) and @is_faulty(earlier, reply.fields, done_place.name) {
+        any problem in problems { problem.field == done_place.name }
       }
     }
 
+    if place.row is not none {
+      if positions.has(slot.span.start) { fail Mismatch.not_an_input(slot.span.start) }
+      continue
+    }
+
+    name = place.name
     position = if slot.field.is_protected { none } else { positions.get(slot.span.start) }
     value = match position {
       some(index) => typed_value(slot, reply.fields[index]) catch Reason(reason) {
@@ -93,8 +99,9 @@ internal spec fn Form.is_answer(
   returned: [Returned],
   record: Record,
 ) -> Bool {
-  (every name, _ in record { @slots.has(name) }) and every name, slot in @slots {
-    record.get(name) is some(value) and slot.accepts(earlier.get(name) else :empty, returned, value)
+  (every name, _ in record { @fields.has(name) }) and every place, slot in @slots {
+    record.get(place.name) is some(value)
+      and slot.accepts(earlier.get(place.name) else :empty, returned, value)
   }
 }
 
@@ -107,7 +114,7 @@ internal spec fn Form.are_faults(
 ) -> Bool {
   problems.size > 0
     and (every problem in problems { @is_faulty(earlier, returned, problem.field) })
-    and every name, _ in @slots {
+    and every name, _ in @fields {
       if @is_faulty(earlier, returned, name) {
         any problem in problems { problem.field == name }
       }
@@ -115,7 +122,7 @@ internal spec fn Form.are_faults(
 }
 
 internal spec fn Form.is_faulty(self, earlier: Record, returned: [Returned], name: Text) -> Bool {
-  @slots.get(name) is some(slot) and every value: Value {
+  @slots.get(Place { name }) is some(slot) and every value: Value {
     not slot.accepts(earlier.get(name) else :empty, returned, value)
   }
 }

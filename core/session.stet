@@ -11,7 +11,7 @@ must not panic
 import ./changes { draws, keeps_to_changed_fields }
 import ./effects { Effect }
 import ./fields { Problem, Record, Value }
-import ./form { Form, Mismatch, Rejected, Slot, Span, field_owns_span }
+import ./form { Form, Mismatch, Place, Rejected, Slot, Span, field_owns_span }
 import ./orders { reset_flags_bit, unlock_keyboard_bit }
 import ./replies { Attention, Reply, Returned, as_sent, is_sent, modified_fields, text_after }
 import ./screen { Code, Screen, is_attribute, is_flagged, is_protected, owns, unflagged }
@@ -163,15 +163,15 @@ pub fn Session.refresh(edit self, outputs: Record, focus: Str? = none) -> List<u
   }
 
   claim if succeeds {
-    every name, slot in @form.slots { slot.field.is_protected or not outputs.has(name) }
+    every name, field in @form.fields { field.is_protected or not outputs.has(name) }
   }
 
   claim if old @shown is not none and @can_focus(focus) {
     succeeds == every name, value in outputs {
-      @form.slots.get(name) is some(slot)
-        and slot.field.is_protected
-        and slot.field.fits(value)
-        and slot.field.allows(value)
+      @form.fields.get(name) is some(field)
+        and field.is_protected
+        and field.fits(value)
+        and field.allows(value)
     }
   }
 
@@ -204,11 +204,11 @@ pub fn Session.refresh(edit self, outputs: Record, focus: Str? = none) -> List<u
         }
     }
 
-    invariant every other, slot in @form.slots {
-      slot.field.is_protected or not outputs.has(other) or _rest.has(other)
+    invariant every other, field in @form.fields {
+      field.is_protected or not outputs.has(other) or _rest.has(other)
     }
 
-    if @form.slots.get(name) is some(slot) and not slot.field.is_protected {
+    if @form.fields.get(name) is some(field) and not field.is_protected {
       fail Problem { field: name, reason: :not_protected }
     }
 

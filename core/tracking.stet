@@ -42,10 +42,12 @@ internal spec fn is_overlay(form: Form, cells: [Code], inputs: [Code], rest: [Co
 }
 
 spec fn Session.can_focus(self, focus: Str?) -> Bool {
-  if focus is some(name) { @form.slots.has(name) }
+  if focus is some(name) { @form.fields.has(name) }
 }
 
-spec fn Session.focused(self, focus: Str?) -> Address? { @form.slots.get(try focus)?.span.start }
+spec fn Session.focused(self, focus: Str?) -> Address? {
+  @form.slots.get(Place { name: try focus })?.span.start
+}
 
 internal spec fn is_report_of(bytes: [u8], station: Screen) -> Bool {
   bytes.size <= Size.max_items()
@@ -57,12 +59,12 @@ internal spec fn is_report_of(bytes: [u8], station: Screen) -> Bool {
 // Whether a record has the value that the screen gives each field, or a rejection names just the
 // fields that have no such value.
 internal spec fn Session.follows_screen(self, cells: [Code], outcome: Outcome) -> Bool {
-  every name, slot in @form.slots {
-    earlier = @record.get(name) else :empty
+  every place, slot in @form.slots {
+    earlier = @record.get(place.name) else :empty
     match outcome {
       :accepted(_, record) =>
-        record.get(name) is some(value) and is_left_in(slot, cells, earlier, value)
-      :rejected(_, problems) => (any problem in problems { problem.field == name })
+        record.get(place.name) is some(value) and is_left_in(slot, cells, earlier, value)
+      :rejected(_, problems) => (any problem in problems { problem.field == place.name })
         == every value: Value { not is_left_in(slot, cells, earlier, value) }
       :interrupted(_) => false
     }

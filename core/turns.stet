@@ -56,8 +56,8 @@ pub fn Line.show(edit self, take record: Record, focus: Str?) {
 
 pub fn Line.refresh(edit self, outputs: Record, focus: Str?) {
   // This may come at any time, so it never replaces a value that the operator can type over.
-  claim every name, slot in @host.form.slots {
-    slot.field.is_protected or @host.record.get(name) == (old @host.record).get(name)
+  claim every place, slot in @host.form.slots {
+    slot.field.is_protected or @host.record.get(place.name) == (old @host.record).get(place.name)
   }
 
   @to_station.push(@host.refresh(outputs, focus))

@@ -17,7 +17,7 @@ spec fn Plan.has_taken(self, span: Span) -> Bool {
   }
 }
 
-spec fn Plan.holds(self, slots: Map<Text, Slot>) -> Bool {
+spec fn Plan.holds(self, slots: Map<Place, Slot>) -> Bool {
   has_no_other_inputs(slots, @buffer.cells)
     and (every _, slot in slots { slot.is_placed_on(@buffer) and @has_taken(slot.span) })
     and if @names.is_empty() {
@@ -68,7 +68,7 @@ proof fn placing_keeps_slots(
   after: Plan,
   span: Span,
   attribute: Code,
-  slots: Map<Text, Slot>,
+  slots: Map<Place, Slot>,
 ) {
   require after.adds(before, span, attribute), before.holds(slots)
   claim every _, slot in slots {
@@ -78,7 +78,7 @@ proof fn placing_keeps_slots(
   claim every _, slot in slots { span.is_apart_from(slot.span, after.buffer.size()) }
 }
 
-proof fn label_keeps_slots(before: Plan, after: Plan, span: Span, slots: Map<Text, Slot>) {
+proof fn label_keeps_slots(before: Plan, after: Plan, span: Span, slots: Map<Place, Slot>) {
   require before.is_tidy(), before.holds(slots), before.has_taken(span)
   require span.is_blank_field_of(before.buffer.cells)
   require every _, slot in slots { span.is_apart_from(slot.span, before.buffer.size()) }
@@ -89,13 +89,13 @@ proof fn label_keeps_slots(before: Plan, after: Plan, span: Span, slots: Map<Tex
   claim after.is_tidy() and after.holds(slots)
 }
 
-proof fn writing_spares_others(form: Form, name: Text, before: [Code], after: [Code]) {
+proof fn writing_spares_others(form: Form, place: Place, before: [Code], after: [Code]) {
   require form.has_frame(before)
-  require form.slots.get(name) is some(slot) and slot.span.has_all_changes(before, after)
+  require form.slots.get(place) is some(slot) and slot.span.has_all_changes(before, after)
   claim form.has_frame(after)
-  claim every other_name, other in form.slots {
+  claim every other_place, other in form.slots {
     every at in 0..before.size {
-      if other_name != name and other.span.has(at, before.size) { after[at] == before[at] }
+      if other_place != place and other.span.has(at, before.size) { after[at] == before[at] }
     }
   }
 }

@@ -114,8 +114,8 @@ proof fn inputs_are_unchanged(
   record: Record,
 ) {
   require form.shows(shown, earlier), form.shows(wanted, record)
-  require every name, slot in form.slots {
-    slot.field.is_protected or record.get(name) == earlier.get(name)
+  require every place, slot in form.slots {
+    slot.field.is_protected or record.get(place.name) == earlier.get(place.name)
   }
 
   claim every at in 0..shown.size {
@@ -242,9 +242,9 @@ proof fn outcome_follows_screen(
 
   claim host.follows_screen(cells, outcome)
 
-  prove every name, slot in host.form.slots {
+  prove every place, slot in host.form.slots {
     every value: Value {
-      earlier = host.record.get(name) else :empty
+      earlier = host.record.get(place.name) else :empty
       slot.accepts(earlier, returned, value) == is_left_in(slot, cells, earlier, value)
     }
   }
@@ -273,9 +273,9 @@ proof fn new_values_are_flagged(
   typed: [Code],
 ) {
   require form.shows(shown, earlier), form.shows(drawn, record), is_typing(shown, typed)
-  require every name, slot in form.slots {
+  require every place, slot in form.slots {
     is_sent(typed, slot.span.attribute_at(typed.size))
-      or (record.get(name) else :empty) == (earlier.get(name) else :empty)
+      or (record.get(place.name) else :empty) == (earlier.get(place.name) else :empty)
   }
 
   claim is_typing(drawn, typed)
