@@ -57,21 +57,30 @@ pub type Reason =
   | not_text
   | unknown_field
   | not_protected
+  | no_table
+  | unknown_line
+  | off_page
 
-// What's wrong with one field. It leaves the value out, since that may be hidden.
-pub data Problem { field: Text, reason: Reason }
+// What's wrong with one field, or with a column in one line, counted from 1. It leaves the value
+// out, since that may be hidden.
+pub data Problem { field: Text, reason: Reason, line: Int? = none }
 
 Problem is Shown {
   fn text(self) -> Text {
+    name = if @line is some(number) { "line {number}'s {@field}" } else { @field }
     match @reason {
-      :missing => "{@field} is required"
-      :not_a_number => "{@field} must be a whole number"
-      :out_of_range(low, high) => "{@field} must be from {low} to {high}"
-      :too_long => "{@field} is too long"
-      :unprintable => "{@field} has a character that can't be shown"
-      :not_text => "{@field} must be text"
-      :unknown_field => "the form has no field called {@field}"
-      :not_protected => "{@field} is an input field, so it can't be refreshed"
+      :missing => "{name} is required"
+      :not_a_number => "{name} must be a whole number"
+      :out_of_range(low, high) => "{name} must be from {low} to {high}"
+      :too_long => "{name} is too long"
+      :unprintable => "{name} has a character that can't be shown"
+      :not_text => "{name} must be text"
+      :unknown_field if @line is none => "the form has no field called {@field}"
+      :unknown_field => "the table has no column called {@field}"
+      :not_protected => "{name} is an input field, so it can't be refreshed"
+      :no_table => "the form has no table to show lines in"
+      :unknown_line => "{name} is in a line that doesn't exist"
+      :off_page => "{name} is on another page"
     }
   }
 }
@@ -131,17 +140,18 @@ internal spec fn Field.allows(self, value: Value) -> Bool {
 
 // A value is never cut to fit. An input field may show one that's missing or out of range, since
 // the operator can put that right.
-internal fn check_showable(named: Map<Text, Field>, record: Record) fails Problem {
+internal fn check_showable(named: Map<Text, Field>, record: Record, line: Int? = none)
+    fails Problem {
   claim succeeds == is_showable(named, record)
 
   for name, value in record {
-    field = named.get(name) else fail Problem { field: name, reason: :unknown_field }
-    if field.misfit(value) is some(reason) { fail Problem { field: name, reason } }
+    field = named.get(name) else fail Problem { field: name, reason: :unknown_field, line }
+    if field.misfit(value) is some(reason) { fail Problem { field: name, reason, line } }
   }
 
   for name, field in named {
     if field.is_protected and field.fault(record.get(name) else :empty) is some(reason) {
-      fail Problem { field: name, reason }
+      fail Problem { field: name, reason, line }
     }
   }
 }

@@ -6,6 +6,7 @@ must not panic
 
 import ./ebcdic
 import ./fields { Field, Problem, Reason, Record, Kind, Value, check_showable, is_showable }
+import ./pages { Pages }
 import ./replies { Reply, Returned, are_graphics, are_keyed, decoded }
 import ./screen {
   Attribute, BadSize, Code, Display, Screen, Unprintable, distance, is_attribute, is_flagged,
@@ -75,6 +76,20 @@ internal data Span { start: Address, width: CellCount }
 
 // A field of the heading, or a column's copy on one of the table's rows, counted from 0.
 internal data Place { name: Text, row: Size? = none }
+
+// Returns none for a field of the heading.
+internal fn Place.line_in(self, pages: Pages) -> Int? { pages.line_on(try @row) }
+
+// Whether it's on a row that's past the last line.
+internal fn Place.is_spare(self, pages: Pages) -> Bool {
+  @line_in(pages) is some(line) and not pages.has_line(line)
+}
+
+internal fn Place.value_in(self, record: Record, pages: Pages) -> read Value? {
+  from record, pages
+
+  if @line_in(pages) is some(line) { pages.get(line, @name) } else { record.get(@name) }
+}
 
 internal data Slot { field: Field, span: Span }
 
@@ -297,25 +312,66 @@ pub fn Form.address_of(self, name: Str) -> Address? {
   @slots.get(Place { name })?.span.start
 }
 
+// Returns where a focus puts the cursor on this page, or none if there's no focus.
+internal fn Form.cursor_for(self, pages: Pages, focus: Str?, line: Int?) -> Address? fails Problem {
+  proved require pages.rows == @table_rows
+  claim succeeds
+    == (@can_focus(pages.lines.size, focus, line)
+      and if line is some(number) { pages.is_on_page(number) })
+  claim if succeeds { result == @focused(pages, focus, line) }
+  claim if succeeds and result is some(address) { address < @template.size() }
+
+  number = line else {
+    name = try focus
+    return @address_of(name) else fail Problem { field: name, reason: :unknown_field }
+  }
+
+  if not pages.has_line(number) {
+    fail Problem { field: focus else "", reason: :unknown_line, line }
+  }
+
+  if not pages.is_on_page(number) {
+    fail Problem { field: focus else "", reason: :off_page, line }
+  }
+
+  name = focus else fail Problem { field: "", reason: :unknown_field, line }
+  slot = @slots.get(Place { name, row: number - pages.line_on(0) })
+    else fail Problem { field: name, reason: :unknown_field, line }
+  slot.span.start
+}
+
+// Checks each line as a record is checked, and returns them at their first page.
+internal fn Form.paginate(self, take lines: List<Record>) -> Pages fails Problem {
+  claim succeeds == @can_list(old lines)
+  claim if succeeds { identical(result, Pages.new(old lines, @table_rows)) }
+
+  if @table_rows == 0 and not lines.is_empty() {
+    fail Problem { field: "", reason: :no_table, line: 1 }
+  }
+
+  for index, line in lines { check_showable(@columns, line, index + 1) }
+  Pages.new(lines, @table_rows)
+}
+
 // Returns the screen that shows a record, with no field modified and no lines in a table. A value
 // is never cut to fit. An input field may show one that's missing or out of range.
 pub fn Form.render(self, record: Record) -> Screen fails Problem {
   claim if succeeds { result.size() == @template.size() }
   claim succeeds == @can_show(record)
   claim if succeeds {
-    @shows(result.cells, record)
+    @shows(result.cells, record, Pages.new([], @table_rows))
       and result.columns == @template.columns
       and if @table_rows == 0 { result.cursor == @template.cursor }
   }
 
   check_showable(@fields, record)
-  @draw(record)
+  @draw(record, Pages.new([], @table_rows))
 }
 
-internal fn Form.draw(self, record: Record) -> Screen {
-  proved require @can_show(record)
+internal fn Form.draw(self, record: Record, pages: Pages) -> Screen {
+  proved require @can_show(record) and @can_list(pages.lines)
   claim result.has_shape_of(@template) and if @table_rows == 0 { result.cursor == @template.cursor }
-  claim @shows(result.cells, record)
+  claim @shows(result.cells, record, pages)
 
   var buffer = copy @template
   for place, slot in @slots {
@@ -327,17 +383,17 @@ internal fn Form.draw(self, record: Record) -> Screen {
         (if _rest.has(other) {
           Value.empty
         } else {
-          record.get(other.name) else :empty
+          other.value_in(record, pages) else :empty
         }).spelling(),
       )
     }
 
-    if place.row is not none {
+    if place.is_spare(pages) {
       buffer.cells[buffer.behind(slot.span.start)] = filler.code()
       continue
     }
 
-    value = record.get(place.name) else continue
+    value = place.value_in(record, pages) else continue
     spec before = buffer.cells
     write_value(edit buffer, slot.span, value) catch _ { panic("the value was checked") }
     proof writing_spares_others(self, place, before, buffer.cells)

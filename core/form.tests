@@ -83,15 +83,29 @@ fn drawn(name: Str, value: Value) -> Text {
 }
 
 test "a value that doesn't fit is refused" {
-  expect drawn("input", :number(1000)) fails Problem { field: "input", reason: :too_long }
-  expect drawn("input", :text("1")) fails Problem { field: "input", reason: :not_a_number }
-  expect drawn("imput", :empty) fails Problem { field: "imput", reason: :unknown_field }
+  expect drawn("input", :number(1000)) fails Problem {
+    field: "input",
+    reason: :too_long,
+    line: none,
+  }
+
+  expect drawn("input", :text("1")) fails Problem {
+    field: "input",
+    reason: :not_a_number,
+    line: none,
+  }
+
+  expect drawn("imput", :empty) fails Problem { field: "imput", reason: :unknown_field, line: none }
 }
 
 test "a value that's out of range is only shown where the operator can correct it" {
   expect drawn("input", :number(-12)) == "|___#^-12|___"
   expect drawn("output", :number(3)) == "|3__#^___|___"
-  expect drawn("output", :number(12)) fails Problem { field: "output", reason: :out_of_range(1, 9) }
+  expect drawn("output", :number(12)) fails Problem {
+    field: "output",
+    reason: :out_of_range(1, 9),
+    line: none,
+  }
 }
 
 // The fields start at addresses 1, 5 and 9.
@@ -128,20 +142,21 @@ test "the record has every field, even those that the earlier one left out" {
 test "all the problems are reported, in the form's order" {
   expect answered("7d4040 1140c9 1c 1140c5") fails Rejected {
     problems: [
-      Problem { field: "count", reason: :missing },
-      Problem { field: "note", reason: :unprintable },
+      Problem { field: "count", reason: :missing, line: none },
+      Problem { field: "note", reason: :unprintable, line: none },
     ],
   }
 }
 
 test "an untouched field is checked too" {
   expect answered("7d4040", order(:number(0), :empty)) fails Rejected {
-    problems: [Problem { field: "count", reason: :out_of_range(1, 500) }],
+    problems: [Problem { field: "count", reason: :out_of_range(1, 500), line: none }],
   }
 
   expect answered("7d4040", Map.of_pairs([("cuont", Value.empty)])) fails Problem {
     field: "cuont",
     reason: :unknown_field,
+    line: none,
   }
 }
 
@@ -172,7 +187,7 @@ test "a field may only have codes that a key stores" {
   }
 
   expect answered("7d4040 1140c9 c1" + each("1c", "1e")) fails Rejected {
-    problems: [Problem { field: "note", reason: :unprintable }],
+    problems: [Problem { field: "note", reason: :unprintable, line: none }],
   }
 }
 

@@ -127,18 +127,29 @@ internal spec fn Span.shows(self, cells: [Code], characters: [Int]) -> Bool {
   }
 }
 
-// Whether each field shows its own value, and every other cell is the template's.
-internal spec fn Form.shows(self, cells: [Code], record: Record) -> Bool {
-  @has_frame(cells) and every place, slot in @slots {
-    slot.span.shows(cells, (record.get(place.name) else :empty).spelling())
+// Whether each field shows its own value, rows past the last line are protected, and every other
+// cell is the template's.
+internal spec fn Form.shows(self, cells: [Code], record: Record, pages: Pages) -> Bool {
+  @has_frame(cells) and @protects_spares(cells, pages) and every place, slot in @slots {
+    slot.span.shows(cells, (place.value_in(record, pages) else :empty).spelling())
   }
 }
 
-// Whether the cells only differ from the template's in the text of its slots.
+internal spec fn Form.protects_spares(self, cells: [Code], pages: Pages) -> Bool {
+  cells.size == @template.cells.size and every place, slot in @slots {
+    at = slot.span.attribute_at(cells.size)
+    cells[at] == if place.is_spare(pages) { filler.code() } else { @template.cells[at] }
+  }
+}
+
+// Whether the cells only differ from the template's in the text of its slots, and in protecting
+// some of those.
 internal spec fn Form.has_frame(self, cells: [Code]) -> Bool {
   cells.size == @template.cells.size and every at, code in @template.cells {
     cells[at] == code
       or (not is_attribute(cells[at]) and any _, slot in @slots { slot.span.has(at, cells.size) })
+      or (cells[at] == filler.code()
+        and any _, slot in @slots { slot.span.attribute_at(cells.size) == at })
   }
 }
 
@@ -150,6 +161,23 @@ internal spec fn Form.is_for_input(self, address: Int) -> Bool {
 }
 
 internal spec fn Form.can_show(self, record: Record) -> Bool { is_showable(@fields, record) }
+
+internal spec fn Form.can_list(self, lines: [Record]) -> Bool {
+  (lines.size == 0 or @table_rows > 0) and every line in lines { is_showable(@columns, line) }
+}
+
+// Whether a focus is none, a field of the heading, or a column in one of so many lines.
+internal spec fn Form.can_focus(self, line_count: Int, focus: Str?, line: Int?) -> Bool {
+  match line {
+    none => if focus is some(name) { @fields.has(name) }
+    some(number) => 1 <= number <= line_count and focus is some(name) and @columns.has(name)
+  }
+}
+
+internal spec fn Form.focused(self, pages: Pages, focus: Str?, line: Int?) -> Address? {
+  number = line else return @slots.get(Place { name: try focus })?.span.start
+  @slots.get(Place { name: try focus, row: try Size.of(number - pages.skipped - 1) })?.span.start
+}
 
 // A span that's a field has just the cells that its attribute owns.
 internal proof fn field_owns_span(span: Span, cells: [Code]) {

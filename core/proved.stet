@@ -5,6 +5,7 @@ must not panic
 
 import ./fields { Problem, Record, Value }
 import ./form { Form, Mismatch, Slot }
+import ./pages { Pages }
 import ./replies { Attention, is_sent, text_after }
 import ./screen { Code, is_attribute, is_flagged, owns }
 import ./session { OutOfTurn, Outcome, Session, is_overlay, is_report_of, typing_is_in_fields }
@@ -59,7 +60,7 @@ pub fn Conversation.show(edit self, take record: Record, focus: Str?)
     fails OutOfTurn | Problem | Malformed {
   claim never fails Malformed(_)
   claim if succeeds {
-    @host.form.shows(@station.screen.cells, old record)
+    @host.form.shows(@station.screen.cells, old record, @host.pages)
       and not @station.is_locked
       and identical(@host.record, old record)
       and @touched == untouched(@station)
@@ -107,7 +108,8 @@ pub fn Conversation.refresh(edit self, outputs: Record, focus: Str?) fails Probl
   prove if is_repainted { @host.shown == @station.screen }
   proof if not is_repainted and (old @host).shown is some(shown) and @host.shown is some(drawn) {
     overlay_keeps_fields(
-      @host.form, @host.record, shown.cells, before.cells, drawn.cells, @station.screen.cells,
+      @host.form, @host.record, @host.pages, shown.cells, before.cells, drawn.cells,
+      @station.screen.cells,
     )
   }
 
@@ -185,6 +187,7 @@ pub fn Conversation.damage(edit self, key: Attention, bytes: [u8]) fails Refusal
 proof fn overlay_keeps_fields(
   form: Form,
   record: Record,
+  pages: Pages,
   shown: [Code],
   typed: [Code],
   drawn: [Code],
@@ -192,7 +195,7 @@ proof fn overlay_keeps_fields(
 ) {
   require form.has_frame(shown),
     is_typing(shown, typed),
-    form.shows(drawn, record),
+    form.shows(drawn, record, pages),
     is_overlay(form, after, typed, drawn)
   claim every at, code in after {
     if is_attribute(code) { code == typed[at] }

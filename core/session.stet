@@ -10,9 +10,10 @@ must not panic
 
 import ./changes { draws, keeps_to_changed_fields }
 import ./effects { Effect }
-import ./fields { Problem, Record, Value }
+import ./fields { Problem, Record, Value, check_showable }
 import ./form { Form, Mismatch, Place, Rejected, Slot, Span, field_owns_span }
 import ./orders { reset_flags_bit, unlock_keyboard_bit }
+import ./pages { Pages }
 import ./replies { Attention, Reply, Returned, as_sent, is_sent, modified_fields, text_after }
 import ./screen { Code, Screen, is_attribute, is_flagged, is_protected, owns, unflagged }
 import ./typing { is_erased, is_typing }
@@ -47,9 +48,16 @@ pub type Session {
   // them.
   pub readonly record: Record = Record(),
 
+  // The record's lines, which hold their earlier values in the same way.
+  internal readonly pages: Pages,
+
   // The screen that shows the record, or none if the station has to be repainted. The station's
   // only differs in the fields that are flagged.
   internal readonly shown: Screen? = none,
+
+  // Whether the record or the page has changed since `shown` was drawn, so that the next message
+  // has to replace the typing.
+  internal readonly is_stale: Bool = false,
 
   // The addresses of the fields that were typed in. They're only known from a reply until the next
   // message, which is while the keyboard is locked.
@@ -58,31 +66,55 @@ pub type Session {
   // Whether the station is waiting for a message, as it is at first and once its reply is read.
   internal readonly is_answer_due: Bool = true,
 }
-  claim @shown is not none or @is_answer_due
+  claim @is_answer_due or @is_showing()
+  claim @pages.rows == @form.table_rows and @form.can_list(@pages.lines)
   claim if @shown is some(buffer) { buffer.size() == @form.template.size() }
   claim if @shown is some(buffer) {
     @form.can_show(@record)
-      and @form.shows(buffer.cells, @record)
+      and @form.has_frame(buffer.cells)
+      and (@is_stale or @form.shows(buffer.cells, @record, @pages))
       and buffer.columns == @form.template.columns
   }
 
-pub fn Session.new(take form: Form) -> Session { Session { form } }
+pub fn Session.new(take form: Form) -> Session {
+  pages = Pages.new([], form.table_rows)
+  Session { form, pages }
+}
+
+// Whether the station has this record and this page, apart from typing.
+internal fn Session.is_showing(self) -> Bool { @shown is not none and not @is_stale }
+
+// Pages are counted from 1, and a form with no lines has one.
+pub fn Session.page(self) -> Int { @pages.number() }
+pub fn Session.page_count(self) -> Int { @pages.count() }
 
 // Returns a message that makes the station show exactly this record, in place of anything that was
 // typed. The cursor goes to the field that's named by `focus`, or else to the first input field.
+// With a `line`, the focus is a column in that line, and the table opens at its page.
 //
 // It has to be the session's first message, or the first since a reply was read. A reply doesn't
 // say which record it was typed on, so at any other time this one could get the last one's typing.
-pub fn Session.show(edit self, take record: Record, focus: Str? = none) -> List<u8>
-    fails OutOfTurn | Problem {
+pub fn Session.show(
+  edit self,
+  take record: Record,
+  focus: Str? = none,
+  line: Int? = none,
+  take lines: List<Record> = [],
+) -> List<u8> fails OutOfTurn | Problem {
   claim terminates
   claim if fails { identical(self, old self) }
   claim fails OutOfTurn(_) == not old @is_answer_due
-  claim succeeds == (old @is_answer_due and @form.can_show(old record) and @can_focus(focus))
+  claim succeeds
+    == (old @is_answer_due
+      and @form.can_show(old record)
+      and @form.can_list(old lines)
+      and @form.can_focus((old lines).size, focus, line))
   claim identical(@form, old @form)
   claim if succeeds {
     identical(@record, old record)
-      and @shown is not none
+      and identical(@pages.lines, old lines)
+      and (if line is some(number) { @pages.is_on_page(number) } else { @pages.skipped == 0 })
+      and @is_showing()
       and @typed is none
       and not @is_answer_due
       and orders.unlocks_keyboard(result)
@@ -93,13 +125,44 @@ pub fn Session.show(edit self, take record: Record, focus: Str? = none) -> List<
     if succeeds and (old self).matches(station) {
       orders.apply(station, result) returns after
         and @shown == after
-        and after.cursor == (@focused(focus) else @form.template.cursor)
+        and match @form.focused(@pages, focus, line) {
+          some(cursor) => after.cursor == cursor
+          none => if @form.table_rows == 0 { after.cursor == @form.template.cursor }
+        }
     }
   }
 
   if not @is_answer_due { fail OutOfTurn {} }
-  var wanted = @form.render(record)
-  if focus is some(name) { wanted.cursor = @cursor_for(name) }
+  check_showable(@form.fields, record)
+  var pages = @form.paginate(lines)
+  if line is some(number) and pages.has_line(number) { pages.turn_to(number) }
+  cursor = @form.cursor_for(pages, focus, line)
+
+  @record = record
+  @pages = pages
+  @is_stale = true
+  @redraw(cursor)
+}
+
+// Returns a message that draws the earlier values in place of any typing, with no field flagged.
+fn Session.redraw(edit self, cursor: Address?) -> List<u8> {
+  require if cursor is some(address) { address < @form.template.size() }
+  proved require @form.can_show(@record)
+  claim identical(@form, old @form)
+    and identical(@record, old @record)
+    and identical(@pages, old @pages)
+  claim @is_showing() and @typed is none and not @is_answer_due and orders.unlocks_keyboard(result)
+  claim every station: Screen {
+    if (old self).matches(station) {
+      orders.apply(station, result) returns after and @shown == after and match cursor {
+        some(address) => after.cursor == address
+        none => if @form.table_rows == 0 { after.cursor == @form.template.cursor }
+      }
+    }
+  }
+
+  var wanted = @form.draw(@record, @pages)
+  if cursor is some(address) { wanted.cursor = address }
   message = if @shown is some(buffer) {
     known = @known_cells(buffer)
     edits = changes.write(known, wanted.cells, reset_flags_bit | unlock_keyboard_bit, wanted.cursor)
@@ -114,8 +177,8 @@ pub fn Session.show(edit self, take record: Record, focus: Str? = none) -> List<
     changes.repaint(wanted)
   }
 
-  @record = record
   @shown = wanted
+  @is_stale = false
   @typed = none
   @is_answer_due = false
   message
@@ -146,11 +209,18 @@ fn Session.known_cells(self, buffer: Screen) -> List<Code> {
 // Returns a message that changes some protected fields, such as a status line. What the operator
 // typed stays, and so do its flags, so it's all in the next reply. The cursor only moves if there's
 // a `focus`. It unlocks the keyboard if it answers a reply, and may also be sent unasked.
-pub fn Session.refresh(edit self, outputs: Record, focus: Str? = none) -> List<u8> fails Problem {
+//
+// With a `line`, the focus is a column in that line, which has to be on this page.
+pub fn Session.refresh(
+  edit self,
+  outputs: Record,
+  focus: Str? = none,
+  line: Int? = none,
+) -> List<u8> fails Problem {
   claim terminates
   claim if fails { identical(self, old self) }
   claim identical(@form, old @form)
-  claim if succeeds { @shown is not none and @typed is none and not @is_answer_due }
+  claim if succeeds { @is_showing() and @typed is none and not @is_answer_due }
 
   // An unasked one may cross a reply on the line. If it unlocked the keyboard, the operator could
   // then change fields that the host takes for untouched, or send the same typing again.
@@ -166,7 +236,9 @@ pub fn Session.refresh(edit self, outputs: Record, focus: Str? = none) -> List<u
     every name, field in @form.fields { field.is_protected or not outputs.has(name) }
   }
 
-  claim if old @shown is not none and @can_focus(focus) {
+  claim if old @shown is not none
+      and @form.can_focus(@pages.lines.size, focus, line)
+      and (if line is some(number) { @pages.is_on_page(number) }) {
     succeeds == every name, value in outputs {
       @form.fields.get(name) is some(field)
         and field.is_protected
@@ -177,18 +249,18 @@ pub fn Session.refresh(edit self, outputs: Record, focus: Str? = none) -> List<u
 
   // The input fields keep their cells and their flags, and the rest of the screen shows the record.
   claim every station: Screen {
-    if succeeds and (old self).matches(station) and old @shown is not none {
+    if succeeds and (old self).matches(station) and (old self).is_showing() {
       orders.apply(station, result) returns after
         and @shown is some(drawn)
         and is_overlay(@form, after.cells, station.cells, drawn.cells)
-        and after.cursor == (@focused(focus) else station.cursor)
+        and after.cursor == (@form.focused(@pages, focus, line) else station.cursor)
         and @matches(after)
     }
   }
 
   // After Clear or a reply that was refused, it repaints.
   claim every station: Screen {
-    if succeeds and (old self).matches(station) and old @shown is none {
+    if succeeds and (old self).matches(station) and not (old self).is_showing() {
       orders.apply(station, result) returns after and @shown == after
     }
   }
@@ -215,20 +287,19 @@ pub fn Session.refresh(edit self, outputs: Record, focus: Str? = none) -> List<u
     record[name] = value
   }
 
-  buffer = @shown else {
-    return @show(record, focus) catch OutOfTurn(_) { panic("a repaint always answers a reply") }
-  }
+  check_showable(@form.fields, record)
+  cursor = @form.cursor_for(@pages, focus, line)
 
-  wanted = @form.render(record)
-  cursor: Address? = if focus is some(name) { @cursor_for(name) } else { none }
-
+  @record = record
+  buffer = @shown else return @redraw(cursor)
+  wanted = @form.draw(@record, @pages)
   control: u8 = if @is_answer_due { unlock_keyboard_bit } else { 0 }
 
   // A write only stores cells of fields that have a change, so it can't reach an input field.
   message = changes.write(buffer.cells, wanted.cells, control, cursor)
-  proof inputs_are_unchanged(@form, buffer.cells, @record, wanted.cells, record)
+  proof inputs_are_unchanged(@form, buffer.cells, old @record, wanted.cells, @record, @pages)
   prove every station: Screen {
-    if @matches(station) {
+    if (old self).matches(station) {
       orders.apply(station, message) returns after
         and is_overlay(@form, after.cells, station.cells, wanted.cells)
         and is_typing(wanted.cells, after.cells)
@@ -240,17 +311,10 @@ pub fn Session.refresh(edit self, outputs: Record, focus: Str? = none) -> List<u
     }
   }
 
-  @record = record
   @shown = wanted
   @typed = none
   @is_answer_due = false
   message
-}
-
-fn Session.cursor_for(self, name: Str) -> Address fails Problem {
-  claim if succeeds { result < @form.template.size() }
-
-  @form.address_of(name) else fail Problem { field: name, reason: :unknown_field }
 }
 
 // Reads the station's reply. Its keyboard then stays locked until the next `show` or `refresh`,
@@ -341,7 +405,7 @@ pub fn Session.receive(edit self, bytes: [u8]) -> Outcome fails Malformed | Mism
   // Only flagged fields have new values, so the station still differs from `shown` in just those.
   if outcome is :accepted(_, record) {
     spec before = self
-    drawn = @form.draw(record)
+    drawn = @form.draw(record, @pages)
     @shown = drawn
     @record = record
     prove every station: Screen {

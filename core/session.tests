@@ -64,8 +64,17 @@ test "a refresh doesn't disturb an operator who is typing" {
   station.type_text("4")
   station.receive(host.refresh(status("Busy")))
   expect sketch_of(station.screen) == "|Order#!4^2_[ab____|Busy__"
-  expect host.refresh(order(1, "")) fails Problem { field: "count", reason: :not_protected }
-  expect host.refresh(Record(), focus: "x") fails Problem { field: "x", reason: :unknown_field }
+  expect host.refresh(order(1, "")) fails Problem {
+    field: "count",
+    reason: :not_protected,
+    line: none,
+  }
+
+  expect host.refresh(Record(), focus: "x") fails Problem {
+    field: "x",
+    reason: :unknown_field,
+    line: none,
+  }
 }
 
 test "the keyboard stays locked when a refresh crosses a reply on the line" {

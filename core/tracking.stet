@@ -41,14 +41,6 @@ internal spec fn is_overlay(form: Form, cells: [Code], inputs: [Code], rest: [Co
   }
 }
 
-spec fn Session.can_focus(self, focus: Str?) -> Bool {
-  if focus is some(name) { @form.fields.has(name) }
-}
-
-spec fn Session.focused(self, focus: Str?) -> Address? {
-  @form.slots.get(Place { name: try focus })?.span.start
-}
-
 internal spec fn is_report_of(bytes: [u8], station: Screen) -> Bool {
   bytes.size <= Size.max_items()
     and Reply.parse(bytes, station.size()) returns reply

@@ -90,8 +90,13 @@ test "any reply earns one answer, which a call that fails doesn't use up" {
   }
 
   too_long = job("B", 7, "x".repeat(11))
-  expect desk.show(too_long) fails Problem { field: "note", reason: :too_long }
-  expect desk.refresh("x".repeat(20)) fails Problem { field: "status", reason: :too_long }
+  expect desk.show(too_long) fails Problem { field: "note", reason: :too_long, line: none }
+  expect desk.refresh("x".repeat(20)) fails Problem {
+    field: "status",
+    reason: :too_long,
+    line: none,
+  }
+
   desk.show(job_b())
   expect desk.show(each(job_b(), too_long)) fails OutOfTurn {}
   expect desk.enter() == :accepted(:enter, job_b())

@@ -1,5 +1,5 @@
 // A pick list, and the operator's desk, for the tests of tables.
-import blockform { Column, Field, Form, Label, Record, Table, Value }
+import blockform { Column, Field, Form, Label, Record, Session, Table, Terminal, Value }
 
 pub const pick_table = Table {
   first_row: 2,
@@ -24,4 +24,53 @@ pub fn pick_form(table: Table? = pick_table) -> Form {
 
 pub fn heading(picker: Str = "Al") -> Record {
   Map.of_pairs([("order", Value.text("K1")), ("picker", :text(picker)), ("status", :empty)])
+}
+
+// Lines P1, P2 and so on, which have these counts picked and nothing else.
+pub fn lines_of(counts: [Int]) -> List<Record> {
+  List.filled_by(counts.size, index => {
+    Map.of_pairs([
+      ("part", Value.text("P{index + 1}")),
+      ("left", :empty),
+      ("picked", :number(counts[index])),
+      ("note", :empty),
+    ])
+  })
+}
+
+pub fn order_lines(counts: [Int] = [10, 20, 30, 40, 50, 60, 70]) -> List<Record> {
+  var lines = lines_of(counts)
+  lines[1]["note"] = :text("Rush")
+  lines
+}
+
+pub data Desk { host: Session, station: Terminal }
+
+pub fn new_desk(form: Form = pick_form()) -> Desk {
+  Desk { host: Session.new(form), station: Terminal.new(6, 30) }
+}
+
+// The focus is on `picked` in the line, if there is one.
+pub fn showing(lines: List<Record> = order_lines(), line: Int? = 1) -> Desk {
+  var desk = new_desk()
+  focus: Str? = if line is none { none } else { "picked" }
+  desk.station.receive(desk.host.show(heading(), focus, line, lines))
+  desk
+}
+
+pub fn Desk.refresh(edit self) { @station.receive(@host.refresh(Record())) }
+
+// The words on a row of the screen.
+pub fn Desk.row(self, row: Int) -> Text {
+  @station.screen.text().lines()[row].words().list().join(" ")
+}
+
+pub fn Desk.table(self) -> List<Text> { [@row(2), @row(3), @row(4)] }
+
+pub fn Desk.cursor(self) -> (Int, Int) {
+  (@station.screen.cursor / 30, @station.screen.cursor % 30)
+}
+
+pub fn Desk.has_flags(self) -> Bool {
+  List.filled_by(180, at => @station.screen.is_modified(at)).has(true)
 }

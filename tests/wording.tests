@@ -14,6 +14,16 @@ test wording {
   :not_protected        => "count is an input field, so it can't be refreshed"
 }
 
+fn line_wording(reason: Reason) -> Text { "{Problem { field: "count", reason, line: 7 }}" }
+
+test line_wording {
+  :missing       => "line 7's count is required"
+  :unknown_field => "the table has no column called count"
+  :no_table      => "the form has no table to show lines in"
+  :unknown_line  => "line 7's count is in a line that doesn't exist"
+  :off_page      => "line 7's count is on another page"
+}
+
 test "a rejection doesn't give away what was typed in a hidden field" {
   pin = Field { name: "pin", row: 0, column: 1, width: 4, kind: :number(0, 99), display: :hidden }
   form = Form.new([pin, Field { name: "user", row: 1, column: 1, width: 4, is_required: true }])

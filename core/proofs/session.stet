@@ -112,8 +112,9 @@ proof fn inputs_are_unchanged(
   earlier: Record,
   wanted: [Code],
   record: Record,
+  pages: Pages,
 ) {
-  require form.shows(shown, earlier), form.shows(wanted, record)
+  require form.shows(shown, earlier, pages), form.shows(wanted, record, pages)
   require every place, slot in form.slots {
     slot.field.is_protected or record.get(place.name) == earlier.get(place.name)
   }
@@ -260,6 +261,7 @@ proof fn accepting_keeps_match(before: Session, after: Session, station: Screen)
   if before.shown is some(shown) and after.shown is some(drawn) {
     new_values_are_flagged(
       before.form, shown.cells, before.record, drawn.cells, after.record, station.cells,
+      after.pages,
     )
   }
 }
@@ -271,8 +273,11 @@ proof fn new_values_are_flagged(
   drawn: [Code],
   record: Record,
   typed: [Code],
+  pages: Pages,
 ) {
-  require form.shows(shown, earlier), form.shows(drawn, record), is_typing(shown, typed)
+  require form.shows(shown, earlier, pages),
+    form.shows(drawn, record, pages),
+    is_typing(shown, typed)
   require every place, slot in form.slots {
     is_sent(typed, slot.span.attribute_at(typed.size))
       or (record.get(place.name) else :empty) == (earlier.get(place.name) else :empty)

@@ -1,0 +1,58 @@
+// A record's lines, and the page of them that's on the screen. Lines and pages are counted from 1,
+// and a table's rows from 0.
+
+must not panic
+
+import ./fields { Record, Value }
+
+internal type Pages {
+  internal readonly lines: List<Record> = [],
+
+  // How many lines fill a page, and how many come before this one.
+  internal readonly rows: Size = 0,
+  internal readonly skipped: Size = 0,
+} where if lines.is_empty() { skipped == 0 } else { rows > 0 and skipped < lines.size }
+  claim @lines.is_empty() or @skipped % @rows == 0
+
+internal fn Pages.new(take lines: List<Record>, rows: Size) -> Pages {
+  require lines.is_empty() or rows > 0
+
+  Pages { lines, rows }
+}
+
+internal fn Pages.number(self) -> Int {
+  claim result >= 1 and @skipped == (result - 1) * @rows
+
+  if @lines.is_empty() { 1 } else { @skipped / @rows + 1 }
+}
+
+// No lines make one empty page.
+internal fn Pages.count(self) -> Int {
+  claim if @lines.is_empty() {
+    result == 1
+  } else {
+    (result - 1) * @rows < @lines.size <= result * @rows
+  }
+
+  if @lines.is_empty() { 1 } else { (@lines.size - 1) / @rows + 1 }
+}
+
+internal fn Pages.has_line(self, line: Int) -> Bool { 1 <= line <= @lines.size }
+
+internal fn Pages.is_on_page(self, line: Int) -> Bool { @skipped < line <= @skipped + @rows }
+
+// The line may not exist, if the row is on the last page.
+internal fn Pages.line_on(self, row: Size) -> Int { @skipped + row + 1 }
+
+internal fn Pages.get(self, line: Int, name: Str) -> read Value? {
+  from self
+
+  if @has_line(line) { @lines[line - 1].get(name) } else { none }
+}
+
+internal fn Pages.turn_to(edit self, line: Int) {
+  require @has_line(line)
+  claim @is_on_page(line) and identical(@lines, old @lines) and @rows == old @rows
+
+  @skipped = (line - 1) / @rows * @rows
+}
