@@ -9,6 +9,7 @@ import ./core/changes
 import ./core/fields
 import ./core/form
 import ./core/orders
+import ./core/pages
 import ./core/replies
 import ./core/screen
 import ./core/session
@@ -34,6 +35,7 @@ pub type BadLayout = form.BadLayout
 pub type Field = fields.Field
 pub type Kind = fields.Kind
 pub type Record = fields.Record
+pub type LineValues = pages.LineValues
 pub type Value = fields.Value
 pub type Problem = fields.Problem
 pub type Reason = fields.Reason

@@ -6,7 +6,7 @@ must not panic
 
 import ./ebcdic
 import ./fields { Field, Problem, Reason, Record, Kind, Value, check_showable, is_showable }
-import ./pages { Pages }
+import ./pages { LineValues, Pages }
 import ./replies { Reply, Returned, are_graphics, are_keyed, decoded }
 import ./screen {
   Attribute, BadSize, Code, Display, Screen, Unprintable, distance, is_attribute, is_flagged,
@@ -351,6 +351,18 @@ internal fn Form.paginate(self, take lines: List<Record>) -> Pages fails Problem
 
   for index, line in lines { check_showable(@columns, line, index + 1) }
   Pages.new(lines, @table_rows)
+}
+
+// Checks new values for protected columns, as they'd be checked if they were shown.
+internal fn Form.check_outputs(self, pages: Pages, outputs: LineValues) fails Problem {
+  claim succeeds == @can_output(pages, outputs)
+
+  for (line, name), value in outputs {
+    if not pages.has_line(line) { fail Problem { field: name, reason: :unknown_line, line } }
+    column = @columns.get(name) else fail Problem { field: name, reason: :unknown_field, line }
+    if not column.is_protected { fail Problem { field: name, reason: :not_protected, line } }
+    if column.fault(value) is some(reason) { fail Problem { field: name, reason, line } }
+  }
 }
 
 // Returns the screen that shows a record, with no field modified and no lines in a table. A value

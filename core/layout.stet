@@ -166,6 +166,16 @@ internal spec fn Form.can_list(self, lines: [Record]) -> Bool {
   (lines.size == 0 or @table_rows > 0) and every line in lines { is_showable(@columns, line) }
 }
 
+internal spec fn Form.can_output(self, pages: Pages, outputs: LineValues) -> Bool {
+  every (line, name), value in outputs {
+    pages.has_line(line)
+      and @columns.get(name) is some(column)
+      and column.is_protected
+      and column.fits(value)
+      and column.allows(value)
+  }
+}
+
 // Whether a focus is none, a field of the heading, or a column in one of so many lines.
 internal spec fn Form.can_focus(self, line_count: Int, focus: Str?, line: Int?) -> Bool {
   match line {

@@ -5,6 +5,9 @@ must not panic
 
 import ./fields { Record, Value }
 
+// Values by their line and the name of their column.
+pub type LineValues = Map<(Int, Text), Value>
+
 internal type Pages {
   internal readonly lines: List<Record> = [],
 
@@ -48,6 +51,16 @@ internal fn Pages.get(self, line: Int, name: Str) -> read Value? {
   from self
 
   if @has_line(line) { @lines[line - 1].get(name) } else { none }
+}
+
+internal fn Pages.set(edit self, values: LineValues) {
+  proved require every (line, _), _ in values { @has_line(line) }
+  claim @lines.size == (old @lines).size and @rows == old @rows and @skipped == old @skipped
+  claim every line: Int, name: Text {
+    @get(line, name) == (values.get((line, name)) else (old self).get(line, name))
+  }
+
+  for (line, name), value in values { @lines[line - 1][name] = value }
 }
 
 internal fn Pages.turn_to(edit self, line: Int) {

@@ -13,7 +13,7 @@ import ./effects { Effect }
 import ./fields { Problem, Record, Value, check_showable }
 import ./form { Form, Mismatch, Place, Rejected, Slot, Span, field_owns_span }
 import ./orders { reset_flags_bit, unlock_keyboard_bit }
-import ./pages { Pages }
+import ./pages { LineValues, Pages }
 import ./replies { Attention, Reply, Returned, as_sent, is_sent, modified_fields, text_after }
 import ./screen { Code, Screen, is_attribute, is_flagged, is_protected, owns, unflagged }
 import ./typing { is_erased, is_typing }
@@ -210,12 +210,14 @@ fn Session.known_cells(self, buffer: Screen) -> List<Code> {
 // typed stays, and so do its flags, so it's all in the next reply. The cursor only moves if there's
 // a `focus`. It unlocks the keyboard if it answers a reply, and may also be sent unasked.
 //
-// With a `line`, the focus is a column in that line, which has to be on this page.
+// `lines` changes protected columns in any lines, on this page or not. With a `line`, the focus is
+// a column in that line, which has to be on this page.
 pub fn Session.refresh(
   edit self,
   outputs: Record,
   focus: Str? = none,
   line: Int? = none,
+  lines: LineValues = LineValues(),
 ) -> List<u8> fails Problem {
   claim terminates
   claim if fails { identical(self, old self) }
@@ -232,11 +234,24 @@ pub fn Session.refresh(
     }
   }
 
+  claim @pages.skipped == old @pages.skipped and @pages.lines.size == (old @pages.lines).size
+  claim if succeeds {
+    @form.can_output(old @pages, lines) and every number: Int, name: Text {
+      @pages.get(number, name) == (lines.get((number, name)) else (old @pages).get(number, name))
+    }
+  }
+
+  // A focus is never on another page, or in a line that doesn't exist.
+  claim if succeeds and line is some(number) {
+    @pages.has_line(number) and @pages.is_on_page(number)
+  }
+
   claim if succeeds {
     every name, field in @form.fields { field.is_protected or not outputs.has(name) }
   }
 
   claim if old @shown is not none
+      and @form.can_output(old @pages, lines)
       and @form.can_focus(@pages.lines.size, focus, line)
       and (if line is some(number) { @pages.is_on_page(number) }) {
     succeeds == every name, value in outputs {
@@ -288,16 +303,26 @@ pub fn Session.refresh(
   }
 
   check_showable(@form.fields, record)
+  @form.check_outputs(@pages, lines)
   cursor = @form.cursor_for(@pages, focus, line)
 
   @record = record
+  @pages.set(lines)
   buffer = @shown else return @redraw(cursor)
   wanted = @form.draw(@record, @pages)
   control: u8 = if @is_answer_due { unlock_keyboard_bit } else { 0 }
 
   // A write only stores cells of fields that have a change, so it can't reach an input field.
   message = changes.write(buffer.cells, wanted.cells, control, cursor)
-  proof inputs_are_unchanged(@form, buffer.cells, old @record, wanted.cells, @record, @pages)
+  proof inputs_are_unchanged(
+    @form,
+    buffer.cells,
+    old @record,
+    old @pages,
+    wanted.cells,
+    @record,
+    @pages,
+  )
   prove every station: Screen {
     if (old self).matches(station) {
       orders.apply(station, message) returns after

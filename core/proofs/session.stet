@@ -110,13 +110,15 @@ proof fn inputs_are_unchanged(
   form: Form,
   shown: [Code],
   earlier: Record,
+  earlier_pages: Pages,
   wanted: [Code],
   record: Record,
   pages: Pages,
 ) {
-  require form.shows(shown, earlier, pages), form.shows(wanted, record, pages)
+  require form.shows(shown, earlier, earlier_pages), form.shows(wanted, record, pages)
   require every place, slot in form.slots {
-    slot.field.is_protected or record.get(place.name) == earlier.get(place.name)
+    slot.field.is_protected
+      or (place.value_in(record, pages) == place.value_in(earlier, earlier_pages))
   }
 
   claim every at in 0..shown.size {
