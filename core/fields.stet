@@ -138,6 +138,8 @@ internal spec fn Field.allows(self, value: Value) -> Bool {
   }
 }
 
+internal spec fn Field.passes(self, value: Value) -> Bool { @fits(value) and @allows(value) }
+
 // A value is never cut to fit. An input field may show one that's missing or out of range, since
 // the operator can put that right.
 internal fn check_showable(named: Map<Text, Field>, record: Record, line: Int? = none)

@@ -1,6 +1,6 @@
 // Places named fields and labels on a screen, and draws records in them.
 
-part layout, reading, proofs/form
+part layout, reading, answers, proofs/form
 
 must not panic
 
@@ -338,6 +338,18 @@ internal fn Form.cursor_for(self, pages: Pages, focus: Str?, line: Int?) -> Addr
   slot = @slots.get(Place { name, row: number - pages.line_on(0) })
     else fail Problem { field: name, reason: :unknown_field, line }
   slot.span.start
+}
+
+// Returns the first cell of the table's first input field, if the page has one.
+internal fn Form.first_table_input(self, pages: Pages) -> Address? {
+  claim if result is some(address) { address < @template.size() }
+
+  if pages.lines.is_empty() { return none }
+  starts = @slots.filter_map((place, slot) => {
+    if place.row == 0 and not slot.field.is_protected { some(slot.span.start) } else { none }
+  })
+
+  starts.min()
 }
 
 // Checks each line as a record is checked, and returns them at their first page.

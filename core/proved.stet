@@ -127,11 +127,7 @@ pub fn Conversation.send(edit self, key: Attention) -> Outcome
     fails Refusal | Malformed | Mismatch | Problem {
   claim if not old @station.is_locked and old @host.shown is not none { succeeds }
   claim if succeeds { (result is :interrupted(_)) == not key.sends_fields() }
-  claim if succeeds {
-    match result {
-      :accepted(pressed, _) | :rejected(pressed, _) | :interrupted(pressed) => pressed == key
-    }
-  }
+  claim if succeeds { result.key() == key }
 
   // An untouched field keeps its earlier value. One that was touched has what's in its cells, and
   // is empty if they were erased.

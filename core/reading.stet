@@ -32,139 +32,105 @@ Mismatch is Shown {
 }
 
 // Returns the record that was shown, with the operator's changes. It has a value for every field.
+// A table is taken to have no lines, as `render` draws it.
 pub fn Form.read(self, earlier: Record, reply: Reply) -> Record
     fails Rejected | Mismatch | Problem {
-  claim if succeeds { @is_answer(earlier, reply.fields, result) }
+  spec no_lines = Pages.new([], @table_rows)
+
+  claim if succeeds {
+    @is_answer(earlier, no_lines, reply.fields, result, no_lines)
+  }
 
   // It only refuses a reply that no station showing the form could send, and only rejects one for
   // the fields that are wrong.
   claim fails Problem(_) == any name, _ in earlier { not @fields.has(name) }
-  claim if not fails Problem(_) { fails Mismatch(_) == not @could_send(reply) }
-  claim if fails Rejected(rejected) { @are_faults(earlier, reply.fields, rejected.problems) }
+  claim if not fails Problem(_) { fails Mismatch(_) == not @could_send(no_lines, reply) }
+  claim if fails Rejected(rejected) {
+    @are_faults(earlier, no_lines, reply.fields, rejected.problems)
+  }
 
   for name, _ in earlier {
     if not @fields.has(name) { fail Problem { field: name, reason: :unknown_field } }
   }
 
+  var pages = Pages.new([], @table_rows)
+  @read_page(earlier, edit pages, reply)
+}
+
+// Checks what's on the screen. If that's right, it stores the typing in the page's lines, and
+// returns the heading.
+internal fn Form.read_page(self, earlier: Record, edit pages: Pages, reply: Reply) -> Record
+    fails Rejected | Mismatch {
+  proved require pages.rows == @table_rows
+  claim if fails { identical(pages, old pages) }
+  claim pages.rows == old pages.rows and pages.skipped == old pages.skipped
+  claim if succeeds { @is_answer(earlier, old pages, reply.fields, result, pages) }
+  claim fails Mismatch(_) == not @could_send(old pages, reply)
+  claim if fails Rejected(rejected) {
+    @are_faults_on_page(earlier, pages, reply.fields, rejected.problems)
+  }
+
   positions = @positions_in(reply)
-  var record = Record(), problems = List<Problem>()
+  var record = Record(), values = LineValues(), problems = List<Problem>()
   record.reserve(@fields.size)
   for place, slot in @slots {
-    invariant every done_place, done in @slots {
-      if problems.is_empty() and not _rest.has(done_place) {
-        record.get(done_place.name) is some(kept)
-          and done.accepts(earlier.get(done_place.name) else :empty, reply.fields, kept)
-      }
-    }
-
-    invariant every kept_name, _ in record { @fields.has(kept_name) }
-    invariant every done_place, done in @slots {
-      _rest.has(done_place) or done.could_hold(reply.fields)
-    }
-
-    invariant every problem in problems { @is_faulty(earlier, reply.fields, problem.field) }
-    invariant every done_place, _ in @slots {
-      if not _rest.has(done_place) and @is_faulty(earlier, reply.fields, done_place.name) {
-        any problem in problems { problem.field == done_place.name }
-      }
-    }
-
-    if place.row is not none {
+    if place.is_spare(pages) {
       if positions.has(slot.span.start) { fail Mismatch.not_an_input(slot.span.start) }
       continue
     }
 
-    name = place.name
+    line = place.line_in(pages)
     position = if slot.field.is_protected { none } else { positions.get(slot.span.start) }
     value = match position {
       some(index) => typed_value(slot, reply.fields[index]) catch Reason(reason) {
-        problems.push(Problem { field: name, reason })
+        problems.push(Problem { field: place.name, reason, line })
         continue
       }
-      none => earlier.get(name) else :empty
+      none => place.value_in(earlier, pages) else :empty
     }
 
-    if slot.field.fault(value) is some(reason) { problems.push(Problem { field: name, reason }) }
-    record[name] = value
+    if slot.field.fault(value) is some(reason) {
+      problems.push(Problem { field: place.name, reason, line })
+    }
+
+    if line is some(number) {
+      values[(number, place.name)] = value
+    } else {
+      record[place.name] = value
+    }
   }
 
   if not problems.is_empty() { fail Rejected { problems } }
+  pages.set(values)
   record
 }
 
-// Whether the record has the right value for each field, and nothing else.
-internal spec fn Form.is_answer(
-  self,
-  earlier: Record,
-  returned: [Returned],
-  record: Record,
-) -> Bool {
-  (every name, _ in record { @fields.has(name) }) and every place, slot in @slots {
-    record.get(place.name) is some(value)
-      and slot.accepts(earlier.get(place.name) else :empty, returned, value)
-  }
-}
+// Returns what's wrong in the lines of the other pages, in order.
+internal fn Form.faults_off_page(self, pages: Pages) -> List<Problem> {
+  claim @are_faults_off_page(pages, result)
 
-// Whether the problems name all of the fields that have no acceptable value, and no others.
-internal spec fn Form.are_faults(
-  self,
-  earlier: Record,
-  returned: [Returned],
-  problems: [Problem],
-) -> Bool {
-  problems.size > 0
-    and (every problem in problems { @is_faulty(earlier, returned, problem.field) })
-    and every name, _ in @fields {
-      if @is_faulty(earlier, returned, name) {
-        any problem in problems { problem.field == name }
-      }
-    }
-}
-
-internal spec fn Form.is_faulty(self, earlier: Record, returned: [Returned], name: Text) -> Bool {
-  @slots.get(Place { name }) is some(slot) and every value: Value {
-    not slot.accepts(earlier.get(name) else :empty, returned, value)
-  }
-}
-
-internal spec fn Slot.accepts(self, before: Value, returned: [Returned], after: Value) -> Bool {
-  @field.fits(after) and @field.allows(after) and follows_reply(self, before, after, returned)
-}
-
-// An erased field is empty, and one that's protected or wasn't sent back keeps its value.
-spec fn follows_reply(slot: Slot, before: Value, after: Value, returned: [Returned]) -> Bool {
-  if slot.field.is_protected or every sent in returned { sent.address != slot.span.start } {
-    after == before
-  } else {
-    every sent in returned {
-      if sent.address == slot.span.start {
-        (if sent.codes.is_empty() { after is :empty }) and slot.reads_as(sent.codes, after)
+  var problems = List<Problem>()
+  for index, values in pages.lines {
+    line = index + 1
+    if pages.is_on_page(line) { continue }
+    for name, column in @columns {
+      if column.fault(values.get(name) else :empty) is some(reason) {
+        problems.push(Problem { field: name, reason, line })
       }
     }
   }
+
+  problems
 }
 
-internal spec fn Slot.reads_as(self, codes: [u8], value: Value) -> Bool {
-  are_graphics(codes) and @field.is_meant(decoded(codes), value)
-}
+// Returns the line with a value for every column, in their order.
+internal fn Form.completed(self, line: Record) -> Record {
+  claim @completes(line, result)
 
-// Whether the reply has only input fields, has none twice, and has only what they can hold.
-internal spec fn Form.could_send(self, reply: Reply) -> Bool {
-  @has_inputs_for(reply) and every _, slot in @slots { slot.could_hold(reply.fields) }
-}
-
-spec fn Form.has_inputs_for(self, reply: Reply) -> Bool {
-  reply.key.sends_fields() and reply.loose_codes.is_empty() and every index, sent in reply.fields {
-    (any _, slot in @slots {
-      not slot.field.is_protected and slot.span.start == sent.address
-    }) and every other in 0..index { reply.fields[other].address != sent.address }
-  }
-}
-
-spec fn Slot.could_hold(self, returned: [Returned]) -> Bool {
-  @field.is_protected or every sent in returned {
-    if sent.address == @span.start { sent.codes.size <= @span.width and are_keyed(sent.codes) }
-  }
+  var record = Record()
+  record.reserve(@columns.size)
+  for name, _ in @columns { record[name] = line.get(name) else :empty }
+  record
 }
 
 // Returns where each field's address is in the reply. A station isn't trusted, since one that was

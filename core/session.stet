@@ -27,8 +27,21 @@ const unknown: Code = 0x20
 // interrupt.
 pub type Outcome =
   | accepted(Attention, Record)
+  // A form that has a table gives this in place of `accepted`.
+  | accepted_with_lines(Attention, Record, List<Record>)
   | rejected(Attention, List<Problem>)
   | interrupted(Attention)
+
+internal fn Outcome.is_accepted(self) -> Bool {
+  self is :accepted(_, _) | :accepted_with_lines(_, _, _)
+}
+
+internal spec fn Outcome.key(self) -> Attention {
+  match self {
+    :accepted(key, _) | :accepted_with_lines(key, _, _) | :rejected(key, _) | :interrupted(key) =>
+      key
+  }
+}
 
 // A record was offered while the station wasn't waiting for an answer.
 pub data OutOfTurn {}
@@ -211,7 +224,8 @@ fn Session.known_cells(self, buffer: Screen) -> List<Code> {
 // a `focus`. It unlocks the keyboard if it answers a reply, and may also be sent unasked.
 //
 // `lines` changes protected columns in any lines, on this page or not. With a `line`, the focus is
-// a column in that line, which has to be on this page.
+// a column in that line, which has to be on this page. If the last reply turned the page, this
+// draws the new one, and by default puts the cursor in the table's first input field.
 pub fn Session.refresh(
   edit self,
   outputs: Record,
@@ -273,7 +287,7 @@ pub fn Session.refresh(
     }
   }
 
-  // After Clear or a reply that was refused, it repaints.
+  // After Clear, a reply that was refused or a turn, it draws the page afresh.
   claim every station: Screen {
     if succeeds and (old self).matches(station) and not (old self).is_showing() {
       orders.apply(station, result) returns after and @shown == after
@@ -308,6 +322,7 @@ pub fn Session.refresh(
 
   @record = record
   @pages.set(lines)
+  if @is_stale { return @redraw(cursor else @form.first_table_input(@pages)) }
   buffer = @shown else return @redraw(cursor)
   wanted = @form.draw(@record, @pages)
   control: u8 = if @is_answer_due { unlock_keyboard_bit } else { 0 }
@@ -347,43 +362,43 @@ pub fn Session.refresh(
 // becomes the earlier values, even if the program goes on to turn it down.
 pub fn Session.receive(edit self, bytes: [u8]) -> Outcome fails Malformed | Mismatch | Problem {
   claim terminates
-  claim if succeeds and result is :accepted(_, record) {
-    identical(@record, record)
-  } else {
-    identical(@record, old @record)
-  }
-
   claim identical(@form, old @form)
   claim @is_answer_due
   claim if fails { @shown is none }
 
+  // Only an accepted record or a turn changes an earlier value, and only a turn changes the page.
+  claim if fails or not @has_kept(result) {
+    identical(@record, old @record) and identical(@pages, old @pages)
+  }
+
+  claim @is_stale or @pages.skipped == old @pages.skipped
+
   // A true report of the station's screen is never refused, and gives each field the value that the
   // operator left there.
   claim every station: Screen {
-    if (old self).matches(station) and old @shown is not none and is_report_of(bytes, station) {
-      succeeds and @matches(station) and (old self).follows_screen(station.cells, result)
+    if (old self).matches(station) and (old self).is_showing() and is_report_of(bytes, station) {
+      succeeds and @matches(station) and (old self).follows_screen(station.cells, result, self)
     }
   }
 
   // These hold for any bytes, even those of a station that was tampered with.
   claim if succeeds {
-    Reply.parse(bytes, @form.template.size()) returns reply and match result {
-      :accepted(key, record) => key == reply.key
-        and @form.could_send(reply)
-        and @form.is_answer(old @record, reply.fields, record)
-      :rejected(key, problems) => key == reply.key
-        and @form.could_send(reply)
-        and @form.are_faults(old @record, reply.fields, problems)
-      :interrupted(key) => key == reply.key and not key.sends_fields()
-    }
+    Reply.parse(bytes, @form.template.size()) returns reply
+      and result.key() == reply.key
+      and if reply.key.sends_fields() {
+        @form.could_send(old @pages, reply) and (old self).follows_reply(reply.fields, result, self)
+      } else {
+        result is :interrupted(_) and @is_stale == old @is_stale
+      }
   }
 
   claim if Reply.parse(bytes, @form.template.size()) returns reply {
     succeeds
-        == (not reply.key.sends_fields() or (old @shown is not none and @form.could_send(reply)))
+        == (not reply.key.sends_fields()
+          or ((old self).is_showing() and @form.could_send(old @pages, reply)))
       and if succeeds {
-        (if result is :accepted(_, _) {
-          @shown is not none
+        (if result.is_accepted() {
+          @is_showing()
         } else {
           @shown == (if reply.key is :clear { none } else { old @shown })
         })
@@ -404,41 +419,36 @@ pub fn Session.receive(edit self, bytes: [u8]) -> Outcome fails Malformed | Mism
   }
 
   prove every station: Screen {
-    if (old self).matches(station) and shown is not none and reply.reports(station) {
-      @form.could_send(reply) and is_read_alike(@form, station.cells, reply.fields)
+    if (old self).matches(station) and (old self).is_showing() and reply.reports(station) {
+      @form.could_send(@pages, reply) and is_read_alike(@form, station.cells, reply.fields)
     }
   } by {
     report_is_read(old self, station, reply)
   }
 
-  if shown is none { fail Mismatch.not_shown }
-  outcome: Outcome = :accepted(reply.key, @form.read(@record, reply)) catch Rejected(rejected) {
-    :rejected(reply.key, rejected.problems)
-  }
-
-  @shown = shown
-  @typed = Set.of(reply.fields.map(field => field.address))
-  prove every station: Screen {
-    if (old self).matches(station) and reply.reports(station) {
-      @matches(station) and (old self).follows_screen(station.cells, outcome)
-    }
-  } by {
-    flags_are_remembered(old self, self, station, reply.fields)
-    outcome_follows_screen(old self, station.cells, reply.fields, outcome)
-  }
+  // Until a turn is answered the station has the last page, so its typing would go to other lines.
+  if shown is none or @is_stale { fail Mismatch.not_shown }
+  outcome = @take_typing(reply)
 
   // Only flagged fields have new values, so the station still differs from `shown` in just those.
-  if outcome is :accepted(_, record) {
-    spec before = self
-    drawn = @form.draw(record, @pages)
-    @shown = drawn
-    @record = record
-    prove every station: Screen {
-      if (old self).matches(station) and reply.reports(station) { @matches(station) }
-    } by {
-      accepting_keeps_match(before, self, station)
-    }
+  @shown = if outcome.is_accepted() { @form.draw(@record, @pages) } else { shown }
+  @typed = Set.of(reply.fields.map(field => field.address))
+  outcome
+}
+
+// Checks a reply's fields, and makes them the earlier values if nothing on the screen is wrong.
+fn Session.take_typing(edit self, reply: Reply) -> Outcome fails Mismatch {
+  elsewhere = @form.faults_off_page(@pages)
+  @record = @form.read_page(@record, edit @pages, reply) catch Rejected(rejected) {
+    return :rejected(reply.key, rejected.problems + elsewhere)
   }
 
-  outcome
+  if elsewhere.first()?.line is some(line) {
+    @pages.turn_to(line)
+    @is_stale = true
+    return :rejected(reply.key, elsewhere)
+  }
+
+  if @form.table_rows == 0 { return :accepted(reply.key, @record) }
+  :accepted_with_lines(reply.key, @record, @pages.lines.map(line => @form.completed(line)))
 }

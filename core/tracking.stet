@@ -48,17 +48,54 @@ internal spec fn is_report_of(bytes: [u8], station: Screen) -> Bool {
     and reply.reports(station)
 }
 
-// Whether a record has the value that the screen gives each field, or a rejection names just the
-// fields that have no such value.
-internal spec fn Session.follows_screen(self, cells: [Code], outcome: Outcome) -> Bool {
-  every place, slot in @form.slots {
-    earlier = @record.get(place.name) else :empty
-    match outcome {
-      :accepted(_, record) =>
-        record.get(place.name) is some(value) and is_left_in(slot, cells, earlier, value)
-      :rejected(_, problems) => (any problem in problems { problem.field == place.name })
-        == every value: Value { not is_left_in(slot, cells, earlier, value) }
+// Whether the reply that had this outcome made its typing the earlier values.
+internal spec fn Session.has_kept(self, outcome: Outcome) -> Bool {
+  outcome.is_accepted() or (@is_stale and outcome is not :interrupted(_))
+}
+
+// Whether an outcome, and the session that it leaves, are right for the fields that came back.
+spec fn Session.follows_reply(
+  self,
+  returned: [Returned],
+  outcome: Outcome,
+  later: Session,
+) -> Bool {
+  (if later.has_kept(outcome) {
+    @form.is_answer(@record, @pages, returned, later.record, later.pages)
+  })
+    and match outcome {
+      :accepted(_, record) => @form.table_rows == 0 and identical(record, later.record)
+      :accepted_with_lines(_, record, lines) => @form.table_rows > 0
+        and identical(record, later.record)
+        and @form.are_checked(later.pages.lines, lines)
+      :rejected(_, problems) => @form.are_faults(@record, @pages, returned, problems)
+        and later.is_stale == (every problem in problems {
+          problem.line is some(line) and not @pages.is_on_page(line)
+        })
+        and if problems[0].line is some(line) { later.pages.is_on_page(line) }
       :interrupted(_) => false
+    }
+}
+
+// Whether typing that's kept gives each field the value that the screen does, and a rejection names
+// just those on the screen that have no such value.
+internal spec fn Session.follows_screen(
+  self,
+  cells: [Code],
+  outcome: Outcome,
+  later: Session,
+) -> Bool {
+  every place, slot in @form.slots {
+    earlier = place.value_in(@record, @pages) else :empty
+    if not place.is_spare(@pages) {
+      (if later.has_kept(outcome) {
+        place.later_value(@pages, later.record, later.pages) is some(value)
+          and is_left_in(slot, cells, earlier, value)
+      })
+        and if outcome is :rejected(_, problems) {
+          (any problem in problems { place.is_named_by(problem, @pages) })
+            == every value: Value { not is_left_in(slot, cells, earlier, value) }
+        }
     }
   }
 }
@@ -67,8 +104,7 @@ internal spec fn Session.follows_screen(self, cells: [Code], outcome: Outcome) -
 // the earlier one if the field isn't flagged, and otherwise what its cells say.
 internal spec fn is_left_in(slot: Slot, cells: [Code], earlier: Value, value: Value) -> Bool {
   owner = slot.span.attribute_at(cells.size)
-  slot.field.fits(value)
-    and slot.field.allows(value)
+  slot.field.passes(value)
     and if is_sent(cells, owner) {
       slot.reads_as(text_after(cells, owner), value)
         and if is_erased(cells, owner) { value is :empty }

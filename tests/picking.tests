@@ -1,5 +1,8 @@
 // A pick list, and the operator's desk, for the tests of tables.
-import blockform { Column, Field, Form, Label, Record, Session, Table, Terminal, Value }
+import blockform {
+  Attention, Keystroke, Outcome, Column, Field, Form, Label, Record, Session, Table, Terminal,
+  Value,
+}
 
 pub const pick_table = Table {
   first_row: 2,
@@ -59,6 +62,17 @@ pub fn showing(lines: List<Record> = order_lines(), line: Int? = 1) -> Desk {
 }
 
 pub fn Desk.refresh(edit self) { @station.receive(@host.refresh(Record())) }
+
+// The reply is read, and answered with a refresh of nothing.
+pub fn Desk.send(edit self, key: Attention) -> Outcome {
+  outcome = @host.receive(@station.send(key))
+  @refresh()
+  outcome
+}
+
+pub fn Desk.press(edit self, keys: [Keystroke]) {
+  for key in keys { @station.press(key) }
+}
 
 // The words on a row of the screen.
 pub fn Desk.row(self, row: Int) -> Text {

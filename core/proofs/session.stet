@@ -147,11 +147,9 @@ spec fn is_returned_right(slot: Slot, cells: [Code], returned: [Returned]) -> Bo
 }
 
 proof fn report_is_read(host: Session, station: Screen, reply: Reply) {
-  require host.matches(station),
-    host.shown is not none,
-    reply.key.sends_fields(),
-    reply.reports(station)
-  claim host.form.could_send(reply) and is_read_alike(host.form, station.cells, reply.fields)
+  require host.matches(station), host.is_showing(), reply.key.sends_fields(), reply.reports(station)
+  claim host.form.could_send(host.pages, reply)
+    and is_read_alike(host.form, station.cells, reply.fields)
 
   cells = station.cells
   prove every at, code in host.form.template.cells {
@@ -235,19 +233,14 @@ proof fn outcome_follows_screen(
   cells: [Code],
   returned: [Returned],
   outcome: Outcome,
+  later: Session,
 ) {
-  require is_read_alike(host.form, cells, returned)
-  require match outcome {
-    :accepted(_, record) => host.form.is_answer(host.record, returned, record)
-    :rejected(_, problems) => host.form.are_faults(host.record, returned, problems)
-    :interrupted(_) => false
-  }
-
-  claim host.follows_screen(cells, outcome)
+  require is_read_alike(host.form, cells, returned), host.follows_reply(returned, outcome, later)
+  claim host.follows_screen(cells, outcome, later)
 
   prove every place, slot in host.form.slots {
     every value: Value {
-      earlier = host.record.get(place.name) else :empty
+      earlier = place.value_in(host.record, host.pages) else :empty
       slot.accepts(earlier, returned, value) == is_left_in(slot, cells, earlier, value)
     }
   }
@@ -257,7 +250,7 @@ proof fn outcome_follows_screen(
 proof fn accepting_keeps_match(before: Session, after: Session, station: Screen) {
   require before.matches(station), before.shown is not none, after.shown is not none
   require identical(after.form, before.form), identical(after.typed, before.typed)
-  require before.follows_screen(station.cells, :accepted(:enter, after.record))
+  require before.follows_screen(station.cells, :accepted(:enter, after.record), after)
   claim after.matches(station)
 
   if before.shown is some(shown) and after.shown is some(drawn) {
