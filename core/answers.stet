@@ -24,6 +24,7 @@ internal spec fn Form.is_answer(
   earlier: Record,
   pages: Pages,
   returned: [Returned],
+  is_turn: Bool,
   record: Record,
   later: Pages,
 ) -> Bool {
@@ -32,7 +33,7 @@ internal spec fn Form.is_answer(
     and every place, slot in @slots {
       place.is_spare(pages)
         or (place.later_value(pages, record, later) is some(value)
-          and slot.accepts(place.value_in(earlier, pages) else :empty, returned, value))
+          and slot.accepts(place.value_in(earlier, pages) else :empty, returned, is_turn, value))
     }
 }
 
@@ -49,21 +50,22 @@ internal spec fn Place.later_value(self, pages: Pages, record: Record, later: Pa
 }
 
 // Whether the problems name all of the fields that have no acceptable value, on any page, and no
-// others.
+// others. A turn only looks at the screen.
 internal spec fn Form.are_faults(
   self,
   earlier: Record,
   pages: Pages,
   returned: [Returned],
+  is_turn: Bool,
   problems: [Problem],
 ) -> Bool {
   problems.size > 0
     and (every problem in problems {
-      @is_fault_on_page(earlier, pages, returned, problem)
-        or @is_fault_off_page(pages, problem.line, problem.field)
+      @is_fault_on_page(earlier, pages, returned, is_turn, problem)
+        or (not is_turn and @is_fault_off_page(pages, problem.line, problem.field))
     })
-    and @has_faults_on_page(earlier, pages, returned, problems)
-    and @has_faults_off_page(pages, problems)
+    and @has_faults_on_page(earlier, pages, returned, is_turn, problems)
+    and (is_turn or @has_faults_off_page(pages, problems))
 }
 
 internal spec fn Form.are_faults_on_page(
@@ -71,11 +73,14 @@ internal spec fn Form.are_faults_on_page(
   earlier: Record,
   pages: Pages,
   returned: [Returned],
+  is_turn: Bool,
   problems: [Problem],
 ) -> Bool {
   problems.size > 0
-    and (every problem in problems { @is_fault_on_page(earlier, pages, returned, problem) })
-    and @has_faults_on_page(earlier, pages, returned, problems)
+    and (every problem in problems {
+      @is_fault_on_page(earlier, pages, returned, is_turn, problem)
+    })
+    and @has_faults_on_page(earlier, pages, returned, is_turn, problems)
 }
 
 internal spec fn Form.are_faults_off_page(self, pages: Pages, problems: [Problem]) -> Bool {
@@ -88,10 +93,11 @@ spec fn Form.has_faults_on_page(
   earlier: Record,
   pages: Pages,
   returned: [Returned],
+  is_turn: Bool,
   problems: [Problem],
 ) -> Bool {
   every place, slot in @slots {
-    if is_faulty(place, slot, earlier, pages, returned) {
+    if is_faulty(place, slot, earlier, pages, returned, is_turn) {
       any problem in problems { place.is_named_by(problem, pages) }
     }
   }
@@ -102,10 +108,11 @@ spec fn Form.is_fault_on_page(
   earlier: Record,
   pages: Pages,
   returned: [Returned],
+  is_turn: Bool,
   problem: Problem,
 ) -> Bool {
   any place, slot in @slots {
-    place.is_named_by(problem, pages) and is_faulty(place, slot, earlier, pages, returned)
+    place.is_named_by(problem, pages) and is_faulty(place, slot, earlier, pages, returned, is_turn)
   }
 }
 
@@ -119,9 +126,10 @@ spec fn is_faulty(
   earlier: Record,
   pages: Pages,
   returned: [Returned],
+  is_turn: Bool,
 ) -> Bool {
   not place.is_spare(pages) and every value: Value {
-    not slot.accepts(place.value_in(earlier, pages) else :empty, returned, value)
+    not slot.accepts(place.value_in(earlier, pages) else :empty, returned, is_turn, value)
   }
 }
 
@@ -141,8 +149,14 @@ spec fn Form.is_fault_off_page(self, pages: Pages, line: Int?, name: Text) -> Bo
     and not column.passes(pages.get(number, name) else :empty)
 }
 
-internal spec fn Slot.accepts(self, before: Value, returned: [Returned], after: Value) -> Bool {
-  @field.passes(after) and follows_reply(self, before, after, returned)
+internal spec fn Slot.accepts(
+  self,
+  before: Value,
+  returned: [Returned],
+  is_turn: Bool,
+  after: Value,
+) -> Bool {
+  @field.lets_by(after, is_turn, @is_in(returned)) and follows_reply(self, before, after, returned)
 }
 
 // An erased field is empty, and one that's protected or wasn't sent back keeps its value.

@@ -140,6 +140,11 @@ internal spec fn Field.allows(self, value: Value) -> Bool {
 
 internal spec fn Field.passes(self, value: Value) -> Bool { @fits(value) and @allows(value) }
 
+// A turn only checks a field that came back, and lets that be blank.
+internal spec fn Field.lets_by(self, value: Value, is_turn: Bool, came_back: Bool) -> Bool {
+  @passes(value) or (is_turn and (not came_back or value is :empty))
+}
+
 // A value is never cut to fit. An input field may show one that's missing or out of range, since
 // the operator can put that right.
 internal fn check_showable(named: Map<Text, Field>, record: Record, line: Int? = none)

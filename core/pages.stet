@@ -69,3 +69,20 @@ internal fn Pages.turn_to(edit self, line: Int) {
 
   @skipped = (line - 1) / @rows * @rows
 }
+
+// These two stay where they are at either end.
+internal fn Pages.turn_back(edit self) {
+  claim identical(@lines, old @lines) and @rows == old @rows
+  claim @skipped == max(old @skipped - @rows, 0)
+
+  if @has_line(@skipped) { @turn_to(@skipped) }
+}
+
+internal fn Pages.turn_forward(edit self) {
+  claim identical(@lines, old @lines) and @rows == old @rows
+  claim @skipped
+    == if old @skipped + @rows < @lines.size { old @skipped + @rows } else { old @skipped }
+
+  next = @line_on(@rows)
+  if @has_line(next) { @turn_to(next) }
+}

@@ -38,7 +38,7 @@ pub fn Form.read(self, earlier: Record, reply: Reply) -> Record
   spec no_lines = Pages.new([], @table_rows)
 
   claim if succeeds {
-    @is_answer(earlier, no_lines, reply.fields, result, no_lines)
+    @is_answer(earlier, no_lines, reply.fields, false, result, no_lines)
   }
 
   // It only refuses a reply that no station showing the form could send, and only rejects one for
@@ -46,7 +46,7 @@ pub fn Form.read(self, earlier: Record, reply: Reply) -> Record
   claim fails Problem(_) == any name, _ in earlier { not @fields.has(name) }
   claim if not fails Problem(_) { fails Mismatch(_) == not @could_send(no_lines, reply) }
   claim if fails Rejected(rejected) {
-    @are_faults(earlier, no_lines, reply.fields, rejected.problems)
+    @are_faults(earlier, no_lines, reply.fields, false, rejected.problems)
   }
 
   for name, _ in earlier {
@@ -54,20 +54,28 @@ pub fn Form.read(self, earlier: Record, reply: Reply) -> Record
   }
 
   var pages = Pages.new([], @table_rows)
-  @read_page(earlier, edit pages, reply)
+  @read_page(earlier, edit pages, reply, is_turn: false)
 }
 
 // Checks what's on the screen. If that's right, it stores the typing in the page's lines, and
 // returns the heading.
-internal fn Form.read_page(self, earlier: Record, edit pages: Pages, reply: Reply) -> Record
-    fails Rejected | Mismatch {
+internal fn Form.read_page(
+  self,
+  earlier: Record,
+  edit pages: Pages,
+  reply: Reply,
+  is_turn: Bool,
+) -> Record fails Rejected | Mismatch {
   proved require pages.rows == @table_rows
   claim if fails { identical(pages, old pages) }
   claim pages.rows == old pages.rows and pages.skipped == old pages.skipped
-  claim if succeeds { @is_answer(earlier, old pages, reply.fields, result, pages) }
+  claim if succeeds {
+    @is_answer(earlier, old pages, reply.fields, is_turn, result, pages)
+  }
+
   claim fails Mismatch(_) == not @could_send(old pages, reply)
   claim if fails Rejected(rejected) {
-    @are_faults_on_page(earlier, pages, reply.fields, rejected.problems)
+    @are_faults_on_page(earlier, pages, reply.fields, is_turn, rejected.problems)
   }
 
   positions = @positions_in(reply)
@@ -89,7 +97,9 @@ internal fn Form.read_page(self, earlier: Record, edit pages: Pages, reply: Repl
       none => place.value_in(earlier, pages) else :empty
     }
 
-    if slot.field.fault(value) is some(reason) {
+    // A turn lets the operator look ahead before a page is filled in.
+    is_excused = is_turn and (position is none or value is :empty)
+    if not is_excused and slot.field.fault(value) is some(reason) {
       problems.push(Problem { field: place.name, reason, line })
     }
 

@@ -24,12 +24,13 @@ import ./wire { Address, Malformed }
 const unknown: Code = 0x20
 
 // Each case has the key that the operator pressed. PA keys and Clear send no fields, so they only
-// interrupt.
+// interrupt. A form that has a table gives `accepted_with_lines` in place of `accepted`, and
+// `turned` for PF7 or PF8, even where there's no page to turn to.
 pub type Outcome =
   | accepted(Attention, Record)
-  // A form that has a table gives this in place of `accepted`.
   | accepted_with_lines(Attention, Record, List<Record>)
   | rejected(Attention, List<Problem>)
+  | turned(Attention)
   | interrupted(Attention)
 
 internal fn Outcome.is_accepted(self) -> Bool {
@@ -38,8 +39,11 @@ internal fn Outcome.is_accepted(self) -> Bool {
 
 internal spec fn Outcome.key(self) -> Attention {
   match self {
-    :accepted(key, _) | :accepted_with_lines(key, _, _) | :rejected(key, _) | :interrupted(key) =>
-      key
+    :accepted(key, _)
+      | :accepted_with_lines(key, _, _)
+      | :rejected(key, _)
+      | :turned(key)
+      | :interrupted(key) => key
   }
 }
 
@@ -359,7 +363,8 @@ pub fn Session.refresh(
 
 // Reads the station's reply. Its keyboard then stays locked until the next `show` or `refresh`,
 // which repaints the screen if it was cleared or if this call failed. A record that's accepted
-// becomes the earlier values, even if the program goes on to turn it down.
+// becomes the earlier values, even if the program goes on to turn it down. So does typing that's
+// kept by a turn, which is in `page` at once, and on the screen after the next `refresh`.
 pub fn Session.receive(edit self, bytes: [u8]) -> Outcome fails Malformed | Mismatch | Problem {
   claim terminates
   claim identical(@form, old @form)
@@ -436,11 +441,22 @@ pub fn Session.receive(edit self, bytes: [u8]) -> Outcome fails Malformed | Mism
   outcome
 }
 
+internal fn Session.is_turn(self, key: Attention) -> Bool {
+  @form.table_rows > 0 and key is :pf(7 | 8)
+}
+
 // Checks a reply's fields, and makes them the earlier values if nothing on the screen is wrong.
 fn Session.take_typing(edit self, reply: Reply) -> Outcome fails Mismatch {
-  elsewhere = @form.faults_off_page(@pages)
-  @record = @form.read_page(@record, edit @pages, reply) catch Rejected(rejected) {
+  is_turn = @is_turn(reply.key)
+  elsewhere = if is_turn { List<Problem>() } else { @form.faults_off_page(@pages) }
+  @record = @form.read_page(@record, edit @pages, reply, is_turn) catch Rejected(rejected) {
     return :rejected(reply.key, rejected.problems + elsewhere)
+  }
+
+  if is_turn {
+    if reply.key is :pf(7) { @pages.turn_back() } else { @pages.turn_forward() }
+    @is_stale = true
+    return :turned(reply.key)
   }
 
   if elsewhere.first()?.line is some(line) {

@@ -60,19 +60,30 @@ spec fn Session.follows_reply(
   outcome: Outcome,
   later: Session,
 ) -> Bool {
+  is_turn = @is_turn(outcome.key())
   (if later.has_kept(outcome) {
-    @form.is_answer(@record, @pages, returned, later.record, later.pages)
+    @form.is_answer(@record, @pages, returned, is_turn, later.record, later.pages)
   })
     and match outcome {
       :accepted(_, record) => @form.table_rows == 0 and identical(record, later.record)
       :accepted_with_lines(_, record, lines) => @form.table_rows > 0
+        and not is_turn
         and identical(record, later.record)
         and @form.are_checked(later.pages.lines, lines)
-      :rejected(_, problems) => @form.are_faults(@record, @pages, returned, problems)
+      :rejected(_, problems) => @form.are_faults(@record, @pages, returned, is_turn, problems)
         and later.is_stale == (every problem in problems {
           problem.line is some(line) and not @pages.is_on_page(line)
         })
         and if problems[0].line is some(line) { later.pages.is_on_page(line) }
+      :turned(key) => is_turn
+        and later.is_stale
+        and later.pages.skipped
+          == @pages.skipped
+            + if key is :pf(7) {
+              if @pages.skipped > 0 { -@pages.rows } else { 0 }
+            } else {
+              if @pages.skipped + @pages.rows < @pages.lines.size { @pages.rows } else { 0 }
+            }
       :interrupted(_) => false
     }
 }
@@ -85,16 +96,17 @@ internal spec fn Session.follows_screen(
   outcome: Outcome,
   later: Session,
 ) -> Bool {
+  is_turn = @is_turn(outcome.key())
   every place, slot in @form.slots {
     earlier = place.value_in(@record, @pages) else :empty
     if not place.is_spare(@pages) {
       (if later.has_kept(outcome) {
         place.later_value(@pages, later.record, later.pages) is some(value)
-          and is_left_in(slot, cells, earlier, value)
+          and is_left_in(slot, cells, earlier, is_turn, value)
       })
         and if outcome is :rejected(_, problems) {
           (any problem in problems { place.is_named_by(problem, @pages) })
-            == every value: Value { not is_left_in(slot, cells, earlier, value) }
+            == every value: Value { not is_left_in(slot, cells, earlier, is_turn, value) }
         }
     }
   }
@@ -102,9 +114,15 @@ internal spec fn Session.follows_screen(
 
 // Whether the value passes the field's checks, and is the one that the operator left in it. That's
 // the earlier one if the field isn't flagged, and otherwise what its cells say.
-internal spec fn is_left_in(slot: Slot, cells: [Code], earlier: Value, value: Value) -> Bool {
+internal spec fn is_left_in(
+  slot: Slot,
+  cells: [Code],
+  earlier: Value,
+  is_turn: Bool,
+  value: Value,
+) -> Bool {
   owner = slot.span.attribute_at(cells.size)
-  slot.field.passes(value)
+  slot.field.lets_by(value, is_turn, is_sent(cells, owner))
     and if is_sent(cells, owner) {
       slot.reads_as(text_after(cells, owner), value)
         and if is_erased(cells, owner) { value is :empty }

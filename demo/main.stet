@@ -38,7 +38,7 @@ fn answer(edit host: Session, reply: [u8]) -> List<u8> {
       host.refresh(status, focus: problems[0].field)
     }
     :interrupted(_) => host.refresh(Record())
-    :accepted_with_lines(_, _, _) => panic("the form has no table")
+    :accepted_with_lines(_, _, _) | :turned(_) => panic("the form has no table")
   }
 }
 

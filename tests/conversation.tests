@@ -266,7 +266,7 @@ fn Run.send(edit self, key: Attention) {
         and problems.map(problem => problem.field) == faulty
     }
     :interrupted(_) => panic("the key sends the fields")
-    :accepted_with_lines(_, _, _) => panic("the form has no table")
+    :accepted_with_lines(_, _, _) | :turned(_) => panic("the form has no table")
   }
 }
 

@@ -238,10 +238,12 @@ proof fn outcome_follows_screen(
   require is_read_alike(host.form, cells, returned), host.follows_reply(returned, outcome, later)
   claim host.follows_screen(cells, outcome, later)
 
+  is_turn = host.is_turn(outcome.key())
   prove every place, slot in host.form.slots {
     every value: Value {
       earlier = place.value_in(host.record, host.pages) else :empty
-      slot.accepts(earlier, returned, value) == is_left_in(slot, cells, earlier, value)
+      slot.accepts(earlier, returned, is_turn, value)
+        == is_left_in(slot, cells, earlier, is_turn, value)
     }
   }
 }
