@@ -1,5 +1,7 @@
-// Times each step of a conversation, on the usual screen and on the largest.
-import blockform { Field, Form, Label, Record, Reply, Screen, Session, Terminal }
+// Times each step of a conversation, on the usual screen and on the largest, and with a table.
+import blockform {
+  Attention, Column, Field, Form, Label, Record, Reply, Screen, Session, Table, Terminal,
+}
 import extra/timing
 
 // Each row has a label and an input field in every 40 columns.
@@ -80,7 +82,33 @@ fn measure(rows: Int, columns: Int) {
   Console.print("{rows}x{columns}, with {count} fields\n{report.text()}")
 }
 
+// A page has five lines of three columns. Each call reads a reply and answers it.
+fn measure_table(line_count: Int) {
+  columns =
+    List.filled_by(3, index => Column { name: "field{index}", column: index * 26 + 1, width: 24 })
+  form = Form.new([], table: Table { first_row: 2, rows: 5, columns })
+  var host = Session.new(form), station = Terminal.new()
+  lines = List.filled_by(line_count, version => record_of(3, 3, version))
+  station.receive(host.show(Record(), "field0", line_count / 2, lines))
+  station.type_text("bolt")
+
+  replies = [Attention.pf(8), :pf(7), :enter].map(key => {
+    var sender = copy station
+    sender.send(key)
+  })
+
+  turns = timing.inputs(copy replies[..2])
+  enters = timing.inputs(copy replies[2..])
+  report = timing.run((edit bench) => {
+    bench.time("turn", turns, bytes => (host.receive(bytes), host.refresh(Record())))
+    bench.time("accept", enters, bytes => (host.receive(bytes), host.refresh(Record())))
+  })
+
+  Console.print("24x80, with {line_count} lines\n{report.text()}")
+}
+
 fn main() {
   measure(24, 80)
   measure(128, 128)
+  for line_count in [10, 10_000] { measure_table(line_count) }
 }

@@ -1,5 +1,6 @@
-// The largest screen, with the most fields that it can have and with the widest.
-import blockform { Field, Form, Record, Session, Terminal, Value }
+// The largest screen, with the most fields that it can have and with the widest, and long lists.
+import blockform { Column, Field, Form, Record, Session, Table, Terminal, Value }
+import ./picking { heading, lines_of, showing }
 
 const side = 128
 
@@ -54,4 +55,49 @@ test "8,192 numbers that were accepted are still there after Clear" {
   expect host.receive(station.send(:clear)) == :interrupted(:clear)
   station.receive(host.refresh(Record()))
   expect station.screen == form.render(typed)
+}
+
+test "10,000 lines, with a count typed on every page" {
+  set_time_limit(120s)
+  line: Record = Map.of_pairs([
+    ("part", Value.text("P")),
+    ("left", :empty),
+    ("picked", :number(10)),
+    ("note", :empty),
+  ])
+  var lines = List.filled(10_000, line), desk = showing(lines, none)
+  expect desk.host.page() == 1 and desk.host.page_count() == 3334
+  desk.press([:tab])
+  for page in 1..=3334 {
+    expect desk.host.page() == page
+    desk.station.type_text("{100 + page % 400}")
+    lines[(page - 1) * 3]["picked"] = :number(100 + page % 400)
+    expect desk.send(:pf(8)) == :turned(:pf(8))
+  }
+
+  expect desk.send(:enter) == :accepted_with_lines(:enter, heading(), lines)
+}
+
+test "a problem in each of 10,000 lines" {
+  set_time_limit(120s)
+  var desk = showing(lines_of(List.filled(999, 501)) + List.filled(9001, Record()), 10_000)
+  :rejected(_, problems) = desk.send(:enter) else panic("no line is right")
+  expect problems.filter_map(problem => problem.line)
+    == [10_000] + List.filled_by(9999, at => at + 1)
+}
+
+test "a table of 8,192 rows, whose last page has one line" {
+  set_time_limit(120s)
+  rows = side * side / 2
+  table = Table { first_row: 0, rows, columns: [Column { name: "x", column: 0, width: 1 }] }
+  var host = Session.new(Form.new([], [], rows, 2, table)), station = Terminal.new(rows, 2)
+  station.receive(host.show(Record(), lines: List.filled(rows + 1, Record())))
+  station.type_text("a".repeat(rows))
+  expect host.receive(station.send(:pf(8))) == :turned(:pf(8))
+  station.receive(host.refresh(Record()))
+  station.type_text("b")
+
+  typed: List<Record> =
+    (List.filled(rows, Text("a")) + ["b"]).map(text => Map.of_pairs([("x", Value.text(text))]))
+  expect host.receive(station.send(:enter)) == :accepted_with_lines(:enter, Record(), typed)
 }
