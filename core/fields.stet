@@ -147,8 +147,7 @@ internal spec fn Field.lets_by(self, value: Value, is_turn: Bool, came_back: Boo
 
 // A value is never cut to fit. An input field may show one that's missing or out of range, since
 // the operator can put that right.
-internal fn check_showable(named: Map<Text, Field>, record: Record, line: Int? = none)
-    fails Problem {
+internal fn check_showable(named: Map<Text, Field>, record: Record, line: Int?) fails Problem {
   claim succeeds == is_showable(named, record)
 
   for name, value in record {
@@ -156,6 +155,10 @@ internal fn check_showable(named: Map<Text, Field>, record: Record, line: Int? =
     if field.misfit(value) is some(reason) { fail Problem { field: name, reason, line } }
   }
 
+  check_protected(named, record, line)
+}
+
+internal fn check_protected(named: Map<Text, Field>, record: Record, line: Int?) fails Problem {
   for name, field in named {
     if field.is_protected and field.fault(record.get(name) else :empty) is some(reason) {
       fail Problem { field: name, reason, line }

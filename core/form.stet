@@ -5,7 +5,9 @@ part layout, reading, answers, proofs/form
 must not panic
 
 import ./ebcdic
-import ./fields { Field, Problem, Reason, Record, Kind, Value, check_showable, is_showable }
+import ./fields {
+  Field, Problem, Reason, Record, Kind, Value, check_protected, check_showable, is_showable,
+}
 import ./pages { LineValues, Pages }
 import ./replies { Reply, Returned, are_graphics, are_keyed, decoded }
 import ./screen {
@@ -388,52 +390,82 @@ pub fn Form.render(self, record: Record) -> Screen fails Problem {
       and if @table_rows == 0 { result.cursor == @template.cursor }
   }
 
-  check_showable(@fields, record)
-  @draw(record, Pages.new([], @table_rows))
+  @with_page(@draw_heading(record), Pages.new([], @table_rows))
 }
 
-internal fn Form.draw(self, record: Record, pages: Pages) -> Screen {
-  proved require @can_show(record) and @can_list(pages.lines)
-  claim result.has_shape_of(@template) and if @table_rows == 0 { result.cursor == @template.cursor }
-  claim @shows(result.cells, record, pages)
+// Does what `check_showable` does as it goes, so that each name is only looked up once.
+internal fn Form.draw_heading(self, record: Record) -> Screen fails Problem {
+  claim succeeds == @can_show(record)
+  claim if succeeds { @is_heading(result, record) }
 
   var buffer = copy @template
-  for place, slot in @slots {
+  for name, value in record {
     invariant buffer.has_shape_of(@template) and buffer.cursor == @template.cursor
-    invariant @has_frame(buffer.cells)
+    invariant @has_frame(buffer.cells) and @has_template_attributes(buffer.cells)
+    invariant every done, given in record {
+      _rest.has(done) or (@fields.get(done) is some(its) and its.fits(given))
+    }
+
     invariant every other, its in @slots {
       its.span.shows(
         buffer.cells,
-        (if _rest.has(other) {
+        (if other.row is not none or _rest.has(other.name) {
           Value.empty
         } else {
-          other.value_in(record, pages) else :empty
+          record.get(other.name) else :empty
         }).spelling(),
       )
     }
 
-    if place.is_spare(pages) {
-      buffer.cells[buffer.behind(slot.span.start)] = filler.code()
-      continue
-    }
-
-    value = place.value_in(record, pages) else continue
+    place = Place { name }
+    slot = @slots.get(place) else fail Problem { field: name, reason: :unknown_field }
+    if slot.field.misfit(value) is some(reason) { fail Problem { field: name, reason } }
     spec before = buffer.cells
-    write_value(edit buffer, slot.span, value) catch _ { panic("the value was checked") }
+    write_value(edit buffer, slot, value)
     proof writing_spares_others(self, place, before, buffer.cells)
   }
 
-  if @table_rows > 0 { buffer.cursor = first_input(buffer) }
+  check_protected(@fields, record, none)
   buffer
 }
 
-fn write_value(edit buffer: Screen, span: Span, value: Value) fails Unprintable {
-  require span.is_on(buffer)
-  proved require value.spelling().size <= span.width
-
-  match value {
-    :empty => {}
-    :text(text) => write_text(edit buffer, span, text)
-    :number(number) => write_text(edit buffer, span, "{number}")
+// Adds a page's lines to a screen that has just the heading.
+internal fn Form.with_page(self, take heading: Screen, pages: Pages) -> Screen {
+  require heading.size() == @template.size()
+  proved require @can_list(pages.lines)
+  claim result.has_shape_of(old heading) and if @table_rows == 0 { result == old heading }
+  claim every record: Record {
+    if @is_heading(old heading, record) { @shows(result.cells, record, pages) }
   }
+
+  if @table_rows == 0 { return heading }
+  var buffer = take heading
+  for place, slot in @slots {
+    line = place.line_in(pages) else continue
+    if not pages.has_line(line) {
+      buffer.cells[buffer.behind(slot.span.start)] = filler.code()
+    } else if pages.get(line, place.name) is some(value) {
+      write_value(edit buffer, slot, value)
+    }
+  }
+
+  buffer.cursor = first_input(buffer)
+  buffer
+}
+
+fn write_value(edit buffer: Screen, slot: Slot, value: Value) {
+  require slot.span.is_on(buffer)
+  proved require slot.field.fits(value) and slot.field.width == slot.span.width
+  claim buffer.has_shape_of(old buffer) and buffer.cursor == old buffer.cursor
+  claim slot.span.has_all_changes(old buffer.cells, buffer.cells)
+  claim if slot.span.shows(old buffer.cells, []) { slot.span.shows(buffer.cells, value.spelling()) }
+
+  text = match value {
+    :empty => ""
+    :text(given) => given
+    :number(number) => "{number}"
+  }
+
+  prove utf8_chars(text) == value.spelling()
+  write_text(edit buffer, slot.span, text) catch _ { panic("a value that fits is printable") }
 }

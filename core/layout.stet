@@ -135,6 +135,24 @@ internal spec fn Form.shows(self, cells: [Code], record: Record, pages: Pages) -
   }
 }
 
+// Whether the screen is the template with the record's values, so that a table is still blank.
+internal spec fn Form.is_heading(self, buffer: Screen, record: Record) -> Bool {
+  buffer.has_shape_of(@template)
+    and buffer.cursor == @template.cursor
+    and @has_frame(buffer.cells)
+    and @has_template_attributes(buffer.cells)
+    and every place, slot in @slots {
+      value = if place.row is none { record.get(place.name) else :empty } else { Value.empty }
+      slot.span.shows(buffer.cells, value.spelling())
+    }
+}
+
+spec fn Form.has_template_attributes(self, cells: [Code]) -> Bool {
+  cells.size == @template.cells.size and every _, slot in @slots {
+    cells[slot.span.attribute_at(cells.size)] == @template.cells[slot.span.attribute_at(cells.size)]
+  }
+}
+
 internal spec fn Form.protects_spares(self, cells: [Code], pages: Pages) -> Bool {
   cells.size == @template.cells.size and every place, slot in @slots {
     at = slot.span.attribute_at(cells.size)

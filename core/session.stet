@@ -10,7 +10,7 @@ must not panic
 
 import ./changes { draws, keeps_to_changed_fields }
 import ./effects { Effect }
-import ./fields { Problem, Record, Value, check_showable }
+import ./fields { Problem, Record, Value }
 import ./form { Form, Mismatch, Place, Rejected, Slot, Span, field_owns_span }
 import ./orders { reset_flags_bit, unlock_keyboard_bit }
 import ./pages { LineValues, Pages }
@@ -150,7 +150,7 @@ pub fn Session.show(
   }
 
   if not @is_answer_due { fail OutOfTurn {} }
-  check_showable(@form.fields, record)
+  heading = @form.draw_heading(record)
   var pages = @form.paginate(lines)
   if line is some(number) and pages.has_line(number) { pages.turn_to(number) }
   cursor = @form.cursor_for(pages, focus, line)
@@ -158,13 +158,13 @@ pub fn Session.show(
   @record = record
   @pages = pages
   @is_stale = true
-  @redraw(cursor)
+  @redraw(heading, cursor)
 }
 
 // Returns a message that draws the earlier values in place of any typing, with no field flagged.
-fn Session.redraw(edit self, cursor: Address?) -> List<u8> {
+fn Session.redraw(edit self, take heading: Screen, cursor: Address?) -> List<u8> {
   require if cursor is some(address) { address < @form.template.size() }
-  proved require @form.can_show(@record)
+  proved require @form.can_show(@record) and @form.is_heading(heading, @record)
   claim identical(@form, old @form)
     and identical(@record, old @record)
     and identical(@pages, old @pages)
@@ -178,7 +178,7 @@ fn Session.redraw(edit self, cursor: Address?) -> List<u8> {
     }
   }
 
-  var wanted = @form.draw(@record, @pages)
+  var wanted = @form.with_page(heading, @pages)
   if cursor is some(address) { wanted.cursor = address }
   message = if @shown is some(buffer) {
     known = @known_cells(buffer)
@@ -320,15 +320,18 @@ pub fn Session.refresh(
     record[name] = value
   }
 
-  check_showable(@form.fields, record)
+  heading = @form.draw_heading(record)
   @form.check_outputs(@pages, lines)
   cursor = @form.cursor_for(@pages, focus, line)
 
   @record = record
   @pages.set(lines)
-  if @is_stale { return @redraw(cursor else @form.first_table_input(@pages)) }
-  buffer = @shown else return @redraw(cursor)
-  wanted = @form.draw(@record, @pages)
+  if @is_stale {
+    return @redraw(heading, cursor else @form.first_table_input(@pages))
+  }
+
+  buffer = @shown else return @redraw(heading, cursor)
+  wanted = @form.with_page(heading, @pages)
   control: u8 = if @is_answer_due { unlock_keyboard_bit } else { 0 }
 
   // A write only stores cells of fields that have a change, so it can't reach an input field.
@@ -436,7 +439,12 @@ pub fn Session.receive(edit self, bytes: [u8]) -> Outcome fails Malformed | Mism
   outcome = @take_typing(reply)
 
   // Only flagged fields have new values, so the station still differs from `shown` in just those.
-  @shown = if outcome.is_accepted() { @form.draw(@record, @pages) } else { shown }
+  @shown = if outcome.is_accepted() {
+    @form.with_page(@form.draw_heading(@record), @pages)
+  } else {
+    shown
+  }
+
   @typed = Set.of(reply.fields.map(field => field.address))
   outcome
 }
