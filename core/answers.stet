@@ -135,10 +135,12 @@ spec fn is_faulty(
 
 spec fn Form.has_faults_off_page(self, pages: Pages, problems: [Problem]) -> Bool {
   every line: Int, name: Text {
-    if @is_fault_off_page(pages, line, name) {
-      any problem in problems { problem.field == name and problem.line == line }
-    }
+    if @is_fault_off_page(pages, line, name) { has_problem(problems, line, name) }
   }
+}
+
+spec fn has_problem(problems: [Problem], line: Int, name: Text) -> Bool {
+  any problem in problems { problem.field == name and problem.line == line }
 }
 
 spec fn Form.is_fault_off_page(self, pages: Pages, line: Int?, name: Text) -> Bool {

@@ -1,6 +1,6 @@
 // Places named fields and labels on a screen, and draws records in them.
 
-part layout, reading, answers, proofs/form
+part layout, reading, answers, proofs/form, proofs/lines
 
 must not panic
 
@@ -160,7 +160,15 @@ pub fn Form.new(
 
   var plan = Plan { buffer: Screen.new(rows, columns) }, slots = Map<Place, Slot>()
   var heading = Map<Text, Field>()
-  for field in named {
+  for index, field in named {
+    invariant plan.is_sound(slots)
+    invariant plan.buffer.size() == rows * columns and plan.buffer.columns == columns
+    invariant heading.size == index
+      and every done in named[..index] { heading.get(done.name) == done }
+    invariant every place: Place {
+      slots.get(place)?.field == if place.row is none { heading.get(place.name) } else { none }
+    }
+
     if heading.put(field.name, field) is not none { fail BadLayout.duplicate_name(field.name) }
     plan.place_field(edit slots, Place { name: field.name }, field)
   }
@@ -168,8 +176,10 @@ pub fn Form.new(
   var first_copies = Map<Text, Field>()
   if table is some(asked) {
     first_copies = asked.first_copies(heading)
-    plan.place_table(edit slots, asked)
+    plan.place_table(edit slots, first_copies, asked.rows)
   }
+
+  prove are_copies(slots, heading, first_copies, table?.rows else 0)
 
   for label in labels {
     invariant plan.is_tidy() and plan.holds(slots)
@@ -198,11 +208,31 @@ pub fn Form.new(
 }
 
 fn Table.first_copies(self, heading: Map<Text, Field>) -> Map<Text, Field> fails BadLayout {
+  claim never fails :too_narrow(_)
+  claim if succeeds {
+    @rows >= 1
+      and result.size == @columns.size >= 1
+      and (every column in @columns {
+        result.get(column.name) == column.on_row(@first_row) and not heading.has(column.name)
+      })
+      and every name, first in result {
+        any column in @columns { column.name == name and first == column.on_row(@first_row) }
+      }
+  }
+
   if @rows < 1 { fail :no_rows }
   if @columns.is_empty() { fail :no_columns }
 
   var copies = Map<Text, Field>()
-  for column in @columns {
+  for index, column in @columns {
+    invariant copies.size == index and every done in @columns[..index] {
+      copies.get(done.name) == done.on_row(@first_row) and not heading.has(done.name)
+    }
+
+    invariant every name, first in copies {
+      any done in @columns { done.name == name and first == done.on_row(@first_row) }
+    }
+
     if heading.has(column.name) or copies.has(column.name) { fail :duplicate_name(column.name) }
     copies[column.name] = column.on_row(@first_row)
   }
@@ -219,17 +249,79 @@ fn attribute_for(field: Field) -> Attribute {
 type Plan { buffer: Screen, names: List<Text> = [], owners: Map<Address, Size> = Map() }
   claim every _, index in @owners { index < @names.size }
 
-fn Plan.place_table(edit self, edit slots: Map<Place, Slot>, table: Table) fails BadLayout {
-  for row in 0..table.rows {
-    for column in table.columns {
-      field = column.on_row(table.first_row + row)
-      @place_field(edit slots, Place { name: column.name, row }, field)
+fn Plan.place_table(edit self, edit slots: Map<Place, Slot>, columns: Map<Text, Field>, rows: Int)
+    fails BadLayout {
+  proved require @is_sound(slots) and every place, _ in slots { place.row is none }
+  proved require not columns.is_empty()
+  claim @buffer.has_shape_of(old @buffer)
+  claim if succeeds { @is_sound(slots) and rows <= @buffer.size() }
+  claim if succeeds {
+    every place: Place {
+      if place.row is some(row) {
+        has_copy(slots, place, columns, row < rows)
+      } else {
+        slots.get(place) == (old slots).get(place)
+      }
     }
+  }
+
+  claim if fails :too_narrow(name) {
+    any _, first in columns { first.name == name and first.takes_no_number() }
+  }
+
+  for row in 0..rows {
+    invariant @is_sound(slots) and @buffer.has_shape_of(old @buffer)
+    invariant row <= @buffer.size()
+    invariant row == 0 or every _, first in columns { 0 <= first.row <= @buffer.size() - row }
+    invariant every place: Place {
+      if place.row is some(other) {
+        has_copy(slots, place, columns, other < row)
+      } else {
+        slots.get(place) == (old slots).get(place)
+      }
+    }
+
+    for name, first in columns {
+      invariant @is_sound(slots) and @buffer.has_shape_of(old @buffer)
+      invariant every other, its in columns {
+        if _rest.has(other) {
+          row == 0 or 0 <= its.row <= @buffer.size() - row
+        } else {
+          0 <= its.row < @buffer.size() - row
+        }
+      }
+
+      invariant every place: Place {
+        if place.row is some(other) {
+          has_copy(
+            slots,
+            place,
+            columns,
+            other < row or (other == row and not _rest.has(place.name)),
+          )
+        } else {
+          slots.get(place) == (old slots).get(place)
+        }
+      }
+
+      @place_field(edit slots, Place { name, row }, Field { ..first, row: first.row + row })
+    }
+
+    prove columns.has(columns.key_at(0))
   }
 }
 
 fn Plan.place_field(edit self, edit slots: Map<Place, Slot>, place: Place, field: Field)
     fails BadLayout {
+  proved require @is_sound(slots) and not slots.has(place)
+  claim @buffer.has_shape_of(old @buffer)
+  claim if succeeds {
+    @is_sound(slots) and slots.get(place)?.field == field and 0 <= field.row < @buffer.size()
+  }
+
+  claim every other: Place { other == place or slots.get(other) == (old slots).get(other) }
+  claim if fails :too_narrow(name) { name == field.name and field.takes_no_number() }
+
   if field.kind is :number(low, high) and low > high { fail :empty_range(field.name) }
   spec before = self
   span = @place(field.name, field.row, field.column, field.width, attribute_for(field))
@@ -433,6 +525,8 @@ internal fn Form.draw_heading(self, record: Record) -> Screen fails Problem {
 internal fn Form.with_page(self, take heading: Screen, pages: Pages) -> Screen {
   require heading.size() == @template.size()
   proved require @can_list(pages.lines)
+    and @has_frame(heading.cells)
+    and @has_template_attributes(heading.cells)
   claim result.has_shape_of(old heading) and if @table_rows == 0 { result == old heading }
   claim every record: Record {
     if @is_heading(old heading, record) { @shows(result.cells, record, pages) }
@@ -441,11 +535,38 @@ internal fn Form.with_page(self, take heading: Screen, pages: Pages) -> Screen {
   if @table_rows == 0 { return heading }
   var buffer = take heading
   for place, slot in @slots {
+    invariant buffer.has_shape_of(old heading) and @has_frame(buffer.cells)
+    invariant every other, its in @slots {
+      at = its.span.attribute_at(buffer.cells.size)
+      buffer.cells[at]
+        == if not _rest.has(other) and other.is_spare(pages) {
+          filler.code()
+        } else {
+          @template.cells[at]
+        }
+    }
+
+    invariant every other, its in @slots {
+      if other.line_in(pages) is some(line) and not _rest.has(other) {
+        if its.span.shows(old heading.cells, []) {
+          its.span.shows(buffer.cells, (pages.get(line, other.name) else :empty).spelling())
+        }
+      } else {
+        every at in 0..buffer.cells.size {
+          if its.span.has(at, buffer.cells.size) { buffer.cells[at] == (old heading.cells)[at] }
+        }
+      }
+    }
+
     line = place.line_in(pages) else continue
+    spec before = buffer.cells
     if not pages.has_line(line) {
       buffer.cells[buffer.behind(slot.span.start)] = filler.code()
+      proof protecting_spares_others(self, place, before, buffer.cells)
     } else if pages.get(line, place.name) is some(value) {
+      proof slot_is_its_field(self, place, slot)
       write_value(edit buffer, slot, value)
+      proof writing_spares_others(self, place, before, buffer.cells)
     }
   }
 

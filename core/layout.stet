@@ -80,14 +80,24 @@ spec fn are_copies(
   every place: Place {
     match place.row {
       none => slots.get(place)?.field == heading.get(place.name)
-      some(row) => if row < rows and columns.get(place.name) is some(first) {
-        slots.get(place) is some(slot)
-          and slot.field.row == first.row + row
-          and Field { ..slot.field, row: first.row } == first
-      } else {
-        not slots.has(place)
-      }
+      some(row) => has_copy(slots, place, columns, row < rows)
     }
+  }
+}
+
+// Whether a place on a row that's in the table has its column's copy, and any other has no slot.
+spec fn has_copy(
+  slots: Map<Place, Slot>,
+  place: Place,
+  columns: Map<Text, Field>,
+  is_in_table: Bool,
+) -> Bool {
+  if is_in_table and columns.get(place.name) is some(first) {
+    slots.get(place) is some(slot)
+      and slot.field.row == first.row + (place.row else 0)
+      and Field { ..slot.field, row: first.row } == first
+  } else {
+    not slots.has(place)
   }
 }
 
@@ -191,6 +201,13 @@ internal spec fn Form.can_output(self, pages: Pages, outputs: LineValues) -> Boo
       and column.is_protected
       and column.fits(value)
       and column.allows(value)
+  }
+}
+
+// Whether each line has the same values in both, wherever the operator can type.
+internal spec fn Form.has_same_inputs(self, pages: Pages, other: Pages) -> Bool {
+  every name, column in @columns {
+    column.is_protected or every line: Int { pages.get(line, name) == other.get(line, name) }
   }
 }
 

@@ -40,6 +40,11 @@ internal fn Pages.count(self) -> Int {
   if @lines.is_empty() { 1 } else { (@lines.size - 1) / @rows + 1 }
 }
 
+// Whether both have the same lines on the screen, though maybe with other values.
+internal spec fn Pages.is_at_page_of(self, other: Pages) -> Bool {
+  @skipped == other.skipped and @lines.size == other.lines.size
+}
+
 internal fn Pages.has_line(self, line: Int) -> Bool { 1 <= line <= @lines.size }
 
 internal fn Pages.is_on_page(self, line: Int) -> Bool { @skipped < line <= @skipped + @rows }
@@ -60,7 +65,19 @@ internal fn Pages.set(edit self, values: LineValues) {
     @get(line, name) == (values.get((line, name)) else (old self).get(line, name))
   }
 
-  for (line, name), value in values { @lines[line - 1][name] = value }
+  for (line, name), value in values {
+    invariant @lines.size == (old @lines).size and @rows == old @rows and @skipped == old @skipped
+    invariant every other: Int, column: Text {
+      @get(other, column)
+        == if _rest.has((other, column)) {
+          (old self).get(other, column)
+        } else {
+          values.get((other, column)) else (old self).get(other, column)
+        }
+    }
+
+    @lines[line - 1][name] = value
+  }
 }
 
 internal fn Pages.turn_to(edit self, line: Int) {

@@ -4,8 +4,8 @@
 must not panic
 
 import ./fields { Problem, Record, Value }
-import ./form { Form, Mismatch, Slot }
-import ./pages { Pages }
+import ./form { Form, Mismatch, Slot, attributes_are_alike, slot_is_its_field }
+import ./pages { LineValues, Pages }
 import ./replies { Attention, is_sent, text_after }
 import ./screen { Code, is_attribute, is_flagged, owns }
 import ./session { OutOfTurn, Outcome, Session, is_overlay, is_report_of, typing_is_in_fields }
@@ -20,18 +20,23 @@ pub type Conversation {
   // For each attribute's address, whether a key has touched its field since the form was drawn.
   touched: ProofOnly<List<Bool>>,
 
-  // The record that the program last showed, or was last given as accepted.
+  // The record that the program last showed, or that was last accepted or kept by a turn, and its
+  // lines and page as they were then.
   latest: ProofOnly<Record>,
+  latest_pages: ProofOnly<Pages>,
 }
   // The host is never wrong about the station's screen.
   claim @host.matches(@station.screen)
-  claim @host.typed is none or @station.is_locked
+  claim (@host.typed is none and not @host.is_stale) or @station.is_locked
   // An operator who is waiting is owed an answer, so the next message unlocks the keyboard.
   claim @host.is_answer_due or not @station.is_locked
   // Its earlier values are never those of an older record.
-  claim every place, slot in @host.form.slots {
-    slot.field.is_protected or @host.record.get(place.name) == @latest.get(place.name)
+  claim every name, field in @host.form.fields {
+    field.is_protected or @host.record.get(name) == @latest.get(name)
   }
+
+  claim @host.pages.is_at_page_of(@latest_pages)
+    and @host.form.has_same_inputs(@host.pages, @latest_pages)
 
   // The fields that will be sent back are just those that the operator touched.
   claim @touched.size == @station.screen.size()
@@ -53,34 +58,49 @@ pub fn Conversation.new(take form: Form, take station: Terminal) -> Conversation
   }
 
   touched: ProofOnly<List<Bool>> = proof_only(untouched(station))
-  Conversation { host: Session.new(form), station, touched, latest: proof_only(Record()) }
+  host = Session.new(form)
+  latest_pages: ProofOnly<Pages> = proof_only(host.pages)
+  Conversation { host, station, touched, latest: proof_only(Record()), latest_pages }
 }
 
-pub fn Conversation.show(edit self, take record: Record, focus: Str?)
-    fails OutOfTurn | Problem | Malformed {
+pub fn Conversation.show(
+  edit self,
+  take record: Record,
+  focus: Str?,
+  line: Int? = none,
+  take lines: List<Record> = [],
+) fails OutOfTurn | Problem | Malformed {
   claim never fails Malformed(_)
   claim if succeeds {
     @host.form.shows(@station.screen.cells, old record, @host.pages)
       and not @station.is_locked
       and identical(@host.record, old record)
+      and identical(@host.pages.lines, old lines)
       and @touched == untouched(@station)
   }
 
   spec offered = record
-  @station.receive(@host.show(record, focus))
+  @station.receive(@host.show(record, focus, line, lines))
+  @latest_pages = proof_only(@host.pages)
   @latest = proof_only(offered)
   @touched = proof_only(untouched(@station))
 }
 
-pub fn Conversation.refresh(edit self, outputs: Record, focus: Str?) fails Problem | Malformed {
+pub fn Conversation.refresh(
+  edit self,
+  outputs: Record,
+  focus: Str?,
+  line: Int? = none,
+  lines: LineValues = LineValues(),
+) fails Problem | Malformed {
   claim never fails Malformed(_)
   claim if succeeds { not @station.is_locked }
   claim if succeeds {
     every place, slot in @host.form.slots {
-      if slot.field.is_protected or old @host.shown is none {
+      if slot.field.is_protected or not (old @host).is_showing() {
         slot.span.shows(
           @station.screen.cells,
-          (@host.record.get(place.name) else :empty).spelling(),
+          (place.value_in(@host.record, @host.pages) else :empty).spelling(),
         )
       } else {
         every at, code in old @station.screen.cells {
@@ -91,26 +111,34 @@ pub fn Conversation.refresh(edit self, outputs: Record, focus: Str?) fails Probl
   }
 
   // If it draws an input field at all, it's with the latest record's value, and with no flag.
-  claim if succeeds and old @host.shown is none {
+  claim if succeeds and not (old @host).is_showing() {
     @touched == untouched(@station) and every place, slot in @host.form.slots {
       slot.field.is_protected
         or slot.span.shows(
           @station.screen.cells,
-          ((old @latest).get(place.name) else :empty).spelling(),
+          (place.value_in(old @latest, old @latest_pages) else :empty).spelling(),
         )
     }
   }
 
-  spec is_repainted = @host.shown is none
+  spec is_repainted = not @host.is_showing()
   spec before = @station.screen
-  message = @host.refresh(outputs, focus)
+  message = @host.refresh(outputs, focus, line, lines)
   @station.receive(message)
   prove if is_repainted { @host.shown == @station.screen }
   proof if not is_repainted and (old @host).shown is some(shown) and @host.shown is some(drawn) {
+    attributes_are_alike(@host.form, shown.cells, (old @host).pages, drawn.cells, @host.pages)
     overlay_keeps_fields(
       @host.form, @host.record, @host.pages, shown.cells, before.cells, drawn.cells,
       @station.screen.cells,
     )
+  }
+
+  prove every place, slot in @host.form.slots {
+    slot.field.is_protected
+      or place.value_in(@host.record, @host.pages) == place.value_in(@latest, @latest_pages)
+  } by {
+    slot_is_its_field(@host.form, place, slot)
   }
 
   @touched = proof_only(if is_repainted { untouched(@station) } else { @touched })
@@ -130,26 +158,43 @@ pub fn Conversation.send(edit self, key: Attention) -> Outcome
   claim if succeeds { result.key() == key }
 
   // An untouched field keeps its earlier value. One that was touched has what's in its cells, and
-  // is empty if they were erased.
-  claim if succeeds and result is :accepted(_, record) {
+  // is empty if they were erased. In a table, that value goes to the line that was on its row.
+  claim if succeeds and @host.has_kept(result) {
     every place, slot in @host.form.slots {
       cells = @station.screen.cells
       owner = slot.span.attribute_at(cells.size)
-      record.get(place.name) is some(value)
-        and if @touched[owner] {
-          not slot.field.is_protected
-            and slot.reads_as(text_after(cells, owner), value)
-            and if slot.span.shows(cells, []) { value is :empty }
-        } else {
-          value == ((old @host.record).get(place.name) else :empty)
-        }
+      place.is_spare(old @host.pages)
+        or (place.later_value(old @host.pages, @host.record, @host.pages) is some(value)
+          and if @touched[owner] {
+            not slot.field.is_protected
+              and slot.reads_as(text_after(cells, owner), value)
+              and if slot.span.shows(cells, []) { value is :empty }
+          } else {
+            value == (place.value_in(old @host.record, old @host.pages) else :empty)
+          })
+    }
+  }
+
+  // No other line gets any of it, and the page never turns without it.
+  claim @host.form.spares_other_pages(old @host.pages, @host.pages)
+  claim @host.pages.skipped == old @host.pages.skipped or (succeeds and @host.has_kept(result))
+
+  // The program is given just those values.
+  claim if succeeds {
+    match result {
+      :accepted(_, record) => @host.form.table_rows == 0 and identical(record, @host.record)
+      :accepted_with_lines(_, record, lines) =>
+        identical(record, @host.record) and @host.form.are_checked(@host.pages.lines, lines)
+      :turned(_) => @host.has_kept(result)
+      :rejected(_, _) | :interrupted(_) => true
     }
   }
 
   bytes = @station.send(key)
   prove if key.sends_fields() { is_report_of(bytes, @station.screen) }
   outcome = @host.receive(bytes)
-  @latest = proof_only(if outcome is :accepted(_, record) { record } else { @latest })
+  @latest = proof_only(if @host.has_kept(outcome) { @host.record } else { @latest })
+  @latest_pages = proof_only(if @host.has_kept(outcome) { @host.pages } else { @latest_pages })
 
   prove every _, slot in @host.form.slots {
     if key.sends_fields() {
@@ -170,7 +215,7 @@ pub fn Conversation.send(edit self, key: Attention) -> Outcome
 
 // The host gets some other bytes in place of the station's reply, and refuses them.
 pub fn Conversation.damage(edit self, key: Attention, bytes: [u8]) fails Refusal {
-  claim identical(@host.record, old @host.record)
+  claim identical(@host.record, old @host.record) and identical(@host.pages, old @host.pages)
 
   var host = copy @host
   _ = host.receive(bytes) catch _ {
@@ -193,13 +238,17 @@ proof fn overlay_keeps_fields(
     is_typing(shown, typed),
     form.shows(drawn, record, pages),
     is_overlay(form, after, typed, drawn)
+  require every at in 0..shown.size {
+    if is_attribute(shown[at]) or is_attribute(drawn[at]) { shown[at] == drawn[at] }
+  }
+
   claim every at, code in after {
     if is_attribute(code) { code == typed[at] }
   }
 
   claim every place, slot in form.slots {
     if slot.field.is_protected {
-      slot.span.shows(after, (record.get(place.name) else :empty).spelling())
+      slot.span.shows(after, (place.value_in(record, pages) else :empty).spelling())
     } else {
       every at, code in typed {
         if slot.span.takes(at, after.size) { after[at] == code }

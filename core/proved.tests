@@ -1,4 +1,5 @@
 import ./fields { Field }
+import ./form { Column, Table }
 
 // The claims are about a conversation that exists, and in which a record gets through.
 test "an erased field is empty, and an untouched one keeps its value" {
@@ -12,4 +13,16 @@ test "an erased field is empty, and an untouched one keeps its value" {
   talk.press(:erase_to_end)
   expect talk.send(:enter)
     == :accepted(:enter, Map.of_pairs([("first", Value.text("a")), ("second", :empty)]))
+}
+
+test "typing stays with its line through a turn" {
+  table = Table { first_row: 0, rows: 1, columns: [Column { name: "x", column: 1, width: 3 }] }
+  form = Form.new([], [], 1, 9, table)
+  var talk = Conversation.new(form, Terminal.new(1, 9)) else panic("the sizes agree")
+  talk.show(Record(), none, lines: [Record(), Record()])
+  talk.press(:character('a'))
+  expect talk.send(:pf(8)) == :turned(:pf(8))
+  talk.refresh(Record(), none)
+  lines: List<Record> = [Map.of_pairs([("x", Value.text("a"))]), Map.of_pairs([("x", Value.empty)])]
+  expect talk.send(:enter) == :accepted_with_lines(:enter, Record(), lines)
 }

@@ -82,6 +82,47 @@ internal fn Form.read_page(
   var record = Record(), values = LineValues(), problems = List<Problem>()
   record.reserve(@fields.size)
   for place, slot in @slots {
+    invariant every done_place, done in @slots {
+      if problems.is_empty() and not _rest.has(done_place) and not done_place.is_spare(pages) {
+        (if done_place.line_in(pages) is some(number) {
+          values.get((number, done_place.name))
+        } else {
+          record.get(done_place.name)
+        }) is some(kept)
+          and done.accepts(
+            done_place.value_in(earlier, pages) else :empty,
+            reply.fields,
+            is_turn,
+            kept,
+          )
+      }
+    }
+
+    invariant every name, _ in record { @fields.has(name) }
+    invariant every (number, name), _ in values {
+      pages.has_line(number) and pages.is_on_page(number) and @columns.has(name)
+    }
+
+    invariant every done_place, done in @slots {
+      _rest.has(done_place)
+        or if done_place.is_spare(pages) {
+          not done.is_in(reply.fields)
+        } else {
+          done.could_hold(reply.fields)
+        }
+    }
+
+    invariant every problem in problems {
+      @is_fault_on_page(earlier, pages, reply.fields, is_turn, problem)
+    }
+
+    invariant every done_place, done in @slots {
+      if not _rest.has(done_place)
+          and is_faulty(done_place, done, earlier, pages, reply.fields, is_turn) {
+        any problem in problems { done_place.is_named_by(problem, pages) }
+      }
+    }
+
     if place.is_spare(pages) {
       if positions.has(slot.span.start) { fail Mismatch.not_an_input(slot.span.start) }
       continue
@@ -121,9 +162,24 @@ internal fn Form.faults_off_page(self, pages: Pages) -> List<Problem> {
 
   var problems = List<Problem>()
   for index, values in pages.lines {
+    invariant every problem in problems { @is_fault_off_page(pages, problem.line, problem.field) }
+    invariant every done: Int, name: Text {
+      if done <= index and @is_fault_off_page(pages, done, name) {
+        has_problem(problems, done, name)
+      }
+    }
+
     line = index + 1
     if pages.is_on_page(line) { continue }
     for name, column in @columns {
+      invariant every problem in problems { @is_fault_off_page(pages, problem.line, problem.field) }
+      invariant every done: Int, other: Text {
+        if (done < line or (done == line and not _rest.has(other)))
+            and @is_fault_off_page(pages, done, other) {
+          has_problem(problems, done, other)
+        }
+      }
+
       if column.fault(values.get(name) else :empty) is some(reason) {
         problems.push(Problem { field: name, reason, line })
       }

@@ -11,7 +11,10 @@ must not panic
 import ./changes { draws, keeps_to_changed_fields }
 import ./effects { Effect }
 import ./fields { Problem, Record, Value }
-import ./form { Form, Mismatch, Place, Rejected, Slot, Span, field_owns_span }
+import ./form {
+  Form, Mismatch, Place, Rejected, Slot, Span, answer_is_showable, attributes_are_alike,
+  field_owns_span, outputs_are_showable, slot_is_its_field,
+}
 import ./orders { reset_flags_bit, unlock_keyboard_bit }
 import ./pages { LineValues, Pages }
 import ./replies { Attention, Reply, Returned, as_sent, is_sent, modified_fields, text_after }
@@ -61,8 +64,8 @@ OutOfTurn is Shown {
 pub type Session {
   internal readonly form: Form,
 
-  // The values that were last shown or accepted. Untouched fields keep them, and a repaint draws
-  // them.
+  // The values that were last shown, accepted or kept by a turn. Untouched fields keep them, and a
+  // repaint draws them.
   pub readonly record: Record = Record(),
 
   // The record's lines, which hold their earlier values in the same way.
@@ -326,6 +329,7 @@ pub fn Session.refresh(
 
   @record = record
   @pages.set(lines)
+  proof outputs_are_showable(@form, old @pages, lines, @pages)
   if @is_stale {
     return @redraw(heading, cursor else @form.first_table_input(@pages))
   }
@@ -336,6 +340,14 @@ pub fn Session.refresh(
 
   // A write only stores cells of fields that have a change, so it can't reach an input field.
   message = changes.write(buffer.cells, wanted.cells, control, cursor)
+  prove every place, slot in @form.slots {
+    slot.field.is_protected
+      or place.value_in(@record, @pages) == place.value_in(old @record, old @pages)
+  } by {
+    slot_is_its_field(@form, place, slot)
+  }
+
+  proof attributes_are_alike(@form, buffer.cells, old @pages, wanted.cells, @pages)
   proof inputs_are_unchanged(
     @form,
     buffer.cells,
@@ -366,8 +378,8 @@ pub fn Session.refresh(
 
 // Reads the station's reply. Its keyboard then stays locked until the next `show` or `refresh`,
 // which repaints the screen if it was cleared or if this call failed. A record that's accepted
-// becomes the earlier values, even if the program goes on to turn it down. So does typing that's
-// kept by a turn, which is in `page` at once, and on the screen after the next `refresh`.
+// becomes the earlier values, even if the program goes on to turn it down. So does the typing when
+// the page turns. `page` gives the new page at once, and the next `refresh` draws it.
 pub fn Session.receive(edit self, bytes: [u8]) -> Outcome fails Malformed | Mismatch | Problem {
   claim terminates
   claim identical(@form, old @form)
@@ -446,6 +458,17 @@ pub fn Session.receive(edit self, bytes: [u8]) -> Outcome fails Malformed | Mism
   }
 
   @typed = Set.of(reply.fields.map(field => field.address))
+  prove (old self).follows_reply(reply.fields, outcome, self)
+  prove every station: Screen {
+    if (old self).matches(station) and reply.reports(station) {
+      @matches(station) and (old self).follows_screen(station.cells, outcome, self)
+    }
+  } by {
+    outcome_follows_screen(old self, station.cells, reply.fields, outcome, self)
+    flags_are_remembered(old self, self, station, reply.fields)
+    if outcome.is_accepted() { accepting_keeps_match(old self, self, station, outcome) }
+  }
+
   outcome
 }
 
@@ -455,12 +478,28 @@ internal fn Session.is_turn(self, key: Attention) -> Bool {
 
 // Checks a reply's fields, and makes them the earlier values if nothing on the screen is wrong.
 fn Session.take_typing(edit self, reply: Reply) -> Outcome fails Mismatch {
+  proved require @shown is none and not @is_stale and @is_answer_due and @form.can_show(@record)
+  claim identical(@form, old @form)
+    and @shown is none
+    and @is_answer_due
+    and identical(@typed, old @typed)
+  claim succeeds == @form.could_send(old @pages, reply)
+  claim if fails or not @has_kept(result) { identical(self, old self) }
+  claim @is_stale or @pages.skipped == old @pages.skipped
+  claim if succeeds {
+    result.key() == reply.key and (old self).follows_reply(reply.fields, result, self)
+  }
+
+  claim if succeeds and result.is_accepted() { not @is_stale }
+  claim @form.can_show(@record)
+
   is_turn = @is_turn(reply.key)
   elsewhere = if is_turn { List<Problem>() } else { @form.faults_off_page(@pages) }
   @record = @form.read_page(@record, edit @pages, reply, is_turn) catch Rejected(rejected) {
     return :rejected(reply.key, rejected.problems + elsewhere)
   }
 
+  proof answer_is_showable(@form, old @record, old @pages, reply.fields, is_turn, @record, @pages)
   if is_turn {
     if reply.key is :pf(7) { @pages.turn_back() } else { @pages.turn_forward() }
     @is_stale = true

@@ -7,12 +7,16 @@ part of session
 internal spec fn Session.matches(self, station: Screen) -> Bool {
   station.has_shape_of(@form.template)
     and if @shown is some(buffer) {
-      is_typing(buffer.cells, station.cells) and every _, slot in @form.slots {
-        if is_flagged(station.cells[slot.span.attribute_at(station.cells.size)]) {
-          @may_be_typed(slot.span)
-        }
-      }
+      is_typing(buffer.cells, station.cells) and @knows_flags(station)
     }
+}
+
+spec fn Session.knows_flags(self, station: Screen) -> Bool {
+  station.cells.size == @form.template.cells.size and every _, slot in @form.slots {
+    if is_flagged(station.cells[slot.span.attribute_at(station.cells.size)]) {
+      @may_be_typed(slot.span)
+    }
+  }
 }
 
 spec fn Session.may_be_typed(self, span: Span) -> Bool {

@@ -7,6 +7,7 @@ must not panic
 import ./fields { Problem, Record }
 import ./form { Form, Mismatch }
 import ./orders { unlocks_keyboard }
+import ./pages { LineValues }
 import ./replies { Attention }
 import ./session { Outcome, Session }
 import ./terminal { Keystroke, Terminal }
@@ -42,25 +43,47 @@ pub fn Line.new(take form: Form, take station: Terminal, take record: Record) ->
   Line { host, station }
 }
 
-pub fn Line.show(edit self, take record: Record, focus: Str?) {
+pub fn Line.show(
+  edit self,
+  take record: Record,
+  focus: Str?,
+  line: Int? = none,
+  take lines: List<Record> = [],
+) {
   // The record is never replaced while the operator may be typing on it, or their reply is unread.
   claim (old self).is_waiting() or (fails and identical(self, old self))
 
   // An operator who is waiting can always be given another.
-  claim if (old self).is_waiting() and @host.form.can_show(old record) and focus is none {
+  claim if (old self).is_waiting()
+      and @host.form.can_show(old record)
+      and @host.form.can_list(old lines)
+      and focus is none
+      and line is none {
     succeeds
   }
 
-  @to_station.push(@host.show(record, focus))
+  @to_station.push(@host.show(record, focus, line, lines))
 }
 
-pub fn Line.refresh(edit self, outputs: Record, focus: Str?) {
+pub fn Line.refresh(
+  edit self,
+  outputs: Record,
+  focus: Str?,
+  line: Int? = none,
+  lines: LineValues = LineValues(),
+) {
   // This may come at any time, so it never replaces a value that the operator can type over.
-  claim every place, slot in @host.form.slots {
-    slot.field.is_protected or @host.record.get(place.name) == (old @host.record).get(place.name)
+  claim every name, field in @host.form.fields {
+    field.is_protected or @host.record.get(name) == (old @host.record).get(name)
   }
 
-  @to_station.push(@host.refresh(outputs, focus))
+  claim @host.form.has_same_inputs(@host.pages, old @host.pages)
+
+  // Nor does it put other lines under their typing. A new page is only drawn while they're waiting.
+  claim @host.pages.is_at_page_of(old @host.pages)
+  claim (old @host).is_showing() or (old self).is_waiting()
+
+  @to_station.push(@host.refresh(outputs, focus, line, lines))
 }
 
 pub fn Line.deliver(edit self) fails Malformed {

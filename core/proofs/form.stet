@@ -27,6 +27,13 @@ spec fn Plan.holds(self, slots: Map<Place, Slot>) -> Bool {
     }
 }
 
+spec fn Plan.is_sound(self, slots: Map<Place, Slot>) -> Bool {
+  @is_tidy()
+    and @holds(slots)
+    and are_disjoint(slots, @buffer.size())
+    and every _, slot in slots { not slot.field.takes_no_number() }
+}
+
 // Whether this is an earlier plan with one more span, in cells that were free.
 spec fn Plan.adds(self, before: Plan, span: Span, attribute: Code) -> Bool {
   size = @buffer.cells.size
@@ -97,5 +104,26 @@ proof fn writing_spares_others(form: Form, place: Place, before: [Code], after: 
     every at in 0..before.size {
       if other_place != place and other.span.has(at, before.size) { after[at] == before[at] }
     }
+  }
+
+  claim every _, other in form.slots {
+    after[other.span.attribute_at(before.size)] == before[other.span.attribute_at(before.size)]
+  }
+}
+
+proof fn protecting_spares_others(form: Form, place: Place, before: [Code], after: [Code]) {
+  require form.has_frame(before), after.size == before.size
+  require form.slots.get(place) is some(slot) and every at, code in after {
+    code == if at == slot.span.attribute_at(after.size) { filler.code() } else { before[at] }
+  }
+
+  claim form.has_frame(after)
+  claim every other_place, other in form.slots {
+    (every at in 0..before.size {
+      if other.span.has(at, before.size) { after[at] == before[at] }
+    })
+      and (other_place == place
+        or after[other.span.attribute_at(before.size)]
+          == before[other.span.attribute_at(before.size)])
   }
 }

@@ -66,7 +66,9 @@ proof fn refresh_is_overlay(
 ) {
   require form.has_frame(shown), form.has_frame(wanted), is_typing(shown, typed)
   require every at in 0..shown.size {
-    if form.is_for_input(at) { shown[at] == wanted[at] }
+    if form.is_for_input(at) or is_attribute(shown[at]) or is_attribute(wanted[at]) {
+      shown[at] == wanted[at]
+    }
   }
 
   require draws(effect.stored, shown, wanted, wanted.size),
@@ -87,10 +89,6 @@ proof fn refresh_is_overlay(
 
   prove every at in 0..shown.size { form.is_for_input(at) or typed[at] == shown[at] } by {
     typing_is_in_fields(form, shown, typed, at)
-  }
-
-  prove every at in 0..shown.size {
-    if is_attribute(shown[at]) or is_attribute(wanted[at]) { shown[at] == wanted[at] }
   }
 
   prove every at in 0..shown.size {
@@ -116,6 +114,7 @@ proof fn inputs_are_unchanged(
   pages: Pages,
 ) {
   require form.shows(shown, earlier, earlier_pages), form.shows(wanted, record, pages)
+  require pages.is_at_page_of(earlier_pages)
   require every place, slot in form.slots {
     slot.field.is_protected
       or (place.value_in(record, pages) == place.value_in(earlier, earlier_pages))
@@ -170,6 +169,17 @@ proof fn report_is_read(host: Session, station: Screen, reply: Reply) {
     field_is_returned(slot, cells, reply.fields)
   }
 
+  prove every place, slot in host.form.slots {
+    if place.is_spare(host.pages) { not is_sent(cells, slot.span.attribute_at(cells.size)) }
+  } by {
+    if host.shown is some(buffer) {
+      owner = slot.span.attribute_at(cells.size)
+      prove is_protected(buffer.cells[owner])
+        and not is_flagged(buffer.cells[owner])
+        and owns(buffer.cells, owner, owner)
+    }
+  }
+
   prove every index, sent in reply.fields {
     as_sent(reply.fields)[index].address == sent.address
       and is_sent(cells, station.behind(sent.address))
@@ -216,15 +226,13 @@ proof fn flags_are_remembered(
   station: Screen,
   returned: [Returned],
 ) {
-  require before.matches(station), identical(after.form, before.form), after.shown == before.shown
+  require before.matches(station), identical(after.form, before.form), before.shown is not none
   require is_read_alike(after.form, station.cells, returned)
   require after.typed is some(addresses) and every sent in returned { addresses.has(sent.address) }
-  claim after.matches(station)
+  claim after.knows_flags(station)
 
   prove every _, slot in after.form.slots {
-    if after.shown is not none {
-      is_attribute(station.cells[slot.span.attribute_at(station.size())])
-    }
+    is_attribute(station.cells[slot.span.attribute_at(station.size())])
   }
 }
 
@@ -249,16 +257,16 @@ proof fn outcome_follows_screen(
 }
 
 // An accepted record only has new values in flagged fields, which may hold anything.
-proof fn accepting_keeps_match(before: Session, after: Session, station: Screen) {
-  require before.matches(station), before.shown is not none, after.shown is not none
-  require identical(after.form, before.form), identical(after.typed, before.typed)
-  require before.follows_screen(station.cells, :accepted(:enter, after.record), after)
-  claim after.matches(station)
+proof fn accepting_keeps_match(before: Session, after: Session, station: Screen, outcome: Outcome) {
+  require before.matches(station), before.is_showing(), after.is_showing(), outcome.is_accepted()
+  require identical(after.form, before.form), after.pages.is_at_page_of(before.pages)
+  require before.follows_screen(station.cells, outcome, after)
+  claim if after.shown is some(drawn) { is_typing(drawn.cells, station.cells) }
 
   if before.shown is some(shown) and after.shown is some(drawn) {
     new_values_are_flagged(
-      before.form, shown.cells, before.record, drawn.cells, after.record, station.cells,
-      after.pages,
+      before.form, shown.cells, before.record, before.pages, drawn.cells, after.record, after.pages,
+      station.cells,
     )
   }
 }
@@ -267,17 +275,20 @@ proof fn new_values_are_flagged(
   form: Form,
   shown: [Code],
   earlier: Record,
+  earlier_pages: Pages,
   drawn: [Code],
   record: Record,
-  typed: [Code],
   pages: Pages,
+  typed: [Code],
 ) {
-  require form.shows(shown, earlier, pages),
+  require form.shows(shown, earlier, earlier_pages),
     form.shows(drawn, record, pages),
     is_typing(shown, typed)
+  require pages.is_at_page_of(earlier_pages)
   require every place, slot in form.slots {
     is_sent(typed, slot.span.attribute_at(typed.size))
-      or (record.get(place.name) else :empty) == (earlier.get(place.name) else :empty)
+      or (place.value_in(record, pages) else :empty)
+        == (place.value_in(earlier, earlier_pages) else :empty)
   }
 
   claim is_typing(drawn, typed)
@@ -287,9 +298,7 @@ proof fn new_values_are_flagged(
     if is_sent(typed, owner) { not is_protected(shown[owner]) }
   }
 
-  prove every at in 0..shown.size {
-    if is_attribute(shown[at]) or is_attribute(drawn[at]) { shown[at] == drawn[at] }
-  }
+  attributes_are_alike(form, shown, earlier_pages, drawn, pages)
 
   prove every at in 0..shown.size {
     every owner in 0..shown.size { owns(drawn, owner, at) == owns(shown, owner, at) }
