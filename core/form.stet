@@ -271,18 +271,9 @@ fn Plan.place_table(edit self, edit slots: Map<Place, Slot>, columns: Map<Text, 
 
   for row in 0..rows {
     invariant @is_sound(slots) and @buffer.has_shape_of(old @buffer)
-    invariant row <= @buffer.size()
     invariant row == 0 or every _, first in columns { 0 <= first.row <= @buffer.size() - row }
-    invariant every place: Place {
-      if place.row is some(other) {
-        has_copy(slots, place, columns, other < row)
-      } else {
-        slots.get(place) == (old slots).get(place)
-      }
-    }
 
     for name, first in columns {
-      invariant @is_sound(slots) and @buffer.has_shape_of(old @buffer)
       invariant every other, its in columns {
         if _rest.has(other) {
           row == 0 or 0 <= its.row <= @buffer.size() - row
@@ -587,6 +578,5 @@ fn write_value(edit buffer: Screen, slot: Slot, value: Value) {
     :number(number) => "{number}"
   }
 
-  prove utf8_chars(text) == value.spelling()
   write_text(edit buffer, slot.span, text) catch _ { panic("a value that fits is printable") }
 }

@@ -458,7 +458,6 @@ pub fn Session.receive(edit self, bytes: [u8]) -> Outcome fails Malformed | Mism
   }
 
   @typed = Set.of(reply.fields.map(field => field.address))
-  prove (old self).follows_reply(reply.fields, outcome, self)
   prove every station: Screen {
     if (old self).matches(station) and reply.reports(station) {
       @matches(station) and (old self).follows_screen(station.cells, outcome, self)

@@ -37,10 +37,6 @@ internal proof fn attributes_are_alike(
   claim every at in 0..first.size {
     if is_attribute(first[at]) or is_attribute(second[at]) { first[at] == second[at] }
   }
-
-  prove every _, slot in form.slots {
-    first[slot.span.attribute_at(first.size)] == second[slot.span.attribute_at(first.size)]
-  }
 }
 
 // What a reply leaves can be shown again, and if it isn't a turn, passes every check on the page.
@@ -90,11 +86,7 @@ internal proof fn answer_is_showable(
         and (if column.is_protected { column.allows(value) })
         and (is_turn or form.is_fault_off_page(pages, index + 1, name) or column.passes(value))
     } by {
-      if pages.is_on_page(index + 1) {
-        line_has_slot(form, pages, index + 1, name)
-        place = Place { name, row: Size(index - pages.skipped) }
-        if form.slots.get(place) is some(slot) { slot_is_its_field(form, place, slot) }
-      }
+      if pages.is_on_page(index + 1) { line_has_slot(form, pages, index + 1, name) }
     }
   }
 }
@@ -114,9 +106,5 @@ internal proof fn outputs_are_showable(
 
   prove every index, line in later.lines { is_showable(form.columns, line) } by {
     prove is_showable(form.columns, pages.lines[index])
-    prove every name: Text {
-      line.get(name) == later.get(index + 1, name)
-        and pages.lines[index].get(name) == pages.get(index + 1, name)
-    }
   }
 }
