@@ -28,6 +28,8 @@ pub type Line {
       + Int(@host.is_answer_due)
       + @to_station.count(message => unlocks_keyboard(message))
     == 1
+  // From a turn of the page until its answer, the operator can't type, and no reply is unread.
+  claim @host.is_showing() or (@station.is_locked and @to_host.is_empty())
 
 // The operator can't type, and won't be able to until the host sends more. No reply is unread.
 spec fn Line.is_waiting(self) -> Bool {
@@ -79,9 +81,8 @@ pub fn Line.refresh(
 
   claim @host.form.has_same_inputs(@host.pages, old @host.pages)
 
-  // Nor does it put other lines under their typing. A new page is only drawn while they're waiting.
+  // Nor does it put other lines under their typing.
   claim @host.pages.is_at_page_of(old @host.pages)
-  claim (old @host).is_showing() or (old self).is_waiting()
 
   @to_station.push(@host.refresh(outputs, focus, line, lines))
 }
