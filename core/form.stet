@@ -1,6 +1,6 @@
 // Places named fields and labels on a screen, and draws records in them.
 
-part layout, reading, answers, proofs/form, proofs/lines
+part layout, tables, reading, answers, proofs/form, proofs/lines
 
 must not panic
 
@@ -19,33 +19,6 @@ import ./wire { Address, CellCount }
 
 // Fixed text, which is placed as a protected field is.
 pub data Label { row: Int, column: Int, text: Text, display: Display = :normal }
-
-// A field that's repeated on each row of a table.
-pub data Column {
-  name: Text,
-  column: Int,
-  width: Int,
-  kind: Kind = :text,
-  is_protected: Bool = false,
-  is_required: Bool = false,
-  display: Display = :normal,
-}
-
-internal fn Column.on_row(self, row: Int) -> Field {
-  Field {
-    name: @name,
-    row,
-    column: @column,
-    width: @width,
-    kind: @kind,
-    is_protected: @is_protected,
-    is_required: @is_required,
-    display: @display,
-  }
-}
-
-// Rows of the screen that show a record's lines, a page at a time.
-pub data Table { first_row: Int, rows: Int, columns: List<Column> }
 
 // A case that has text names a field or a column, or gives a label's text.
 pub type BadLayout =
@@ -207,39 +180,6 @@ pub fn Form.new(
   }
 }
 
-fn Table.first_copies(self, heading: Map<Text, Field>) -> Map<Text, Field> fails BadLayout {
-  claim never fails :too_narrow(_)
-  claim if succeeds {
-    @rows >= 1
-      and result.size == @columns.size >= 1
-      and (every column in @columns {
-        result.get(column.name) == column.on_row(@first_row) and not heading.has(column.name)
-      })
-      and every name, first in result {
-        any column in @columns { column.name == name and first == column.on_row(@first_row) }
-      }
-  }
-
-  if @rows < 1 { fail :no_rows }
-  if @columns.is_empty() { fail :no_columns }
-
-  var copies = Map<Text, Field>()
-  for index, column in @columns {
-    invariant copies.size == index and every done in @columns[..index] {
-      copies.get(done.name) == done.on_row(@first_row) and not heading.has(done.name)
-    }
-
-    invariant every name, first in copies {
-      any done in @columns { done.name == name and first == done.on_row(@first_row) }
-    }
-
-    if heading.has(column.name) or copies.has(column.name) { fail :duplicate_name(column.name) }
-    copies[column.name] = column.on_row(@first_row)
-  }
-
-  copies
-}
-
 fn attribute_for(field: Field) -> Attribute {
   if field.is_protected { return Attribute { ..filler, display: field.display } }
   Attribute { is_numeric: field.kind is :number(_, _), display: field.display }
@@ -248,59 +188,6 @@ fn attribute_for(field: Field) -> Attribute {
 // A form that's being laid out. For each cell that's taken, `owners` has an index into `names`.
 type Plan { buffer: Screen, names: List<Text> = [], owners: Map<Address, Size> = Map() }
   claim every _, index in @owners { index < @names.size }
-
-fn Plan.place_table(edit self, edit slots: Map<Place, Slot>, columns: Map<Text, Field>, rows: Int)
-    fails BadLayout {
-  proved require @is_sound(slots) and every place, _ in slots { place.row is none }
-  proved require not columns.is_empty()
-  claim @buffer.has_shape_of(old @buffer)
-  claim if succeeds { @is_sound(slots) and rows <= @buffer.size() }
-  claim if succeeds {
-    every place: Place {
-      if place.row is some(row) {
-        has_copy(slots, place, columns, row < rows)
-      } else {
-        slots.get(place) == (old slots).get(place)
-      }
-    }
-  }
-
-  claim if fails :too_narrow(name) {
-    any _, first in columns { first.name == name and first.takes_no_number() }
-  }
-
-  for row in 0..rows {
-    invariant @is_sound(slots) and @buffer.has_shape_of(old @buffer)
-    invariant row == 0 or every _, first in columns { 0 <= first.row <= @buffer.size() - row }
-
-    for name, first in columns {
-      invariant every other, its in columns {
-        if _rest.has(other) {
-          row == 0 or 0 <= its.row <= @buffer.size() - row
-        } else {
-          0 <= its.row < @buffer.size() - row
-        }
-      }
-
-      invariant every place: Place {
-        if place.row is some(other) {
-          has_copy(
-            slots,
-            place,
-            columns,
-            other < row or (other == row and not _rest.has(place.name)),
-          )
-        } else {
-          slots.get(place) == (old slots).get(place)
-        }
-      }
-
-      @place_field(edit slots, Place { name, row }, Field { ..first, row: first.row + row })
-    }
-
-    prove columns.has(columns.key_at(0))
-  }
-}
 
 fn Plan.place_field(edit self, edit slots: Map<Place, Slot>, place: Place, field: Field)
     fails BadLayout {
@@ -425,43 +312,6 @@ internal fn Form.cursor_for(self, pages: Pages, focus: Str?, line: Int?) -> Addr
   slot.span.start
 }
 
-// Returns the first cell of the table's first input field, if the page has one.
-internal fn Form.first_table_input(self, pages: Pages) -> Address? {
-  claim if result is some(address) { address < @template.size() }
-
-  if pages.lines.is_empty() { return none }
-  starts = @slots.filter_map((place, slot) => {
-    if place.row == 0 and not slot.field.is_protected { some(slot.span.start) } else { none }
-  })
-
-  starts.min()
-}
-
-// Checks each line as a record is checked, and returns them at their first page.
-internal fn Form.paginate(self, take lines: List<Record>) -> Pages fails Problem {
-  claim succeeds == @can_list(old lines)
-  claim if succeeds { identical(result, Pages.new(old lines, @table_rows)) }
-
-  if @table_rows == 0 and not lines.is_empty() {
-    fail Problem { field: "", reason: :no_table, line: 1 }
-  }
-
-  for index, line in lines { check_showable(@columns, line, index + 1) }
-  Pages.new(lines, @table_rows)
-}
-
-// Checks new values for protected columns, as they'd be checked if they were shown.
-internal fn Form.check_outputs(self, pages: Pages, outputs: LineValues) fails Problem {
-  claim succeeds == @can_output(pages, outputs)
-
-  for (line, name), value in outputs {
-    if not pages.has_line(line) { fail Problem { field: name, reason: :unknown_line, line } }
-    column = @columns.get(name) else fail Problem { field: name, reason: :unknown_field, line }
-    if not column.is_protected { fail Problem { field: name, reason: :not_protected, line } }
-    if column.fault(value) is some(reason) { fail Problem { field: name, reason, line } }
-  }
-}
-
 // Returns the screen that shows a record, with no field modified and no lines in a table. A value
 // is never cut to fit. An input field may show one that's missing or out of range.
 pub fn Form.render(self, record: Record) -> Screen fails Problem {
@@ -509,59 +359,6 @@ internal fn Form.draw_heading(self, record: Record) -> Screen fails Problem {
   }
 
   check_protected(@fields, record, none)
-  buffer
-}
-
-// Adds a page's lines to a screen that has just the heading.
-internal fn Form.with_page(self, take heading: Screen, pages: Pages) -> Screen {
-  require heading.size() == @template.size()
-  proved require @can_list(pages.lines)
-    and @has_frame(heading.cells)
-    and @has_template_attributes(heading.cells)
-  claim result.has_shape_of(old heading) and if @table_rows == 0 { result == old heading }
-  claim every record: Record {
-    if @is_heading(old heading, record) { @shows(result.cells, record, pages) }
-  }
-
-  if @table_rows == 0 { return heading }
-  var buffer = take heading
-  for place, slot in @slots {
-    invariant buffer.has_shape_of(old heading) and @has_frame(buffer.cells)
-    invariant every other, its in @slots {
-      at = its.span.attribute_at(buffer.cells.size)
-      buffer.cells[at]
-        == if not _rest.has(other) and other.is_spare(pages) {
-          filler.code()
-        } else {
-          @template.cells[at]
-        }
-    }
-
-    invariant every other, its in @slots {
-      if other.line_in(pages) is some(line) and not _rest.has(other) {
-        if its.span.shows(old heading.cells, []) {
-          its.span.shows(buffer.cells, (pages.get(line, other.name) else :empty).spelling())
-        }
-      } else {
-        every at in 0..buffer.cells.size {
-          if its.span.has(at, buffer.cells.size) { buffer.cells[at] == (old heading.cells)[at] }
-        }
-      }
-    }
-
-    line = place.line_in(pages) else continue
-    spec before = buffer.cells
-    if not pages.has_line(line) {
-      buffer.cells[buffer.behind(slot.span.start)] = filler.code()
-      proof protecting_spares_others(self, place, before, buffer.cells)
-    } else if pages.get(line, place.name) is some(value) {
-      proof slot_is_its_field(self, place, slot)
-      write_value(edit buffer, slot, value)
-      proof writing_spares_others(self, place, before, buffer.cells)
-    }
-  }
-
-  buffer.cursor = first_input(buffer)
   buffer
 }
 
