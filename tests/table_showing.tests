@@ -1,6 +1,6 @@
 // Showing a record with its lines.
-import blockform { Problem, Reason, Record, Value }
-import ./picking { heading, lines_of, new_desk, order_lines, pick_form, showing }
+import blockform { Column, Problem, Reason, Record, Table, Value }
+import ./picking { heading, lines_of, new_desk, order_lines, pick_form, pick_table, showing }
 
 test "lines fill the pages in order, from page 1" {
   desk = showing(line: none)
@@ -106,4 +106,15 @@ test "a refresh's focus has to be on the page, which a repaint keeps" {
 
   desk.station.receive(desk.host.refresh(Record(), "note", 6))
   expect desk.table() == ["P4 40", "P5 50", "P6 60"] and desk.cursor() == (4, 18)
+}
+
+test "a hidden column is hidden on every row" {
+  columns = pick_table.columns.map(column => Column {
+    ..column,
+    display: if column.name == "picked" { :hidden } else { :normal },
+  })
+
+  var desk = new_desk(pick_form(Table { ..pick_table, columns }))
+  desk.station.receive(desk.host.show(heading(), lines: order_lines()))
+  expect desk.table() == ["P1", "P2 Rush", "P3"]
 }
