@@ -40,12 +40,10 @@ None.
 - A `show` that's out of turn is refused as that, even if it has a bad value too. A `refresh` that's a session's first message takes the turn, as one that answers a reply does.
 
 ### Tables
-- A form may have one table, of at least one row and one column. Each copy of a column is placed and checked like any field, and a column can't share its name with a field or another column.
-- `show` checks every line first. Lines fill the pages in order, and no lines make one empty page. It opens at the focus's page, or else page 1. Rows past the last line are blank and protected.
-- PF7 and PF8 turn the page if the form has a table. They check only the fields that came back, and let a required one be blank. If none is wrong, the typing becomes the earlier values, even at either end, where the page stays.
-- Enter and the other PF keys check the heading and every line. A rejection lists the problems on the screen first, and within that the heading, then lines in order, each in its columns' order. If none is on the screen, the typing is kept and the page turns to the first problem's. No other rejection changes an earlier value or the page.
-- The refresh that answers a turn draws the page with no field flagged. Without a focus, the cursor goes to the table's first input field, which is the leftmost of its first row, or else to the form's. `show` and a repaint put it in the form's.
-- A refresh may change a protected column in any line. Its focus must be on the page that it shows. After Clear or a refused reply it repaints the same page, and PA keys don't turn it.
-- Naming a line that doesn't exist is refused. So are lines for a form with no table, a focus on a column with no line, and one on a line with no column.
+README.md gives the rules for showing, turning, finishing and refreshing. These are the rest.
+- The table's first input field is the leftmost of its first row, in whatever order the columns are listed. Only the answer to a turn puts the cursor there by default. `show` and a repaint put it in the form's first, which is never on a row past the last line.
+- `show` checks the heading, then the lines in order, and then the focus.
+- Lines are refused for a form with no table. So is a focus on a column with no line, and one on a line with no column.
+- A turn leaves a value that didn't come back as it was, even if it's out of range. Finishing then rejects it.
 - A reply with fields is refused whole if it's read between a turn and its answer. The keyboard is locked then, and the station still has the last page.
 - A turn takes about as long with 10,000 lines as with ten.
