@@ -14,6 +14,8 @@ None.
 8. A refresh never brings back a value that a later accepted record replaced.
 9. What I type on a line stays with that line. Turning pages never loses it, and never gives it to another line.
 10. Every rule for fields and records holds for each line too, whether or not it's on the screen.
+11. Just after a rejection is answered by a refresh, the brightened fields are exactly those on the screen that it names, apart from hidden ones.
+12. Once an accepted record is answered, every field has the display that the layout gave it.
 
 ## Other rules
 - The link delivers each message and reply whole and in order. There's no checksum, and `show` stays short: after a reply with fields, it only rewrites those and what has changed.
@@ -38,6 +40,13 @@ None.
 - A repaint draws the earlier values as `show` would, so a count that was accepted as `048` then reads 48, and typing that wasn't accepted or kept by a turn is gone. A turn draws its page the same way. Until one of those, typing stays as it was typed, and its fields come back in every reply.
 - Every message that the package builds unlocks the keyboard, except a `refresh` that answers no reply. That one may cross a reply on the line, whose keyboard has to stay locked until it's read.
 - A `show` that's out of turn is refused as that, even if it has a bad value too. A `refresh` that's a session's first message takes the turn, as one that answers a reply does.
+
+### Bright fields
+README.md says when a field is bright. These are the rest.
+- Brightening a field, or putting it back, changes neither its typing nor whether it's sent back.
+- A selectable field is brightened like a normal one, and one that was laid out bright looks the same as ever.
+- A row past the last line has no fields, so it has the normal display whatever its columns have.
+- If several replies are read before an answer, only the last one's problems are brightened.
 
 ### Tables
 README.md gives the rules for showing, turning, finishing and refreshing. These are the rest.
