@@ -7,7 +7,9 @@ must not panic
 import masks
 import ./effects { Effect, is_text, no_effect, order_size, orders_join, text_is_stored }
 import ./orders { reset_flags_bit, unlock_keyboard_bit }
-import ./screen { Code, Screen, attribute_to_wire, is_attribute, is_flagged, null, unflagged }
+import ./screen {
+  Code, Screen, attribute_to_wire, flagged, is_attribute, is_flagged, null, unflagged,
+}
 import ./wire { Address, CellCount, address_in, encode_address, max_cells }
 
 // These are the sizes of two orders, in bytes.
@@ -132,6 +134,30 @@ internal spec fn keeps_to_changed_fields(stored: [u8?], known: [Code], wanted: [
         at > 0 and stored[at - 1] is not none
       }
     }
+  }
+}
+
+// Appends the orders that change some attributes. Each gets its own position, since `write` would
+// send a narrow field's text again, over any typing. An attribute is stored with its flag, so
+// `typed` has the first cell of each field whose flag has to stay on.
+internal fn put_attributes(
+  edit message: List<u8>,
+  known: [Code],
+  wanted: [Code],
+  typed: Set<Address>,
+) {
+  require known.size == wanted.size, 1 <= wanted.size <= max_cells
+  proved require every at, code in wanted { code == known[at] or is_attribute(code) }
+
+  size: CellCount = wanted.size
+  var at = next_change(known, wanted, 0)
+  while at < size {
+    put_position(edit message, at, size)
+    put_cell(
+      edit message,
+      if typed.has((at + 1) % size) { flagged(wanted[at]) } else { wanted[at] },
+    )
+    at = next_change(known, wanted, at + 1)
   }
 }
 

@@ -48,6 +48,13 @@ test "one repeat can fill the largest screen" {
   expect orders.apply(Screen.new(128, 128), repaint(full)) == full
 }
 
+test "attributes are changed without the text between them, and keep their flags" {
+  var message = bytes_of("f1c2")
+  put_attributes(edit message, screen_of("a[b[c[").cells, screen_of("a*b*c*").cells, Set.of([0, 2]))
+  expect message == bytes_of("f1c2 1140c1 1d4d 1140c3 1d4c 1140c5 1d4d")
+  expect orders.apply(screen_of("X[!^Y[c[!"), message) == screen_of("X*!^Y*c*!")
+}
+
 // The orders that put_changes should make, worked out one cell at a time.
 fn plain_orders(known: [Code], wanted: [Code], cursor: Int) -> List<u8> {
   size = wanted.size
