@@ -1,6 +1,6 @@
 // Places named fields and labels on a screen, and draws records in them.
 
-part layout, tables, reading, answers, proofs/form, proofs/lines
+part layout, tables, reading, brightness, answers, proofs/form, proofs/lines
 
 must not panic
 
@@ -11,8 +11,8 @@ import ./fields {
 import ./pages { LineValues, Pages }
 import ./replies { Reply, Returned, are_graphics, are_keyed, decoded }
 import ./screen {
-  Attribute, BadSize, Code, Display, Screen, Unprintable, distance, is_attribute, is_flagged,
-  is_protected, null, owns,
+  Attribute, BadSize, Code, Display, Screen, Unprintable, brightened, distance, is_attribute,
+  is_flagged, is_protected, null, owns,
 }
 import ./terminal { first_input, starts_input }
 import ./wire { Address, CellCount }

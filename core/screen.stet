@@ -14,6 +14,7 @@ internal const null: Code = 0
 
 const protected_bit: u8 = 0x10
 const numeric_bit: u8 = 0x08
+const display_bits: u8 = 0x06
 const modified_bit: u8 = 0x01
 
 internal fn is_attribute(code: u8) -> Bool { 0x20 <= code < 0x40 }
@@ -32,6 +33,13 @@ internal fn flagged(code: Code) -> Code {
 // Turns off the flag if the code is an attribute's.
 internal fn unflagged(code: Code) -> Code {
   if is_attribute(code) { code & ~modified_bit } else { code }
+}
+
+// A hidden field stays hidden.
+internal fn brightened(code: Code) -> Code {
+  require is_attribute(code)
+
+  if hides(code) { code } else { code - (code & display_bits) + 2 * u8(Int(Display.bright)) }
 }
 
 // On the wire an attribute has six bits, of which the second lowest is unused.

@@ -13,7 +13,7 @@ import ./effects { Effect }
 import ./fields { Problem, Record, Value }
 import ./form {
   Form, Mismatch, Place, Rejected, Slot, Span, answer_is_showable, attributes_are_alike,
-  field_owns_span, outputs_are_showable, slot_is_its_field,
+  field_owns_span, outputs_are_showable, places_named, slot_is_its_field,
 }
 import ./orders { reset_flags_bit, unlock_keyboard_bit }
 import ./pages { LineValues, Pages }
@@ -82,6 +82,12 @@ pub type Session {
   // The addresses of the fields that were typed in. They're only known from a reply until the next
   // message, which is while the keyboard is locked.
   internal readonly typed: Set<Address>? = none,
+
+  // The fields that are brightened in `shown`, unless they're hidden.
+  internal readonly bright: Set<Place> = Set(),
+
+  // The fields on this page that the last reply was rejected for, until it's answered.
+  internal readonly rejected: Set<Place> = Set(),
 
   // Whether the station is waiting for a message, as it is at first and once its reply is read.
   internal readonly is_answer_due: Bool = true,
@@ -161,10 +167,12 @@ pub fn Session.show(
   @record = record
   @pages = pages
   @is_stale = true
+  @rejected = Set()
   @redraw(heading, cursor)
 }
 
 // Returns a message that draws the earlier values in place of any typing, with no field flagged.
+// Only those that were just rejected are brightened.
 fn Session.redraw(edit self, take heading: Screen, cursor: Address?) -> List<u8> {
   require if cursor is some(address) { address < @form.template.size() }
   proved require @form.can_show(@record) and @form.is_heading(heading, @record)
@@ -181,7 +189,7 @@ fn Session.redraw(edit self, take heading: Screen, cursor: Address?) -> List<u8>
     }
   }
 
-  var wanted = @form.with_page(heading, @pages)
+  var wanted = @form.with_bright_page(heading, @pages, @rejected)
   if cursor is some(address) { wanted.cursor = address }
   message = if @shown is some(buffer) {
     known = @known_cells(buffer)
@@ -198,6 +206,7 @@ fn Session.redraw(edit self, take heading: Screen, cursor: Address?) -> List<u8>
   }
 
   @shown = wanted
+  @bright = replace(edit @rejected, Set())
   @is_stale = false
   @typed = none
   @is_answer_due = false
@@ -233,6 +242,9 @@ fn Session.known_cells(self, buffer: Screen) -> List<Code> {
 // `lines` changes protected columns in any lines, on this page or not. With a `line`, the focus is
 // a column in that line, which has to be on this page. If the last reply turned the page, this
 // draws the new one, and by default puts the cursor in the table's first input field.
+//
+// If it answers Enter or a PF key, it brightens the fields on the screen that the reply was
+// rejected for, and gives the others the display that they were laid out with.
 pub fn Session.refresh(
   edit self,
   outputs: Record,
@@ -335,11 +347,11 @@ pub fn Session.refresh(
   }
 
   buffer = @shown else return @redraw(heading, cursor)
-  wanted = @form.with_page(heading, @pages)
+  wanted = @form.with_bright_page(heading, @pages, @bright)
   control: u8 = if @is_answer_due { unlock_keyboard_bit } else { 0 }
 
   // A write only stores cells of fields that have a change, so it can't reach an input field.
-  message = changes.write(buffer.cells, wanted.cells, control, cursor)
+  var message = changes.write(buffer.cells, wanted.cells, control, cursor)
   prove every place, slot in @form.slots {
     slot.field.is_protected
       or place.value_in(@record, @pages) == place.value_in(old @record, old @pages)
@@ -371,9 +383,22 @@ pub fn Session.refresh(
   }
 
   @shown = wanted
-  @typed = none
+  @brighten_rejected(edit message)
   @is_answer_due = false
   message
+}
+
+// Adds the changes of display to a message, if it answers a reply that had fields. Storing an
+// attribute overwrites its flag, and only then does the host know what that should be.
+fn Session.brighten_rejected(edit self, edit message: List<u8>) {
+  addresses = @typed.take() else return
+  if @rejected != @bright and edit @shown is some(buffer) {
+    known = copy buffer.cells
+    @form.set_displays(edit buffer, @pages, @rejected)
+    changes.put_attributes(edit message, known, buffer.cells, addresses)
+  }
+
+  @bright = replace(edit @rejected, Set())
 }
 
 // Reads the station's reply. Its keyboard then stays locked until the next `show` or `refresh`,
@@ -432,6 +457,7 @@ pub fn Session.receive(edit self, bytes: [u8]) -> Outcome fails Malformed | Mism
   @is_answer_due = true
   shown = @shown.take()
   @typed = none
+  @rejected = Set()
   reply = Reply.parse(bytes, @form.template.size())
   if not reply.key.sends_fields() {
     if reply.key is not :clear { @shown = shown }
@@ -452,12 +478,13 @@ pub fn Session.receive(edit self, bytes: [u8]) -> Outcome fails Malformed | Mism
 
   // Only flagged fields have new values, so the station still differs from `shown` in just those.
   @shown = if outcome.is_accepted() {
-    @form.with_page(@form.draw_heading(@record), @pages)
+    @form.with_bright_page(@form.draw_heading(@record), @pages, @bright)
   } else {
     shown
   }
 
   @typed = Set.of(reply.fields.map(field => field.address))
+  if outcome is :rejected(_, problems) { @rejected = places_named(problems, @pages) }
   prove every station: Screen {
     if (old self).matches(station) and reply.reports(station) {
       @matches(station) and (old self).follows_screen(station.cells, outcome, self)

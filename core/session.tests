@@ -54,7 +54,7 @@ test "a correction to one field doesn't lose what was typed in another" {
     == :rejected(:enter, [Problem { field: "count", reason: :out_of_range(1, 500) }])
 
   station.receive(host.refresh(status("No"), focus: "count"))
-  expect sketch_of(station.screen) == "|Order#!^999[!xyz___|No____"
+  expect sketch_of(station.screen) == "|Order%!^999[!xyz___|No____"
   station.press(:delete)
   expect host.receive(station.send(:enter)) == :accepted(:enter, order(99, "xyz", :text("No")))
 }

@@ -2,6 +2,7 @@
 //
 //   _  a null               [  an input attribute      #  a numeric input attribute
 //   ]  a protected one      |  one that's skipped      *  a hidden input attribute
+//   %  a bright numeric input attribute
 //
 // A ! after an attribute says that its field is modified, and a ^ comes before the cursor's cell.
 // Neither takes a cell.
@@ -12,6 +13,7 @@ const symbols: List<(Char, Cell)> = [
   ('_', :null),
   ('[', :attribute(Attribute {})),
   ('#', :attribute(Attribute { is_numeric: true })),
+  ('%', :attribute(Attribute { is_numeric: true, display: :bright })),
   (']', :attribute(Attribute { is_protected: true })),
   ('|', :attribute(Attribute { is_protected: true, is_numeric: true })),
   ('*', :attribute(Attribute { display: :hidden })),

@@ -1,8 +1,8 @@
 // Runs a host and a station against each other on generated forms. What the host should get is
 // worked out from the cells that the operator sees, and from which fields the operator touched.
 import blockform {
-  Attention, AttentionNumber, Display, Field, Form, FunctionNumber, Keystroke, Label, Malformed,
-  Mismatch, OutOfTurn, Record, Reply, Screen, Session, Terminal, Value,
+  Attention, AttentionNumber, Attribute, Display, Field, Form, FunctionNumber, Keystroke, Label,
+  Malformed, Mismatch, OutOfTurn, Record, Reply, Screen, Session, Terminal, Value,
 }
 
 const largest = 700
@@ -144,6 +144,9 @@ type Run {
   record: Record = Record(),
   touched: Set<Text> = Set(),
 
+  // The fields that the last reply with fields was rejected for, since the form was drawn.
+  faulty: List<Text> = [],
+
   // Whether the host has lost track of the screen, and so has to repaint it.
   is_lost: Bool = false,
 
@@ -179,6 +182,7 @@ fn Run.expect_fresh_screen(edit self, focus: Field?) {
   }
 
   @touched = Set()
+  @faulty = []
   @is_lost = false
 }
 
@@ -197,6 +201,11 @@ fn Run.refresh(edit self, seed: u8, focus: Field?) {
   for field in @layout.fields.filter(field => not field.is_protected) {
     places = @layout.cells_of(field)
     for at in places { expected.set(at, before.cell(at)) }
+    if @faulty.has(field.name) and field.display is not :hidden {
+      attribute = Attribute { is_numeric: field.kind is not :text, display: :bright }
+      expected.set((places[0] - 1).floor_mod(expected.size()), :attribute(attribute))
+    }
+
     if before.is_modified(places[0]) { expected.mark_modified(places[0]) }
   }
 
@@ -249,6 +258,7 @@ fn Run.send(edit self, key: Attention) {
     }
   }
 
+  @faulty = faulty
   starts = @layout.fields
     .filter(field => @touched.has(field.name))
     .map(field => @layout.cells_of(field)[0])

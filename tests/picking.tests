@@ -1,7 +1,7 @@
 // A pick list, and the operator's desk, for the tests of tables.
 import blockform {
-  Attention, Keystroke, Outcome, Column, Field, Form, Label, Record, Session, Table, Terminal,
-  Value,
+  Attention, Display, Keystroke, Outcome, Column, Field, Form, Label, Record, Screen, Session,
+  Table, Terminal, Value,
 }
 
 pub const pick_table = Table {
@@ -83,6 +83,21 @@ pub fn Desk.table(self) -> List<Text> { [@row(2), @row(3), @row(4)] }
 
 pub fn Desk.cursor(self) -> (Int, Int) {
   (@station.screen.cursor / 30, @station.screen.cursor % 30)
+}
+
+// The display of the field that has this cell.
+pub fn display_at(screen: Screen, address: Int) -> Display {
+  owner = screen.attribute_address(address) else panic("the screen has fields")
+  :attribute(attribute) = screen.cell(owner) else panic("a field starts at an attribute")
+  attribute.display
+}
+
+// The row and the column of the first cell of each bright field.
+pub fn Desk.bright(self) -> List<(Int, Int)> {
+  List
+    .filled_by(180, at => at)
+    .filter(at => @station.screen.cell(at) is :attribute(found) and found.display is :bright)
+    .map(at => ((at + 1) / 30, (at + 1) % 30))
 }
 
 pub fn Desk.has_flags(self) -> Bool {

@@ -1,8 +1,8 @@
 // Runs generated conversations on generated tables, against a slow model of the rules. The model
 // reads the operator's typing from the station's cells, and never from a reply.
 import blockform {
-  Attention, Column, Field, Form, Keystroke, LineValues, Malformed, OutOfTurn, Outcome, Problem,
-  Reason, Record, Session, Table, Terminal, Value,
+  Attention, Column, Display, Field, Form, Keystroke, LineValues, Malformed, OutOfTurn, Outcome,
+  Problem, Reason, Record, Session, Table, Terminal, Value,
 }
 
 const screen_rows = 6
@@ -10,7 +10,7 @@ const screen_columns = 12
 const largest = 50
 
 type Role = input | required | output
-data Shape { role: Role, is_number: Bool }
+data Shape { role: Role, is_number: Bool, display: Display }
 
 type RowCount = Int where 1 <= it <= 3
 type LineCount = Int where 0 <= it <= 8
@@ -39,6 +39,7 @@ fn field_of(name: Str, row: Int, column: Int, shape: Shape) -> Field {
     kind: if shape.is_number { :number(0, largest) } else { :text },
     is_protected: shape.role is :output,
     is_required: shape.role is :required,
+    display: shape.display,
   }
 }
 
@@ -65,6 +66,7 @@ fn Design.form(self) -> Form {
     kind: field.kind,
     is_protected: field.is_protected,
     is_required: field.is_required,
+    display: field.display,
   })
 
   table = Table { first_row: @first_row()[0].row, rows: @rows, columns }
@@ -102,6 +104,9 @@ type Run {
   // The starts of the fields that were typed in since the page was drawn.
   touched: Set<Int> = Set(),
 
+  // What the last reply with fields was rejected for, unless a show or a repaint has come since.
+  problems: List<Problem> = [],
+
   // A refresh that will be sent while the next reply is on the line.
   crossing: u8? = none,
 }
@@ -137,6 +142,13 @@ fn Run.text_in(self, field: Field) -> Text {
   text
 }
 
+fn Run.display_of(self, spot: Spot) -> Display {
+  if spot.line > @line_count() { return :normal }
+  is_named =
+    @problems.any(problem => problem.field == spot.field.name and problem.line == line_of(spot))
+  if is_named and spot.field.display is not :hidden { :bright } else { spot.field.display }
+}
+
 fn Run.expect_screen(self) {
   expect @host.page() == @page and @host.page_count() == @page_count()
   for spot in @spots(@page * @design.rows).filter(spot => @is_visible(spot)) {
@@ -145,6 +157,7 @@ fn Run.expect_screen(self) {
     owner = @station.screen.attribute_address(start) else panic("the screen has fields")
     expect @station.screen.cell(owner) is :attribute(attribute)
       and attribute.is_protected == (is_spare or spot.field.is_protected)
+      and attribute.display == @display_of(spot)
     expect @station.screen.is_modified(start) == @touched.has(start)
     if is_spare {
       expect @text_in(spot.field) == ""
@@ -171,6 +184,7 @@ fn line_of(spot: Spot?) -> Int? {
 fn Run.show(edit self, line_count: LineCount, seed: u8, position: u8?) {
   spots = @spots(line_count)
   @earlier = List.filled(line_count + 1, Record())
+  @problems = []
   for index, spot in spots {
     @earlier[spot.line][spot.field.name] = value_for(spot.field, Int(seed) + index * 5)
   }
@@ -220,6 +234,7 @@ fn Run.refresh(edit self, seed: u8, position: u8?, drawing: Drawing) {
   }
 
   @deliver_refresh(seed, focus)
+  if drawing is :repaints { @problems = [] }
   if drawing is not :keeps_typing { return @expect_fresh_page(focus, drawing is :turns) }
   expect typed.map(spot => @text_in(spot.field)) == texts
   expect @station.screen.cursor == (focus.map(spot => start_of(spot.field)) else before.cursor)
@@ -310,6 +325,7 @@ fn Run.ask(edit self, ask: Ask) -> Drawing {
 
   (outcome, drawing) = @model_reply(key)
   expect @host.receive(bytes) == outcome and @host.page() == @page
+  @problems = if outcome is :rejected(_, problems) { problems } else { [] }
   drawing
 }
 
