@@ -1,5 +1,5 @@
 // Which fields are bright. The numbered tests are cases that the owner gave.
-import blockform { Display, Field, Form, Malformed, Outcome, Problem, Record, Value }
+import blockform { Display, Field, Form, Malformed, Outcome, Problem, Record, Reply, Value }
 import ./picking { Desk, display_at, heading, lines_of, new_desk, showing }
 
 fn counts() -> List<Record> { lines_of([10, 20, 30, 40, 50, 60, 70]) }
@@ -119,4 +119,85 @@ test "7: a hidden field stays hidden, and each gets its own display back" {
 
   desk.station.type_text("aaaabbbbccccdddd")
   expect desk.send(:enter) is :accepted(:enter, _) and displays(desk) == laid_out
+}
+
+test "typing in narrow fields survives, and just the fields that were typed in come back" {
+  width = each(1, 2, 3)
+  fields = List.filled_by(4, index => {
+    column = index * (width + 1)  // The first one's attribute is the screen's last cell.
+    Field { name: "f{index}", row: 0, column, width, kind: :number(1, 5), is_required: true }
+  })
+
+  var desk = new_desk(Form.new(fields, [], 6, 30))
+  desk.station.receive(desk.host.show(Record()))
+  for field in fields[..3] { type_in(edit desk, field, "9") }
+  expect desk.send(:enter) is :rejected(:enter, problems) and problems.size == 4
+  expect desk.row(0) == "9 9 9" and desk.bright().size == 4 and returned_count(desk) == 3
+
+  for field in fields[1..] { type_in(edit desk, field, "2") }
+  expect desk.send(:enter) is :rejected(:enter, rest) and rest.size == 1
+  expect desk.row(0) == "9 2 2 2" and desk.bright() == [(0, 0)] and returned_count(desk) == 4
+
+  type_in(edit desk, fields[0], "1")
+  expect desk.send(:enter) is :accepted(:enter, record) and record["f0"] == :number(1)
+  expect desk.row(0) == "1 2 2 2" and desk.bright().is_empty() and returned_count(desk) == 4
+}
+
+fn type_in(edit desk: Desk, field: Field, text: Str) {
+  while desk.cursor() != (field.row, field.column) { desk.press([:tab]) }
+  desk.station.type_text(text)
+}
+
+fn returned_count(desk: Desk) -> Int {
+  var station = copy desk.station
+  Reply.parse(station.send(:enter), 180).fields.size
+}
+
+test "a blank field that's brightened keeps what's typed in it, through any refresh" {
+  var lines = counts()
+  lines[0]["picked"] = :empty
+  var desk = showing(lines)
+  expect wrong_lines(desk.send(:enter)) == [1] and not desk.has_flags()
+  desk.station.type_text("10")
+  desk.station.receive(desk.host.refresh(status("Hold")))
+  expect desk.send(:pa(1)) == :interrupted(:pa(1))
+
+  reply = desk.station.send(:enter)
+  desk.station.receive(desk.host.refresh(status("Wait")))
+  expect desk.bright() == [(2, 11)] and desk.station.is_locked
+  expect desk.host.receive(reply) is :accepted_with_lines(:enter, _, kept) and kept == counts()
+}
+
+test "an accepted record puts a field back, whichever call answers it" {
+  var desk = showing(counts())
+  desk.station.type_text("600")
+  expect wrong_lines(desk.send(:enter)) == [1]
+  desk.press([:back_tab])
+  desk.station.type_text("010")
+  expect desk.host.receive(desk.station.send(:pf(5))) is :accepted_with_lines(_, _, _)
+  desk.station.receive(
+    if each(true, false) { desk.host.refresh(Record()) } else { desk.host.show(heading()) }
+  )
+  expect desk.bright().is_empty()
+}
+
+test "a rejection that turns the page puts back what the last one brightened" {
+  var desk = showing(lines_of([999, 20, 30, 40, 999]))
+  expect wrong_lines(desk.send(:enter)) == [1, 5] and desk.bright() == [(2, 11)]
+  desk.station.type_text("010")
+  expect wrong_lines(desk.send(:enter)) == [5] and desk.bright() == [(3, 11)]
+
+  // The new page's brightness lasts as long as any other's.
+  desk.refresh()
+  expect desk.send(:pa(1)) == :interrupted(:pa(1)) and desk.bright() == [(3, 11)]
+  expect desk.send(:pf(8)) == :turned(:pf(8)) and desk.bright().is_empty()
+}
+
+test "a rejection isn't brightened if a refused reply is read before its answer" {
+  var desk =
+    showing(lines_of(if each(true, false) { [999, 20, 30, 40] } else { [10, 20, 30, 999] }))
+  expect desk.host.receive(desk.station.send(:enter)) is :rejected(:enter, _)
+  expect desk.host.receive([]) fails Malformed.truncated
+  desk.refresh()
+  expect desk.bright().is_empty()
 }

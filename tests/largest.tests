@@ -1,6 +1,6 @@
 // The largest screen, with the most fields that it can have and with the widest, and long lists.
-import blockform { Column, Field, Form, Record, Session, Table, Terminal, Value }
-import ./picking { heading, lines_of, showing }
+import blockform { Column, Display, Field, Form, Record, Session, Table, Terminal, Value }
+import ./picking { display_at, heading, lines_of, showing }
 
 const side = 128
 
@@ -55,6 +55,27 @@ test "8,192 numbers that were accepted are still there after Clear" {
   expect host.receive(station.send(:clear)) == :interrupted(:clear)
   station.receive(host.refresh(Record()))
   expect station.screen == form.render(typed)
+}
+
+test "8,192 fields are brightened at once, and put back" {
+  set_time_limit(120s)
+  fields = List.filled_by(side * side / 2, index => {
+    (row, column) = (index * 2 / side, index * 2 % side)
+    Field { name: "f{index}", row, column, width: 1, kind: :number(1, 5) }
+  })
+
+  var host = Session.new(Form.new(fields, [], side, side)), station = Terminal.new(side, side)
+  station.receive(host.show(Record()))
+  for (digit, display) in [(9, Display.bright), (3, :normal)] {
+    station.type_text("{digit}".repeat(fields.size))
+    typed = station.screen.text()
+    _ = host.receive(station.send(:enter))
+    station.receive(host.refresh(Record()))
+    expect station.screen.text() == typed
+    for at in 0..side * side by 2 {
+      expect display_at(station.screen, at) == display and station.screen.is_modified(at)
+    }
+  }
 }
 
 test "10,000 lines, with a count typed on every page" {

@@ -97,7 +97,7 @@ pub fn Desk.bright(self) -> List<(Int, Int)> {
   List
     .filled_by(180, at => at)
     .filter(at => @station.screen.cell(at) is :attribute(found) and found.display is :bright)
-    .map(at => ((at + 1) / 30, (at + 1) % 30))
+    .map(at => ((at + 1) / 30 % 6, (at + 1) % 30))
 }
 
 pub fn Desk.has_flags(self) -> Bool {
