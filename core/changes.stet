@@ -147,17 +147,92 @@ internal fn put_attributes(
   typed: Set<Address>,
 ) {
   require known.size == wanted.size, 1 <= wanted.size <= max_cells
+  proved require message.size >= 2
   proved require every at, code in wanted { code == known[at] or is_attribute(code) }
+  claim orders.unlocks_keyboard(message) == orders.unlocks_keyboard(old message)
+  claim every before: Screen {
+    if before.size() == wanted.size and orders.apply(before, old message) returns middle {
+      orders.apply(before, message) returns after
+        and after.cursor == middle.cursor
+        and every at, code in after.cells {
+          code == (attribute_store(known, wanted, typed, at) else middle.cells[at])
+        }
+    }
+  }
 
   size: CellCount = wanted.size
   var at = next_change(known, wanted, 0)
   while at < size {
-    put_position(edit message, at, size)
-    put_cell(
-      edit message,
-      if typed.has((at + 1) % size) { flagged(wanted[at]) } else { wanted[at] },
-    )
+    invariant at <= size and (at == size or known[at] != wanted[at])
+    invariant message.size >= 2
+      and message[0] == (old message)[0]
+      and message[1] == (old message)[1]
+    invariant every before: Screen {
+      if before.size() == size and orders.apply(before, old message) returns middle {
+        orders.apply(before, message) returns after
+          and after.cursor == middle.cursor
+          and every cell, code in after.cells {
+            code
+              == if cell < at {
+                attribute_store(known, wanted, typed, cell) else middle.cells[cell]
+              } else {
+                middle.cells[cell]
+              }
+          }
+      }
+    }
+
+    decreases size - at
+
+    is_typed = typed.has(if at + 1 < size { at + 1 } else { 0 })
+    put_attribute(edit message, at, if is_typed { flagged(wanted[at]) } else { wanted[at] }, size)
     at = next_change(known, wanted, at + 1)
+  }
+}
+
+fn put_attribute(edit message: List<u8>, address: Address, attribute: Code, size: CellCount) {
+  require address < size
+  proved require message.size >= 2 and is_attribute(attribute)
+  claim message.size >= 2 and message[0] == (old message)[0] and message[1] == (old message)[1]
+  claim every before: Screen {
+    if before.size() == size and orders.apply(before, old message) returns middle {
+      orders.apply(before, message) returns after
+        and after.cursor == middle.cursor
+        and every at, code in after.cells {
+          code == if at == address { attribute } else { middle.cells[at] }
+        }
+    }
+  }
+
+  put_position(edit message, address, size)
+  spec positioned = message
+  put_cell(edit message, attribute)
+  prove every before: Screen {
+    if before.size() == size
+        and orders.effect_of(before, old message) is some(first)
+        and first.stored.size == size {
+      orders.effect_of(before, message) == first.storing(address, [attribute])
+    }
+  } by {
+    order_is_added(old message, positioned, size, orders.first_address(before, message))
+    order_is_added(positioned, message, size, orders.first_address(before, message))
+  }
+}
+
+// What `put_attributes` stores in a cell.
+internal spec fn attribute_store(
+  known: [Code],
+  wanted: [Code],
+  typed: Set<Address>,
+  at: Int,
+) -> u8? {
+  require known.size == wanted.size <= max_cells, 0 <= at < wanted.size
+
+  if known[at] == wanted[at] or not is_attribute(wanted[at]) { return none }
+  if typed.has(if at + 1 < wanted.size { at + 1 } else { 0 }) {
+    flagged(wanted[at])
+  } else {
+    wanted[at]
   }
 }
 

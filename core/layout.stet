@@ -140,7 +140,18 @@ internal spec fn Span.shows(self, cells: [Code], characters: [Int]) -> Bool {
 // Whether each field shows its own value, rows past the last line are protected, and every other
 // cell is the template's.
 internal spec fn Form.shows(self, cells: [Code], record: Record, pages: Pages) -> Bool {
-  @has_frame(cells) and @protects_spares(cells, pages) and every place, slot in @slots {
+  @shows_bright(cells, record, pages, Set())
+}
+
+// The same, but with some fields brightened.
+internal spec fn Form.shows_bright(
+  self,
+  cells: [Code],
+  record: Record,
+  pages: Pages,
+  bright: Set<Place>,
+) -> Bool {
+  @has_frame(cells) and @has_attributes(cells, pages, bright) and every place, slot in @slots {
     slot.span.shows(cells, (place.value_in(record, pages) else :empty).spelling())
   }
 }
@@ -163,21 +174,45 @@ spec fn Form.has_template_attributes(self, cells: [Code]) -> Bool {
   }
 }
 
-internal spec fn Form.protects_spares(self, cells: [Code], pages: Pages) -> Bool {
+internal spec fn Form.has_attributes(
+  self,
+  cells: [Code],
+  pages: Pages,
+  bright: Set<Place>,
+) -> Bool {
   cells.size == @template.cells.size and every place, slot in @slots {
     at = slot.span.attribute_at(cells.size)
-    cells[at] == if place.is_spare(pages) { filler.code() } else { @template.cells[at] }
+    cells[at]
+      == if place.is_spare(pages) {
+        filler.code()
+      } else if bright.has(place) {
+        brightened(@template.cells[at])
+      } else {
+        @template.cells[at]
+      }
   }
 }
 
 // Whether the cells only differ from the template's in the text of its slots, and in protecting
-// some of those.
+// or brightening some of those.
 internal spec fn Form.has_frame(self, cells: [Code]) -> Bool {
   cells.size == @template.cells.size and every at, code in @template.cells {
     cells[at] == code
       or (not is_attribute(cells[at]) and any _, slot in @slots { slot.span.has(at, cells.size) })
-      or (cells[at] == filler.code()
+      or ((cells[at] == filler.code() or (is_attribute(code) and cells[at] == brightened(code)))
         and any _, slot in @slots { slot.span.attribute_at(cells.size) == at })
+  }
+}
+
+// Whether the only changes are to attributes, which keep their protection and have no flag.
+internal spec fn is_restyled(before: [Code], after: [Code]) -> Bool {
+  after.size == before.size and every at, code in before {
+    after[at] == code
+      or (is_attribute(code)
+        and is_attribute(after[at])
+        and is_protected(after[at]) == is_protected(code)
+        and not is_flagged(code)
+        and not is_flagged(after[at]))
   }
 }
 

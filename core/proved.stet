@@ -4,11 +4,11 @@
 must not panic
 
 import ./fields { Problem, Record, Value }
-import ./form { Form, Mismatch, Slot, attributes_are_alike, slot_is_its_field }
+import ./form { Form, Mismatch, Place, Slot, slot_is_its_field }
 import ./pages { LineValues, Pages }
 import ./replies { Attention, is_sent, text_after }
-import ./screen { Code, is_attribute, is_flagged, owns }
-import ./session { OutOfTurn, Outcome, Session, is_overlay, is_report_of, typing_is_in_fields }
+import ./screen { Code, is_attribute, is_flagged, is_numeric, is_protected, owns }
+import ./session { OutOfTurn, Outcome, Session, is_overlay, is_report_of, overlay_keeps_flags }
 import ./terminal { Keystroke, Terminal }
 import ./typing { Refusal, is_erased, is_typing }
 import ./wire { Malformed }
@@ -24,9 +24,13 @@ pub type Conversation {
   // lines and page as they were then.
   latest: ProofOnly<Record>,
   latest_pages: ProofOnly<Pages>,
+
+  // What the last Enter or PF key was rejected for, unless there has since been a show, Clear or a
+  // refused reply.
+  problems: ProofOnly<List<Problem>>,
 }
   // The host is never wrong about the station's screen.
-  claim @host.matches(@station.screen)
+  claim @host.matches(@station.screen) and @host.knows_typed(@station.screen)
   claim (@host.typed is none and not @host.is_stale) or @station.is_locked
   // An operator who is waiting is owed an answer, so the next message unlocks the keyboard.
   claim @host.is_answer_due or not @station.is_locked
@@ -46,6 +50,30 @@ pub type Conversation {
     }
   }
 
+  // Once a reply is answered, and whatever is then typed, just those fields are brightened.
+  claim @host.is_answer_due or @points_out(@problems)
+  claim every place, _ in @host.form.slots {
+    @host.next_bright().has(place)
+      == any problem in @problems { place.is_named_by(problem, @host.pages) }
+  }
+
+// Whether each field on the station's screen is bright if a problem names it and it isn't hidden,
+// and otherwise has the display that it was laid out with. A row past the last line is normal.
+spec fn Conversation.points_out(self, problems: [Problem]) -> Bool {
+  @station.screen.size() == @host.form.template.size() and every place, slot in @host.form.slots {
+    is_named = any problem in problems { place.is_named_by(problem, @host.pages) }
+    @station.screen.cell(slot.span.attribute_at(@station.screen.size())) is :attribute(attribute)
+      and attribute.display
+        == if place.is_spare(@host.pages) {
+          :normal
+        } else if is_named and slot.field.display is not :hidden {
+          :bright
+        } else {
+          slot.field.display
+        }
+  }
+}
+
 spec fn untouched(station: Terminal) -> List<Bool> { station.screen.cells.map(_ => false) }
 
 // Returns none if the station's screen isn't the form's size.
@@ -60,7 +88,14 @@ pub fn Conversation.new(take form: Form, take station: Terminal) -> Conversation
   touched: ProofOnly<List<Bool>> = proof_only(untouched(station))
   host = Session.new(form)
   latest_pages: ProofOnly<Pages> = proof_only(host.pages)
-  Conversation { host, station, touched, latest: proof_only(Record()), latest_pages }
+  Conversation {
+    host,
+    station,
+    touched,
+    latest: proof_only(Record()),
+    latest_pages,
+    problems: proof_only([]),
+  }
 }
 
 pub fn Conversation.show(
@@ -77,12 +112,14 @@ pub fn Conversation.show(
       and identical(@host.record, old record)
       and identical(@host.pages.lines, old lines)
       and @touched == untouched(@station)
+      and @problems.is_empty()
   }
 
   spec offered = record
   @station.receive(@host.show(record, focus, line, lines))
   @latest_pages = proof_only(@host.pages)
   @latest = proof_only(offered)
+  @problems = proof_only([])
   @touched = proof_only(untouched(@station))
 }
 
@@ -94,7 +131,8 @@ pub fn Conversation.refresh(
   lines: LineValues = LineValues(),
 ) fails Problem | Malformed {
   claim never fails Malformed(_)
-  claim if succeeds { not @station.is_locked }
+  claim if succeeds { not @station.is_locked and @points_out(@problems) }
+  claim @problems == old @problems
   claim if succeeds {
     every place, slot in @host.form.slots {
       if slot.field.is_protected or not (old @host).is_showing() {
@@ -104,7 +142,9 @@ pub fn Conversation.refresh(
         )
       } else {
         every at, code in old @station.screen.cells {
-          if slot.span.takes(at, @station.screen.size()) { @station.screen.cells[at] == code }
+          if slot.span.takes(at, @station.screen.size()) {
+            is_kept(code, @station.screen.cells[at])
+          }
         }
       }
     }
@@ -127,9 +167,16 @@ pub fn Conversation.refresh(
   @station.receive(message)
   prove if is_repainted { @host.shown == @station.screen }
   proof if not is_repainted and (old @host).shown is some(shown) and @host.shown is some(drawn) {
-    attributes_are_alike(@host.form, shown.cells, (old @host).pages, drawn.cells, @host.pages)
+    overlay_keeps_flags(@host.form, shown.cells, before.cells, drawn.cells, @station.screen.cells)
     overlay_keeps_fields(
-      @host.form, @host.record, @host.pages, shown.cells, before.cells, drawn.cells,
+      @host.form,
+      @host.record,
+      @host.pages,
+      (old @host).bright,
+      @host.bright,
+      shown.cells,
+      before.cells,
+      drawn.cells,
       @station.screen.cells,
     )
   }
@@ -144,7 +191,19 @@ pub fn Conversation.refresh(
   @touched = proof_only(if is_repainted { untouched(@station) } else { @touched })
 }
 
+// Whether a cell is as it was, apart from an attribute's display.
+spec fn is_kept(before: Code, after: Code) -> Bool {
+  after == before
+    or (is_attribute(before)
+      and is_attribute(after)
+      and is_protected(after) == is_protected(before)
+      and is_numeric(after) == is_numeric(before)
+      and is_flagged(after) == is_flagged(before))
+}
+
 pub fn Conversation.press(edit self, key: Keystroke) fails Refusal {
+  claim @problems == old @problems
+
   spec before = @station.screen
   @station.press(key)
   @touched =
@@ -190,9 +249,25 @@ pub fn Conversation.send(edit self, key: Attention) -> Outcome
     }
   }
 
+  claim if succeeds {
+    match result {
+      :rejected(_, problems) => @problems == problems
+      :interrupted(:pa(_)) => @problems == old @problems
+      else => @problems.is_empty()
+    }
+  }
+
   bytes = @station.send(key)
   prove if key.sends_fields() { is_report_of(bytes, @station.screen) }
   outcome = @host.receive(bytes)
+  @problems = proof_only(
+    match outcome {
+      :rejected(_, problems) => problems
+      :interrupted(:pa(_)) => @problems
+      else => []
+    }
+  )
+
   @latest = proof_only(if @host.has_kept(outcome) { @host.record } else { @latest })
   @latest_pages = proof_only(if @host.has_kept(outcome) { @host.pages } else { @latest_pages })
 
@@ -221,6 +296,7 @@ pub fn Conversation.damage(edit self, key: Attention, bytes: [u8]) fails Refusal
   _ = host.receive(bytes) catch _ {
     _ = @station.send(key)
     @host = host
+    @problems = proof_only([])
     return
   }
 }
@@ -229,6 +305,8 @@ proof fn overlay_keeps_fields(
   form: Form,
   record: Record,
   pages: Pages,
+  earlier: Set<Place>,
+  bright: Set<Place>,
   shown: [Code],
   typed: [Code],
   drawn: [Code],
@@ -236,30 +314,17 @@ proof fn overlay_keeps_fields(
 ) {
   require form.has_frame(shown),
     is_typing(shown, typed),
-    form.shows(drawn, record, pages),
+    form.shows_bright(drawn, record, pages, bright),
     is_overlay(form, after, typed, drawn)
-  require every at in 0..shown.size {
-    if is_attribute(shown[at]) or is_attribute(drawn[at]) { shown[at] == drawn[at] }
-  }
-
-  claim every at, code in after {
-    if is_attribute(code) { code == typed[at] }
-  }
-
+  require form.has_attributes(shown, pages, earlier)
   claim every place, slot in form.slots {
     if slot.field.is_protected {
       slot.span.shows(after, (place.value_in(record, pages) else :empty).spelling())
     } else {
       every at, code in typed {
-        if slot.span.takes(at, after.size) { after[at] == code }
+        if slot.span.takes(at, after.size) { is_kept(code, after[at]) }
       }
     }
-  }
-
-  prove every at, code in after {
-    if is_attribute(code) { code == typed[at] }
-  } by {
-    typing_is_in_fields(form, shown, typed, at)
   }
 }
 

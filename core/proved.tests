@@ -26,3 +26,16 @@ test "typing stays with its line through a turn" {
   lines: List<Record> = [Map.of_pairs([("x", Value.text("a"))]), Map.of_pairs([("x", Value.empty)])]
   expect talk.send(:enter) == :accepted_with_lines(:enter, Record(), lines)
 }
+
+test "a field is bright from its rejection until it's accepted" {
+  form = Form.new([Field { name: "x", row: 0, column: 1, width: 3, is_required: true }], [], 1, 9)
+  var talk = Conversation.new(form, Terminal.new(1, 9)) else panic("the sizes agree")
+  talk.show(Record(), none)
+  for is_bright in [true, false] {
+    expect (talk.send(:enter) is :rejected(_, _)) == is_bright
+    talk.refresh(Record(), none)
+    talk.press(:character('a'))
+    expect talk.station.screen.cell(0) is :attribute(attribute)
+      and (attribute.display is :bright) == is_bright
+  }
+}

@@ -38,6 +38,9 @@ internal fn unflagged(code: Code) -> Code {
 // A hidden field stays hidden.
 internal fn brightened(code: Code) -> Code {
   require is_attribute(code)
+  claim is_attribute(result) and is_flagged(result) == is_flagged(code)
+  claim attribute_of(result)
+    == Attribute { ..attribute_of(code), display: if hides(code) { :hidden } else { :bright } }
 
   if hides(code) { code } else { code - (code & display_bits) + 2 * u8(Int(Display.bright)) }
 }

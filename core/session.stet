@@ -8,12 +8,12 @@ part tracking, proofs/session
 
 must not panic
 
-import ./changes { draws, keeps_to_changed_fields }
+import ./changes { attribute_store, draws, keeps_to_changed_fields }
 import ./effects { Effect }
 import ./fields { Problem, Record, Value }
 import ./form {
   Form, Mismatch, Place, Rejected, Slot, Span, answer_is_showable, attributes_are_alike,
-  field_owns_span, outputs_are_showable, places_named, slot_is_its_field,
+  field_owns_span, is_restyled, outputs_are_showable, places_named, slot_is_its_field,
 }
 import ./orders { reset_flags_bit, unlock_keyboard_bit }
 import ./pages { LineValues, Pages }
@@ -93,12 +93,13 @@ pub type Session {
   internal readonly is_answer_due: Bool = true,
 }
   claim @is_answer_due or @is_showing()
+  claim @rejected.is_empty() or (@typed is not none and @shown is not none)
   claim @pages.rows == @form.table_rows and @form.can_list(@pages.lines)
   claim if @shown is some(buffer) { buffer.size() == @form.template.size() }
   claim if @shown is some(buffer) {
     @form.can_show(@record)
       and @form.has_frame(buffer.cells)
-      and (@is_stale or @form.shows(buffer.cells, @record, @pages))
+      and (@is_stale or @form.shows_bright(buffer.cells, @record, @pages, @bright))
       and buffer.columns == @form.template.columns
   }
 
@@ -142,6 +143,7 @@ pub fn Session.show(
       and (if line is some(number) { @pages.is_on_page(number) } else { @pages.skipped == 0 })
       and @is_showing()
       and @typed is none
+      and @bright.is_empty()
       and not @is_answer_due
       and orders.unlocks_keyboard(result)
   }
@@ -179,6 +181,7 @@ fn Session.redraw(edit self, take heading: Screen, cursor: Address?) -> List<u8>
   claim identical(@form, old @form)
     and identical(@record, old @record)
     and identical(@pages, old @pages)
+  claim identical(@bright, old @rejected)
   claim @is_showing() and @typed is none and not @is_answer_due and orders.unlocks_keyboard(result)
   claim every station: Screen {
     if (old self).matches(station) {
@@ -256,6 +259,7 @@ pub fn Session.refresh(
   claim if fails { identical(self, old self) }
   claim identical(@form, old @form)
   claim if succeeds { @is_showing() and @typed is none and not @is_answer_due }
+  claim if succeeds { identical(@bright, (old self).next_bright()) }
 
   // An unasked one may cross a reply on the line. If it unlocked the keyboard, the operator could
   // then change fields that the host takes for untouched, or send the same typing again.
@@ -296,8 +300,12 @@ pub fn Session.refresh(
   }
 
   // The input fields keep their cells and their flags, and the rest of the screen shows the record.
+  // A change of display relies on the reply for the flags.
   claim every station: Screen {
-    if succeeds and (old self).matches(station) and (old self).is_showing() {
+    if succeeds
+        and (old self).matches(station)
+        and (old self).is_showing()
+        and (@bright == old @bright or (old self).knows_typed(station)) {
       orders.apply(station, result) returns after
         and @shown is some(drawn)
         and is_overlay(@form, after.cells, station.cells, drawn.cells)
@@ -359,7 +367,7 @@ pub fn Session.refresh(
     slot_is_its_field(@form, place, slot)
   }
 
-  proof attributes_are_alike(@form, buffer.cells, old @pages, wanted.cells, @pages)
+  proof attributes_are_alike(@form, buffer.cells, old @pages, wanted.cells, @pages, @bright)
   proof inputs_are_unchanged(
     @form,
     buffer.cells,
@@ -368,6 +376,7 @@ pub fn Session.refresh(
     wanted.cells,
     @record,
     @pages,
+    @bright,
   )
   prove every station: Screen {
     if (old self).matches(station) {
@@ -382,8 +391,28 @@ pub fn Session.refresh(
     }
   }
 
+  spec before = buffer
+  spec overlaid = wanted
   @shown = wanted
+  spec written = message
+  spec host = self
   @brighten_rejected(edit message)
+  prove every station: Screen {
+    if (old self).matches(station) and (@bright == old @bright or (old self).knows_typed(station)) {
+      orders.apply(station, message) returns after
+        and @shown is some(drawn)
+        and is_overlay(@form, after.cells, station.cells, drawn.cells)
+        and after.cursor == (cursor else station.cursor)
+        and @matches(after)
+    }
+  } by {
+    if orders.apply(station, written) returns middle {
+      overlay_keeps_flags(@form, before.cells, station.cells, overlaid.cells, middle.cells)
+      prove host.matches(middle)
+      prove if (old self).knows_typed(station) { host.knows_typed(middle) }
+    }
+  }
+
   @is_answer_due = false
   message
 }
@@ -391,11 +420,52 @@ pub fn Session.refresh(
 // Adds the changes of display to a message, if it answers a reply that had fields. Storing an
 // attribute overwrites its flag, and only then does the host know what that should be.
 fn Session.brighten_rejected(edit self, edit message: List<u8>) {
+  proved require @is_showing() and message.size >= 2
+  claim identical(@form, old @form)
+    and identical(@record, old @record)
+    and identical(@pages, old @pages)
+  claim @is_showing() and @typed is none and identical(@bright, (old self).next_bright())
+  claim orders.unlocks_keyboard(message) == orders.unlocks_keyboard(old message)
+  claim every station: Screen {
+    if orders.apply(station, old message) returns middle
+        and (old self).matches(middle)
+        and (@bright == old @bright or (old self).knows_typed(middle)) {
+      orders.apply(station, message) returns after
+        and @shown is some(drawn)
+        and is_overlay(@form, after.cells, middle.cells, drawn.cells)
+        and after.cursor == middle.cursor
+        and @matches(after)
+    }
+  }
+
+  prove every middle: Screen {
+    if @matches(middle) and @shown is some(drawn) {
+      is_overlay(@form, middle.cells, middle.cells, drawn.cells)
+    }
+  } by {
+    if @shown is some(drawn) { typing_is_overlay(@form, drawn.cells, middle.cells) }
+  }
+
   addresses = @typed.take() else return
   if @rejected != @bright and edit @shown is some(buffer) {
     known = copy buffer.cells
     @form.set_displays(edit buffer, @pages, @rejected)
     changes.put_attributes(edit message, known, buffer.cells, addresses)
+    prove every station: Screen {
+      if orders.apply(station, old message) returns middle
+          and (old self).matches(middle)
+          and (old self).knows_typed(middle) {
+        orders.apply(station, message) returns after
+          and is_overlay(@form, after.cells, middle.cells, buffer.cells)
+          and is_typing(buffer.cells, after.cells)
+      }
+    } by {
+      if orders.apply(station, old message) returns middle
+          and orders.apply(station, message) returns after {
+        restyling_keeps_typing(@form, known, buffer.cells, addresses, middle.cells, after.cells)
+        typing_is_overlay(@form, buffer.cells, after.cells)
+      }
+    }
   }
 
   @bright = replace(edit @rejected, Set())
@@ -418,11 +488,24 @@ pub fn Session.receive(edit self, bytes: [u8]) -> Outcome fails Malformed | Mism
 
   claim @is_stale or @pages.skipped == old @pages.skipped
 
+  // Its answer is to brighten just the fields on the page that a rejection names.
+  claim identical(@bright, old @bright)
+  claim if succeeds and result is :rejected(_, problems) {
+    every place, _ in @form.slots {
+      @rejected.has(place) == any problem in problems { place.is_named_by(problem, @pages) }
+    }
+  } else {
+    @rejected.is_empty()
+  }
+
   // A true report of the station's screen is never refused, and gives each field the value that the
   // operator left there.
   claim every station: Screen {
     if (old self).matches(station) and (old self).is_showing() and is_report_of(bytes, station) {
-      succeeds and @matches(station) and (old self).follows_screen(station.cells, result, self)
+      succeeds
+        and @matches(station)
+        and @knows_typed(station)
+        and (old self).follows_screen(station.cells, result, self)
     }
   }
 
@@ -487,7 +570,9 @@ pub fn Session.receive(edit self, bytes: [u8]) -> Outcome fails Malformed | Mism
   if outcome is :rejected(_, problems) { @rejected = places_named(problems, @pages) }
   prove every station: Screen {
     if (old self).matches(station) and reply.reports(station) {
-      @matches(station) and (old self).follows_screen(station.cells, outcome, self)
+      @matches(station)
+        and @knows_typed(station)
+        and (old self).follows_screen(station.cells, outcome, self)
     }
   } by {
     outcome_follows_screen(old self, station.cells, reply.fields, outcome, self)
@@ -509,6 +594,8 @@ fn Session.take_typing(edit self, reply: Reply) -> Outcome fails Mismatch {
     and @shown is none
     and @is_answer_due
     and identical(@typed, old @typed)
+    and identical(@bright, old @bright)
+    and identical(@rejected, old @rejected)
   claim succeeds == @form.could_send(old @pages, reply)
   claim if fails or not @has_kept(result) { identical(self, old self) }
   claim @is_stale or @pages.skipped == old @pages.skipped

@@ -19,6 +19,20 @@ spec fn Session.knows_flags(self, station: Screen) -> Bool {
   }
 }
 
+// Whether each field that the session takes to have been typed in is flagged.
+internal spec fn Session.knows_typed(self, station: Screen) -> Bool {
+  station.cells.size == @form.template.cells.size and every _, slot in @form.slots {
+    if @typed is some(addresses) and addresses.has(slot.span.start) {
+      is_flagged(station.cells[slot.span.attribute_at(station.cells.size)])
+    }
+  }
+}
+
+// The fields that a refresh would leave brightened.
+internal spec fn Session.next_bright(self) -> Set<Place> {
+  if @typed is none and @is_showing() { @bright } else { @rejected }
+}
+
 spec fn Session.may_be_typed(self, span: Span) -> Bool {
   if @typed is some(addresses) { addresses.has(span.start) }
 }
@@ -38,10 +52,18 @@ spec fn Session.forgets_typing(self, shown: [Code], known: [Code]) -> Bool {
     }
 }
 
-// Whether the cells that input fields take are those of one array, and the rest are the other's.
+// Whether the text and the flags of input fields are those of one array, and the rest is the
+// other's.
 internal spec fn is_overlay(form: Form, cells: [Code], inputs: [Code], rest: [Code]) -> Bool {
   cells.size == inputs.size == rest.size and every at, code in cells {
-    code == if form.is_for_input(at) { inputs[at] } else { rest[at] }
+    code
+      == if not form.is_for_input(at) {
+        rest[at]
+      } else if not is_attribute(inputs[at]) {
+        inputs[at]
+      } else {
+        rest[at] + inputs[at] % 2
+      }
   }
 }
 

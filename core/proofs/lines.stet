@@ -23,16 +23,17 @@ internal proof fn line_has_slot(form: Form, pages: Pages, line: Int, name: Text)
   claim place.line_in(pages) == line and form.slots.has(place)
 }
 
-// Two screens that are at one page have the same attributes.
+// Two screens that are at one page, and have the same fields brightened, have the same attributes.
 internal proof fn attributes_are_alike(
   form: Form,
   first: [Code],
   first_pages: Pages,
   second: [Code],
   second_pages: Pages,
+  bright: Set<Place>,
 ) {
-  require form.has_frame(first), form.protects_spares(first, first_pages)
-  require form.has_frame(second), form.protects_spares(second, second_pages)
+  require form.has_frame(first), form.has_attributes(first, first_pages, bright)
+  require form.has_frame(second), form.has_attributes(second, second_pages, bright)
   require first_pages.is_at_page_of(second_pages)
   claim every at in 0..first.size {
     if is_attribute(first[at]) or is_attribute(second[at]) { first[at] == second[at] }

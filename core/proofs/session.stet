@@ -104,6 +104,69 @@ proof fn refresh_is_overlay(
   }
 }
 
+proof fn typing_is_overlay(form: Form, shown: [Code], typed: [Code]) {
+  require form.has_frame(shown), is_typing(shown, typed)
+  claim is_overlay(form, typed, typed, shown)
+
+  prove every at in 0..shown.size { form.is_for_input(at) or typed[at] == shown[at] } by {
+    typing_is_in_fields(form, shown, typed, at)
+  }
+}
+
+internal proof fn overlay_keeps_flags(
+  form: Form,
+  shown: [Code],
+  typed: [Code],
+  drawn: [Code],
+  after: [Code],
+) {
+  require form.has_frame(shown),
+    form.has_frame(drawn),
+    is_typing(shown, typed),
+    is_overlay(form, after, typed, drawn)
+  claim every at, code in after {
+    is_attribute(code) == is_attribute(typed[at])
+      and if is_attribute(code) { is_flagged(code) == is_flagged(typed[at]) }
+  }
+
+  typing_is_overlay(form, shown, typed)
+}
+
+// New attributes that have the station's own flags leave the same typing on the new screen.
+proof fn restyling_keeps_typing(
+  form: Form,
+  shown: [Code],
+  drawn: [Code],
+  addresses: Set<Address>,
+  typed: [Code],
+  after: [Code],
+) {
+  require form.has_frame(shown),
+    form.has_frame(drawn),
+    is_restyled(shown, drawn),
+    is_typing(shown, typed)
+  require every _, slot in form.slots {
+    addresses.has(slot.span.start) == is_flagged(typed[slot.span.attribute_at(typed.size)])
+  }
+
+  require after.size == typed.size and every at, code in after {
+    code == (attribute_store(shown, drawn, addresses, at) else typed[at])
+  }
+
+  claim is_typing(drawn, after)
+  claim every at, code in typed {
+    after[at] == if is_attribute(code) { drawn[at] + code % 2 } else { code }
+  }
+
+  prove every at, code in typed {
+    after[at] == if is_attribute(code) { drawn[at] + code % 2 } else { code }
+  }
+
+  prove every at in 0..shown.size {
+    every owner in 0..shown.size { owns(drawn, owner, at) == owns(shown, owner, at) }
+  }
+}
+
 proof fn inputs_are_unchanged(
   form: Form,
   shown: [Code],
@@ -112,8 +175,10 @@ proof fn inputs_are_unchanged(
   wanted: [Code],
   record: Record,
   pages: Pages,
+  bright: Set<Place>,
 ) {
-  require form.shows(shown, earlier, earlier_pages), form.shows(wanted, record, pages)
+  require form.shows_bright(shown, earlier, earlier_pages, bright),
+    form.shows_bright(wanted, record, pages, bright)
   require pages.is_at_page_of(earlier_pages)
   require every place, slot in form.slots {
     slot.field.is_protected
@@ -229,7 +294,11 @@ proof fn flags_are_remembered(
   require before.matches(station), identical(after.form, before.form), before.shown is not none
   require is_read_alike(after.form, station.cells, returned)
   require after.typed is some(addresses) and every sent in returned { addresses.has(sent.address) }
-  claim after.knows_flags(station)
+  require after.typed is some(addresses) and every address in addresses {
+    any sent in returned { sent.address == address }
+  }
+
+  claim after.knows_flags(station) and after.knows_typed(station)
 
   prove every _, slot in after.form.slots {
     is_attribute(station.cells[slot.span.attribute_at(station.size())])
@@ -260,13 +329,14 @@ proof fn outcome_follows_screen(
 proof fn accepting_keeps_match(before: Session, after: Session, station: Screen, outcome: Outcome) {
   require before.matches(station), before.is_showing(), after.is_showing(), outcome.is_accepted()
   require identical(after.form, before.form), after.pages.is_at_page_of(before.pages)
+  require identical(after.bright, before.bright)
   require before.follows_screen(station.cells, outcome, after)
   claim if after.shown is some(drawn) { is_typing(drawn.cells, station.cells) }
 
   if before.shown is some(shown) and after.shown is some(drawn) {
     new_values_are_flagged(
       before.form, shown.cells, before.record, before.pages, drawn.cells, after.record, after.pages,
-      station.cells,
+      before.bright, station.cells,
     )
   }
 }
@@ -279,10 +349,11 @@ proof fn new_values_are_flagged(
   drawn: [Code],
   record: Record,
   pages: Pages,
+  bright: Set<Place>,
   typed: [Code],
 ) {
-  require form.shows(shown, earlier, earlier_pages),
-    form.shows(drawn, record, pages),
+  require form.shows_bright(shown, earlier, earlier_pages, bright),
+    form.shows_bright(drawn, record, pages, bright),
     is_typing(shown, typed)
   require pages.is_at_page_of(earlier_pages)
   require every place, slot in form.slots {
@@ -298,7 +369,7 @@ proof fn new_values_are_flagged(
     if is_sent(typed, owner) { not is_protected(shown[owner]) }
   }
 
-  attributes_are_alike(form, shown, earlier_pages, drawn, pages)
+  attributes_are_alike(form, shown, earlier_pages, drawn, pages, bright)
 
   prove every at in 0..shown.size {
     every owner in 0..shown.size { owns(drawn, owner, at) == owns(shown, owner, at) }
