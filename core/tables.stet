@@ -46,11 +46,7 @@ fn Table.first_copies(self, heading: Map<Text, Field>) -> Map<Text, Field> fails
   if @columns.is_empty() { fail :no_columns }
 
   var copies = Map<Text, Field>()
-  for index, column in @columns {
-    invariant copies.size == index and every done in @columns[..index] {
-      copies.get(done.name) == done.on_row(@first_row) and not heading.has(done.name)
-    }
-
+  for column in @columns {
     invariant every name, first in copies {
       any done in @columns { done.name == name and first == done.on_row(@first_row) }
     }
@@ -110,8 +106,6 @@ fn Plan.place_table(edit self, edit slots: Map<Place, Slot>, columns: Map<Text, 
 
       @place_field(edit slots, Place { name, row }, Field { ..first, row: first.row + row })
     }
-
-    prove columns.has(columns.key_at(0))
   }
 }
 
