@@ -83,7 +83,7 @@ pub type Session {
   // message, which is while the keyboard is locked.
   internal readonly typed: Set<Address>? = none,
 
-  // The fields that are brightened in `shown`, unless they're hidden.
+  // The fields that are brightened in `shown`. A hidden one may be here, but stays hidden.
   internal readonly bright: Set<Place> = Set(),
 
   // The fields on this page that the last reply was rejected for, until it's answered.
