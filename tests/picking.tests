@@ -103,3 +103,6 @@ pub fn Desk.bright(self) -> List<(Int, Int)> {
 pub fn Desk.has_flags(self) -> Bool {
   List.filled_by(180, at => @station.screen.is_modified(at)).has(true)
 }
+
+// The session isn't told.
+pub fn Desk.restart(edit self) { @station = Terminal.new(6, 30) }
