@@ -6,7 +6,7 @@ must not panic
 import ./fields { Problem, Record, Value }
 import ./form { Form, Mismatch, Place, Slot, slot_is_its_field }
 import ./pages { LineValues, Pages }
-import ./replies { Attention, is_sent, text_after }
+import ./replies { Attention, Reply, is_sent, text_after }
 import ./screen { Code, is_attribute, is_flagged, is_numeric, is_protected, owns }
 import ./session { OutOfTurn, Outcome, Session, is_overlay, is_report_of, overlay_keeps_flags }
 import ./terminal { Keystroke, Terminal }
@@ -19,6 +19,9 @@ pub type Conversation {
 
   // For each attribute's address, whether a key has touched its field since the form was drawn.
   touched: ProofOnly<List<Bool>>,
+
+  // The same, as it was when Enter or a PF key was last pressed, so these fields have come back.
+  came_back: ProofOnly<List<Bool>>,
 
   // The record that the program last showed, or that was last accepted or kept by a turn, and its
   // lines and page as they were then.
@@ -43,7 +46,7 @@ pub type Conversation {
     and @host.form.has_same_inputs(@host.pages, @latest_pages)
 
   // The fields that will be sent back are just those that the operator touched.
-  claim @touched.size == @station.screen.size()
+  claim @touched.size == @station.screen.size() and @came_back.size == @touched.size
   claim if @host.shown is not none {
     every at, code in @station.screen.cells {
       if is_attribute(code) { is_flagged(code) == @touched[at] }
@@ -92,6 +95,7 @@ pub fn Conversation.new(take form: Form, take station: Terminal) -> Conversation
     host,
     station,
     touched,
+    came_back: touched,
     latest: proof_only(Record()),
     latest_pages,
     problems: proof_only([]),
@@ -121,6 +125,7 @@ pub fn Conversation.show(
   @latest = proof_only(offered)
   @problems = proof_only([])
   @touched = proof_only(untouched(@station))
+  @came_back = proof_only(untouched(@station))
 }
 
 pub fn Conversation.refresh(
@@ -189,6 +194,7 @@ pub fn Conversation.refresh(
   }
 
   @touched = proof_only(if is_repainted { untouched(@station) } else { @touched })
+  @came_back = proof_only(if is_repainted { untouched(@station) } else { @came_back })
 }
 
 // Whether a cell is as it was, apart from an attribute's display.
@@ -260,6 +266,7 @@ pub fn Conversation.send(edit self, key: Attention) -> Outcome
   bytes = @station.send(key)
   prove if key.sends_fields() { is_report_of(bytes, @station.screen) }
   outcome = @host.receive(bytes)
+  @came_back = proof_only(if key.sends_fields() { @touched } else { @came_back })
   @problems = proof_only(
     match outcome {
       :rejected(_, problems) => problems
@@ -288,17 +295,31 @@ pub fn Conversation.send(edit self, key: Attention) -> Outcome
   outcome
 }
 
-// The host gets some other bytes in place of the station's reply, and refuses them.
-pub fn Conversation.damage(edit self, key: Attention, bytes: [u8]) fails Refusal {
+// The host gets some other bytes in place of the station's reply, and refuses them. If it wouldn't,
+// nothing happens, and this returns false.
+pub fn Conversation.damage(edit self, key: Attention, bytes: [u8]) -> Bool fails Refusal {
   claim identical(@host.record, old @host.record) and identical(@host.pages, old @host.pages)
+
+  // A reply that lacks a field which has come back before is always refused.
+  claim if succeeds and Reply.parse(bytes, @host.form.template.size()) returns reply {
+    every _, slot in @host.form.slots {
+      if reply.key.sends_fields()
+          and (old @came_back)[slot.span.attribute_at(@came_back.size)]
+          and not slot.is_in(reply.fields) {
+        result
+      }
+    }
+  }
 
   var host = copy @host
   _ = host.receive(bytes) catch _ {
     _ = @station.send(key)
     @host = host
     @problems = proof_only([])
-    return
+    return true
   }
+
+  false
 }
 
 proof fn overlay_keeps_fields(

@@ -8,7 +8,7 @@ test "an erased field is empty, and an untouched one keeps its value" {
   var talk = Conversation.new(form, Terminal.new(1, 9)) else panic("the sizes agree")
   talk.show(Map.of_pairs([("first", Value.text("a")), ("second", :text("b"))]), none)
   talk.press(:character('x'))
-  talk.damage(:enter, [0x7d])
+  expect talk.damage(:enter, [0x7d])
   talk.refresh(Record(), "second")
   talk.press(:erase_to_end)
   expect talk.send(:enter)

@@ -144,6 +144,9 @@ type Run {
   record: Record = Record(),
   touched: Set<Text> = Set(),
 
+  // The fields that the host has had back since the form was drawn.
+  came_back: List<Field> = [],
+
   // The fields that the last reply with fields was rejected for, since the form was drawn.
   faulty: List<Text> = [],
 
@@ -182,6 +185,7 @@ fn Run.expect_fresh_screen(edit self, focus: Field?) {
   }
 
   @touched = Set()
+  @came_back = []
   @faulty = []
   @is_lost = false
 }
@@ -259,9 +263,8 @@ fn Run.send(edit self, key: Attention) {
   }
 
   @faulty = faulty
-  starts = @layout.fields
-    .filter(field => @touched.has(field.name))
-    .map(field => @layout.cells_of(field)[0])
+  @came_back = @layout.fields.filter(field => @touched.has(field.name))
+  starts = @came_back.map(field => @layout.cells_of(field)[0])
   expect Reply.parse(bytes, @layout.model.size()).fields.map(sent => Int(sent.address)).sorted()
     == starts.sorted()
 
@@ -315,6 +318,17 @@ fn Run.send_damaged(edit self, damage: Damage) {
   @is_lost = true
 }
 
+// Drops a field that has come back before, if there is one, and sends the rest of the reply.
+fn Run.send_without(edit self, key: Attention, number: u8) {
+  if @came_back.is_empty() { return @send(key) }
+  lost = @layout.cells_of(@came_back[Int(number) % @came_back.size])[0]
+  bytes = @reply(key)
+  rest = Reply.parse(bytes, @layout.model.size()).fields.filter(sent => sent.address != lost)
+  damaged = bytes[..3] + rest.flat_map(sent => position(sent.address) + sent.codes)
+  expect @host.receive(damaged) fails Mismatch(_)
+  @is_lost = true
+}
+
 // A reply has no checksum, so a changed byte or a cut may leave one that a station could have sent.
 // Even then it can't change a protected field, or get a bad value accepted.
 fn Run.try_garbled(self, place: u16, byte: u8?) {
@@ -360,6 +374,7 @@ type Step =
   | interrupt(AttentionNumber, Answer)
   | clear(Answer)
   | damaged(Damage, Answer)
+  | lossy(FunctionNumber?, u8, Answer)
   | garbled(u16, u8?)
 
 fn Run.take_step(edit self, step: Step) {
@@ -394,6 +409,10 @@ fn Run.take_step(edit self, step: Step) {
     }
     :damaged(damage, answer) => {
       @send_damaged(damage)
+      @answer(answer)
+    }
+    :lossy(key, number, answer) => {
+      @send_without(if key is some(function) { :pf(function) } else { :enter }, number)
       @answer(answer)
     }
     :garbled(place, byte) => @try_garbled(place, byte)

@@ -1,8 +1,8 @@
 // Runs generated conversations on generated tables, against a slow model of the rules. The model
 // reads the operator's typing from the station's cells, and never from a reply.
 import blockform {
-  Attention, Column, Display, Field, Form, Keystroke, LineValues, Malformed, OutOfTurn, Outcome,
-  Problem, Reason, Record, Session, Table, Terminal, Value,
+  Attention, Column, Display, Field, Form, Keystroke, LineValues, Malformed, Mismatch, OutOfTurn,
+  Outcome, Problem, Reason, Record, Session, Table, Terminal, Value,
 }
 
 const screen_rows = 6
@@ -104,6 +104,9 @@ type Run {
   // The starts of the fields that were typed in since the page was drawn.
   touched: Set<Int> = Set(),
 
+  // Whether any of them has been in a reply that the host read.
+  has_come_back: Bool = false,
+
   // What the last reply with fields was rejected for, unless a show or a repaint has come since.
   problems: List<Problem> = [],
 
@@ -169,6 +172,7 @@ fn Run.expect_screen(self) {
 
 fn Run.expect_fresh_page(edit self, focus: Spot?, is_turn: Bool) {
   @touched = Set()
+  @has_come_back = false
   inputs = @visible().filter(spot => not spot.field.is_protected)
   in_table = inputs.filter(spot => is_turn and spot.line > 0).map(spot => start_of(spot.field))
   first = in_table.min() else inputs.map(spot => start_of(spot.field)).min() else 0
@@ -294,14 +298,15 @@ fn Run.model_reply(edit self, key: Attention) -> (Outcome, Drawing) {
   (:accepted_with_lines(key, @earlier[0], copy @earlier[1..]), :keeps_typing)
 }
 
-type Ask = back | forward | enter | pf5 | pa1 | clear | damaged
+// The last two lose all of the reply's fields, if one has come back before.
+type Ask = back | forward | enter | pf5 | pa1 | clear | damaged | cut_forward | cut_enter
 type Answer = refresh(u8, u8?) | plain_refresh | show(LineCount, u8, u8?)
 
 fn Run.ask(edit self, ask: Ask) -> Drawing {
   key: Attention = match ask {
     :back => :pf(7)
-    :forward | :damaged => :pf(8)
-    :enter => :enter
+    :forward | :damaged | :cut_forward => :pf(8)
+    :enter | :cut_enter => :enter
     :pf5 => :pf(5)
     :pa1 => :pa(1)
     :clear => :clear
@@ -318,6 +323,11 @@ fn Run.ask(edit self, ask: Ask) -> Drawing {
     return :repaints
   }
 
+  if ask is :cut_forward | :cut_enter and @has_come_back {
+    expect @host.receive(bytes[..3]) fails Mismatch(_)
+    return :repaints
+  }
+
   if not key.sends_fields() {
     expect @host.receive(bytes) == :interrupted(key)
     return if key is :clear { :repaints } else { :keeps_typing }
@@ -325,6 +335,7 @@ fn Run.ask(edit self, ask: Ask) -> Drawing {
 
   (outcome, drawing) = @model_reply(key)
   expect @host.receive(bytes) == outcome and @host.page() == @page
+  @has_come_back = not @touched.is_empty()
   @problems = if outcome is :rejected(_, problems) { problems } else { [] }
   drawing
 }
