@@ -190,6 +190,12 @@ internal spec fn Slot.is_in(self, returned: [Returned]) -> Bool {
   any sent in returned { sent.address == @span.start }
 }
 
+internal spec fn has_each(returned: [Returned], addresses: Set<Address>) -> Bool {
+  every address in addresses {
+    any sent in returned { sent.address == address }
+  }
+}
+
 spec fn Form.has_inputs_for(self, reply: Reply) -> Bool {
   reply.key.sends_fields() and reply.loose_codes.is_empty() and every index, sent in reply.fields {
     (any _, slot in @slots {

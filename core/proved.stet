@@ -34,7 +34,7 @@ pub type Conversation {
 }
   // The host is never wrong about the station's screen.
   claim @host.matches(@station.screen) and @host.knows_typed(@station.screen)
-  claim (@host.typed is none and not @host.is_stale) or @station.is_locked
+  claim (not @host.has_all_typing and not @host.is_stale) or @station.is_locked
   // An operator who is waiting is owed an answer, so the next message unlocks the keyboard.
   claim @host.is_answer_due or not @station.is_locked
   // Its earlier values are never those of an older record.
@@ -50,6 +50,13 @@ pub type Conversation {
   claim if @host.shown is not none {
     every at, code in @station.screen.cells {
       if is_attribute(code) { is_flagged(code) == @touched[at] }
+    }
+  }
+
+  // The host forgets none that has come back.
+  claim if @host.shown is not none {
+    every _, slot in @host.form.slots {
+      if @came_back[slot.span.attribute_at(@came_back.size)] { @host.typed.has(slot.span.start) }
     }
   }
 

@@ -14,6 +14,7 @@ pub type Mismatch =
   | not_shown
   | no_fields
   | not_an_input(Address)
+  | left_out(Address)
   | repeated(Address)
   | overfull(Address)
   | garbled(Address)
@@ -24,6 +25,7 @@ Mismatch is Shown {
       :not_shown => "the station isn't known to be showing the form"
       :no_fields => "the reply doesn't say which of the form's fields were changed"
       :not_an_input(address) => "no input field starts at address {address}"
+      :left_out(address) => "the field at address {address} was changed, but wasn't sent"
       :repeated(address) => "the field at address {address} was sent twice"
       :overfull(address) => "the field at address {address} has more characters than cells"
       :garbled(address) => "the field at address {address} has a code that no key stores"
@@ -54,16 +56,17 @@ pub fn Form.read(self, earlier: Record, reply: Reply) -> Record
   }
 
   var pages = Pages.new([], @table_rows)
-  @read_page(earlier, edit pages, reply, is_turn: false)
+  @read_page(earlier, edit pages, reply, flagged: Set(), is_turn: false)
 }
 
 // Checks what's on the screen. If that's right, it stores the typing in the page's lines, and
-// returns the heading.
+// returns the heading. `flagged` has the addresses of fields that the reply has to have.
 internal fn Form.read_page(
   self,
   earlier: Record,
   edit pages: Pages,
   reply: Reply,
+  flagged: Set<Address>,
   is_turn: Bool,
 ) -> Record fails Rejected | Mismatch {
   proved require pages.rows == @table_rows
@@ -73,7 +76,7 @@ internal fn Form.read_page(
     @is_answer(earlier, old pages, reply.fields, is_turn, result, pages)
   }
 
-  claim fails Mismatch(_) == not @could_send(old pages, reply)
+  claim fails Mismatch(_) == not (@could_send(old pages, reply) and has_each(reply.fields, flagged))
   claim if fails Rejected(rejected) {
     @are_faults_on_page(earlier, pages, reply.fields, is_turn, rejected.problems)
   }
@@ -149,6 +152,10 @@ internal fn Form.read_page(
     } else {
       record[place.name] = value
     }
+  }
+
+  for address in flagged {
+    if not positions.has(address) { fail Mismatch.left_out(address) }
   }
 
   if not problems.is_empty() { fail Rejected { problems } }

@@ -13,7 +13,7 @@ import ./effects { Effect }
 import ./fields { Problem, Record, Value }
 import ./form {
   Form, Mismatch, Place, Rejected, Slot, Span, answer_is_showable, attributes_are_alike,
-  field_owns_span, is_restyled, outputs_are_showable, places_named, slot_is_its_field,
+  field_owns_span, has_each, is_restyled, outputs_are_showable, places_named, slot_is_its_field,
 }
 import ./orders { reset_flags_bit, unlock_keyboard_bit }
 import ./pages { LineValues, Pages }
@@ -79,9 +79,13 @@ pub type Session {
   // has to replace the typing.
   internal readonly is_stale: Bool = false,
 
-  // The addresses of the fields that were typed in. They're only known from a reply until the next
-  // message, which is while the keyboard is locked.
-  internal readonly typed: Set<Address>? = none,
+  // The addresses of the fields that have come back since the form was drawn. They're still
+  // flagged, so each later reply has to have them.
+  internal readonly typed: Set<Address> = Set(),
+
+  // Whether no other field was typed in. That's only known from a reply until the next message,
+  // which is while the keyboard is locked.
+  internal readonly has_all_typing: Bool = false,
 
   // The fields that are brightened in `shown`. A hidden one may be here, but stays hidden.
   internal readonly bright: Set<Place> = Set(),
@@ -93,7 +97,7 @@ pub type Session {
   internal readonly is_answer_due: Bool = true,
 }
   claim @is_answer_due or @is_showing()
-  claim @rejected.is_empty() or (@typed is not none and @shown is not none)
+  claim @rejected.is_empty() or (@has_all_typing and @shown is not none)
   claim @pages.rows == @form.table_rows and @form.can_list(@pages.lines)
   claim if @shown is some(buffer) { buffer.size() == @form.template.size() }
   claim if @shown is some(buffer) {
@@ -142,7 +146,8 @@ pub fn Session.show(
       and identical(@pages.lines, old lines)
       and (if line is some(number) { @pages.is_on_page(number) } else { @pages.skipped == 0 })
       and @is_showing()
-      and @typed is none
+      and @typed.is_empty()
+      and not @has_all_typing
       and @bright.is_empty()
       and not @is_answer_due
       and orders.unlocks_keyboard(result)
@@ -182,7 +187,8 @@ fn Session.redraw(edit self, take heading: Screen, cursor: Address?) -> List<u8>
     and identical(@record, old @record)
     and identical(@pages, old @pages)
   claim identical(@bright, old @rejected)
-  claim @is_showing() and @typed is none and not @is_answer_due and orders.unlocks_keyboard(result)
+  claim @is_showing() and @typed.is_empty() and not @has_all_typing
+  claim not @is_answer_due and orders.unlocks_keyboard(result)
   claim every station: Screen {
     if (old self).matches(station) {
       orders.apply(station, result) returns after and @shown == after and match cursor {
@@ -211,7 +217,8 @@ fn Session.redraw(edit self, take heading: Screen, cursor: Address?) -> List<u8>
   @shown = wanted
   @bright = replace(edit @rejected, Set())
   @is_stale = false
-  @typed = none
+  @typed = Set()
+  @has_all_typing = false
   @is_answer_due = false
   message
 }
@@ -229,7 +236,7 @@ fn Session.known_cells(self, buffer: Screen) -> List<Code> {
     }
 
     if slot.field.is_protected { continue }
-    if @typed is some(addresses) and not addresses.has(slot.span.start) { continue }
+    if @has_all_typing and not @typed.has(slot.span.start) { continue }
     end = slot.span.start + slot.span.width
     known[slot.span.start..min(end, known.size)].fill(unknown)
     if end > known.size { known[..end - known.size].fill(unknown) }
@@ -258,7 +265,11 @@ pub fn Session.refresh(
   claim terminates
   claim if fails { identical(self, old self) }
   claim identical(@form, old @form)
-  claim if succeeds { @is_showing() and @typed is none and not @is_answer_due }
+  claim if succeeds { @is_showing() and not @has_all_typing and not @is_answer_due }
+  claim if succeeds {
+    if (old self).is_showing() { identical(@typed, old @typed) } else { @typed.is_empty() }
+  }
+
   claim if succeeds { identical(@bright, (old self).next_bright()) }
 
   // An unasked one may cross a reply on the line. If it unlocked the keyboard, the operator could
@@ -424,7 +435,8 @@ fn Session.brighten_rejected(edit self, edit message: List<u8>) {
   claim identical(@form, old @form)
     and identical(@record, old @record)
     and identical(@pages, old @pages)
-  claim @is_showing() and @typed is none and identical(@bright, (old self).next_bright())
+    and identical(@typed, old @typed)
+  claim @is_showing() and not @has_all_typing and identical(@bright, (old self).next_bright())
   claim orders.unlocks_keyboard(message) == orders.unlocks_keyboard(old message)
   claim every station: Screen {
     if orders.apply(station, old message) returns middle
@@ -446,11 +458,12 @@ fn Session.brighten_rejected(edit self, edit message: List<u8>) {
     if @shown is some(drawn) { typing_is_overlay(@form, drawn.cells, middle.cells) }
   }
 
-  addresses = @typed.take() else return
+  if not @has_all_typing { return }
+  @has_all_typing = false
   if @rejected != @bright and edit @shown is some(buffer) {
     known = copy buffer.cells
     @form.set_displays(edit buffer, @pages, @rejected)
-    changes.put_attributes(edit message, known, buffer.cells, addresses)
+    changes.put_attributes(edit message, known, buffer.cells, @typed)
     prove every station: Screen {
       if orders.apply(station, old message) returns middle
           and (old self).matches(middle)
@@ -462,7 +475,7 @@ fn Session.brighten_rejected(edit self, edit message: List<u8>) {
     } by {
       if orders.apply(station, old message) returns middle
           and orders.apply(station, message) returns after {
-        restyling_keeps_typing(@form, known, buffer.cells, addresses, middle.cells, after.cells)
+        restyling_keeps_typing(@form, known, buffer.cells, @typed, middle.cells, after.cells)
         typing_is_overlay(@form, buffer.cells, after.cells)
       }
     }
@@ -475,11 +488,14 @@ fn Session.brighten_rejected(edit self, edit message: List<u8>) {
 // which repaints the screen if it was cleared or if this call failed. A record that's accepted
 // becomes the earlier values, even if the program goes on to turn it down. So does the typing when
 // the page turns. `page` gives the new page at once, and the next `refresh` draws it.
+//
+// It refuses a reply that lacks a field which has come back since the form was drawn.
 pub fn Session.receive(edit self, bytes: [u8]) -> Outcome fails Malformed | Mismatch | Problem {
   claim terminates
   claim identical(@form, old @form)
   claim @is_answer_due
   claim if fails { @shown is none }
+  claim if fails or result is :interrupted(:clear) { @typed.is_empty() }
 
   // Only an accepted record or a turn changes an earlier value, and only a turn changes the page.
   claim if fails or not @has_kept(result) {
@@ -501,7 +517,10 @@ pub fn Session.receive(edit self, bytes: [u8]) -> Outcome fails Malformed | Mism
   // A true report of the station's screen is never refused, and gives each field the value that the
   // operator left there.
   claim every station: Screen {
-    if (old self).matches(station) and (old self).is_showing() and is_report_of(bytes, station) {
+    if (old self).matches(station)
+        and (old self).knows_typed(station)
+        and (old self).is_showing()
+        and is_report_of(bytes, station) {
       succeeds
         and @matches(station)
         and @knows_typed(station)
@@ -516,40 +535,49 @@ pub fn Session.receive(edit self, bytes: [u8]) -> Outcome fails Malformed | Mism
       and if reply.key.sends_fields() {
         @form.could_send(old @pages, reply) and (old self).follows_reply(reply.fields, result, self)
       } else {
-        result is :interrupted(_) and @is_stale == old @is_stale
+        result is :interrupted(_)
+          and @is_stale == old @is_stale
+          and (reply.key is :clear or identical(@typed, old @typed))
       }
   }
 
   claim if Reply.parse(bytes, @form.template.size()) returns reply {
     succeeds
         == (not reply.key.sends_fields()
-          or ((old self).is_showing() and @form.could_send(old @pages, reply)))
+          or ((old self).is_showing()
+            and @form.could_send(old @pages, reply)
+            and has_each(reply.fields, old @typed)))
       and if succeeds {
         (if result.is_accepted() {
           @is_showing()
         } else {
           @shown == (if reply.key is :clear { none } else { old @shown })
         })
-          and (@typed is none) == not reply.key.sends_fields()
-          and every sent in reply.fields {
-            if @typed is some(addresses) { addresses.has(sent.address) }
-          }
+          and @has_all_typing == reply.key.sends_fields()
+          and every sent in reply.fields { @typed.has(sent.address) }
       }
   }
 
   @is_answer_due = true
   shown = @shown.take()
-  @typed = none
+  typed = replace(edit @typed, Set())
+  @has_all_typing = false
   @rejected = Set()
   reply = Reply.parse(bytes, @form.template.size())
   if not reply.key.sends_fields() {
-    if reply.key is not :clear { @shown = shown }
+    if reply.key is not :clear {
+      @shown = shown
+      @typed = typed
+    }
+
     return :interrupted(reply.key)
   }
 
   prove every station: Screen {
     if (old self).matches(station) and (old self).is_showing() and reply.reports(station) {
-      @form.could_send(@pages, reply) and is_read_alike(@form, station.cells, reply.fields)
+      @form.could_send(@pages, reply)
+        and is_read_alike(@form, station.cells, reply.fields)
+        and if (old self).knows_typed(station) { has_each(reply.fields, typed) }
     }
   } by {
     report_is_read(old self, station, reply)
@@ -557,7 +585,7 @@ pub fn Session.receive(edit self, bytes: [u8]) -> Outcome fails Malformed | Mism
 
   // Until a turn is answered the station has the last page, so its typing would go to other lines.
   if shown is none or @is_stale { fail Mismatch.not_shown }
-  outcome = @take_typing(reply)
+  outcome = @take_typing(reply, typed)
 
   // Only flagged fields have new values, so the station still differs from `shown` in just those.
   @shown = if outcome.is_accepted() {
@@ -567,6 +595,7 @@ pub fn Session.receive(edit self, bytes: [u8]) -> Outcome fails Malformed | Mism
   }
 
   @typed = Set.of(reply.fields.map(field => field.address))
+  @has_all_typing = true
   if outcome is :rejected(_, problems) { @rejected = places_named(problems, @pages) }
   prove every station: Screen {
     if (old self).matches(station) and reply.reports(station) {
@@ -588,15 +617,16 @@ internal fn Session.is_turn(self, key: Attention) -> Bool {
 }
 
 // Checks a reply's fields, and makes them the earlier values if nothing on the screen is wrong.
-fn Session.take_typing(edit self, reply: Reply) -> Outcome fails Mismatch {
+fn Session.take_typing(edit self, reply: Reply, flagged: Set<Address>) -> Outcome fails Mismatch {
   proved require @shown is none and not @is_stale and @is_answer_due and @form.can_show(@record)
   claim identical(@form, old @form)
     and @shown is none
     and @is_answer_due
     and identical(@typed, old @typed)
+    and @has_all_typing == old @has_all_typing
     and identical(@bright, old @bright)
     and identical(@rejected, old @rejected)
-  claim succeeds == @form.could_send(old @pages, reply)
+  claim succeeds == (@form.could_send(old @pages, reply) and has_each(reply.fields, flagged))
   claim if fails or not @has_kept(result) { identical(self, old self) }
   claim @is_stale or @pages.skipped == old @pages.skipped
   claim if succeeds {
@@ -608,7 +638,13 @@ fn Session.take_typing(edit self, reply: Reply) -> Outcome fails Mismatch {
 
   is_turn = @is_turn(reply.key)
   elsewhere = if is_turn { List<Problem>() } else { @form.faults_off_page(@pages) }
-  @record = @form.read_page(@record, edit @pages, reply, is_turn) catch Rejected(rejected) {
+  @record = @form.read_page(
+    @record,
+    edit @pages,
+    reply,
+    flagged,
+    is_turn,
+  ) catch Rejected(rejected) {
     return :rejected(reply.key, rejected.problems + elsewhere)
   }
 

@@ -21,20 +21,18 @@ spec fn Session.knows_flags(self, station: Screen) -> Bool {
 
 // Whether each field that the session takes to have been typed in is flagged.
 internal spec fn Session.knows_typed(self, station: Screen) -> Bool {
-  station.cells.size == @form.template.cells.size and every _, slot in @form.slots {
-    if @typed is some(addresses) and addresses.has(slot.span.start) {
-      is_flagged(station.cells[slot.span.attribute_at(station.cells.size)])
-    }
+  station.cells.size == @form.template.cells.size and every address in @typed {
+    address < station.cells.size and is_sent(station.cells, station.behind(address))
   }
 }
 
 // The fields that a refresh would leave brightened.
 internal spec fn Session.next_bright(self) -> Set<Place> {
-  if @typed is none and @is_showing() { @bright } else { @rejected }
+  if not @has_all_typing and @is_showing() { @bright } else { @rejected }
 }
 
 spec fn Session.may_be_typed(self, span: Span) -> Bool {
-  if @typed is some(addresses) { addresses.has(span.start) }
+  if @has_all_typing { @typed.has(span.start) }
 }
 
 spec fn Session.forgets_typing(self, shown: [Code], known: [Code]) -> Bool {

@@ -325,7 +325,7 @@ fn Run.send_without(edit self, key: Attention, number: u8) {
   bytes = @reply(key)
   rest = Reply.parse(bytes, @layout.model.size()).fields.filter(sent => sent.address != lost)
   damaged = bytes[..3] + rest.flat_map(sent => position(sent.address) + sent.codes)
-  expect @host.receive(damaged) fails Mismatch(_)
+  expect @host.receive(damaged) fails Mismatch.left_out(lost)
   @is_lost = true
 }
 

@@ -13,7 +13,7 @@ fn faults(outcome: Outcome) -> List<(Text, Int?)> {
 }
 
 fn refuse(edit desk: Desk, reply: [u8]) {
-  expect desk.host.receive(reply) fails Mismatch(_)
+  expect desk.host.receive(reply) fails Mismatch.left_out(_)
   desk.refresh()
 }
 

@@ -324,7 +324,7 @@ fn Run.ask(edit self, ask: Ask) -> Drawing {
   }
 
   if ask is :cut_forward | :cut_enter and @has_come_back {
-    expect @host.receive(bytes[..3]) fails Mismatch(_)
+    expect @host.receive(bytes[..3]) fails Mismatch.left_out(_)
     return :repaints
   }
 

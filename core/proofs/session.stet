@@ -214,6 +214,7 @@ proof fn report_is_read(host: Session, station: Screen, reply: Reply) {
   require host.matches(station), host.is_showing(), reply.key.sends_fields(), reply.reports(station)
   claim host.form.could_send(host.pages, reply)
     and is_read_alike(host.form, station.cells, reply.fields)
+  claim if host.knows_typed(station) { has_each(reply.fields, host.typed) }
 
   cells = station.cells
   prove every at, code in host.form.template.cells {
@@ -293,8 +294,9 @@ proof fn flags_are_remembered(
 ) {
   require before.matches(station), identical(after.form, before.form), before.shown is not none
   require is_read_alike(after.form, station.cells, returned)
-  require after.typed is some(addresses) and every sent in returned { addresses.has(sent.address) }
-  require after.typed is some(addresses) and every address in addresses {
+  require as_sent(returned) == modified_fields(station.cells, station.cells.size)
+  require every sent in returned { after.typed.has(sent.address) }
+  require every address in after.typed {
     any sent in returned { sent.address == address }
   }
 
