@@ -141,7 +141,7 @@ pub fn Conversation.refresh(
   focus: Str?,
   line: Int? = none,
   lines: LineValues = LineValues(),
-) fails Problem | Malformed {
+) fails OutOfTurn | Problem | Malformed {
   claim never fails Malformed(_)
   claim if succeeds { not @station.is_locked and @points_out(@problems) }
   claim @problems == old @problems

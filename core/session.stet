@@ -261,7 +261,7 @@ pub fn Session.refresh(
   focus: Str? = none,
   line: Int? = none,
   lines: LineValues = LineValues(),
-) -> List<u8> fails Problem {
+) -> List<u8> fails OutOfTurn | Problem {
   claim terminates
   claim if fails { identical(self, old self) }
   claim identical(@form, old @form)
