@@ -276,6 +276,13 @@ pub fn Session.refresh(
   // then change fields that the host takes for untouched, or send the same typing again.
   claim if succeeds { orders.unlocks_keyboard(result) == old @is_answer_due }
 
+  // Nor does it move the cursor, whatever the station shows, since the operator may be typing.
+  claim every station: Screen {
+    if succeeds and not old @is_answer_due and station.has_shape_of(@form.template) {
+      orders.apply(station, result) returns after and after.cursor == station.cursor
+    }
+  }
+
   claim if succeeds {
     every name: Text {
       @record.get(name) == (outputs.get(name) else (old @record).get(name))

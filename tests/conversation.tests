@@ -168,6 +168,13 @@ fn Run.show_out_of_turn(edit self, record: Record, focus: Field?) {
   expect @host.record == @record
 }
 
+// The record may have input fields, which a refresh would refuse at any time.
+fn Run.focus_out_of_turn(edit self, seed: u8, position: u8?) {
+  focus = @field_at(position) else return
+  expect @host.refresh(record_of(@layout.fields, seed), focus.name) fails OutOfTurn {}
+  expect @host.record == @record
+}
+
 fn Run.expect_fresh_screen(edit self, focus: Field?) {
   var drawn = @form.render(@record)
   starts =
@@ -235,7 +242,10 @@ fn Run.reply(edit self, key: Attention) -> List<u8> {
   bytes = @station.send(key)
   for crossing in replace(edit @crossings, []) {
     match crossing {
-      :refresh(seed, _) => @deliver_refresh(seed, none)
+      :refresh(seed, focus) => {
+        @focus_out_of_turn(seed, focus)
+        @deliver_refresh(seed, none)
+      }
       :show(seed, focus) => @show_out_of_turn(record_of(@layout.fields, seed), @field_at(focus))
       :show_again => @show_out_of_turn(@record, none)
     }
@@ -383,7 +393,10 @@ fn Run.take_step(edit self, step: Step) {
     :number(number) => for digit in "{number}".chars { @press(:character(digit)) }
     :spaces => for _ in 0..2 { @press(:character(' ')) }
     :erase_next => for key in [Keystroke.tab, :erase_to_end] { @press(key) }
-    :unasked(:refresh(seed, focus)) => @answer(:refresh(seed, focus))
+    :unasked(:refresh(seed, focus)) => {
+      @focus_out_of_turn(seed, focus)
+      @answer(:refresh(seed, none))
+    }
     :unasked(:show(seed, focus)) =>
       @show_out_of_turn(record_of(@layout.fields, seed), @field_at(focus))
     :unasked(:show_again) => @show_out_of_turn(@record, none)

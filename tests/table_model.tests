@@ -359,7 +359,13 @@ fn Run.take_step(edit self, step: Step) {
       for digit in "{number}".chars { @press(:character(digit)) }
     }
     :erase_next => for key in [Keystroke.tab, :erase_to_end] { @press(key) }
-    :unasked(seed, focus) => @refresh(seed, focus, :keeps_typing)
+    :unasked(seed, focus) => {
+      if pick(@spots(@line_count()), focus) is some(spot) {
+        expect @host.refresh(Record(), spot.field.name, line_of(spot)) fails OutOfTurn {}
+      }
+
+      @refresh(seed, none, :keeps_typing)
+    }
     :cross(seed) => @crossing = seed
     :turn(is_forward) => @take_step(:ask(if is_forward { :forward } else { :back }, :plain_refresh))
     :ask(ask, answer) => {
