@@ -17,6 +17,7 @@ None.
 11. Just after a rejection is answered by a refresh, the brightened fields are exactly those on the screen that it names, apart from hidden ones.
 12. Once an accepted record is answered, every field has the display that the layout gave it.
 13. A reply that lacks a field that the host knows I changed is never accepted, and never turns the page. A whole reply from the form that's showing is never refused.
+14. A message that I didn't ask for never moves my cursor.
 
 ## Other rules
 - The link delivers each message and reply whole and in order. There's no checksum, and `show` stays short: after a reply with fields, it only rewrites those and what has changed.
@@ -40,7 +41,7 @@ None.
 - A reply is refused whole if it has a protected or unknown field, has one twice, has more characters than a field has cells, has a control code in a field, or lacks one that has come back since the form was drawn. That last is only given as the reason if none of the others applies. The next message then repaints the screen. The codes of the Dup and Field Mark keys only count as the operator's mistake.
 - A repaint draws the earlier values as `show` would, so a count that was accepted as `048` then reads 48, and typing that wasn't accepted or kept by a turn is gone. A turn draws its page the same way. Until one of those, typing stays as it was typed, and its fields come back in every reply.
 - Every message that the package builds unlocks the keyboard, except a `refresh` that answers no reply. That one may cross a reply on the line, whose keyboard has to stay locked until it's read.
-- A `show` that's out of turn is refused as that, even if it has a bad value too. A `refresh` that's a session's first message takes the turn, as one that answers a reply does.
+- A `show` or a focus that's out of turn is refused as that, even if it has a bad value too. A line with no column counts as a focus. A `refresh` that's a session's first message takes the turn, as one that answers a reply does.
 
 ### Bright fields
 README.md says when a field is bright. These are the rest.

@@ -50,12 +50,12 @@ internal spec fn Outcome.key(self) -> Attention {
   }
 }
 
-// A record was offered while the station wasn't waiting for an answer.
+// A record or a focus was offered while the station wasn't waiting for an answer.
 pub data OutOfTurn {}
 
 OutOfTurn is Shown {
   fn text(self) -> Text {
-    "a record can only be shown while the station is waiting for an answer"
+    "a record or a focus can only be sent while the station is waiting for an answer"
   }
 }
 
@@ -96,7 +96,7 @@ pub type Session {
   // Whether the station is waiting for a message, as it is at first and once its reply is read.
   internal readonly is_answer_due: Bool = true,
 }
-  claim @is_answer_due or @is_showing()
+  claim @is_answer_due or (@is_showing() and not @has_all_typing)
   claim @rejected.is_empty() or (@has_all_typing and @shown is not none)
   claim @pages.rows == @form.table_rows and @form.can_list(@pages.lines)
   claim if @shown is some(buffer) { buffer.size() == @form.template.size() }
@@ -246,8 +246,9 @@ fn Session.known_cells(self, buffer: Screen) -> List<Code> {
 }
 
 // Returns a message that changes some protected fields, such as a status line. What the operator
-// typed stays, and so do its flags, so it's all in the next reply. The cursor only moves if there's
-// a `focus`. It unlocks the keyboard if it answers a reply, and may also be sent unasked.
+// typed stays, and so do its flags, so it's all in the next reply. It unlocks the keyboard if it
+// answers a reply, and may also be sent unasked. The cursor only moves if there's a `focus`, which
+// is only allowed when a `show` is.
 //
 // `lines` changes protected columns in any lines, on this page or not. With a `line`, the focus is
 // a column in that line, which has to be on this page. If the last reply turned the page, this
@@ -264,6 +265,9 @@ pub fn Session.refresh(
 ) -> List<u8> fails OutOfTurn | Problem {
   claim terminates
   claim if fails { identical(self, old self) }
+
+  spec is_out_of_turn = not old @is_answer_due and (focus is not none or line is not none)
+  claim fails OutOfTurn(_) == is_out_of_turn
   claim identical(@form, old @form)
   claim if succeeds { @is_showing() and not @has_all_typing and not @is_answer_due }
   claim if succeeds {
@@ -306,6 +310,7 @@ pub fn Session.refresh(
   }
 
   claim if old @shown is not none
+      and not is_out_of_turn
       and @form.can_output(old @pages, lines)
       and @form.can_focus(@pages.lines.size, focus, line)
       and (if line is some(number) { @pages.is_on_page(number) }) {
@@ -339,6 +344,7 @@ pub fn Session.refresh(
     }
   }
 
+  if not @is_answer_due and (focus is not none or line is not none) { fail OutOfTurn {} }
   var record = copy @record
   for name, value in outputs {
     invariant every other: Text {
@@ -445,6 +451,7 @@ fn Session.brighten_rejected(edit self, edit message: List<u8>) {
     and identical(@typed, old @typed)
   claim @is_showing() and not @has_all_typing and identical(@bright, (old self).next_bright())
   claim orders.unlocks_keyboard(message) == orders.unlocks_keyboard(old message)
+  claim old @has_all_typing or message == old message
   claim every station: Screen {
     if orders.apply(station, old message) returns middle
         and (old self).matches(middle)

@@ -70,6 +70,7 @@ test "a refresh doesn't disturb an operator who is typing" {
     line: none,
   }
 
+  expect host.receive(station.send(:pa(1))) == :interrupted(:pa(1))
   expect host.refresh(Record(), focus: "x") fails Problem {
     field: "x",
     reason: :unknown_field,

@@ -9,7 +9,7 @@ import ./form { Form, Mismatch }
 import ./orders { unlocks_keyboard }
 import ./pages { LineValues }
 import ./replies { Attention }
-import ./session { Outcome, Session }
+import ./session { OutOfTurn, Outcome, Session }
 import ./terminal { Keystroke, Terminal }
 import ./typing { Refusal }
 import ./wire { Malformed }
@@ -74,6 +74,10 @@ pub fn Line.refresh(
   line: Int? = none,
   lines: LineValues = LineValues(),
 ) {
+  // It may have a focus just when a record may be shown.
+  claim fails OutOfTurn(_)
+    == (not (old self).is_waiting() and (focus is not none or line is not none))
+
   // This may come at any time, so it never replaces a value that the operator can type over.
   claim every name, field in @host.form.fields {
     field.is_protected or @host.record.get(name) == (old @host.record).get(name)

@@ -1,5 +1,5 @@
 // Showing a record with its lines.
-import blockform { Column, Problem, Reason, Record, Table, Value }
+import blockform { Attention, Column, Problem, Reason, Record, Table, Value }
 import ./picking { heading, lines_of, new_desk, order_lines, pick_form, pick_table, showing }
 
 test "lines fill the pages in order, from page 1" {
@@ -93,9 +93,8 @@ test "a form with no table has one page, and refuses lines" {
 
 test "a refresh's focus has to be on the page, which a repaint keeps" {
   var desk = showing(line: 5)
-  if each(false, true) {
-    expect desk.host.receive(desk.station.send(:clear)) == :interrupted(:clear)
-  }
+  key = each(Attention.pa(1), :clear)
+  expect desk.host.receive(desk.station.send(key)) == :interrupted(key)
 
   line = each(3, 7)
   expect desk.host.refresh(Record(), "note", line) fails Problem {

@@ -109,12 +109,14 @@ test "6: a refresh that crosses a turn is for the page that's still on the scree
     line: 8,
   }
 
+  expect desk.host.receive(desk.station.send(:pa(1))) == :interrupted(:pa(1))
   expect desk.host.refresh(Record(), "picked", 4) fails Problem {
     field: "picked",
     reason: :off_page,
     line: 4,
   }
 
+  desk.refresh()
   reply = desk.station.send(:pf(8))
   desk.station.receive(desk.host.refresh(Record(), lines: set(1, "left", 3)))
   expect desk.row(2) == "P1 3 11" and desk.station.is_locked
