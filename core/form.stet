@@ -11,8 +11,8 @@ import ./fields {
 import ./pages { LineValues, Pages }
 import ./replies { Reply, Returned, are_graphics, are_keyed, decoded }
 import ./screen {
-  Attribute, BadSize, Code, Display, Screen, Unprintable, brightened, distance, is_attribute,
-  is_flagged, is_protected, null, owns,
+  Attribute, BadSize, Code, Display, Screen, Unprintable, brightened, distance, hides, is_attribute,
+  is_flagged, is_protected, null, owns, unflagged,
 }
 import ./terminal { first_input, starts_input }
 import ./wire { Address, CellCount }

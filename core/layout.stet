@@ -216,6 +216,28 @@ internal spec fn is_restyled(before: [Code], after: [Code]) -> Bool {
   }
 }
 
+// Whether a cell of the span has a character, with no hidden attribute at the span's start to cover
+// it, or has an attribute, which could uncover the cells after it.
+internal spec fn Span.is_exposed(self, cells: [Code], at: Int) -> Bool {
+  require @start < cells.size, 0 <= at < cells.size
+
+  owner = cells[@attribute_at(cells.size)]
+  @has(at, cells.size)
+    and cells[at] != null
+    and (is_attribute(cells[at]) or not is_attribute(owner) or not hides(owner))
+}
+
+// Whether all that's exposed in hidden fields was there before, and was already exposed.
+internal spec fn Form.keeps_hidden(self, before: [Code], after: [Code]) -> Bool {
+  before.size == after.size == @template.cells.size and every _, slot in @slots {
+    every at in 0..after.size {
+      if slot.field.display is :hidden and slot.span.is_exposed(after, at) {
+        slot.span.is_exposed(before, at) and unflagged(after[at]) == unflagged(before[at])
+      }
+    }
+  }
+}
+
 // Whether the cell is one of an input field's, or its attribute.
 internal spec fn Form.is_for_input(self, address: Int) -> Bool {
   any _, slot in @slots {

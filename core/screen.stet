@@ -227,4 +227,4 @@ pub fn Screen.text(self) -> Text {
   output
 }
 
-fn hides(code: Code) -> Bool { attribute_of(code).display is :hidden }
+internal fn hides(code: Code) -> Bool { attribute_of(code).display is :hidden }

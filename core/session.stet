@@ -165,6 +165,13 @@ pub fn Session.show(
     }
   }
 
+  // It makes no part of a hidden value readable, whatever the station shows.
+  claim every station: Screen {
+    if succeeds and station.has_shape_of(@form.template) {
+      orders.apply(station, result) returns after and @form.keeps_hidden(station.cells, after.cells)
+    }
+  }
+
   if not @is_answer_due { fail OutOfTurn {} }
   heading = @form.draw_heading(record)
   var pages = @form.paginate(lines)
@@ -341,6 +348,13 @@ pub fn Session.refresh(
   claim every station: Screen {
     if succeeds and (old self).matches(station) and not (old self).is_showing() {
       orders.apply(station, result) returns after and @shown == after
+    }
+  }
+
+  // It makes no part of a hidden value readable, whatever the station shows.
+  claim every station: Screen {
+    if succeeds and station.has_shape_of(@form.template) {
+      orders.apply(station, result) returns after and @form.keeps_hidden(station.cells, after.cells)
     }
   }
 

@@ -4,6 +4,7 @@ import blockform {
   Attention, AttentionNumber, Attribute, Display, Field, Form, FunctionNumber, Keystroke, Label,
   Malformed, Mismatch, OutOfTurn, Record, Reply, Screen, Session, Terminal, Value,
 }
+import ./picking { is_readable }
 
 const largest = 700
 
@@ -140,6 +141,9 @@ type Run {
   host: Session,
   station: Terminal,
 
+  // This gets the same messages, but is blanked now and then without the host knowing.
+  blanked: Screen,
+
   // What was last shown or accepted, with each protected field's latest value.
   record: Record = Record(),
   touched: Set<Text> = Set(),
@@ -157,8 +161,17 @@ type Run {
   crossings: List<Answer> = [],
 }
 
+fn Run.deliver(edit self, message: [u8]) {
+  @station.receive(message)
+  @blanked = blockform.apply(@blanked, message)
+  for field in @layout.fields.filter(field => field.display is :hidden) {
+    expect not is_readable(@blanked, @layout.cells_of(field))
+  }
+}
+
 fn Run.show(edit self, take record: Record, focus: Field?) {
-  @station.receive(@host.show(record, focus?.name[..]))
+  message = @host.show(record, focus?.name[..])
+  @deliver(message)
   @record = record
   @expect_fresh_screen(focus)
 }
@@ -199,7 +212,8 @@ fn Run.expect_fresh_screen(edit self, focus: Field?) {
 
 fn Run.deliver_refresh(edit self, seed: u8, focus: Field?) {
   outputs = record_of(@layout.fields.filter(field => field.is_protected), seed)
-  @station.receive(@host.refresh(outputs, focus?.name[..]))
+  message = @host.refresh(outputs, focus?.name[..])
+  @deliver(message)
   for name, value in outputs { @record[name] = value }
 }
 
@@ -377,6 +391,7 @@ type Step =
   | number(i16)
   | spaces
   | erase_next
+  | blank
   | unasked(Answer)
   | cross_next_reply(Answer)
   | enter(Answer)
@@ -393,6 +408,7 @@ fn Run.take_step(edit self, step: Step) {
     :number(number) => for digit in "{number}".chars { @press(:character(digit)) }
     :spaces => for _ in 0..2 { @press(:character(' ')) }
     :erase_next => for key in [Keystroke.tab, :erase_to_end] { @press(key) }
+    :blank => @blanked.clear()
     :unasked(:refresh(seed, focus)) => {
       @focus_out_of_turn(seed, focus)
       @answer(:refresh(seed, none))
@@ -435,7 +451,8 @@ fn Run.take_step(edit self, step: Step) {
 fn converse(layout: Layout, seed: u8, steps: [Step]) {
   (rows, columns) = (layout.model.rows, layout.model.columns)
   form = Form.new(layout.fields, layout.labels, rows, columns)
-  var run = Run { layout, form, host: Session.new(form), station: Terminal.new(rows, columns) }
+  station = Terminal.new(rows, columns)
+  var run = Run { layout, form, host: Session.new(form), station, blanked: station.screen }
   run.answer(:show(seed, none))
   for step in steps + [Step.enter(:show_again)] { run.take_step(step) }
 }

@@ -92,6 +92,14 @@ pub fn display_at(screen: Screen, address: Int) -> Display {
   attribute.display
 }
 
+// Whether the operator can see a character in any of these cells.
+pub fn is_readable(screen: Screen, addresses: [Int]) -> Bool {
+  addresses.any(at => {
+    screen.cell(at) is :character(_)
+      and (screen.attribute_address(at) is none or display_at(screen, at) is not :hidden)
+  })
+}
+
 // The row and the column of the first cell of each bright field.
 pub fn Desk.bright(self) -> List<(Int, Int)> {
   List

@@ -2,8 +2,9 @@
 // reads the operator's typing from the station's cells, and never from a reply.
 import blockform {
   Attention, Column, Display, Field, Form, Keystroke, LineValues, Malformed, Mismatch, OutOfTurn,
-  Outcome, Problem, Reason, Record, Session, Table, Terminal, Value,
+  Outcome, Problem, Reason, Record, Screen, Session, Table, Terminal, Value,
 }
+import ./picking { is_readable }
 
 const screen_rows = 6
 const screen_columns = 12
@@ -97,6 +98,9 @@ type Run {
   host: Session,
   station: Terminal,
 
+  // This gets the same messages, but is blanked now and then without the host knowing.
+  blanked: Screen,
+
   // The earlier values of the heading, and then of each line.
   earlier: List<Record> = [],
   page: Int = 1,
@@ -185,6 +189,15 @@ fn line_of(spot: Spot?) -> Int? {
   if spot is some(found) and found.line > 0 { found.line } else { none }
 }
 
+fn Run.deliver(edit self, message: [u8]) {
+  @station.receive(message)
+  @blanked = blockform.apply(@blanked, message)
+  for spot in @spots(@design.rows).filter(spot => spot.field.display is :hidden) {
+    start = start_of(spot.field)
+    expect not is_readable(@blanked, List.filled_by(spot.field.width, step => start + step))
+  }
+}
+
 fn Run.show(edit self, line_count: LineCount, seed: u8, position: u8?) {
   spots = @spots(line_count)
   @earlier = List.filled(line_count + 1, Record())
@@ -195,9 +208,8 @@ fn Run.show(edit self, line_count: LineCount, seed: u8, position: u8?) {
 
   focus = pick(spots, position)
   @page = @page_of(line_of(focus) else 1)
-  @station.receive(
-    @host.show(@earlier[0], focus?.field.name[..], line_of(focus), copy @earlier[1..])
-  )
+  message = @host.show(@earlier[0], focus?.field.name[..], line_of(focus), copy @earlier[1..])
+  @deliver(message)
   @expect_fresh_page(focus, is_turn: false)
 }
 
@@ -216,7 +228,8 @@ fn Run.deliver_refresh(edit self, seed: u8, focus: Spot?) {
     @earlier[spot.line][spot.field.name] = value
   }
 
-  @station.receive(@host.refresh(outputs, focus?.field.name[..], line_of(focus), lines))
+  message = @host.refresh(outputs, focus?.field.name[..], line_of(focus), lines)
+  @deliver(message)
 }
 
 type Drawing = keeps_typing | turns | repaints
@@ -346,6 +359,7 @@ type Step =
   | key(Keystroke)
   | fill_next(Digits)
   | erase_next
+  | blank
   | unasked(u8, u8?)
   | cross(u8)
   | ask(Ask, Answer)
@@ -366,6 +380,7 @@ fn Run.take_step(edit self, step: Step) {
 
       @refresh(seed, none, :keeps_typing)
     }
+    :blank => @blanked.clear()
     :cross(seed) => @crossing = seed
     :turn(is_forward) => @take_step(:ask(if is_forward { :forward } else { :back }, :plain_refresh))
     :ask(ask, answer) => {
@@ -394,6 +409,7 @@ test "a table follows the model" (
     design,
     host: Session.new(design.form()),
     station: Terminal.new(screen_rows, screen_columns),
+    blanked: Screen.new(screen_rows, screen_columns),
   }
 
   run.show(line_count, seed, focus)
