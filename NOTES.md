@@ -1,7 +1,7 @@
 # Notes
 
 ## Open questions
-None.
+- Should a message that writes a hidden input field write the attribute that ends it too? On a station that restarted, the field has no end, so typing or Insert there can leave characters beyond its cells. They'd show if, after a PA key, that row went past the last line or the next field's attribute was written. Ending the field would take up to ten more bytes in place of five, which seemed more than "a few".
 
 ## Rules that must always hold
 1. Typing never changes a protected cell or an attribute.
@@ -18,6 +18,7 @@ None.
 12. Once an accepted record is answered, every field has the display that the layout gave it.
 13. A reply that lacks a field that the host knows I changed is never accepted, and never turns the page. A whole reply from the form that's showing is never refused.
 14. A message that I didn't ask for never moves my cursor.
+15. A session never shows me a hidden value.
 
 ## Other rules
 - The link delivers each message and reply whole and in order. There's no checksum, and `show` stays short: after a reply with fields, it only rewrites those and what has changed.
@@ -57,4 +58,5 @@ README.md gives the rules for showing, turning, finishing and refreshing. These 
 - Lines are refused for a form with no table. So is a focus on a column with no line, and one on a line with no column.
 - A turn leaves a value that didn't come back as it was, even if it's out of range. Finishing then rejects it.
 - A reply with fields is refused whole if it's read between a turn and its answer. The keyboard is locked then, and the station still has the last page.
+- When a row goes past the last line, its hidden columns are erased whole, even if the host takes them to be blank.
 - A turn takes about as long with 10,000 lines as with ten.

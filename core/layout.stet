@@ -227,6 +227,14 @@ internal spec fn Span.is_exposed(self, cells: [Code], at: Int) -> Bool {
     and (is_attribute(cells[at]) or not is_attribute(owner) or not hides(owner))
 }
 
+internal spec fn Form.is_concealed(self, cells: [Code]) -> Bool {
+  cells.size == @template.cells.size and every _, slot in @slots {
+    every at in 0..cells.size {
+      if slot.field.display is :hidden { not slot.span.is_exposed(cells, at) }
+    }
+  }
+}
+
 // Whether all that's exposed in hidden fields was there before, and was already exposed.
 internal spec fn Form.keeps_hidden(self, before: [Code], after: [Code]) -> Bool {
   before.size == after.size == @template.cells.size and every _, slot in @slots {

@@ -4,7 +4,7 @@
 // The host never learns exactly what's in a field that was typed in, since a reply leaves out its
 // nulls. So such a field is either rewritten whole, or left alone.
 
-part tracking, proofs/session
+part hiding, tracking, proofs/hiding, proofs/session
 
 must not panic
 
@@ -18,12 +18,12 @@ import ./form {
 import ./orders { reset_flags_bit, unlock_keyboard_bit }
 import ./pages { LineValues, Pages }
 import ./replies { Attention, Reply, Returned, as_sent, is_sent, modified_fields, text_after }
-import ./screen { Code, Screen, is_attribute, is_flagged, is_protected, owns, unflagged }
+import ./screen { Code, Screen, hides, is_attribute, is_flagged, is_protected, owns, unflagged }
 import ./typing { is_erased, is_typing }
 import ./wire { Address, Malformed }
 
-// This stands for a cell that may hold anything. It's an attribute's code, so it differs from
-// whatever a field's cell should hold.
+// This stands for a cell that may hold anything. It's a visible attribute's code, so it differs
+// from whatever a field's cell should hold, and from a hidden field's attribute.
 const unknown: Code = 0x20
 
 // Each case has the key that the operator pressed. PA keys and Clear send no fields, so they only
@@ -205,15 +205,24 @@ fn Session.redraw(edit self, take heading: Screen, cursor: Address?) -> List<u8>
     }
   }
 
+  claim every station: Screen {
+    if station.has_shape_of(@form.template) {
+      orders.apply(station, result) returns after and @form.keeps_hidden(station.cells, after.cells)
+    }
+  }
+
   var wanted = @form.with_bright_page(heading, @pages, @rejected)
+  proof drawing_is_concealed(@form, wanted.cells, @record, @pages, @rejected)
   if cursor is some(address) { wanted.cursor = address }
   message = if @shown is some(buffer) {
     known = @known_cells(buffer)
-    edits = changes.write(known, wanted.cells, reset_flags_bit | unlock_keyboard_bit, wanted.cursor)
+    spec remembered = known
+    control = reset_flags_bit | unlock_keyboard_bit
+    edits = write_covered(@form, known, wanted.cells, control, wanted.cursor)
     prove every station: Screen {
       if @matches(station) { orders.apply(station, edits) == wanted }
     } by {
-      known_cells_are_right(self, station, known, wanted.cells)
+      known_cells_are_right(self, station, remembered, wanted.cells)
     }
 
     changes.or_repaint(edits, wanted)
@@ -244,12 +253,22 @@ fn Session.known_cells(self, buffer: Screen) -> List<Code> {
 
     if slot.field.is_protected { continue }
     if @has_all_typing and not @typed.has(slot.span.start) { continue }
-    end = slot.span.start + slot.span.width
-    known[slot.span.start..min(end, known.size)].fill(unknown)
-    if end > known.size { known[..end - known.size].fill(unknown) }
+    forget(edit known, slot.span)
   }
 
   known
+}
+
+fn forget(edit known: [Code], span: Span) {
+  require span.start < known.size, span.width < known.size
+  claim known.size == old known.size
+  claim every at, code in old known {
+    known[at] == if span.has(at, known.size) { unknown } else { code }
+  }
+
+  end = span.start + span.width
+  known[span.start..min(end, known.size)].fill(unknown)
+  if end > known.size { known[..end - known.size].fill(unknown) }
 }
 
 // Returns a message that changes some protected fields, such as a status line. What the operator
@@ -397,7 +416,8 @@ pub fn Session.refresh(
   control: u8 = if @is_answer_due { unlock_keyboard_bit } else { 0 }
 
   // A write only stores cells of fields that have a change, so it can't reach an input field.
-  var message = changes.write(buffer.cells, wanted.cells, control, cursor)
+  var message = write_covered(@form, buffer.cells, wanted.cells, control, cursor)
+  proof drawing_is_concealed(@form, wanted.cells, @record, @pages, @bright)
   prove every place, slot in @form.slots {
     slot.field.is_protected
       or place.value_in(@record, @pages) == place.value_in(old @record, old @pages)
@@ -478,6 +498,15 @@ fn Session.brighten_rejected(edit self, edit message: List<u8>) {
     }
   }
 
+  claim every station: Screen {
+    if station.has_shape_of(@form.template) and orders.apply(station, old message) returns middle {
+      orders.apply(station, message) returns after
+        and if @form.keeps_hidden(station.cells, middle.cells) {
+          @form.keeps_hidden(station.cells, after.cells)
+        }
+    }
+  }
+
   prove every middle: Screen {
     if @matches(middle) and @shown is some(drawn) {
       is_overlay(@form, middle.cells, middle.cells, drawn.cells)
@@ -492,6 +521,21 @@ fn Session.brighten_rejected(edit self, edit message: List<u8>) {
     known = copy buffer.cells
     @form.set_displays(edit buffer, @pages, @rejected)
     changes.put_attributes(edit message, known, buffer.cells, @typed)
+    prove every station: Screen {
+      if station.has_shape_of(@form.template)
+          and orders.apply(station, old message) returns middle
+          and orders.apply(station, message) returns after
+          and @form.keeps_hidden(station.cells, middle.cells) {
+        @form.keeps_hidden(station.cells, after.cells)
+      }
+    } by {
+      if orders.apply(station, old message) returns middle
+          and orders.apply(station, message) returns after {
+        restyling_spares_hidden(@form, known, buffer.cells, @pages, @bright, @rejected)
+        sparing_keeps_hidden(@form, station.cells, middle.cells, after.cells)
+      }
+    }
+
     prove every station: Screen {
       if orders.apply(station, old message) returns middle
           and (old self).matches(middle)

@@ -477,3 +477,35 @@ test "they stay in step on larger screens" (
   set_time_limit(120s)
   converse(layout_of(model, origin, [shapes.0, shapes.1] + shapes.2), seed, steps)
 }
+
+// The size of the message that replaces one record with another.
+fn size_of_change(layout: Layout, seeds: (u8, u8), key: Attention) -> Int {
+  (rows, columns) = (layout.model.rows, layout.model.columns)
+  var host = Session.new(Form.new(layout.fields, layout.labels, rows, columns))
+  var station = Terminal.new(rows, columns)
+  station.receive(host.show(record_of(layout.fields, seeds.0)))
+  _ = host.receive(station.send(key))
+  host.show(record_of(layout.fields, seeds.1)).size
+}
+
+test "hiding a field adds at most five bytes to a message, and only if it's written" (
+  model: Model,
+  origin: i16,
+  shapes: List<Shape>,
+  seeds: (u8, u8),
+  key: Attention,
+) {
+  layout = layout_of(model, origin, shapes)
+  plain = Layout {
+    ..layout,
+    fields: layout.fields.map(field => Field { ..field, display: :normal }),
+  }
+
+  (first, second) = (record_of(layout.fields, seeds.0), record_of(layout.fields, seeds.1))
+  written = layout.fields.count(field => {
+    is_rewritten = key is :pa(_) and not field.is_protected
+    field.display is :hidden and (is_rewritten or first[field.name] != second[field.name])
+  })
+
+  expect size_of_change(layout, seeds, key) <= size_of_change(plain, seeds, key) + 5 * written
+}

@@ -19,6 +19,13 @@ fn set_left(edit desk: Desk, line: Int, count: Int) {
   desk.station.receive(desk.host.refresh(Record(), lines: lines))
 }
 
+// The first row has 357 and "Gift", but neither can be seen. Scraps of its other values may be.
+fn expect_covered(desk: Desk) {
+  screen = desk.station.screen
+  expect screen.cell(66) == :character('3') and screen.cell(78) == :character('G')
+  expect not "357Gift".char_list().any(hidden => desk.row(2).contains("{hidden}"))
+}
+
 test "6: a hidden value doesn't show when a refresh crosses Clear" {
   var desk = hiding(["left"])
   reply = desk.station.send(:clear)
@@ -48,7 +55,7 @@ test "7: nor when a station that restarted is shown a record" {
   lines[0]["left"] = :number(357)
   lines[0]["note"] = :text("Gift")
   desk.station.receive(desk.host.show(heading(), lines: lines))
-  expect desk.row(2) == "11"
+  expect_covered(desk)
 }
 
 test "nor when it turns the page" {
@@ -58,7 +65,7 @@ test "nor when it turns the page" {
   var desk = hiding(["left", "note"], lines)
   desk.restart()
   expect desk.send(:pf(8)) == :turned(:pf(8))
-  expect desk.row(2) == "4 4"
+  expect_covered(desk)
 }
 
 fn code(text: Str) -> Record { Map.of_pairs([("code", Value.text(text))]) }

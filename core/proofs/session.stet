@@ -44,18 +44,6 @@ proof fn known_cells_are_right(host: Session, station: Screen, known: [Code], wa
   }
 }
 
-// A write stores nothing in a field that has no change, nor in its attribute.
-proof fn field_is_spared(span: Span, stored: [u8?], known: [Code], wanted: [Code]) {
-  require keeps_to_changed_fields(stored, known, wanted), span.is_field_of(wanted)
-  require every at in 0..wanted.size {
-    if span.takes(at, wanted.size) { known[at] == wanted[at] }
-  }
-
-  claim every at in 0..wanted.size {
-    if span.takes(at, wanted.size) { stored[at] is none }
-  }
-}
-
 proof fn refresh_is_overlay(
   form: Form,
   shown: [Code],
@@ -72,7 +60,7 @@ proof fn refresh_is_overlay(
   }
 
   require draws(effect.stored, shown, wanted, wanted.size),
-    keeps_to_changed_fields(effect.stored, shown, wanted)
+    spares_unchanged(form, effect.stored, shown, wanted)
   require effect.turns(typed, after)
   claim is_overlay(form, after, typed, wanted)
   claim is_typing(wanted, after)
@@ -83,8 +71,6 @@ proof fn refresh_is_overlay(
         if slot.span.takes(at, shown.size) { effect.stored[at] is none }
       }
     }
-  } by {
-    field_is_spared(slot.span, effect.stored, shown, wanted)
   }
 
   prove every at in 0..shown.size { form.is_for_input(at) or typed[at] == shown[at] } by {

@@ -1,0 +1,119 @@
+// Why a message leaves unchanged fields alone, and uncovers no hidden one.
+
+part of session
+
+// Whether the span and its attribute are the same in both.
+spec fn is_alike(span: Span, first: [Code], second: [Code]) -> Bool {
+  first.size == second.size and every at in 0..first.size {
+    if span.takes(at, first.size) { first[at] == second[at] }
+  }
+}
+
+// Whether a write has to store the span's hidden attribute, or else all of its cells.
+spec fn is_covered(span: Span, known: [Code], wanted: [Code]) -> Bool {
+  require span.start < wanted.size, known.size == wanted.size
+
+  owner = span.attribute_at(wanted.size)
+  if hides(wanted[owner]) { return known[owner] != wanted[owner] }
+  every at in 0..wanted.size {
+    if span.has(at, wanted.size) { known[at] != wanted[at] }
+  }
+}
+
+spec fn spares_unchanged(form: Form, stored: [u8?], known: [Code], wanted: [Code]) -> Bool {
+  stored.size == wanted.size and every _, slot in form.slots {
+    if is_alike(slot.span, known, wanted) {
+      every at in 0..wanted.size {
+        if slot.span.takes(at, wanted.size) { stored[at] is none }
+      }
+    }
+  }
+}
+
+// A write stores nothing in a field that has no change, nor in its attribute.
+proof fn field_is_spared(span: Span, stored: [u8?], known: [Code], wanted: [Code]) {
+  require keeps_to_changed_fields(stored, known, wanted), span.is_field_of(wanted)
+  require every at in 0..wanted.size {
+    if span.takes(at, wanted.size) { known[at] == wanted[at] }
+  }
+
+  claim every at in 0..wanted.size {
+    if span.takes(at, wanted.size) { stored[at] is none }
+  }
+}
+
+proof fn fields_are_spared(form: Form, stored: [u8?], known: [Code], wanted: [Code]) {
+  require form.has_frame(wanted), keeps_to_changed_fields(stored, known, wanted)
+  claim spares_unchanged(form, stored, known, wanted)
+
+  prove every _, slot in form.slots {
+    if is_alike(slot.span, known, wanted) {
+      every at in 0..wanted.size {
+        if slot.span.takes(at, wanted.size) { stored[at] is none }
+      }
+    }
+  } by {
+    field_is_spared(slot.span, stored, known, wanted)
+  }
+}
+
+proof fn drawing_is_concealed(
+  form: Form,
+  cells: [Code],
+  record: Record,
+  pages: Pages,
+  bright: Set<Place>,
+) {
+  require form.shows_bright(cells, record, pages, bright)
+  claim form.is_concealed(cells)
+}
+
+proof fn covers_keep_hidden(
+  form: Form,
+  stored: [u8?],
+  known: [Code],
+  wanted: [Code],
+  before: [Code],
+  after: [Code],
+) {
+  require form.has_frame(wanted), form.is_concealed(wanted)
+  require draws(stored, known, wanted, wanted.size), spares_unchanged(form, stored, known, wanted)
+  require every _, slot in form.slots {
+    slot.field.display is not :hidden
+      or is_alike(slot.span, known, wanted)
+      or is_covered(slot.span, known, wanted)
+  }
+
+  require before.size == after.size == wanted.size and every at, code in after {
+    match stored[at] {
+      some(given) => code == given
+      none => unflagged(code) == unflagged(before[at])
+    }
+  }
+
+  claim form.keeps_hidden(before, after)
+}
+
+proof fn restyling_spares_hidden(
+  form: Form,
+  shown: [Code],
+  drawn: [Code],
+  pages: Pages,
+  earlier: Set<Place>,
+  bright: Set<Place>,
+) {
+  require form.has_frame(shown), is_restyled(shown, drawn)
+  require form.has_attributes(shown, pages, earlier), form.has_attributes(drawn, pages, bright)
+  claim every _, slot in form.slots {
+    if slot.field.display is :hidden { is_alike(slot.span, shown, drawn) }
+  }
+}
+
+proof fn sparing_keeps_hidden(form: Form, before: [Code], middle: [Code], after: [Code]) {
+  require form.keeps_hidden(before, middle), after.size == middle.size
+  require every _, slot in form.slots {
+    if slot.field.display is :hidden { is_alike(slot.span, middle, after) }
+  }
+
+  claim form.keeps_hidden(before, after)
+}
