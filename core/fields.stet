@@ -93,6 +93,9 @@ internal fn Field.misfit(self, value: Value) -> Reason? {
     :empty => none
     :text(text) => {
       if @kind is not :text { return :not_a_number }
+
+      // A user's release can't use proofs/found/, and needs both steps to find this proof again.
+      proof utf8_chars_size(text)
       if text.char_count() > @width { return :too_long }
       for character in text.chars {
         if ebcdic.encode(character) is none { return :unprintable }
@@ -102,6 +105,9 @@ internal fn Field.misfit(self, value: Value) -> Reason? {
     }
     :number(number) => {
       if @kind is :text { return :not_text }
+
+      // A number's characters are all printable, and take a byte each.
+      proof number_is_ascii(number)
       if "{number}".size > @width { :too_long } else { none }
     }
   }
