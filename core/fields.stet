@@ -138,8 +138,9 @@ internal fn Field.fault(self, value: Value) -> Reason? {
 internal spec fn Field.allows(self, value: Value) -> Bool {
   match value {
     :empty => not @is_required
-    :text(text) =>
-      @kind is :text and text.char_count() <= @width and not (@is_required and text.is_blank())
+    :text(text) => @kind is :text
+      and text.char_count() <= @width
+      and not (@is_required and every point in utf8_chars(text) { is_blank_char(point) })
     :number(number) => @kind is :number(low, high) and low <= number <= high
   }
 }

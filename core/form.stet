@@ -12,7 +12,7 @@ import ./pages { LineValues, Pages }
 import ./replies { Reply, Returned, are_graphics, are_keyed, decoded }
 import ./screen {
   Attribute, BadSize, Code, Display, Screen, Unprintable, brightened, distance, hides, is_attribute,
-  is_flagged, is_protected, null, owns, unflagged,
+  is_flagged, is_protected, null, owns, starts_field, attribute_in, bright_version, unflagged,
 }
 import ./terminal { first_input, starts_input }
 import ./wire { Address, CellCount }
@@ -186,7 +186,7 @@ fn attribute_for(field: Field) -> Attribute {
 }
 
 // A form that's being laid out. For each cell that's taken, `owners` has an index into `names`.
-type Plan { buffer: Screen, names: List<Text> = [], owners: Map<Address, Size> = Map() }
+type Plan { buffer: Screen, names: List<Text> = [], owners: Map<Int, Size> = Map() }
   claim every _, index in @owners { index < @names.size }
 
 fn Plan.place_field(edit self, edit slots: Map<Place, Slot>, place: Place, field: Field)

@@ -2,6 +2,8 @@
 
 part of form
 
+const filler_code = filler.code()
+
 internal spec fn Span.has(self, address: Int, size: Int) -> Bool {
   distance(@start, address, size) < @width
 }
@@ -25,10 +27,10 @@ internal spec fn Span.end(self, size: Int) -> Int {
 internal spec fn Span.is_field_of(self, cells: [Code]) -> Bool {
   @start < cells.size
     and @width < cells.size
-    and is_attribute(cells[@attribute_at(cells.size)])
-    and is_attribute(cells[@end(cells.size)])
+    and starts_field(cells[@attribute_at(cells.size)])
+    and starts_field(cells[@end(cells.size)])
     and every at in 0..cells.size {
-      if @has(at, cells.size) { not is_attribute(cells[at]) }
+      if @has(at, cells.size) { not starts_field(cells[at]) }
     }
 }
 
@@ -52,7 +54,7 @@ spec fn Slot.is_placed_on(self, buffer: Screen) -> Bool {
   @span.start == @field.row * buffer.columns + @field.column
     and @span.width == @field.width
     and @span.is_blank_field_of(buffer.cells)
-    and buffer.cell(@span.attribute_at(size)) is :attribute(attribute)
+    and attribute_in(buffer.cells[@span.attribute_at(size)]) is some(attribute)
     and attribute.is_protected == @field.is_protected
     and attribute.is_numeric == (@field.is_protected or @field.kind is :number(_, _))
     and attribute.display == @field.display
@@ -119,9 +121,9 @@ spec fn Table.has_too_narrow(self, name: Text) -> Bool {
 // No field is flagged, and each that isn't protected is one of the slots.
 spec fn has_no_other_inputs(slots: Map<Place, Slot>, cells: [Code]) -> Bool {
   every at, code in cells {
-    if is_attribute(code) {
-      not is_flagged(code)
-        and (is_protected(code)
+    if attribute_in(code) is some(attribute) {
+      code % 2 == 0
+        and (attribute.is_protected
           or any _, slot in slots { slot.span.attribute_at(cells.size) == at })
     }
   }
@@ -198,8 +200,8 @@ internal spec fn Form.has_attributes(
 internal spec fn Form.has_frame(self, cells: [Code]) -> Bool {
   cells.size == @template.cells.size and every at, code in @template.cells {
     cells[at] == code
-      or (not is_attribute(cells[at]) and any _, slot in @slots { slot.span.has(at, cells.size) })
-      or ((cells[at] == filler.code() or (is_attribute(code) and cells[at] == brightened(code)))
+      or (not starts_field(cells[at]) and any _, slot in @slots { slot.span.has(at, cells.size) })
+      or ((cells[at] == filler_code or (starts_field(code) and cells[at] == bright_version(code)))
         and any _, slot in @slots { slot.span.attribute_at(cells.size) == at })
   }
 }

@@ -59,7 +59,7 @@ internal fn Pages.get(self, line: Int, name: Str) -> read Value? {
 }
 
 internal fn Pages.set(edit self, values: LineValues) {
-  proved require every (line, _), _ in values { @has_line(line) }
+  proved require every (line, _), _ in values { 1 <= line <= @lines.size }
   claim @lines.size == (old @lines).size and @rows == old @rows and @skipped == old @skipped
   claim every line: Int, name: Text {
     @get(line, name) == (values.get((line, name)) else (old self).get(line, name))

@@ -39,6 +39,7 @@ internal fn unflagged(code: Code) -> Code {
 internal fn brightened(code: Code) -> Code {
   require is_attribute(code)
   claim is_attribute(result) and is_flagged(result) == is_flagged(code)
+  claim result == bright_version(code)
   claim attribute_of(result)
     == Attribute { ..attribute_of(code), display: if hides(code) { :hidden } else { :bright } }
 
@@ -78,6 +79,23 @@ fn attribute_of(code: Code) -> Attribute {
     is_numeric: is_numeric(code),
     display: Display.all[(code >> 1) & 3],
   }
+}
+
+// These three stand for `is_attribute`, `attribute_of` and `brightened` in the specs that a
+// `proved require` uses, which can't call ordinary code. AGENTS.md says why.
+internal spec fn starts_field(code: u8) -> Bool { 0x20 <= code < 0x40 }
+
+internal spec fn attribute_in(code: u8) -> Attribute? {
+  if not starts_field(code) { return none }
+  Attribute {
+    is_protected: code & protected_bit != 0,
+    is_numeric: code & numeric_bit != 0,
+    display: Display.all[(code >> 1) & 3],
+  }
+}
+
+internal spec fn bright_version(code: u8) -> Int {
+  if code & display_bits == display_bits { code } else { code - (code & display_bits) + 4 }
 }
 
 // A null looks like a space, but is never sent back.
@@ -144,6 +162,7 @@ internal fn Screen.behind(self, address: Address) -> Address {
 
 pub fn Screen.cell(self, address: Address) -> Cell {
   require address < @size()
+  claim if attribute_in(@cells[address]) is some(attribute) { result == :attribute(attribute) }
 
   code = @cells[address]
   if Graphic.of(code) is some(graphic) { return :character(ebcdic.decode(graphic)) }

@@ -478,7 +478,7 @@ pub fn Session.refresh(
 // Adds the changes of display to a message, if it answers a reply that had fields. Storing an
 // attribute overwrites its flag, and only then does the host know what that should be.
 fn Session.brighten_rejected(edit self, edit message: List<u8>) {
-  proved require @is_showing() and message.size >= 2
+  proved require @shown is not none and not @is_stale and message.size >= 2
   claim identical(@form, old @form)
     and identical(@record, old @record)
     and identical(@pages, old @pages)

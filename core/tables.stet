@@ -60,8 +60,8 @@ fn Table.first_copies(self, heading: Map<Text, Field>) -> Map<Text, Field> fails
 
 fn Plan.place_table(edit self, edit slots: Map<Place, Slot>, columns: Map<Text, Field>, rows: Int)
     fails BadLayout {
+  require not columns.is_empty()
   proved require @is_sound(slots) and every place, _ in slots { place.row is none }
-  proved require not columns.is_empty()
   claim @buffer.has_shape_of(old @buffer)
   claim if succeeds { @is_sound(slots) and rows <= @buffer.size() }
   claim if succeeds {

@@ -5,8 +5,8 @@ part of form
 // What follows a free cell is blank, unless it's the attribute of something that has been placed.
 spec fn Plan.is_tidy(self) -> Bool {
   every at in 0..@buffer.cells.size {
-    if not @owners.has(@buffer.behind(at)) {
-      if @owners.has(at) { is_attribute(@buffer.cells[at]) } else { @buffer.cells[at] == null }
+    if not @owners.has(if at == 0 { @buffer.cells.size - 1 } else { at - 1 }) {
+      if @owners.has(at) { starts_field(@buffer.cells[at]) } else { @buffer.cells[at] == null }
     }
   }
 }
@@ -21,16 +21,16 @@ spec fn Plan.holds(self, slots: Map<Place, Slot>) -> Bool {
   has_no_other_inputs(slots, @buffer.cells)
     and (every _, slot in slots { slot.is_placed_on(@buffer) and @has_taken(slot.span) })
     and if @names.is_empty() {
-      slots.is_empty()
+      every place: Place { not slots.has(place) }
     } else {
-      any code in @buffer.cells { is_attribute(code) }
+      any code in @buffer.cells { starts_field(code) }
     }
 }
 
 spec fn Plan.is_sound(self, slots: Map<Place, Slot>) -> Bool {
   @is_tidy()
     and @holds(slots)
-    and are_disjoint(slots, @buffer.size())
+    and are_disjoint(slots, @buffer.cells.size)
     and every _, slot in slots { not slot.field.takes_no_number() }
 }
 
