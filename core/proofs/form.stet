@@ -61,13 +61,6 @@ spec fn Plan.adds(self, before: Plan, span: Span, attribute: Code) -> Bool {
 proof fn placing_is_tidy(before: Plan, after: Plan, span: Span, attribute: Code) {
   require before.is_tidy(), after.adds(before, span, attribute)
   claim after.is_tidy() and span.is_blank_field_of(after.buffer.cells)
-
-  size = after.buffer.cells.size
-  prove every at in 0..size {
-    if span.has(at, size) or at == span.end(size) {
-      span.takes(after.buffer.behind(at), size) and not before.owners.has(before.buffer.behind(at))
-    }
-  }
 }
 
 proof fn placing_keeps_slots(
