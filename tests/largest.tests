@@ -1,5 +1,5 @@
 // The largest screen, with the most fields that it can have and with the widest, and long lists.
-import blockform { Column, Display, Field, Form, Record, Session, Table, Terminal, Value }
+import blockform { Column, Display, Field, Form, Mismatch, Record, Session, Table, Terminal, Value }
 import ./picking { display_at, heading, lines_of, showing }
 
 const side = 128
@@ -76,6 +76,28 @@ test "8,192 fields are brightened at once, and put back" {
       expect display_at(station.screen, at) == display and station.screen.is_modified(at)
     }
   }
+}
+
+test "8,192 hidden fields come back, one is lost, and a blank screen shows none of them" {
+  set_time_limit(120s)
+  fields = List.filled_by(side * side / 2, index => {
+    (row, column) = (index * 2 / side, index * 2 % side)
+    Field { name: "f{index}", row, column, width: 1, display: :hidden }
+  })
+
+  var host = Session.new(Form.new(fields, [], side, side)), station = Terminal.new(side, side)
+  station.receive(host.show(Record()))
+  station.type_text("x".repeat(fields.size))
+  reply = station.send(:enter)
+  expect host.receive(reply) is :accepted(:enter, _)
+
+  var lossy = copy host
+  _ = lossy.refresh(Record())
+  expect lossy.receive(reply[..reply.size - 4]) fails Mismatch.left_out(0)
+
+  station = Terminal.new(side, side)
+  station.receive(host.show(Map.of(fields, field => (field.name, Value.text("y")))))
+  expect station.screen.cell(0) == :character('y') and station.screen.text().is_blank()
 }
 
 test "10,000 lines, with a count typed on every page" {
