@@ -1,4 +1,5 @@
 # Reviews
+Both bugs below have since been fixed, and questions 3, 6 and 7 are settled, as is 1 for a field that has come back before. README.md has those rules.
 
 ## 2027-01-09, at e749d91
 One small bug was found. No typing was lost and no record was wrong, outside the gaps that README.md names.
