@@ -1,3 +1,4 @@
+import ../tests/desk { status }
 import ./fields { Field, Value }
 import ./form { Label }
 import ./sketch { bytes_of, sketch_of }
@@ -19,8 +20,6 @@ fn order_form() -> Form {
 fn order(count: Int, note: Str, status: Value = :empty) -> Record {
   Map.of_pairs([("count", Value.number(count)), ("note", :text(note)), ("status", status)])
 }
-
-fn status(text: Str) -> Record { Map.of_pairs([("status", Value.text(text))]) }
 
 fn started() -> (Session, Terminal) {
   var host = Session.new(order_form()), station = Terminal.new(1, 24)

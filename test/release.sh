@@ -17,7 +17,7 @@ release() {
   out/main
 }
 
-# This is the owner's case 8.
+# The smallest program that shows a form.
 release << 'END'
 must not panic
 
@@ -29,6 +29,7 @@ fn main() {
 }
 END
 
+# One that reads a reply and answers it, with no table.
 release << 'END'
 must not panic
 

@@ -1,38 +1,28 @@
-// Which fields are bright. The numbered tests are cases that the owner gave.
-import blockform { Display, Field, Form, Malformed, Outcome, Problem, Record, Reply, Value }
-import ./picking { Desk, display_at, heading, lines_of, new_desk, showing }
-
-fn counts() -> List<Record> { lines_of([10, 20, 30, 40, 50, 60, 70]) }
-
-fn status(text: Str) -> Record { Map.of_pairs([("status", Value.text(text))]) }
-
-// The lines whose `picked` a reply was rejected for.
-fn wrong_lines(outcome: Outcome) -> List<Int> {
-  :rejected(_, problems) = outcome else panic("the reply wasn't rejected")
-  expect problems.all(problem => problem.field == "picked")
-  problems.filter_map(problem => problem.line)
-}
+// Which fields are bright.
+import blockform { Display, Field, Form, Malformed, Problem, Record, Reply }
+import ./desk { Desk, display_at, faults, status }
+import ./picking { counts, heading, lines_of, showing, table_of }
 
 // Returns the message that answers the rejection.
 fn make_two_mistakes(edit desk: Desk) -> List<u8> {
   desk.station.type_text("600")
   desk.press([:tab, :tab, :tab])
   desk.station.type_text("2.5")
-  expect wrong_lines(desk.host.receive(desk.station.send(:enter))) == [1, 3]
+  expect faults(desk.ask(:enter)) == [("picked", 1), ("picked", 3)]
   message = desk.host.refresh(Record())
   desk.station.receive(message)
   message
 }
 
-test "1: each field that was rejected is brightened, by a short update" {
+test "each field that was rejected is brightened, by a short update" {
   var desk = showing(counts())
   message = make_two_mistakes(edit desk)
-  expect desk.bright() == [(2, 11), (4, 11)] and desk.table() == ["P1 600", "P2 20", "P3 2.5"]
+  expect desk.bright() == [(2, 11), (4, 11)] and table_of(desk) == ["P1 600", "P2 20", "P3 2.5"]
   part: List<u8> = [0xd7, 0x81, 0x99, 0xa3]
   expect not message.contains(part) and message.size == 12
 }
 
-test "2: they stay bright until the next reply is answered" {
+test "they stay bright until the next reply is answered" {
   var desk = showing(counts())
   _ = make_two_mistakes(edit desk)
   desk.press([:home, :tab])
@@ -41,24 +31,24 @@ test "2: they stay bright until the next reply is answered" {
 
   desk.press([:tab, :tab, :tab])
   desk.station.type_text("501")
-  expect wrong_lines(desk.send(:enter)) == [3] and desk.bright() == [(4, 11)]
+  expect faults(desk.send(:enter)) == [("picked", 3)] and desk.bright() == [(4, 11)]
 }
 
-test "3: a PA key and an unasked refresh leave a field bright, and Clear doesn't" {
+test "a PA key and an unasked refresh leave a field bright, and Clear doesn't" {
   var desk = showing(counts())
   desk.station.type_text("600")
-  expect wrong_lines(desk.send(:enter)) == [1] and desk.bright() == [(2, 11)]
+  expect faults(desk.send(:enter)) == [("picked", 1)] and desk.bright() == [(2, 11)]
   expect desk.send(:pa(1)) == :interrupted(:pa(1)) and desk.bright() == [(2, 11)]
-  desk.station.receive(desk.host.refresh(status("Hold")))
+  desk.refresh(status("Hold"))
   expect desk.row(5) == "Hold" and desk.bright() == [(2, 11)]
   expect desk.send(:clear) == :interrupted(:clear)
   expect desk.row(2) == "P1 10" and desk.bright().is_empty()
 }
 
-test "4: a turn that's rejected brightens the field, and one that isn't puts it back" {
+test "a turn that's rejected brightens the field, and one that isn't puts it back" {
   var desk = showing(counts())
   desk.station.type_text("600")
-  expect wrong_lines(desk.send(:pf(8))) == [1] and desk.bright() == [(2, 11)]
+  expect faults(desk.send(:pf(8))) == [("picked", 1)] and desk.bright() == [(2, 11)]
 
   desk.press([:back_tab])
   desk.station.type_text("011")
@@ -68,19 +58,19 @@ test "4: a turn that's rejected brightens the field, and one that isn't puts it 
     and desk.bright().is_empty()
 }
 
-test "5: a rejection that turns the page only brightens fields on the new one" {
+test "a rejection that turns the page only brightens fields on the new one" {
   var lines = counts()
   for line in [5, 7] { lines[line - 1]["picked"] = :empty }
   var desk = showing(lines)
-  expect wrong_lines(desk.send(:enter)) == [5, 7]
+  expect faults(desk.send(:enter)) == [("picked", 5), ("picked", 7)]
   expect desk.host.page() == 2 and desk.bright() == [(3, 11)]
   expect desk.send(:pf(8)) == :turned(:pf(8)) and desk.host.page() == 3 and desk.bright().is_empty()
 }
 
-test "6: a refused refresh leaves it to the next, and a repaint or a show brightens nothing" {
+test "a refused refresh leaves it to the next, and a repaint or a show brightens nothing" {
   var desk = showing(counts())
   desk.station.type_text("600")
-  expect wrong_lines(desk.host.receive(desk.station.send(:enter))) == [1]
+  expect faults(desk.ask(:enter)) == [("picked", 1)]
   expect desk.host.refresh(status("x".repeat(29))) fails Problem {
     field: "status",
     reason: :too_long,
@@ -97,8 +87,8 @@ test "6: a refused refresh leaves it to the next, and a repaint or a show bright
 
   desk.press([:tab])
   desk.station.type_text("600")
-  expect wrong_lines(desk.host.receive(desk.station.send(:enter))) == [1]
-  desk.station.receive(desk.host.show(heading(), "picked", 1, counts()))
+  expect faults(desk.ask(:enter)) == [("picked", 1)]
+  desk.show(heading(), "picked", 1, counts())
   expect desk.bright().is_empty()
 }
 
@@ -106,14 +96,14 @@ fn displays(desk: Desk) -> List<Display> {
   List.filled_by(4, row => display_at(desk.station.screen, row * 30 + 1))
 }
 
-test "7: a hidden field stays hidden, and each gets its own display back" {
+test "a hidden field stays hidden, and each gets its own display back" {
   laid_out: List<Display> = [:normal, :selectable, :bright, :hidden]
   fields = List.filled_by(4, row => {
     Field { name: "f{row}", row, column: 1, width: 4, is_required: true, display: laid_out[row] }
   })
 
-  var desk = new_desk(Form.new(fields, [], 6, 30))
-  desk.station.receive(desk.host.show(Record()))
+  var desk = Desk.new(Form.new(fields, [], 6, 30))
+  desk.show(Record())
   expect desk.send(:enter) is :rejected(:enter, problems) and problems.size == 4
   expect displays(desk) == [:bright, :bright, :bright, :hidden] and not desk.has_flags()
 
@@ -128,8 +118,8 @@ test "typing in narrow fields survives, and just the fields that were typed in c
     Field { name: "f{index}", row: 0, column, width, kind: :number(1, 5), is_required: true }
   })
 
-  var desk = new_desk(Form.new(fields, [], 6, 30))
-  desk.station.receive(desk.host.show(Record()))
+  var desk = Desk.new(Form.new(fields, [], 6, 30))
+  desk.show(Record())
   for field in fields[..3] { type_in(edit desk, field, "9") }
   expect desk.send(:enter) is :rejected(:enter, problems) and problems.size == 4
   expect desk.row(0) == "9 9 9" and desk.bright().size == 4 and returned_count(desk) == 3
@@ -157,13 +147,13 @@ test "a blank field that's brightened keeps what's typed in it, through any refr
   var lines = counts()
   lines[0]["picked"] = :empty
   var desk = showing(lines)
-  expect wrong_lines(desk.send(:enter)) == [1] and not desk.has_flags()
+  expect faults(desk.send(:enter)) == [("picked", 1)] and not desk.has_flags()
   desk.station.type_text("10")
-  desk.station.receive(desk.host.refresh(status("Hold")))
+  desk.refresh(status("Hold"))
   expect desk.send(:pa(1)) == :interrupted(:pa(1))
 
   reply = desk.station.send(:enter)
-  desk.station.receive(desk.host.refresh(status("Wait")))
+  desk.refresh(status("Wait"))
   expect desk.bright() == [(2, 11)] and desk.station.is_locked
   expect desk.host.receive(reply) is :accepted_with_lines(:enter, _, kept) and kept == counts()
 }
@@ -171,10 +161,10 @@ test "a blank field that's brightened keeps what's typed in it, through any refr
 test "an accepted record puts a field back, whichever call answers it" {
   var desk = showing(counts())
   desk.station.type_text("600")
-  expect wrong_lines(desk.send(:enter)) == [1]
+  expect faults(desk.send(:enter)) == [("picked", 1)]
   desk.press([:back_tab])
   desk.station.type_text("010")
-  expect desk.host.receive(desk.station.send(:pf(5))) is :accepted_with_lines(_, _, _)
+  expect desk.ask(:pf(5)) is :accepted_with_lines(_, _, _)
   desk.station.receive(
     if each(true, false) { desk.host.refresh(Record()) } else { desk.host.show(heading()) }
   )
@@ -183,9 +173,9 @@ test "an accepted record puts a field back, whichever call answers it" {
 
 test "a rejection that turns the page puts back what the last one brightened" {
   var desk = showing(lines_of([999, 20, 30, 40, 999]))
-  expect wrong_lines(desk.send(:enter)) == [1, 5] and desk.bright() == [(2, 11)]
+  expect faults(desk.send(:enter)) == [("picked", 1), ("picked", 5)] and desk.bright() == [(2, 11)]
   desk.station.type_text("010")
-  expect wrong_lines(desk.send(:enter)) == [5] and desk.bright() == [(3, 11)]
+  expect faults(desk.send(:enter)) == [("picked", 5)] and desk.bright() == [(3, 11)]
 
   // The new page's brightness lasts as long as any other's.
   desk.refresh()
@@ -196,7 +186,7 @@ test "a rejection that turns the page puts back what the last one brightened" {
 test "a rejection isn't brightened if a refused reply is read before its answer" {
   var desk =
     showing(lines_of(if each(true, false) { [999, 20, 30, 40] } else { [10, 20, 30, 999] }))
-  expect desk.host.receive(desk.station.send(:enter)) is :rejected(:enter, _)
+  expect desk.ask(:enter) is :rejected(:enter, _)
   expect desk.host.receive([]) fails Malformed.truncated
   desk.refresh()
   expect desk.bright().is_empty()

@@ -4,7 +4,7 @@ import blockform {
   Attention, AttentionNumber, Attribute, Display, Field, Form, FunctionNumber, Keystroke, Label,
   Malformed, Mismatch, OutOfTurn, Record, Reply, Screen, Session, Terminal, Value,
 }
-import ./picking { is_readable }
+import ./desk { is_readable }
 
 const largest = 700
 

@@ -1,23 +1,7 @@
-// Hidden values, on a screen that was blanked. The numbered tests are the owner's cases.
-import blockform { Column, Display, Field, Form, Label, LineValues, Record, Reply, Table, Value }
-import ./picking { Desk, heading, lines_of, new_desk, pick_form, pick_table }
-
-fn counts(first: Int = 10) -> List<Record> { lines_of([first, 20, 30, 40, 50, 60, 70]) }
-
-fn hiding(names: [Str], lines: List<Record> = counts()) -> Desk {
-  columns = pick_table.columns.map(column => {
-    Column { ..column, display: if names.has(column.name) { :hidden } else { :normal } }
-  })
-
-  var desk = new_desk(pick_form(Table { ..pick_table, columns }))
-  desk.station.receive(desk.host.show(heading(), "picked", 1, lines))
-  desk
-}
-
-fn set_left(edit desk: Desk, line: Int, count: Int) {
-  lines: LineValues = Map.of_pairs([((line, Text("left")), Value.number(count))])
-  desk.station.receive(desk.host.refresh(Record(), lines: lines))
-}
+// Hidden values, on a screen that was blanked.
+import blockform { Display, Field, Form, Label, Record, Reply, Value }
+import ./desk { Desk, in_column }
+import ./picking { counts, form_hiding, heading, lines_of, showing, table_of }
 
 // The first row has 357 and "Gift", but neither can be seen. Scraps of its other values may be.
 fn expect_covered(desk: Desk) {
@@ -26,24 +10,24 @@ fn expect_covered(desk: Desk) {
   expect not "357Gift".char_list().any(hidden => desk.row(2).contains("{hidden}"))
 }
 
-test "6: a hidden value doesn't show when a refresh crosses Clear" {
-  var desk = hiding(["left"])
+test "a hidden value doesn't show when a refresh crosses Clear" {
+  var desk = showing(counts(), form: form_hiding(["left"]))
   reply = desk.station.send(:clear)
-  set_left(edit desk, 2, 357)
+  desk.refresh(lines: in_column("left", [(2, 357)]))
   expect desk.station.screen.text().is_blank()
 
   expect desk.host.receive(reply) == :interrupted(:clear)
   desk.refresh()
-  expect desk.row(0) == "K1 Al" and desk.table() == ["P1 10", "P2 20", "P3 30"]
+  expect desk.row(0) == "K1 Al" and table_of(desk) == ["P1 10", "P2 20", "P3 30"]
   var lines = counts()
   lines[1]["left"] = :number(357)
   expect desk.send(:enter) == :accepted_with_lines(:enter, heading(), lines)
 }
 
-test "7: nor when a station that restarted is shown a record" {
-  var desk = hiding(["left", "note"]), lines = counts(11)
+test "nor when a station that restarted is shown a record" {
+  var desk = showing(counts(), form: form_hiding(["left", "note"])), lines = counts(11)
   desk.station.type_text("011")
-  set_left(edit desk, 1, 468)
+  desk.refresh(lines: in_column("left", [(1, 468)]))
   reply = desk.station.send(:enter)
   expect Reply.parse(reply, 180).fields.map(sent => sent.address) == [71]
   lines[0]["left"] = :number(468)
@@ -51,18 +35,18 @@ test "7: nor when a station that restarted is shown a record" {
   desk.refresh()
 
   desk.restart()
-  expect desk.host.receive(desk.station.send(:pa(1))) == :interrupted(:pa(1))
+  expect desk.ask(:pa(1)) == :interrupted(:pa(1))
   lines[0]["left"] = :number(357)
   lines[0]["note"] = :text("Gift")
-  desk.station.receive(desk.host.show(heading(), lines: lines))
+  desk.show(heading(), lines: lines)
   expect_covered(desk)
 }
 
-test "nor when it turns the page" {
+test "nor when a station that restarted turns the page" {
   var lines = counts()
   lines[3]["left"] = :number(357)
   lines[3]["note"] = :text("Gift")
-  var desk = hiding(["left", "note"], lines)
+  var desk = showing(lines, form: form_hiding(["left", "note"]))
   desk.restart()
   expect desk.send(:pf(8)) == :turned(:pf(8))
   expect_covered(desk)
@@ -74,8 +58,8 @@ fn code(text: Str) -> Record { Map.of_pairs([("code", Value.text(text))]) }
 fn showing_code(display: Display, is_protected: Bool) -> Desk {
   field = Field { name: "code", row: 5, column: 27, width: 8, is_protected, display }
   label = Label { row: 2, column: 1, text: "A repaint would be longer" }
-  var desk = new_desk(Form.new([field], [label], 6, 30))
-  desk.station.receive(desk.host.show(code("abcdefgh")))
+  var desk = Desk.new(Form.new([field], [label], 6, 30))
+  desk.show(code("abcdefgh"))
   desk
 }
 
@@ -86,7 +70,7 @@ test "nor does any part of one outside a table, which takes at most five more by
   for display in [Display.normal, :hidden] {
     var desk = showing_code(display, is_protected)
     desk.restart()
-    _ = desk.host.receive(desk.station.send(:enter))
+    _ = desk.ask(:enter)
     message = if is_shown { desk.host.show(next) } else { desk.host.refresh(next) }
     desk.station.receive(message)
     expect display is :normal or desk.station.screen.text().is_blank()
@@ -97,10 +81,10 @@ test "nor does any part of one outside a table, which takes at most five more by
 }
 
 test "hidden typing that a reply lost doesn't show once its row is past the last line" {
-  var desk = hiding(["note"], lines_of([10, 20, 30, 40]))
+  var desk = showing(lines_of([10, 20, 30, 40]), form: form_hiding(["note"]))
   desk.press([:tab, :tab, :tab])
   desk.station.type_text("Gift")
   expect desk.host.receive(desk.station.send(:pf(8))[..3]) == :turned(:pf(8))
   desk.refresh()
-  expect desk.table() == ["P4 40", "", ""]
+  expect table_of(desk) == ["P4 40", "", ""]
 }

@@ -1,8 +1,6 @@
 // A host offers jobs to an operator, and saves what's reported for each.
-import blockform {
-  Field, Form, Keystroke, Malformed, OutOfTurn, Outcome, Problem, Record, Reply, Session, Terminal,
-  Value,
-}
+import blockform { Field, Form, Malformed, OutOfTurn, Problem, Record, Reply, Value }
+import ./desk { Desk, status }
 
 fn job_form() -> Form {
   fields = [
@@ -19,35 +17,23 @@ fn text_or_empty(text: Str) -> Value {
   if text.is_empty() { :empty } else { :text(text) }
 }
 
-fn job(name: Str, count: Int, note: Str, status: Str = "") -> Record {
+fn job(name: Str, count: Int, note: Str, message: Str = "") -> Record {
   Map.of_pairs([
     ("job", Value.text(name)),
     ("count", :number(count)),
     ("note", text_or_empty(note)),
-    ("status", text_or_empty(status)),
+    ("status", text_or_empty(message)),
   ])
 }
 
 fn job_a() -> Record { job("A", 12, "Rush") }
 fn job_b() -> Record { job("B", 7, "Slow") }
 
-type Desk { host: Session, station: Terminal }
-
 fn showing_job_a() -> Desk {
-  var desk = Desk { host: Session.new(job_form()), station: Terminal.new(4, 20) }
+  var desk = Desk.new(job_form())
   desk.show(job_a())
   desk
 }
-
-fn Desk.show(edit self, record: Record) { @station.receive(@host.show(record)) }
-
-fn Desk.refresh(edit self, status: Str? = none) {
-  var outputs = Record()
-  if status is some(text) { outputs["status"] = :text(text) }
-  @station.receive(@host.refresh(outputs))
-}
-
-fn Desk.enter(edit self) -> Outcome { @host.receive(@station.send(:enter)) }
 
 test "a reply that's unread stays with its job" {
   var desk = showing_job_a()
@@ -57,16 +43,16 @@ test "a reply that's unread stays with its job" {
   expect desk.host.receive(reply) == :accepted(:enter, job("A", 48, "Rush"))
 
   desk.show(job_b())
-  expect desk.enter() == :accepted(:enter, job_b())
+  expect desk.ask(:enter) == :accepted(:enter, job_b())
 }
 
 test "a count that's half typed stays with its job" {
   var desk = showing_job_a()
   desk.station.type_text("4")
   expect desk.show(job_b()) fails OutOfTurn {}
-  desk.refresh("Job B waits")
+  desk.refresh(status("Job B waits"))
   desk.station.type_text("8")
-  expect desk.enter() == :accepted(:enter, job("A", 48, "Rush", "Job B waits"))
+  expect desk.ask(:enter) == :accepted(:enter, job("A", 48, "Rush", "Job B waits"))
 
   desk.refresh()
   expect desk.show(job_b()) fails OutOfTurn {}
@@ -77,11 +63,11 @@ type Asking = interruption | clear | rejected | refused
 test "any reply earns one answer, which a call that fails doesn't use up" {
   var desk = showing_job_a()
   match each(Asking.all) {
-    :interruption => expect desk.host.receive(desk.station.send(:pa(1))) == :interrupted(:pa(1))
-    :clear => expect desk.host.receive(desk.station.send(:clear)) == :interrupted(:clear)
+    :interruption => expect desk.ask(:pa(1)) == :interrupted(:pa(1))
+    :clear => expect desk.ask(:clear) == :interrupted(:clear)
     :rejected => {
       desk.station.type_text("600")
-      expect desk.enter() is :rejected(:enter, _)
+      expect desk.ask(:enter) is :rejected(:enter, _)
     }
     :refused => {
       _ = desk.station.send(:enter)
@@ -91,7 +77,7 @@ test "any reply earns one answer, which a call that fails doesn't use up" {
 
   too_long = job("B", 7, "x".repeat(11))
   expect desk.show(too_long) fails Problem { field: "note", reason: :too_long, line: none }
-  expect desk.refresh("x".repeat(20)) fails Problem {
+  expect desk.refresh(status("x".repeat(20))) fails Problem {
     field: "status",
     reason: :too_long,
     line: none,
@@ -99,34 +85,23 @@ test "any reply earns one answer, which a call that fails doesn't use up" {
 
   desk.show(job_b())
   expect desk.show(each(job_b(), too_long)) fails OutOfTurn {}
-  expect desk.enter() == :accepted(:enter, job_b())
+  expect desk.ask(:enter) == :accepted(:enter, job_b())
 }
 
 test "a refresh that's a session's first message takes the first turn" {
-  var desk = Desk { host: Session.new(job_form()), station: Terminal.new(4, 20) }
-  desk.refresh("Idle")
+  var desk = Desk.new(job_form())
+  desk.refresh(status("Idle"))
   expect desk.show(job_a()) fails OutOfTurn {}
-}
-
-fn Desk.clear(edit self) {
-  expect @host.receive(@station.send(:clear)) == :interrupted(:clear)
-  @refresh()
-}
-
-fn Desk.rows(self) -> List<Text> { @station.screen.text().lines().map(row => Text(row.trim())) }
-
-fn Desk.has_flags(self) -> Bool {
-  List.filled_by(80, at => @station.screen.is_modified(at)).has(true)
 }
 
 test "a record that was saved is still there after Clear" {
   var desk = showing_job_a()
   desk.station.type_text("48")
-  for key in [Keystroke.tab, :erase_to_end] { desk.station.press(key) }
-  expect desk.enter() == :accepted(:enter, job("A", 48, ""))
-  desk.refresh("Saved")
+  desk.press([:tab, :erase_to_end])
+  expect desk.ask(:enter) == :accepted(:enter, job("A", 48, ""))
+  desk.refresh(status("Saved"))
 
-  desk.clear()
+  expect desk.send(:clear) == :interrupted(:clear)
   expect desk.rows() == ["A", "48", "", "Saved"] and not desk.has_flags()
   reply = desk.station.send(:enter)
   expect Reply.parse(reply, 80).fields.is_empty()
@@ -136,28 +111,28 @@ test "a record that was saved is still there after Clear" {
 test "a repaint draws what was last accepted, and not what was rejected or refused" {
   var desk = showing_job_a()
   desk.station.type_text("048")
-  expect desk.host.receive(desk.station.send(:pf(5))) == :accepted(:pf(5), job("A", 48, "Rush"))
+  expect desk.ask(:pf(5)) == :accepted(:pf(5), job("A", 48, "Rush"))
   desk.refresh()
   expect desk.rows() == ["A", "048", "Rush", ""] and desk.has_flags()
 
   desk.station.press(:home)
   desk.station.type_text("600")
-  expect desk.enter() is :rejected(:enter, _)
+  expect desk.ask(:enter) is :rejected(:enter, _)
   desk.refresh()
   reply = desk.station.send(:enter)
   expect desk.host.receive(reply[..2]) fails Malformed.truncated
   desk.refresh()
   expect desk.rows() == ["A", "48", "Rush", ""]
-  expect desk.enter() == :accepted(:enter, job("A", 48, "Rush"))
+  expect desk.ask(:enter) == :accepted(:enter, job("A", 48, "Rush"))
 }
 
 test "a job that's shown replaces the one that was accepted" {
   var desk = showing_job_a()
   desk.station.type_text("48")
-  expect desk.enter() == :accepted(:enter, job("A", 48, "Rush"))
+  expect desk.ask(:enter) == :accepted(:enter, job("A", 48, "Rush"))
   desk.show(job_b())
 
-  desk.clear()
+  expect desk.send(:clear) == :interrupted(:clear)
   expect desk.rows() == ["B", "7", "Slow", ""]
-  expect desk.enter() == :accepted(:enter, job_b())
+  expect desk.ask(:enter) == :accepted(:enter, job_b())
 }

@@ -1,15 +1,23 @@
 // The largest screen, with the most fields that it can have and with the widest, and long lists.
-import blockform { Column, Display, Field, Form, Mismatch, Record, Session, Table, Terminal, Value }
-import ./picking { display_at, heading, lines_of, showing }
+import blockform {
+  Column, Display, Field, Form, Kind, Mismatch, Record, Session, Table, Terminal, Value,
+}
+import ./desk { display_at }
+import ./picking { heading, lines_of, showing }
 
 const side = 128
 
+// Every other cell is a field, which makes 8,192.
+fn most_fields(kind: Kind = :text, display: Display = :normal) -> List<Field> {
+  List.filled_by(side * side / 2, index => {
+    (row, column) = (index * 2 / side, index * 2 % side)
+    Field { name: "f{index}", row, column, width: 1, kind, display }
+  })
+}
+
 test "8,192 fields of one cell each" {
   set_time_limit(120s)
-  fields = List.filled_by(side * side / 2, index => {
-    Field { name: "f{index}", row: index * 2 / side, column: index * 2 % side, width: 1 }
-  })
-
+  fields = most_fields()
   form = Form.new(fields, [], side, side)
   var host = Session.new(form), station = Terminal.new(side, side)
   station.receive(host.show(Record()))
@@ -39,11 +47,7 @@ test "one field that goes all the way around" {
 
 test "8,192 numbers that were accepted are still there after Clear" {
   set_time_limit(120s)
-  fields = List.filled_by(side * side / 2, index => {
-    (row, column) = (index * 2 / side, index * 2 % side)
-    Field { name: "f{index}", row, column, width: 1, kind: :number(1, 500) }
-  })
-
+  fields = most_fields(kind: :number(1, 500))
   form = Form.new(fields, [], side, side)
   var host = Session.new(form), station = Terminal.new(side, side)
   station.receive(host.show(Record()))
@@ -59,11 +63,7 @@ test "8,192 numbers that were accepted are still there after Clear" {
 
 test "8,192 fields are brightened at once, and put back" {
   set_time_limit(120s)
-  fields = List.filled_by(side * side / 2, index => {
-    (row, column) = (index * 2 / side, index * 2 % side)
-    Field { name: "f{index}", row, column, width: 1, kind: :number(1, 5) }
-  })
-
+  fields = most_fields(kind: :number(1, 5))
   var host = Session.new(Form.new(fields, [], side, side)), station = Terminal.new(side, side)
   station.receive(host.show(Record()))
   for (digit, display) in [(9, Display.bright), (3, :normal)] {
@@ -80,11 +80,7 @@ test "8,192 fields are brightened at once, and put back" {
 
 test "8,192 hidden fields come back, one is lost, and a blank screen shows none of them" {
   set_time_limit(120s)
-  fields = List.filled_by(side * side / 2, index => {
-    (row, column) = (index * 2 / side, index * 2 % side)
-    Field { name: "f{index}", row, column, width: 1, display: :hidden }
-  })
-
+  fields = most_fields(display: :hidden)
   var host = Session.new(Form.new(fields, [], side, side)), station = Terminal.new(side, side)
   station.receive(host.show(Record()))
   station.type_text("x".repeat(fields.size))

@@ -1,23 +1,16 @@
-// Replies that lack a field which has come back before. The numbered tests are the owner's cases.
-import blockform { Field, Form, Mismatch, Outcome, Record, Value }
-import ./picking { Desk, heading, lines_of, new_desk, showing }
-
-fn counts(first: Int = 10) -> List<Record> { lines_of([first, 20, 30, 40, 50, 60, 70]) }
+// Replies that lack a field which has come back before.
+import blockform { Field, Form, Mismatch, Outcome, Record }
+import ./desk { Desk, faults, status }
+import ./picking { counts, heading, showing, table_of }
 
 fn accepted(first: Int) -> Outcome { :accepted_with_lines(:enter, heading(), counts(first)) }
-
-// The field and the line of each problem.
-fn faults(outcome: Outcome) -> List<(Text, Int?)> {
-  :rejected(_, problems) = outcome else panic("the reply wasn't rejected")
-  problems.map(problem => (problem.field, problem.line))
-}
 
 fn refuse(edit desk: Desk, reply: [u8]) {
   expect desk.host.receive(reply) fails Mismatch.left_out(_)
   desk.refresh()
 }
 
-test "1: a reply that has lost a correction is refused" {
+test "a reply that has lost a correction is refused" {
   var desk = showing(counts())
   desk.station.type_text("600")
   expect faults(desk.send(:enter)) == [("picked", 1)]
@@ -25,30 +18,30 @@ test "1: a reply that has lost a correction is refused" {
   desk.station.type_text("012")
   reply = desk.station.send(:enter)
   refuse(edit desk, reply[..3])
-  expect desk.table() == ["P1 10", "P2 20", "P3 30"] and desk.bright().is_empty()
+  expect table_of(desk) == ["P1 10", "P2 20", "P3 30"] and desk.bright().is_empty()
 
   desk.press([:tab])
   desk.station.type_text("012")
   expect desk.send(:enter) == accepted(12)
 }
 
-test "2: a station that restarted doesn't turn the page, after a PA key and a refresh" {
+test "a station that restarted doesn't turn the page, after a PA key and a refresh" {
   var desk = showing(counts())
   desk.station.type_text("011")
   desk.press([:tab])
   desk.station.type_text("600")
   expect faults(desk.send(:enter)) == [("picked", 2)]
   expect desk.send(:pa(1)) == :interrupted(:pa(1))
-  desk.station.receive(desk.host.refresh(Map.of_pairs([("status", Value.text("Hold"))])))
+  desk.refresh(status("Hold"))
 
   desk.restart()
   reply = desk.station.send(:pf(8))
   refuse(edit desk, reply)
   expect desk.host.page() == 1 and desk.row(0) == "K1 Al" and desk.row(1) == "Part Left Picked Note"
-  expect desk.table() == ["P1 10", "P2 20", "P3 30"] and desk.row(5) == "Hold"
+  expect table_of(desk) == ["P1 10", "P2 20", "P3 30"] and desk.row(5) == "Hold"
 }
 
-test "3: a record isn't accepted again from a station that restarted" {
+test "a record isn't accepted again from a station that restarted" {
   var desk = showing(counts())
   desk.station.type_text("011")
   expect desk.send(:enter) == accepted(11)
@@ -56,19 +49,19 @@ test "3: a record isn't accepted again from a station that restarted" {
   desk.restart()
   reply = desk.station.send(:enter)
   refuse(edit desk, reply)
-  expect desk.row(0) == "K1 Al" and desk.table() == ["P1 11", "P2 20", "P3 30"]
+  expect desk.row(0) == "K1 Al" and table_of(desk) == ["P1 11", "P2 20", "P3 30"]
   expect desk.send(:enter) == accepted(11)
 }
 
-test "4: a whole reply isn't refused after a turn, a show, Clear or Erase Input" {
+test "a whole reply isn't refused after a turn, a show, Clear or Erase Input" {
   var desk = showing(counts())
   desk.station.type_text("011")
   expect desk.send(:pf(8)) == :turned(:pf(8))
   expect desk.send(:enter) == accepted(11)
 
   desk.station.type_text("600")
-  expect faults(desk.host.receive(desk.station.send(:enter))) == [("picked", 4)]
-  desk.station.receive(desk.host.show(heading(), "picked", 1, counts()))
+  expect faults(desk.ask(:enter)) == [("picked", 4)]
+  desk.show(heading(), "picked", 1, counts())
   expect desk.send(:enter) == accepted(10)
 
   desk.station.type_text("600")
@@ -86,8 +79,8 @@ test "4: a whole reply isn't refused after a turn, a show, Clear or Erase Input"
 
 test "without a table, a reply that has lost one of two fields is refused" {
   first = Field { name: "first", row: 0, column: 1, width: 2 }
-  var desk = new_desk(Form.new([first, Field { ..first, name: "second", row: 1 }], [], 6, 30))
-  desk.station.receive(desk.host.show(Record()))
+  var desk = Desk.new(Form.new([first, Field { ..first, name: "second", row: 1 }], [], 6, 30))
+  desk.show(Record())
   desk.station.type_text("abcd")
   expect desk.send(:enter) is :accepted(:enter, _)
 

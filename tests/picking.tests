@@ -1,8 +1,6 @@
-// A pick list, and the operator's desk, for the tests of tables.
-import blockform {
-  Attention, Display, Keystroke, Outcome, Column, Field, Form, Label, Record, Screen, Session,
-  Table, Terminal, Value,
-}
+// The pick list that most tests show: an order and its lines, three to a page, on a 6x30 screen.
+import blockform { Column, Field, Form, Label, Record, Table, Value }
+import ./desk { Desk }
 
 pub const pick_table = Table {
   first_row: 2,
@@ -25,6 +23,15 @@ pub fn pick_form(table: Table? = pick_table) -> Form {
   Form.new(fields, [Label { row: 1, column: 1, text: "Part Left Picked Note" }], 6, 30, table)
 }
 
+// The same form, with these columns hidden.
+pub fn form_hiding(names: [Str]) -> Form {
+  columns = pick_table.columns.map(column => {
+    Column { ..column, display: if names.has(column.name) { :hidden } else { :normal } }
+  })
+
+  pick_form(Table { ..pick_table, columns })
+}
+
 pub fn heading(picker: Str = "Al") -> Record {
   Map.of_pairs([("order", Value.text("K1")), ("picker", :text(picker)), ("status", :empty)])
 }
@@ -41,76 +48,27 @@ pub fn lines_of(counts: [Int]) -> List<Record> {
   })
 }
 
+// The usual seven lines.
+pub fn counts(first: Int = 10) -> List<Record> { lines_of([first, 20, 30, 40, 50, 60, 70]) }
+
+// Lines with a note in the second.
 pub fn order_lines(counts: [Int] = [10, 20, 30, 40, 50, 60, 70]) -> List<Record> {
   var lines = lines_of(counts)
   lines[1]["note"] = :text("Rush")
   lines
 }
 
-pub data Desk { host: Session, station: Terminal }
-
-pub fn new_desk(form: Form = pick_form()) -> Desk {
-  Desk { host: Session.new(form), station: Terminal.new(6, 30) }
-}
-
 // The focus is on `picked` in the line, if there is one.
-pub fn showing(lines: List<Record> = order_lines(), line: Int? = 1) -> Desk {
-  var desk = new_desk()
+pub fn showing(
+  lines: List<Record> = order_lines(),
+  line: Int? = 1,
+  form: Form = pick_form(),
+) -> Desk {
+  var desk = Desk.new(form)
   focus: Str? = if line is none { none } else { "picked" }
-  desk.station.receive(desk.host.show(heading(), focus, line, lines))
+  desk.show(heading(), focus, line, lines)
   desk
 }
 
-pub fn Desk.refresh(edit self) { @station.receive(@host.refresh(Record())) }
-
-// The reply is read, and answered with a refresh of nothing.
-pub fn Desk.send(edit self, key: Attention) -> Outcome {
-  outcome = @host.receive(@station.send(key))
-  @refresh()
-  outcome
-}
-
-pub fn Desk.press(edit self, keys: [Keystroke]) {
-  for key in keys { @station.press(key) }
-}
-
-// The words on a row of the screen.
-pub fn Desk.row(self, row: Int) -> Text {
-  @station.screen.text().lines()[row].words().list().join(" ")
-}
-
-pub fn Desk.table(self) -> List<Text> { [@row(2), @row(3), @row(4)] }
-
-pub fn Desk.cursor(self) -> (Int, Int) {
-  (@station.screen.cursor / 30, @station.screen.cursor % 30)
-}
-
-// The display of the field that has this cell.
-pub fn display_at(screen: Screen, address: Int) -> Display {
-  owner = screen.attribute_address(address) else panic("the screen has fields")
-  :attribute(attribute) = screen.cell(owner) else panic("a field starts at an attribute")
-  attribute.display
-}
-
-// Whether the operator can see a character in any of these cells.
-pub fn is_readable(screen: Screen, addresses: [Int]) -> Bool {
-  addresses.any(at => {
-    screen.cell(at) is :character(_)
-      and (screen.attribute_address(at) is none or display_at(screen, at) is not :hidden)
-  })
-}
-
-// The row and the column of the first cell of each bright field.
-pub fn Desk.bright(self) -> List<(Int, Int)> {
-  List
-    .filled_by(180, at => at)
-    .filter(at => @station.screen.cell(at) is :attribute(found) and found.display is :bright)
-    .map(at => ((at + 1) / 30 % 6, (at + 1) % 30))
-}
-
-pub fn Desk.has_flags(self) -> Bool {
-  List.filled_by(180, at => @station.screen.is_modified(at)).has(true)
-}
-
-// The session isn't told.
-pub fn Desk.restart(edit self) { @station = Terminal.new(6, 30) }
+// The words on each of the table's rows.
+pub fn table_of(desk: Desk) -> List<Text> { [desk.row(2), desk.row(3), desk.row(4)] }

@@ -1,6 +1,6 @@
 // Enter and the PF keys that don't turn the page check every line.
 import blockform { Attention, Mismatch, Problem, Reason, Record, Value }
-import ./picking { heading, lines_of, order_lines, showing }
+import ./picking { heading, lines_of, order_lines, showing, table_of }
 
 fn picked(line: Int, reason: Reason) -> Problem { Problem { field: "picked", reason, line } }
 
@@ -10,10 +10,10 @@ test "an accepted record comes with all of its lines, which become the earlier v
   key = each(Attention.enter, :pf(6), :pf(9))
   expect desk.send(key)
     == :accepted_with_lines(key, heading(), order_lines([10, 20, 30, 40, 55, 60, 70]))
-  expect desk.table() == ["P4 40", "P5 055", "P6 60"] and desk.has_flags()
+  expect table_of(desk) == ["P4 40", "P5 055", "P6 60"] and desk.has_flags()
 
   expect desk.send(:clear) == :interrupted(:clear)
-  expect desk.table() == ["P4 40", "P5 55", "P6 60"]
+  expect table_of(desk) == ["P4 40", "P5 55", "P6 60"]
 }
 
 test "each accepted line has every column in order, on the screen or not" {
@@ -36,21 +36,20 @@ test "a rejection lists every problem, with those on the screen first" {
   ])
   expect desk.host.page() == 2
     and desk.row(0) == "K1"
-    and desk.table() == ["P4 40", "P5 600", "P6 60"]
+    and table_of(desk) == ["P4 40", "P5 600", "P6 60"]
 
   expect desk.send(:clear) == :interrupted(:clear)
-  expect desk.row(0) == "K1 Al" and desk.table() == ["P4 40", "P5 50", "P6 60"]
+  expect desk.row(0) == "K1 Al" and table_of(desk) == ["P4 40", "P5 50", "P6 60"]
 }
 
 test "if no problem is on the screen, the typing is kept and the page turns to the first" {
   var desk = showing(lines_of([10, 20, 30, 40, 999, 60, 999]))
   desk.station.type_text("11")
   too_many = Reason.out_of_range(0, 500)
-  expect desk.host.receive(desk.station.send(:enter))
-    == :rejected(:enter, [picked(5, too_many), picked(7, too_many)])
+  expect desk.ask(:enter) == :rejected(:enter, [picked(5, too_many), picked(7, too_many)])
   expect desk.host.page() == 2
-  desk.station.receive(desk.host.refresh(Record(), "picked", 5))
-  expect desk.table() == ["P4 40", "P5 999", "P6 60"] and not desk.has_flags()
+  desk.refresh(Record(), "picked", 5)
+  expect table_of(desk) == ["P4 40", "P5 999", "P6 60"] and not desk.has_flags()
 
   desk.station.type_text("055")
   expect desk.send(:enter) == :rejected(:enter, [picked(7, too_many)])

@@ -4,7 +4,7 @@ import blockform {
   Attention, Column, Display, Field, Form, Keystroke, LineValues, Malformed, Mismatch, OutOfTurn,
   Outcome, Problem, Reason, Record, Screen, Session, Table, Terminal, Value,
 }
-import ./picking { is_readable }
+import ./desk { is_readable }
 
 const screen_rows = 6
 const screen_columns = 12

@@ -1,11 +1,12 @@
 // Showing a record with its lines.
-import blockform { Attention, Column, Problem, Reason, Record, Table, Value }
-import ./picking { heading, lines_of, new_desk, order_lines, pick_form, pick_table, showing }
+import blockform { Attention, Problem, Reason, Record, Value }
+import ./desk { Desk }
+import ./picking { form_hiding, heading, lines_of, order_lines, pick_form, showing, table_of }
 
 test "lines fill the pages in order, from page 1" {
   desk = showing(line: none)
   expect desk.host.page() == 1 and desk.host.page_count() == 3
-  expect desk.row(0) == "K1 Al" and desk.table() == ["P1 10", "P2 20 Rush", "P3 30"]
+  expect desk.row(0) == "K1 Al" and table_of(desk) == ["P1 10", "P2 20 Rush", "P3 30"]
   expect desk.cursor() == (0, 11) and not desk.has_flags()
 }
 
@@ -23,13 +24,13 @@ test page_count {
 
 test "it opens at the focus's page" {
   desk = showing(line: 5)
-  expect desk.host.page() == 2 and desk.table() == ["P4 40", "P5 50", "P6 60"]
+  expect desk.host.page() == 2 and table_of(desk) == ["P4 40", "P5 50", "P6 60"]
   expect desk.cursor() == (3, 11)
 }
 
 test "rows past the last line are blank and protected" {
   var desk = showing(line: 7)
-  expect desk.table() == ["P7 70", "", ""]
+  expect table_of(desk) == ["P7 70", "", ""]
   desk.station.press(:down)
   expect desk.station.type_text("1") fails :protected
   desk.station.press(:tab)
@@ -44,15 +45,15 @@ test "every line is checked first, and one that's refused doesn't use up the ans
     ("picker", Value.empty, Reason.unknown_field),
   )
 
-  var desk = new_desk(), lines = order_lines()
+  var desk = Desk.new(pick_form()), lines = order_lines()
   lines[6][name] = value
   expect desk.host.show(heading(), lines: lines) fails Problem { field: name, reason, line: 7 }
-  desk.station.receive(desk.host.show(heading(), lines: order_lines()))
-  expect desk.table() == ["P1 10", "P2 20 Rush", "P3 30"]
+  desk.show(heading(), lines: order_lines())
+  expect table_of(desk) == ["P1 10", "P2 20 Rush", "P3 30"]
 }
 
 test "a focus has to be a field, or a column in a line that exists" {
-  var desk = new_desk()
+  var desk = Desk.new(pick_form())
   lines = order_lines()
   line = each(0, 8, Int.min_value(), Int.max_value())
   expect desk.host.show(heading(), "note", line, lines) fails Problem {
@@ -81,7 +82,7 @@ test "a focus has to be a field, or a column in a line that exists" {
 }
 
 test "a form with no table has one page, and refuses lines" {
-  var desk = new_desk(pick_form(none))
+  var desk = Desk.new(pick_form(none))
   expect desk.host.show(heading(), lines: [Record()]) fails Problem {
     field: "",
     reason: :no_table,
@@ -94,7 +95,7 @@ test "a form with no table has one page, and refuses lines" {
 test "a refresh's focus has to be on the page, which a repaint keeps" {
   var desk = showing(line: 5)
   key = each(Attention.pa(1), :clear)
-  expect desk.host.receive(desk.station.send(key)) == :interrupted(key)
+  expect desk.ask(key) == :interrupted(key)
 
   line = each(3, 7)
   expect desk.host.refresh(Record(), "note", line) fails Problem {
@@ -103,17 +104,11 @@ test "a refresh's focus has to be on the page, which a repaint keeps" {
     line,
   }
 
-  desk.station.receive(desk.host.refresh(Record(), "note", 6))
-  expect desk.table() == ["P4 40", "P5 50", "P6 60"] and desk.cursor() == (4, 18)
+  desk.refresh(Record(), "note", 6)
+  expect table_of(desk) == ["P4 40", "P5 50", "P6 60"] and desk.cursor() == (4, 18)
 }
 
 test "a hidden column is hidden on every row" {
-  columns = pick_table.columns.map(column => Column {
-    ..column,
-    display: if column.name == "picked" { :hidden } else { :normal },
-  })
-
-  var desk = new_desk(pick_form(Table { ..pick_table, columns }))
-  desk.station.receive(desk.host.show(heading(), lines: order_lines()))
-  expect desk.table() == ["P1", "P2 Rush", "P3"]
+  desk = showing(line: none, form: form_hiding(["picked"]))
+  expect table_of(desk) == ["P1", "P2 Rush", "P3"]
 }
