@@ -158,17 +158,18 @@ internal spec fn Slot.accepts(
   is_turn: Bool,
   after: Value,
 ) -> Bool {
-  @field.lets_by(after, is_turn, @is_in(returned)) and follows_reply(self, before, after, returned)
+  @field.lets_by(after, is_turn, @is_in(returned)) and @reply_leaves(before, returned, after)
 }
 
-// An erased field is empty, and one that's protected or wasn't sent back keeps its value.
-spec fn follows_reply(slot: Slot, before: Value, after: Value, returned: [Returned]) -> Bool {
-  if slot.field.is_protected or every sent in returned { sent.address != slot.span.start } {
+// Whether a reply leaves the field with this value. An erased field is empty, and one that's
+// protected or wasn't sent back keeps its value.
+spec fn Slot.reply_leaves(self, before: Value, returned: [Returned], after: Value) -> Bool {
+  if @field.is_protected or every sent in returned { sent.address != @span.start } {
     after == before
   } else {
     every sent in returned {
-      if sent.address == slot.span.start {
-        (if sent.codes.is_empty() { after is :empty }) and slot.reads_as(sent.codes, after)
+      if sent.address == @span.start {
+        (if sent.codes.is_empty() { after is :empty }) and @reads_as(sent.codes, after)
       }
     }
   }

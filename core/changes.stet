@@ -139,12 +139,12 @@ internal spec fn keeps_to_changed_fields(stored: [u8?], known: [Code], wanted: [
 
 // Appends the orders that change some attributes. Each gets its own position, since `write` would
 // send a narrow field's text again, over any typing. An attribute is stored with its flag, so
-// `typed` has the first cell of each field whose flag has to stay on.
+// `came_back` has the first cell of each field whose flag has to stay on.
 internal fn put_attributes(
   edit message: List<u8>,
   known: [Code],
   wanted: [Code],
-  typed: Set<Address>,
+  came_back: Set<Address>,
 ) {
   require known.size == wanted.size, 1 <= wanted.size <= max_cells
   proved require message.size >= 2
@@ -155,7 +155,7 @@ internal fn put_attributes(
       orders.apply(before, message) returns after
         and after.cursor == middle.cursor
         and every at, code in after.cells {
-          code == (attribute_store(known, wanted, typed, at) else middle.cells[at])
+          code == (attribute_store(known, wanted, came_back, at) else middle.cells[at])
         }
     }
   }
@@ -174,7 +174,7 @@ internal fn put_attributes(
           and every cell, code in after.cells {
             code
               == if cell < at {
-                attribute_store(known, wanted, typed, cell) else middle.cells[cell]
+                attribute_store(known, wanted, came_back, cell) else middle.cells[cell]
               } else {
                 middle.cells[cell]
               }
@@ -184,8 +184,8 @@ internal fn put_attributes(
 
     decreases size - at
 
-    is_typed = typed.has(if at + 1 < size { at + 1 } else { 0 })
-    put_attribute(edit message, at, if is_typed { flagged(wanted[at]) } else { wanted[at] }, size)
+    keeps_flag = came_back.has(if at + 1 < size { at + 1 } else { 0 })
+    put_attribute(edit message, at, if keeps_flag { flagged(wanted[at]) } else { wanted[at] }, size)
     at = next_change(known, wanted, at + 1)
   }
 }
@@ -223,13 +223,13 @@ fn put_attribute(edit message: List<u8>, address: Address, attribute: Code, size
 internal spec fn attribute_store(
   known: [Code],
   wanted: [Code],
-  typed: Set<Address>,
+  came_back: Set<Address>,
   at: Int,
 ) -> u8? {
   require known.size == wanted.size <= max_cells, 0 <= at < wanted.size
 
   if known[at] == wanted[at] or not is_attribute(wanted[at]) { return none }
-  if typed.has(if at + 1 < wanted.size { at + 1 } else { 0 }) {
+  if came_back.has(if at + 1 < wanted.size { at + 1 } else { 0 }) {
     flagged(wanted[at])
   } else {
     wanted[at]

@@ -33,7 +33,7 @@ pub type Conversation {
   problems: ProofOnly<List<Problem>>,
 }
   // The host is never wrong about the station's screen.
-  claim @host.matches(@station.screen) and @host.knows_typed(@station.screen)
+  claim @host.matches(@station.screen) and @host.knows_came_back(@station.screen)
   claim (not @host.has_all_typing and not @host.is_stale) or @station.is_locked
   // An operator who is waiting is owed an answer, so the next message unlocks the keyboard.
   claim @host.is_answer_due or not @station.is_locked
@@ -56,7 +56,9 @@ pub type Conversation {
   // The host forgets none that has come back.
   claim if @host.shown is not none {
     every _, slot in @host.form.slots {
-      if @came_back[slot.span.attribute_at(@came_back.size)] { @host.typed.has(slot.span.start) }
+      if @came_back[slot.span.attribute_at(@came_back.size)] {
+        @host.came_back.has(slot.span.start)
+      }
     }
   }
 
@@ -295,7 +297,7 @@ pub fn Conversation.send(edit self, key: Attention) -> Outcome
     }
   } by {
     if key.sends_fields() and @host.shown is some(shown) {
-      typed_slot_is_field(@host.form, slot, shown.cells, @station.screen.cells)
+      slot_is_field_on_station(@host.form, slot, shown.cells, @station.screen.cells)
     }
   }
 
@@ -336,32 +338,35 @@ proof fn overlay_keeps_fields(
   earlier: Set<Place>,
   bright: Set<Place>,
   shown: [Code],
-  typed: [Code],
+  on_station: [Code],
   drawn: [Code],
   after: [Code],
 ) {
   require form.has_frame(shown),
-    is_typing(shown, typed),
+    is_typing(shown, on_station),
     form.shows_bright(drawn, record, pages, bright),
-    is_overlay(form, after, typed, drawn)
+    is_overlay(form, after, on_station, drawn)
   require form.has_attributes(shown, pages, earlier)
   claim every place, slot in form.slots {
     if slot.field.is_protected {
       slot.span.shows(after, (place.value_in(record, pages) else :empty).spelling())
     } else {
-      every at, code in typed {
+      every at, code in on_station {
         if slot.span.takes(at, after.size) { is_kept(code, after[at]) }
       }
     }
   }
 }
 
-proof fn typed_slot_is_field(form: Form, slot: Slot, shown: [Code], typed: [Code]) {
-  require form.has_frame(shown), is_typing(shown, typed), any _, its in form.slots { its == slot }
+proof fn slot_is_field_on_station(form: Form, slot: Slot, shown: [Code], on_station: [Code]) {
+  require form.has_frame(shown),
+    is_typing(shown, on_station),
+    any _, its in form.slots { its == slot }
 
-  spec owner = slot.span.attribute_at(typed.size)
-  claim is_attribute(typed[owner]) and if is_flagged(typed[owner]) { not slot.field.is_protected }
-  claim if slot.span.shows(typed, []) { is_erased(typed, owner) }
+  spec owner = slot.span.attribute_at(on_station.size)
+  claim is_attribute(on_station[owner])
+    and if is_flagged(on_station[owner]) { not slot.field.is_protected }
+  claim if slot.span.shows(on_station, []) { is_erased(on_station, owner) }
 
   prove slot.span.is_field_of(shown) and owns(shown, owner, owner)
 }

@@ -56,17 +56,17 @@ pub fn Form.read(self, earlier: Record, reply: Reply) -> Record
   }
 
   var pages = Pages.new([], @table_rows)
-  @read_page(earlier, edit pages, reply, flagged: Set(), is_turn: false)
+  @read_page(earlier, edit pages, reply, came_back: Set(), is_turn: false)
 }
 
 // Checks what's on the screen. If that's right, it stores the typing in the page's lines, and
-// returns the heading. `flagged` has the addresses of fields that the reply has to have.
+// returns the heading. The reply has to have each field whose address is in `came_back`.
 internal fn Form.read_page(
   self,
   earlier: Record,
   edit pages: Pages,
   reply: Reply,
-  flagged: Set<Address>,
+  came_back: Set<Address>,
   is_turn: Bool,
 ) -> Record fails Rejected | Mismatch {
   proved require pages.rows == @table_rows
@@ -76,7 +76,8 @@ internal fn Form.read_page(
     @is_answer(earlier, old pages, reply.fields, is_turn, result, pages)
   }
 
-  claim fails Mismatch(_) == not (@could_send(old pages, reply) and has_each(reply.fields, flagged))
+  claim fails Mismatch(_)
+    == not (@could_send(old pages, reply) and has_each(reply.fields, came_back))
   claim if fails Rejected(rejected) {
     @are_faults_on_page(earlier, pages, reply.fields, is_turn, rejected.problems)
   }
@@ -154,7 +155,7 @@ internal fn Form.read_page(
     }
   }
 
-  for address in flagged {
+  for address in came_back {
     if not positions.has(address) { fail Mismatch.left_out(address) }
   }
 

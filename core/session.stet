@@ -81,7 +81,7 @@ pub type Session {
 
   // The addresses of the fields that have come back since the form was drawn. They're still
   // flagged, so each later reply has to have them.
-  internal readonly typed: Set<Address> = Set(),
+  internal readonly came_back: Set<Address> = Set(),
 
   // Whether no other field was typed in. That's only known from a reply until the next message,
   // which is while the keyboard is locked.
@@ -146,7 +146,7 @@ pub fn Session.show(
       and identical(@pages.lines, old lines)
       and (if line is some(number) { @pages.is_on_page(number) } else { @pages.skipped == 0 })
       and @is_showing()
-      and @typed.is_empty()
+      and @came_back.is_empty()
       and not @has_all_typing
       and @bright.is_empty()
       and not @is_answer_due
@@ -194,7 +194,7 @@ fn Session.redraw(edit self, take heading: Screen, cursor: Address?) -> List<u8>
     and identical(@record, old @record)
     and identical(@pages, old @pages)
   claim identical(@bright, old @rejected)
-  claim @is_showing() and @typed.is_empty() and not @has_all_typing
+  claim @is_showing() and @came_back.is_empty() and not @has_all_typing
   claim not @is_answer_due and orders.unlocks_keyboard(result)
   claim every station: Screen {
     if (old self).matches(station) {
@@ -233,7 +233,7 @@ fn Session.redraw(edit self, take heading: Screen, cursor: Address?) -> List<u8>
   @shown = wanted
   @bright = replace(edit @rejected, Set())
   @is_stale = false
-  @typed = Set()
+  @came_back = Set()
   @has_all_typing = false
   @is_answer_due = false
   message
@@ -252,7 +252,7 @@ fn Session.known_cells(self, buffer: Screen) -> List<Code> {
     }
 
     if slot.field.is_protected { continue }
-    if @has_all_typing and not @typed.has(slot.span.start) { continue }
+    if @has_all_typing and not @came_back.has(slot.span.start) { continue }
     forget(edit known, slot.span)
   }
 
@@ -297,12 +297,16 @@ pub fn Session.refresh(
   claim identical(@form, old @form)
   claim if succeeds { @is_showing() and not @has_all_typing and not @is_answer_due }
   claim if succeeds {
-    if (old self).is_showing() { identical(@typed, old @typed) } else { @typed.is_empty() }
+    if (old self).is_showing() {
+      identical(@came_back, old @came_back)
+    } else {
+      @came_back.is_empty()
+    }
   }
 
   claim if succeeds { identical(@bright, (old self).next_bright()) }
 
-  // An unasked one may cross a reply on the line. If it unlocked the keyboard, the operator could
+  // An unasked one may cross a reply on the link. If it unlocked the keyboard, the operator could
   // then change fields that the host takes for untouched, or send the same typing again.
   claim if succeeds { orders.unlocks_keyboard(result) == old @is_answer_due }
 
@@ -354,7 +358,7 @@ pub fn Session.refresh(
     if succeeds
         and (old self).matches(station)
         and (old self).is_showing()
-        and (@bright == old @bright or (old self).knows_typed(station)) {
+        and (@bright == old @bright or (old self).knows_came_back(station)) {
       orders.apply(station, result) returns after
         and @shown is some(drawn)
         and is_overlay(@form, after.cells, station.cells, drawn.cells)
@@ -456,7 +460,8 @@ pub fn Session.refresh(
   spec host = self
   @brighten_rejected(edit message)
   prove every station: Screen {
-    if (old self).matches(station) and (@bright == old @bright or (old self).knows_typed(station)) {
+    if (old self).matches(station)
+        and (@bright == old @bright or (old self).knows_came_back(station)) {
       orders.apply(station, message) returns after
         and @shown is some(drawn)
         and is_overlay(@form, after.cells, station.cells, drawn.cells)
@@ -467,7 +472,7 @@ pub fn Session.refresh(
     if orders.apply(station, written) returns middle {
       overlay_keeps_flags(@form, before.cells, station.cells, overlaid.cells, middle.cells)
       prove host.matches(middle)
-      prove if (old self).knows_typed(station) { host.knows_typed(middle) }
+      prove if (old self).knows_came_back(station) { host.knows_came_back(middle) }
     }
   }
 
@@ -482,14 +487,14 @@ fn Session.brighten_rejected(edit self, edit message: List<u8>) {
   claim identical(@form, old @form)
     and identical(@record, old @record)
     and identical(@pages, old @pages)
-    and identical(@typed, old @typed)
+    and identical(@came_back, old @came_back)
   claim @is_showing() and not @has_all_typing and identical(@bright, (old self).next_bright())
   claim orders.unlocks_keyboard(message) == orders.unlocks_keyboard(old message)
   claim old @has_all_typing or message == old message
   claim every station: Screen {
     if orders.apply(station, old message) returns middle
         and (old self).matches(middle)
-        and (@bright == old @bright or (old self).knows_typed(middle)) {
+        and (@bright == old @bright or (old self).knows_came_back(middle)) {
       orders.apply(station, message) returns after
         and @shown is some(drawn)
         and is_overlay(@form, after.cells, middle.cells, drawn.cells)
@@ -520,7 +525,7 @@ fn Session.brighten_rejected(edit self, edit message: List<u8>) {
   if @rejected != @bright and edit @shown is some(buffer) {
     known = copy buffer.cells
     @form.set_displays(edit buffer, @pages, @rejected)
-    changes.put_attributes(edit message, known, buffer.cells, @typed)
+    changes.put_attributes(edit message, known, buffer.cells, @came_back)
     prove every station: Screen {
       if station.has_shape_of(@form.template)
           and orders.apply(station, old message) returns middle
@@ -539,7 +544,7 @@ fn Session.brighten_rejected(edit self, edit message: List<u8>) {
     prove every station: Screen {
       if orders.apply(station, old message) returns middle
           and (old self).matches(middle)
-          and (old self).knows_typed(middle) {
+          and (old self).knows_came_back(middle) {
         orders.apply(station, message) returns after
           and is_overlay(@form, after.cells, middle.cells, buffer.cells)
           and is_typing(buffer.cells, after.cells)
@@ -547,7 +552,7 @@ fn Session.brighten_rejected(edit self, edit message: List<u8>) {
     } by {
       if orders.apply(station, old message) returns middle
           and orders.apply(station, message) returns after {
-        restyling_keeps_typing(@form, known, buffer.cells, @typed, middle.cells, after.cells)
+        restyling_keeps_typing(@form, known, buffer.cells, @came_back, middle.cells, after.cells)
         typing_is_overlay(@form, buffer.cells, after.cells)
       }
     }
@@ -567,7 +572,7 @@ pub fn Session.receive(edit self, bytes: [u8]) -> Outcome fails Malformed | Mism
   claim identical(@form, old @form)
   claim @is_answer_due
   claim if fails { @shown is none }
-  claim if fails or result is :interrupted(:clear) { @typed.is_empty() }
+  claim if fails or result is :interrupted(:clear) { @came_back.is_empty() }
 
   // Only an accepted record or a turn changes an earlier value, and only a turn changes the page.
   claim if fails or not @has_kept(result) {
@@ -590,12 +595,12 @@ pub fn Session.receive(edit self, bytes: [u8]) -> Outcome fails Malformed | Mism
   // operator left there.
   claim every station: Screen {
     if (old self).matches(station)
-        and (old self).knows_typed(station)
+        and (old self).knows_came_back(station)
         and (old self).is_showing()
         and is_report_of(bytes, station) {
       succeeds
         and @matches(station)
-        and @knows_typed(station)
+        and @knows_came_back(station)
         and (old self).follows_screen(station.cells, result, self)
     }
   }
@@ -609,7 +614,7 @@ pub fn Session.receive(edit self, bytes: [u8]) -> Outcome fails Malformed | Mism
       } else {
         result is :interrupted(_)
           and @is_stale == old @is_stale
-          and (reply.key is :clear or identical(@typed, old @typed))
+          and (reply.key is :clear or identical(@came_back, old @came_back))
       }
   }
 
@@ -618,7 +623,7 @@ pub fn Session.receive(edit self, bytes: [u8]) -> Outcome fails Malformed | Mism
         == (not reply.key.sends_fields()
           or ((old self).is_showing()
             and @form.could_send(old @pages, reply)
-            and has_each(reply.fields, old @typed)))
+            and has_each(reply.fields, old @came_back)))
       and if succeeds {
         (if result.is_accepted() {
           @is_showing()
@@ -626,20 +631,20 @@ pub fn Session.receive(edit self, bytes: [u8]) -> Outcome fails Malformed | Mism
           @shown == (if reply.key is :clear { none } else { old @shown })
         })
           and @has_all_typing == reply.key.sends_fields()
-          and every sent in reply.fields { @typed.has(sent.address) }
+          and every sent in reply.fields { @came_back.has(sent.address) }
       }
   }
 
   @is_answer_due = true
   shown = @shown.take()
-  typed = replace(edit @typed, Set())
+  came_back = replace(edit @came_back, Set())
   @has_all_typing = false
   @rejected = Set()
   reply = Reply.parse(bytes, @form.template.size())
   if not reply.key.sends_fields() {
     if reply.key is not :clear {
       @shown = shown
-      @typed = typed
+      @came_back = came_back
     }
 
     return :interrupted(reply.key)
@@ -649,7 +654,7 @@ pub fn Session.receive(edit self, bytes: [u8]) -> Outcome fails Malformed | Mism
     if (old self).matches(station) and (old self).is_showing() and reply.reports(station) {
       @form.could_send(@pages, reply)
         and is_read_alike(@form, station.cells, reply.fields)
-        and if (old self).knows_typed(station) { has_each(reply.fields, typed) }
+        and if (old self).knows_came_back(station) { has_each(reply.fields, came_back) }
     }
   } by {
     report_is_read(old self, station, reply)
@@ -657,7 +662,7 @@ pub fn Session.receive(edit self, bytes: [u8]) -> Outcome fails Malformed | Mism
 
   // Until a turn is answered the station has the last page, so its typing would go to other lines.
   if shown is none or @is_stale { fail Mismatch.not_shown }
-  outcome = @take_typing(reply, typed)
+  outcome = @take_typing(reply, came_back)
 
   // Only flagged fields have new values, so the station still differs from `shown` in just those.
   @shown = if outcome.is_accepted() {
@@ -666,13 +671,13 @@ pub fn Session.receive(edit self, bytes: [u8]) -> Outcome fails Malformed | Mism
     shown
   }
 
-  @typed = Set.of(reply.fields.map(field => field.address))
+  @came_back = Set.of(reply.fields.map(field => field.address))
   @has_all_typing = true
   if outcome is :rejected(_, problems) { @rejected = places_named(problems, @pages) }
   prove every station: Screen {
     if (old self).matches(station) and reply.reports(station) {
       @matches(station)
-        and @knows_typed(station)
+        and @knows_came_back(station)
         and (old self).follows_screen(station.cells, outcome, self)
     }
   } by {
@@ -689,16 +694,16 @@ internal fn Session.is_turn(self, key: Attention) -> Bool {
 }
 
 // Checks a reply's fields, and makes them the earlier values if nothing on the screen is wrong.
-fn Session.take_typing(edit self, reply: Reply, flagged: Set<Address>) -> Outcome fails Mismatch {
+fn Session.take_typing(edit self, reply: Reply, came_back: Set<Address>) -> Outcome fails Mismatch {
   proved require @shown is none and not @is_stale and @is_answer_due and @form.can_show(@record)
   claim identical(@form, old @form)
     and @shown is none
     and @is_answer_due
-    and identical(@typed, old @typed)
+    and identical(@came_back, old @came_back)
     and @has_all_typing == old @has_all_typing
     and identical(@bright, old @bright)
     and identical(@rejected, old @rejected)
-  claim succeeds == (@form.could_send(old @pages, reply) and has_each(reply.fields, flagged))
+  claim succeeds == (@form.could_send(old @pages, reply) and has_each(reply.fields, came_back))
   claim if fails or not @has_kept(result) { identical(self, old self) }
   claim @is_stale or @pages.skipped == old @pages.skipped
   claim if succeeds {
@@ -714,7 +719,7 @@ fn Session.take_typing(edit self, reply: Reply, flagged: Set<Address>) -> Outcom
     @record,
     edit @pages,
     reply,
-    flagged,
+    came_back,
     is_turn,
   ) catch Rejected(rejected) {
     return :rejected(reply.key, rejected.problems + elsewhere)

@@ -77,7 +77,7 @@ test "a refresh doesn't disturb an operator who is typing" {
   }
 }
 
-test "the keyboard stays locked when a refresh crosses a reply on the line" {
+test "the keyboard stays locked when a refresh crosses a reply on the link" {
   var (host, station) = started()
   station.type_text("345")
   reply = station.send(:enter)

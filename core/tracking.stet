@@ -19,9 +19,9 @@ spec fn Session.knows_flags(self, station: Screen) -> Bool {
   }
 }
 
-// Whether each field that the session takes to have been typed in is flagged.
-internal spec fn Session.knows_typed(self, station: Screen) -> Bool {
-  station.cells.size == @form.template.cells.size and every address in @typed {
+// Whether each field that the session has had back is flagged.
+internal spec fn Session.knows_came_back(self, station: Screen) -> Bool {
+  station.cells.size == @form.template.cells.size and every address in @came_back {
     address < station.cells.size and is_sent(station.cells, station.behind(address))
   }
 }
@@ -32,7 +32,7 @@ internal spec fn Session.next_bright(self) -> Set<Place> {
 }
 
 spec fn Session.may_be_typed(self, span: Span) -> Bool {
-  if @has_all_typing { @typed.has(span.start) }
+  if @has_all_typing { @came_back.has(span.start) }
 }
 
 spec fn Session.forgets_typing(self, shown: [Code], known: [Code]) -> Bool {

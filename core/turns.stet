@@ -1,5 +1,5 @@
 // The rules for whose turn it is. No program uses this module. It joins a real session to a real
-// terminal by a line that delivers whole and in order, but as late as it likes, so any messages and
+// terminal by a link that delivers whole and in order, but as late as it likes, so any messages and
 // replies may cross.
 
 must not panic
@@ -14,7 +14,7 @@ import ./terminal { Keystroke, Terminal }
 import ./typing { Refusal }
 import ./wire { Malformed }
 
-pub type Line {
+pub type Link {
   host: Session,
   station: Terminal,
 
@@ -32,20 +32,20 @@ pub type Line {
   claim @host.is_showing() or (@station.is_locked and @to_host.is_empty())
 
 // The operator can't type, and won't be able to until the host sends more. No reply is unread.
-spec fn Line.is_waiting(self) -> Bool {
+spec fn Link.is_waiting(self) -> Bool {
   @station.is_locked
     and @to_host.is_empty()
     and every message in @to_station { not unlocks_keyboard(message) }
 }
 
-// The line starts empty, once the station has the session's first message.
-pub fn Line.new(take form: Form, take station: Terminal, take record: Record) -> Line {
+// The link starts empty, once the station has the session's first message.
+pub fn Link.new(take form: Form, take station: Terminal, take record: Record) -> Link {
   var host = Session.new(form)
   station.receive(host.show(record))
-  Line { host, station }
+  Link { host, station }
 }
 
-pub fn Line.show(
+pub fn Link.show(
   edit self,
   take record: Record,
   focus: Str?,
@@ -67,7 +67,7 @@ pub fn Line.show(
   @to_station.push(@host.show(record, focus, line, lines))
 }
 
-pub fn Line.refresh(
+pub fn Link.refresh(
   edit self,
   outputs: Record,
   focus: Str?,
@@ -91,18 +91,18 @@ pub fn Line.refresh(
   @to_station.push(@host.refresh(outputs, focus, line, lines))
 }
 
-pub fn Line.deliver(edit self) fails Malformed {
+pub fn Link.deliver(edit self) fails Malformed {
   if @to_station.is_empty() { return }
   @station.receive(@to_station[0])
   _ = @to_station.remove(0)
 }
 
-pub fn Line.press(edit self, key: Keystroke) fails Refusal { @station.press(key) }
+pub fn Link.press(edit self, key: Keystroke) fails Refusal { @station.press(key) }
 
-pub fn Line.send(edit self, key: Attention) fails Refusal { @to_host.push(@station.send(key)) }
+pub fn Link.send(edit self, key: Attention) fails Refusal { @to_host.push(@station.send(key)) }
 
-// Returns none if no reply is on the line.
-pub fn Line.read(edit self) -> Outcome? fails Malformed | Mismatch | Problem {
+// Returns none if no reply is on the link.
+pub fn Link.read(edit self) -> Outcome? fails Malformed | Mismatch | Problem {
   if @to_host.is_empty() { return none }
   @host.receive(@to_host.remove(0))
 }

@@ -1,5 +1,5 @@
 // A host and a station in one program. The operator reports a job, makes a mistake and corrects it.
-// In a factory, the bytes between the two would go over a line.
+// In a factory, the bytes between the two would go over a link.
 import blockform { Field, Form, Label, Record, Session, Terminal }
 
 fn job_form() -> Form {

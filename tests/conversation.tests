@@ -157,7 +157,7 @@ type Run {
   // Whether the host has lost track of the screen, and so has to repaint it.
   is_lost: Bool = false,
 
-  // What the host will try to send while the next reply is on the line.
+  // What the host will try to send while the next reply is on the link.
   crossings: List<Answer> = [],
 }
 

@@ -114,7 +114,7 @@ type Run {
   // What the last reply with fields was rejected for, unless a show or a repaint has come since.
   problems: List<Problem> = [],
 
-  // A refresh that will be sent while the next reply is on the line.
+  // A refresh that will be sent while the next reply is on the link.
   crossing: u8? = none,
 }
 

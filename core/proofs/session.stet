@@ -3,12 +3,12 @@
 part of session
 
 // Typing on a form only changes the cells that its input fields take, and flags those fields.
-internal proof fn typing_is_in_fields(form: Form, shown: [Code], typed: [Code], at: Int) {
-  require form.has_frame(shown), is_typing(shown, typed), 0 <= at < shown.size
-  claim typed[at] == shown[at] or any _, slot in form.slots {
+internal proof fn typing_is_in_fields(form: Form, shown: [Code], on_station: [Code], at: Int) {
+  require form.has_frame(shown), is_typing(shown, on_station), 0 <= at < shown.size
+  claim on_station[at] == shown[at] or any _, slot in form.slots {
     not slot.field.is_protected
       and slot.span.takes(at, shown.size)
-      and is_flagged(typed[slot.span.attribute_at(shown.size)])
+      and is_flagged(on_station[slot.span.attribute_at(shown.size)])
   }
 
   owner = owner_of(shown, at)
@@ -48,11 +48,11 @@ proof fn refresh_is_overlay(
   form: Form,
   shown: [Code],
   wanted: [Code],
-  typed: [Code],
+  on_station: [Code],
   effect: Effect,
   after: [Code],
 ) {
-  require form.has_frame(shown), form.has_frame(wanted), is_typing(shown, typed)
+  require form.has_frame(shown), form.has_frame(wanted), is_typing(shown, on_station)
   require every at in 0..shown.size {
     if form.is_for_input(at) or is_attribute(shown[at]) or is_attribute(wanted[at]) {
       shown[at] == wanted[at]
@@ -61,8 +61,8 @@ proof fn refresh_is_overlay(
 
   require draws(effect.stored, shown, wanted, wanted.size),
     spares_unchanged(form, effect.stored, shown, wanted)
-  require effect.turns(typed, after)
-  claim is_overlay(form, after, typed, wanted)
+  require effect.turns(on_station, after)
+  claim is_overlay(form, after, on_station, wanted)
   claim is_typing(wanted, after)
 
   prove every _, slot in form.slots {
@@ -73,16 +73,16 @@ proof fn refresh_is_overlay(
     }
   }
 
-  prove every at in 0..shown.size { form.is_for_input(at) or typed[at] == shown[at] } by {
-    typing_is_in_fields(form, shown, typed, at)
+  prove every at in 0..shown.size { form.is_for_input(at) or on_station[at] == shown[at] } by {
+    typing_is_in_fields(form, shown, on_station, at)
   }
 
   prove every at in 0..shown.size {
-    after[at] == wanted[at] or (after[at] == typed[at] and wanted[at] == shown[at])
+    after[at] == wanted[at] or (after[at] == on_station[at] and wanted[at] == shown[at])
   }
 
   prove every at in 0..shown.size {
-    if is_attribute(shown[at]) { after[at] == typed[at] }
+    if is_attribute(shown[at]) { after[at] == on_station[at] }
   }
 
   prove every at in 0..shown.size {
@@ -90,32 +90,32 @@ proof fn refresh_is_overlay(
   }
 }
 
-proof fn typing_is_overlay(form: Form, shown: [Code], typed: [Code]) {
-  require form.has_frame(shown), is_typing(shown, typed)
-  claim is_overlay(form, typed, typed, shown)
+proof fn typing_is_overlay(form: Form, shown: [Code], on_station: [Code]) {
+  require form.has_frame(shown), is_typing(shown, on_station)
+  claim is_overlay(form, on_station, on_station, shown)
 
-  prove every at in 0..shown.size { form.is_for_input(at) or typed[at] == shown[at] } by {
-    typing_is_in_fields(form, shown, typed, at)
+  prove every at in 0..shown.size { form.is_for_input(at) or on_station[at] == shown[at] } by {
+    typing_is_in_fields(form, shown, on_station, at)
   }
 }
 
 internal proof fn overlay_keeps_flags(
   form: Form,
   shown: [Code],
-  typed: [Code],
+  on_station: [Code],
   drawn: [Code],
   after: [Code],
 ) {
   require form.has_frame(shown),
     form.has_frame(drawn),
-    is_typing(shown, typed),
-    is_overlay(form, after, typed, drawn)
+    is_typing(shown, on_station),
+    is_overlay(form, after, on_station, drawn)
   claim every at, code in after {
-    is_attribute(code) == is_attribute(typed[at])
-      and if is_attribute(code) { is_flagged(code) == is_flagged(typed[at]) }
+    is_attribute(code) == is_attribute(on_station[at])
+      and if is_attribute(code) { is_flagged(code) == is_flagged(on_station[at]) }
   }
 
-  typing_is_overlay(form, shown, typed)
+  typing_is_overlay(form, shown, on_station)
 }
 
 // New attributes that have the station's own flags leave the same typing on the new screen.
@@ -123,28 +123,29 @@ proof fn restyling_keeps_typing(
   form: Form,
   shown: [Code],
   drawn: [Code],
-  addresses: Set<Address>,
-  typed: [Code],
+  came_back: Set<Address>,
+  on_station: [Code],
   after: [Code],
 ) {
   require form.has_frame(shown),
     form.has_frame(drawn),
     is_restyled(shown, drawn),
-    is_typing(shown, typed)
+    is_typing(shown, on_station)
   require every _, slot in form.slots {
-    addresses.has(slot.span.start) == is_flagged(typed[slot.span.attribute_at(typed.size)])
+    came_back.has(slot.span.start)
+      == is_flagged(on_station[slot.span.attribute_at(on_station.size)])
   }
 
-  require after.size == typed.size and every at, code in after {
-    code == (attribute_store(shown, drawn, addresses, at) else typed[at])
+  require after.size == on_station.size and every at, code in after {
+    code == (attribute_store(shown, drawn, came_back, at) else on_station[at])
   }
 
   claim is_typing(drawn, after)
-  claim every at, code in typed {
+  claim every at, code in on_station {
     after[at] == if is_attribute(code) { drawn[at] + code % 2 } else { code }
   }
 
-  prove every at, code in typed {
+  prove every at, code in on_station {
     after[at] == if is_attribute(code) { drawn[at] + code % 2 } else { code }
   }
 
@@ -200,7 +201,7 @@ proof fn report_is_read(host: Session, station: Screen, reply: Reply) {
   require host.matches(station), host.is_showing(), reply.key.sends_fields(), reply.reports(station)
   claim host.form.could_send(host.pages, reply)
     and is_read_alike(host.form, station.cells, reply.fields)
-  claim if host.knows_typed(station) { has_each(reply.fields, host.typed) }
+  claim if host.knows_came_back(station) { has_each(reply.fields, host.came_back) }
 
   cells = station.cells
   prove every at, code in host.form.template.cells {
@@ -281,12 +282,12 @@ proof fn flags_are_remembered(
   require before.matches(station), identical(after.form, before.form), before.shown is not none
   require is_read_alike(after.form, station.cells, returned)
   require as_sent(returned) == modified_fields(station.cells, station.cells.size)
-  require every sent in returned { after.typed.has(sent.address) }
-  require every address in after.typed {
+  require every sent in returned { after.came_back.has(sent.address) }
+  require every address in after.came_back {
     any sent in returned { sent.address == address }
   }
 
-  claim after.knows_flags(station) and after.knows_typed(station)
+  claim after.knows_flags(station) and after.knows_came_back(station)
 
   prove every _, slot in after.form.slots {
     is_attribute(station.cells[slot.span.attribute_at(station.size())])
@@ -338,23 +339,23 @@ proof fn new_values_are_flagged(
   record: Record,
   pages: Pages,
   bright: Set<Place>,
-  typed: [Code],
+  on_station: [Code],
 ) {
   require form.shows_bright(shown, earlier, earlier_pages, bright),
     form.shows_bright(drawn, record, pages, bright),
-    is_typing(shown, typed)
+    is_typing(shown, on_station)
   require pages.is_at_page_of(earlier_pages)
   require every place, slot in form.slots {
-    is_sent(typed, slot.span.attribute_at(typed.size))
+    is_sent(on_station, slot.span.attribute_at(on_station.size))
       or (place.value_in(record, pages) else :empty)
         == (place.value_in(earlier, earlier_pages) else :empty)
   }
 
-  claim is_typing(drawn, typed)
+  claim is_typing(drawn, on_station)
 
   prove every _, slot in form.slots {
-    owner = slot.span.attribute_at(typed.size)
-    if is_sent(typed, owner) { not is_protected(shown[owner]) }
+    owner = slot.span.attribute_at(on_station.size)
+    if is_sent(on_station, owner) { not is_protected(shown[owner]) }
   }
 
   attributes_are_alike(form, shown, earlier_pages, drawn, pages, bright)
@@ -378,7 +379,7 @@ proof fn new_values_are_flagged(
   prove every at in 0..shown.size {
     every owner in 0..shown.size {
       if owns(shown, owner, at) and shown[at] != drawn[at] {
-        is_flagged(typed[owner]) and not is_protected(shown[owner])
+        is_flagged(on_station[owner]) and not is_protected(shown[owner])
       }
     }
   }
