@@ -1,6 +1,7 @@
 // Places named fields and labels on a screen, and draws records in them.
 
-part layout, tables, reading, brightness, answers, proofs/form, proofs/lines
+part tables, brightness, outputs, focus, reading
+part layout, showing, exposure, answers, proofs/form, proofs/lines
 
 must not panic
 
@@ -282,34 +283,6 @@ pub fn Form.address_of(self, name: Str) -> Address? {
   claim if result is some(address) { address < @template.size() }
 
   @slots.get(Place { name })?.span.start
-}
-
-// Returns where a focus puts the cursor on this page, or none if there's no focus.
-internal fn Form.cursor_for(self, pages: Pages, focus: Str?, line: Int?) -> Address? fails Problem {
-  proved require pages.rows == @table_rows
-  claim succeeds
-    == (@can_focus(pages.lines.size, focus, line)
-      and if line is some(number) { pages.is_on_page(number) })
-  claim if succeeds { result == @focused(pages, focus, line) }
-  claim if succeeds and result is some(address) { address < @template.size() }
-
-  number = line else {
-    name = try focus
-    return @address_of(name) else fail Problem { field: name, reason: :unknown_field }
-  }
-
-  if not pages.has_line(number) {
-    fail Problem { field: focus else "", reason: :unknown_line, line }
-  }
-
-  if not pages.is_on_page(number) {
-    fail Problem { field: focus else "", reason: :off_page, line }
-  }
-
-  name = focus else fail Problem { field: "", reason: :unknown_field, line }
-  slot = @slots.get(Place { name, row: number - pages.line_on(0) })
-    else fail Problem { field: name, reason: :unknown_field, line }
-  slot.span.start
 }
 
 // Returns the screen that shows a record, with no field modified and no lines in a table. A value

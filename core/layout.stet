@@ -2,8 +2,6 @@
 
 part of form
 
-const filler_code = filler.code()
-
 internal spec fn Span.has(self, address: Int, size: Int) -> Bool {
   distance(@start, address, size) < @width
 }
@@ -129,166 +127,11 @@ spec fn has_no_other_inputs(slots: Map<Place, Slot>, cells: [Code]) -> Bool {
   }
 }
 
-// Whether the span holds these characters, from the left, and then nulls.
-internal spec fn Span.shows(self, cells: [Code], characters: [Int]) -> Bool {
-  characters.size <= @width and every at in 0..cells.size {
-    step = distance(@start, at, cells.size)
-    if step < @width {
-      cells[at] == if 0 <= step < characters.size { ebcdic.code_of(characters[step]) } else { null }
-    }
-  }
-}
-
-// Whether each field shows its own value, rows past the last line are protected, and every other
-// cell is the template's.
-internal spec fn Form.shows(self, cells: [Code], record: Record, pages: Pages) -> Bool {
-  @shows_bright(cells, record, pages, Set())
-}
-
-// The same, but with some fields brightened.
-internal spec fn Form.shows_bright(
-  self,
-  cells: [Code],
-  record: Record,
-  pages: Pages,
-  bright: Set<Place>,
-) -> Bool {
-  @has_frame(cells) and @has_attributes(cells, pages, bright) and every place, slot in @slots {
-    slot.span.shows(cells, (place.value_in(record, pages) else :empty).spelling())
-  }
-}
-
-// Whether the screen is the template with the record's values, so that a table is still blank.
-internal spec fn Form.is_heading(self, buffer: Screen, record: Record) -> Bool {
-  buffer.has_shape_of(@template)
-    and buffer.cursor == @template.cursor
-    and @has_frame(buffer.cells)
-    and @has_template_attributes(buffer.cells)
-    and every place, slot in @slots {
-      value = if place.row is none { record.get(place.name) else :empty } else { Value.empty }
-      slot.span.shows(buffer.cells, value.spelling())
-    }
-}
-
-spec fn Form.has_template_attributes(self, cells: [Code]) -> Bool {
-  cells.size == @template.cells.size and every _, slot in @slots {
-    cells[slot.span.attribute_at(cells.size)] == @template.cells[slot.span.attribute_at(cells.size)]
-  }
-}
-
-internal spec fn Form.has_attributes(
-  self,
-  cells: [Code],
-  pages: Pages,
-  bright: Set<Place>,
-) -> Bool {
-  cells.size == @template.cells.size and every place, slot in @slots {
-    at = slot.span.attribute_at(cells.size)
-    cells[at]
-      == if place.is_spare(pages) {
-        filler.code()
-      } else if bright.has(place) {
-        brightened(@template.cells[at])
-      } else {
-        @template.cells[at]
-      }
-  }
-}
-
-// Whether the cells only differ from the template's in the text of its slots, and in protecting
-// or brightening some of those.
-internal spec fn Form.has_frame(self, cells: [Code]) -> Bool {
-  cells.size == @template.cells.size and every at, code in @template.cells {
-    cells[at] == code
-      or (not starts_field(cells[at]) and any _, slot in @slots { slot.span.has(at, cells.size) })
-      or ((cells[at] == filler_code or (starts_field(code) and cells[at] == bright_version(code)))
-        and any _, slot in @slots { slot.span.attribute_at(cells.size) == at })
-  }
-}
-
-// Whether the only changes are to attributes, which keep their protection and have no flag.
-internal spec fn is_restyled(before: [Code], after: [Code]) -> Bool {
-  after.size == before.size and every at, code in before {
-    after[at] == code
-      or (is_attribute(code)
-        and is_attribute(after[at])
-        and is_protected(after[at]) == is_protected(code)
-        and not is_flagged(code)
-        and not is_flagged(after[at]))
-  }
-}
-
-// Whether a cell of the span has a character, with no hidden attribute at the span's start to cover
-// it, or has an attribute, which could uncover the cells after it.
-internal spec fn Span.is_exposed(self, cells: [Code], at: Int) -> Bool {
-  require @start < cells.size, 0 <= at < cells.size
-
-  owner = cells[@attribute_at(cells.size)]
-  @has(at, cells.size)
-    and cells[at] != null
-    and (is_attribute(cells[at]) or not is_attribute(owner) or not hides(owner))
-}
-
-internal spec fn Form.is_concealed(self, cells: [Code]) -> Bool {
-  cells.size == @template.cells.size and every _, slot in @slots {
-    every at in 0..cells.size {
-      if slot.field.display is :hidden { not slot.span.is_exposed(cells, at) }
-    }
-  }
-}
-
-// Whether all that's exposed in hidden fields was there before, and was already exposed.
-internal spec fn Form.keeps_hidden(self, before: [Code], after: [Code]) -> Bool {
-  before.size == after.size == @template.cells.size and every _, slot in @slots {
-    every at in 0..after.size {
-      if slot.field.display is :hidden and slot.span.is_exposed(after, at) {
-        slot.span.is_exposed(before, at) and unflagged(after[at]) == unflagged(before[at])
-      }
-    }
-  }
-}
-
 // Whether the cell is one of an input field's, or its attribute.
 internal spec fn Form.is_for_input(self, address: Int) -> Bool {
   any _, slot in @slots {
     not slot.field.is_protected and slot.span.takes(address, @template.cells.size)
   }
-}
-
-internal spec fn Form.can_show(self, record: Record) -> Bool { is_showable(@fields, record) }
-
-internal spec fn Form.can_list(self, lines: [Record]) -> Bool {
-  (lines.size == 0 or @table_rows > 0) and every line in lines { is_showable(@columns, line) }
-}
-
-internal spec fn Form.can_output(self, pages: Pages, outputs: LineValues) -> Bool {
-  every (line, name), value in outputs {
-    pages.has_line(line)
-      and @columns.get(name) is some(column)
-      and column.is_protected
-      and column.fits(value)
-      and column.allows(value)
-  }
-}
-
-// Whether each line has the same values in both, wherever the operator can type.
-internal spec fn Form.has_same_inputs(self, pages: Pages, other: Pages) -> Bool {
-  every name, column in @columns {
-    column.is_protected or every line: Int { pages.get(line, name) == other.get(line, name) }
-  }
-}
-
-// Whether a focus is none, a field of the heading, or a column in one of so many lines.
-internal spec fn Form.can_focus(self, line_count: Int, focus: Str?, line: Int?) -> Bool {
-  match line {
-    none => if focus is some(name) { @fields.has(name) }
-    some(number) => 1 <= number <= line_count and focus is some(name) and @columns.has(name)
-  }
-}
-
-internal spec fn Form.focused(self, pages: Pages, focus: Str?, line: Int?) -> Address? {
-  number = line else return @slots.get(Place { name: try focus })?.span.start
-  @slots.get(Place { name: try focus, row: try Size.of(number - pages.skipped - 1) })?.span.start
 }
 
 // A span that's a field has just the cells that its attribute owns.

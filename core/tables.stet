@@ -122,18 +122,6 @@ internal fn Form.paginate(self, take lines: List<Record>) -> Pages fails Problem
   Pages.new(lines, @table_rows)
 }
 
-// Checks new values for protected columns, as they'd be checked if they were shown.
-internal fn Form.check_outputs(self, pages: Pages, outputs: LineValues) fails Problem {
-  claim succeeds == @can_output(pages, outputs)
-
-  for (line, name), value in outputs {
-    if not pages.has_line(line) { fail Problem { field: name, reason: :unknown_line, line } }
-    column = @columns.get(name) else fail Problem { field: name, reason: :unknown_field, line }
-    if not column.is_protected { fail Problem { field: name, reason: :not_protected, line } }
-    if column.fault(value) is some(reason) { fail Problem { field: name, reason, line } }
-  }
-}
-
 // Adds a page's lines to a screen that has just the heading.
 internal fn Form.with_page(self, take heading: Screen, pages: Pages) -> Screen {
   require heading.size() == @template.size()
@@ -185,16 +173,4 @@ internal fn Form.with_page(self, take heading: Screen, pages: Pages) -> Screen {
 
   buffer.cursor = first_input(buffer)
   buffer
-}
-
-// Returns the first cell of the table's first input field, if the page has one.
-internal fn Form.first_table_input(self, pages: Pages) -> Address? {
-  claim if result is some(address) { address < @template.size() }
-
-  if pages.lines.is_empty() { return none }
-  starts = @slots.filter_map((place, slot) => {
-    if place.row == 0 and not slot.field.is_protected { some(slot.span.start) } else { none }
-  })
-
-  starts.min()
 }
