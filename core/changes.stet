@@ -8,7 +8,8 @@ import masks
 import ./effects { Effect, is_text, no_effect, order_size, orders_join, text_is_stored }
 import ./orders { reset_flags_bit, unlock_keyboard_bit }
 import ./screen {
-  Code, Screen, attribute_to_wire, flagged, is_attribute, is_flagged, null, starts_field, unflagged,
+  Code, Screen, attribute_to_wire, flagged, is_attribute, is_flagged, null, spec_is_attribute,
+  unflagged,
 }
 import ./wire { Address, CellCount, address_in, encode_address, max_cells }
 
@@ -148,7 +149,7 @@ internal fn put_attributes(
 ) {
   require known.size == wanted.size, 1 <= wanted.size <= max_cells
   proved require message.size >= 2
-  proved require every at, code in wanted { code == known[at] or starts_field(code) }
+  proved require every at, code in wanted { code == known[at] or spec_is_attribute(code) }
   claim orders.unlocks_keyboard(message) == orders.unlocks_keyboard(old message)
   claim every before: Screen {
     if before.size() == wanted.size and orders.apply(before, old message) returns middle {
@@ -192,7 +193,7 @@ internal fn put_attributes(
 
 fn put_attribute(edit message: List<u8>, address: Address, attribute: Code, size: CellCount) {
   require address < size
-  proved require message.size >= 2 and starts_field(attribute)
+  proved require message.size >= 2 and spec_is_attribute(attribute)
   claim message.size >= 2 and message[0] == (old message)[0] and message[1] == (old message)[1]
   claim every before: Screen {
     if before.size() == size and orders.apply(before, old message) returns middle {

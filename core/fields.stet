@@ -138,11 +138,15 @@ internal fn Field.fault(self, value: Value) -> Reason? {
 internal spec fn Field.allows(self, value: Value) -> Bool {
   match value {
     :empty => not @is_required
-    :text(text) => @kind is :text
-      and text.char_count() <= @width
-      and not (@is_required and every point in utf8_chars(text) { is_blank_char(point) })
+    :text(text) =>
+      @kind is :text and text.char_count() <= @width and not (@is_required and spec_is_blank(text))
     :number(number) => @kind is :number(low, high) and low <= number <= high
   }
+}
+
+// Stands in for a text's `is_blank`, which a `proved require` mustn't reach (AGENTS.md).
+spec fn spec_is_blank(text: [u8]) -> Bool {
+  every point in utf8_chars(text) { is_blank_char(point) }
 }
 
 internal spec fn Field.passes(self, value: Value) -> Bool { @fits(value) and @allows(value) }
@@ -210,7 +214,7 @@ const spaces = ascii_set(" \t\n\r\u{c}")
 
 // Whether this is the value that the operator meant by some text.
 internal spec fn Field.is_meant(self, typed: [u8], value: Value) -> Bool {
-  is_blank = every point in utf8_chars(typed) { is_blank_char(point) }
+  is_blank = spec_is_blank(typed)
   match value {
     :empty => is_blank
     :text(text) => not is_blank and @kind is :text and text.bytes == typed.trim_end_chars(spaces)

@@ -13,7 +13,8 @@ import ./pages { LineValues, Pages }
 import ./replies { Reply, Returned, are_graphics, are_keyed, decoded }
 import ./screen {
   Attribute, BadSize, Code, Display, Screen, Unprintable, brightened, distance, hides, is_attribute,
-  is_flagged, is_protected, null, owns, starts_field, attribute_in, bright_version, unflagged,
+  is_flagged, is_protected, null, owns, spec_is_attribute, spec_attribute_of, spec_brightened,
+  spec_is_flagged, unflagged,
 }
 import ./terminal { first_input, starts_input }
 import ./wire { Address, CellCount }
@@ -98,6 +99,9 @@ internal fn Span.is_on(self, buffer: Screen) -> Bool {
 
 // Between fields the screen is protected, and the cursor skips to the next input field.
 const filler = Attribute { is_protected: true, is_numeric: true }
+
+// Stands in for the call `filler.code()`, which a `proved require` mustn't reach (AGENTS.md).
+const spec_filler_code = filler.code()
 
 pub fn Form.new(
   named: [Field],
@@ -187,6 +191,7 @@ fn attribute_for(field: Field) -> Attribute {
 }
 
 // A form that's being laid out. For each cell that's taken, `owners` has an index into `names`.
+// Its keys are Ints, since `has` on a Map of Addresses can't be in a `proved require` (AGENTS.md).
 type Plan { buffer: Screen, names: List<Text> = [], owners: Map<Int, Size> = Map() }
   claim every _, index in @owners { index < @names.size }
 

@@ -25,10 +25,10 @@ internal spec fn Span.end(self, size: Int) -> Int {
 internal spec fn Span.is_field_of(self, cells: [Code]) -> Bool {
   @start < cells.size
     and @width < cells.size
-    and starts_field(cells[@attribute_at(cells.size)])
-    and starts_field(cells[@end(cells.size)])
+    and spec_is_attribute(cells[@attribute_at(cells.size)])
+    and spec_is_attribute(cells[@end(cells.size)])
     and every at in 0..cells.size {
-      if @has(at, cells.size) { not starts_field(cells[at]) }
+      if @has(at, cells.size) { not spec_is_attribute(cells[at]) }
     }
 }
 
@@ -52,7 +52,7 @@ spec fn Slot.is_placed_on(self, buffer: Screen) -> Bool {
   @span.start == @field.row * buffer.columns + @field.column
     and @span.width == @field.width
     and @span.is_blank_field_of(buffer.cells)
-    and attribute_in(buffer.cells[@span.attribute_at(size)]) is some(attribute)
+    and spec_attribute_of(buffer.cells[@span.attribute_at(size)]) is some(attribute)
     and attribute.is_protected == @field.is_protected
     and attribute.is_numeric == (@field.is_protected or @field.kind is :number(_, _))
     and attribute.display == @field.display
@@ -119,8 +119,8 @@ spec fn Table.has_too_narrow(self, name: Text) -> Bool {
 // No field is flagged, and each that isn't protected is one of the slots.
 spec fn has_no_other_inputs(slots: Map<Place, Slot>, cells: [Code]) -> Bool {
   every at, code in cells {
-    if attribute_in(code) is some(attribute) {
-      code % 2 == 0
+    if spec_attribute_of(code) is some(attribute) {
+      not spec_is_flagged(code)
         and (attribute.is_protected
           or any _, slot in slots { slot.span.attribute_at(cells.size) == at })
     }

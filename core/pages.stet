@@ -47,6 +47,9 @@ internal spec fn Pages.is_at_page_of(self, other: Pages) -> Bool {
 
 internal fn Pages.has_line(self, line: Int) -> Bool { 1 <= line <= @lines.size }
 
+// Stands in for `has_line`, which a `proved require` mustn't reach (AGENTS.md).
+spec fn Pages.spec_has_line(self, line: Int) -> Bool { 1 <= line <= @lines.size }
+
 internal fn Pages.is_on_page(self, line: Int) -> Bool { @skipped < line <= @skipped + @rows }
 
 // The line may not exist, if the row is on the last page.
@@ -59,7 +62,7 @@ internal fn Pages.get(self, line: Int, name: Str) -> read Value? {
 }
 
 internal fn Pages.set(edit self, values: LineValues) {
-  proved require every (line, _), _ in values { 1 <= line <= @lines.size }
+  proved require every (line, _), _ in values { @spec_has_line(line) }
   claim @lines.size == (old @lines).size and @rows == old @rows and @skipped == old @skipped
   claim every line: Int, name: Text {
     @get(line, name) == (values.get((line, name)) else (old self).get(line, name))

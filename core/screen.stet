@@ -17,12 +17,19 @@ const numeric_bit: u8 = 0x08
 const display_bits: u8 = 0x06
 const modified_bit: u8 = 0x01
 
+// What the display bits are for two of the displays.
+const bright_bits: u8 = 0x04
+const hidden_bits: u8 = 0x06
+
 internal fn is_attribute(code: u8) -> Bool { 0x20 <= code < 0x40 }
 
 // These three are for an attribute's code.
 internal fn is_protected(code: Code) -> Bool { code & protected_bit != 0 }
 internal fn is_numeric(code: Code) -> Bool { code & numeric_bit != 0 }
 internal fn is_flagged(code: Code) -> Bool { code & modified_bit != 0 }
+
+// What the modified flag adds to an attribute's code. It's the lowest bit, so that's 1 or 0.
+internal spec fn flag_of(code: u8) -> Int { code % 2 }
 
 internal fn flagged(code: Code) -> Code {
   require is_attribute(code)
@@ -39,7 +46,7 @@ internal fn unflagged(code: Code) -> Code {
 internal fn brightened(code: Code) -> Code {
   require is_attribute(code)
   claim is_attribute(result) and is_flagged(result) == is_flagged(code)
-  claim result == bright_version(code)
+  claim result == spec_brightened(code)
   claim attribute_of(result)
     == Attribute { ..attribute_of(code), display: if hides(code) { :hidden } else { :bright } }
 
@@ -79,23 +86,6 @@ fn attribute_of(code: Code) -> Attribute {
     is_numeric: is_numeric(code),
     display: Display.all[(code >> 1) & 3],
   }
-}
-
-// These three stand for `is_attribute`, `attribute_of` and `brightened` in the specs that a
-// `proved require` uses, which can't call ordinary code. AGENTS.md says why.
-internal spec fn starts_field(code: u8) -> Bool { 0x20 <= code < 0x40 }
-
-internal spec fn attribute_in(code: u8) -> Attribute? {
-  if not starts_field(code) { return none }
-  Attribute {
-    is_protected: code & protected_bit != 0,
-    is_numeric: code & numeric_bit != 0,
-    display: Display.all[(code >> 1) & 3],
-  }
-}
-
-internal spec fn bright_version(code: u8) -> Int {
-  if code & display_bits == display_bits { code } else { code - (code & display_bits) + 4 }
 }
 
 // A null looks like a space, but is never sent back.
@@ -162,7 +152,7 @@ internal fn Screen.behind(self, address: Address) -> Address {
 
 pub fn Screen.cell(self, address: Address) -> Cell {
   require address < @size()
-  claim if attribute_in(@cells[address]) is some(attribute) { result == :attribute(attribute) }
+  claim if spec_attribute_of(@cells[address]) is some(attribute) { result == :attribute(attribute) }
 
   code = @cells[address]
   if Graphic.of(code) is some(graphic) { return :character(ebcdic.decode(graphic)) }
@@ -247,3 +237,40 @@ pub fn Screen.text(self) -> Text {
 }
 
 internal fn hides(code: Code) -> Bool { attribute_of(code).display is :hidden }
+
+// The functions whose names begin with `spec_` are stand-ins for the ordinary ones of those names.
+// A `proved require` that reaches ordinary code breaks a user's release, as AGENTS.md explains.
+internal spec fn spec_is_attribute(code: u8) -> Bool { 0x20 <= code < 0x40 }
+internal spec fn spec_is_flagged(code: u8) -> Bool { flag_of(code) == 1 }
+internal spec fn spec_flagged(code: u8) -> Int { code - flag_of(code) + 1 }
+
+// Returns none if the code isn't an attribute's.
+internal spec fn spec_attribute_of(code: u8) -> Attribute? {
+  if not spec_is_attribute(code) { return none }
+  Attribute {
+    is_protected: code & protected_bit != 0,
+    is_numeric: code & numeric_bit != 0,
+    display: Display.all[(code >> 1) & 3],
+  }
+}
+
+internal spec fn spec_brightened(code: u8) -> Int {
+  if code & display_bits == hidden_bits { code } else { code - (code & display_bits) + bright_bits }
+}
+
+internal spec fn Screen.spec_behind(self, address: Int) -> Int {
+  if address == 0 { @cells.size - 1 } else { address - 1 }
+}
+
+// Each stand-in gives the same answer as the function that it stands in for.
+proof fn stand_ins_agree(code: Code, buffer: Screen, address: Address) {
+  require address < buffer.size()
+  claim spec_is_attribute(code) == is_attribute(code) and spec_is_flagged(code) == is_flagged(code)
+  claim if is_attribute(code) {
+    spec_attribute_of(code) == attribute_of(code)
+      and spec_flagged(code) == flagged(code)
+      and spec_brightened(code) == brightened(code)
+  }
+
+  claim buffer.spec_behind(address) == buffer.behind(address)
+}

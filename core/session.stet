@@ -18,7 +18,9 @@ import ./form {
 import ./orders { reset_flags_bit, unlock_keyboard_bit }
 import ./pages { LineValues, Pages }
 import ./replies { Attention, Reply, Returned, as_sent, is_sent, modified_fields, text_after }
-import ./screen { Code, Screen, hides, is_attribute, is_flagged, is_protected, owns, unflagged }
+import ./screen {
+  Code, Screen, flag_of, hides, is_attribute, is_flagged, is_protected, owns, unflagged,
+}
 import ./typing { is_erased, is_typing }
 import ./wire { Address, Malformed }
 

@@ -2,8 +2,6 @@
 
 part of form
 
-const filler_code = filler.code()
-
 internal spec fn Form.can_show(self, record: Record) -> Bool { is_showable(@fields, record) }
 
 internal spec fn Form.can_list(self, lines: [Record]) -> Bool {
@@ -81,8 +79,10 @@ internal spec fn Form.has_attributes(
 internal spec fn Form.has_frame(self, cells: [Code]) -> Bool {
   cells.size == @template.cells.size and every at, code in @template.cells {
     cells[at] == code
-      or (not starts_field(cells[at]) and any _, slot in @slots { slot.span.has(at, cells.size) })
-      or ((cells[at] == filler_code or (starts_field(code) and cells[at] == bright_version(code)))
+      or (not spec_is_attribute(cells[at])
+        and any _, slot in @slots { slot.span.has(at, cells.size) })
+      or ((cells[at] == spec_filler_code
+          or (spec_is_attribute(code) and cells[at] == spec_brightened(code)))
         and any _, slot in @slots { slot.span.attribute_at(cells.size) == at })
   }
 }

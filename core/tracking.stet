@@ -60,7 +60,7 @@ internal spec fn is_overlay(form: Form, cells: [Code], inputs: [Code], rest: [Co
       } else if not is_attribute(inputs[at]) {
         inputs[at]
       } else {
-        rest[at] + inputs[at] % 2
+        rest[at] + flag_of(inputs[at])
       }
   }
 }

@@ -6,6 +6,7 @@ must not panic
 import ./ebcdic
 import ./screen {
   Code, Screen, distance, flagged, is_attribute, is_flagged, is_numeric, is_protected, null, owns,
+  spec_flagged,
 }
 import ./wire { Address }
 
@@ -198,7 +199,7 @@ spec fn keeps_attributes(before: [Code], after: [Code]) -> Bool {
 
   every address, code in before {
     if is_attribute(code) {
-      after[address] == code or (code % 2 == 0 and after[address] == code + 1)
+      after[address] == code or after[address] == spec_flagged(code)
     } else {
       not is_attribute(after[address])
     }

@@ -2,11 +2,14 @@
 
 part of form
 
+// A `proved require` reaches `is_tidy`, `holds` and `is_sound`, so they can't call ordinary code
+// without breaking a user's release (AGENTS.md). They use the `spec_` stand-ins and `cells.size`.
+
 // What follows a free cell is blank, unless it's the attribute of something that has been placed.
 spec fn Plan.is_tidy(self) -> Bool {
   every at in 0..@buffer.cells.size {
-    if not @owners.has(if at == 0 { @buffer.cells.size - 1 } else { at - 1 }) {
-      if @owners.has(at) { starts_field(@buffer.cells[at]) } else { @buffer.cells[at] == null }
+    if not @owners.has(@buffer.spec_behind(at)) {
+      if @owners.has(at) { spec_is_attribute(@buffer.cells[at]) } else { @buffer.cells[at] == null }
     }
   }
 }
@@ -21,10 +24,15 @@ spec fn Plan.holds(self, slots: Map<Place, Slot>) -> Bool {
   has_no_other_inputs(slots, @buffer.cells)
     and (every _, slot in slots { slot.is_placed_on(@buffer) and @has_taken(slot.span) })
     and if @names.is_empty() {
-      every place: Place { not slots.has(place) }
+      spec_is_empty(slots)
     } else {
-      any code in @buffer.cells { starts_field(code) }
+      any code in @buffer.cells { spec_is_attribute(code) }
     }
+}
+
+// Stands in for a Map's `is_empty`.
+spec fn spec_is_empty(slots: Map<Place, Slot>) -> Bool {
+  every place: Place { not slots.has(place) }
 }
 
 spec fn Plan.is_sound(self, slots: Map<Place, Slot>) -> Bool {

@@ -142,11 +142,11 @@ proof fn restyling_keeps_typing(
 
   claim is_typing(drawn, after)
   claim every at, code in on_station {
-    after[at] == if is_attribute(code) { drawn[at] + code % 2 } else { code }
+    after[at] == if is_attribute(code) { drawn[at] + flag_of(code) } else { code }
   }
 
   prove every at, code in on_station {
-    after[at] == if is_attribute(code) { drawn[at] + code % 2 } else { code }
+    after[at] == if is_attribute(code) { drawn[at] + flag_of(code) } else { code }
   }
 
   prove every at in 0..shown.size {
