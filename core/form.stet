@@ -1,6 +1,6 @@
-// Places named fields and labels on a screen, and draws records in them.
+// Places named fields and labels on a screen. Its parts draw records in them, and read them back.
 
-part tables, brightness, outputs, focus, reading
+part tables, drawing, outputs, focus, reading
 part layout, showing, exposure, answers, proofs/form, proofs/lines
 
 must not panic
@@ -288,70 +288,4 @@ pub fn Form.address_of(self, name: Str) -> Address? {
   claim if result is some(address) { address < @template.size() }
 
   @slots.get(Place { name })?.span.start
-}
-
-// Returns the screen that shows a record, with no field modified and no lines in a table. A value
-// is never cut to fit. An input field may show one that's missing or out of range.
-pub fn Form.render(self, record: Record) -> Screen fails Problem {
-  claim if succeeds { result.size() == @template.size() }
-  claim succeeds == @can_show(record)
-  claim if succeeds {
-    @shows(result.cells, record, Pages.new([], @table_rows))
-      and result.columns == @template.columns
-      and if @table_rows == 0 { result.cursor == @template.cursor }
-  }
-
-  @with_page(@draw_heading(record), Pages.new([], @table_rows))
-}
-
-// Does what `check_showable` does as it goes, so that each name is only looked up once.
-internal fn Form.draw_heading(self, record: Record) -> Screen fails Problem {
-  claim succeeds == @can_show(record)
-  claim if succeeds { @is_heading(result, record) }
-
-  var buffer = copy @template
-  for name, value in record {
-    invariant buffer.has_shape_of(@template) and buffer.cursor == @template.cursor
-    invariant @has_frame(buffer.cells) and @has_template_attributes(buffer.cells)
-    invariant every done, given in record {
-      _rest.has(done) or (@fields.get(done) is some(its) and its.fits(given))
-    }
-
-    invariant every other, its in @slots {
-      its.span.shows(
-        buffer.cells,
-        (if other.row is not none or _rest.has(other.name) {
-          Value.empty
-        } else {
-          record.get(other.name) else :empty
-        }).spelling(),
-      )
-    }
-
-    place = Place { name }
-    slot = @slots.get(place) else fail Problem { field: name, reason: :unknown_field }
-    if slot.field.misfit(value) is some(reason) { fail Problem { field: name, reason } }
-    spec before = buffer.cells
-    write_value(edit buffer, slot, value)
-    proof writing_spares_others(self, place, before, buffer.cells)
-  }
-
-  check_protected(@fields, record, none)
-  buffer
-}
-
-fn write_value(edit buffer: Screen, slot: Slot, value: Value) {
-  require slot.span.is_on(buffer)
-  proved require slot.field.fits(value) and slot.field.width == slot.span.width
-  claim buffer.has_shape_of(old buffer) and buffer.cursor == old buffer.cursor
-  claim slot.span.has_all_changes(old buffer.cells, buffer.cells)
-  claim if slot.span.shows(old buffer.cells, []) { slot.span.shows(buffer.cells, value.spelling()) }
-
-  text = match value {
-    :empty => ""
-    :text(given) => given
-    :number(number) => "{number}"
-  }
-
-  write_text(edit buffer, slot.span, text) catch _ { panic("a value that fits is printable") }
 }

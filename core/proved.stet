@@ -120,7 +120,7 @@ pub fn Conversation.show(
 ) fails OutOfTurn | Problem | Malformed {
   claim never fails Malformed(_)
   claim if succeeds {
-    @host.form.shows(@station.screen.cells, old record, @host.pages)
+    @host.form.shows(@station.screen.cells, old record, @host.pages, Set())
       and not @station.is_locked
       and identical(@host.record, old record)
       and identical(@host.pages.lines, old lines)
@@ -344,7 +344,7 @@ proof fn overlay_keeps_fields(
 ) {
   require form.has_frame(shown),
     is_typing(shown, on_station),
-    form.shows_bright(drawn, record, pages, bright),
+    form.shows(drawn, record, pages, bright),
     is_overlay(form, after, on_station, drawn)
   require form.has_attributes(shown, pages, earlier)
   claim every place, slot in form.slots {

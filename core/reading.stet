@@ -197,6 +197,32 @@ internal fn Form.faults_off_page(self, pages: Pages) -> List<Problem> {
   problems
 }
 
+// Returns the places on this page that the problems name.
+internal fn places_named(problems: [Problem], pages: Pages) -> Set<Place> {
+  claim every place: Place {
+    if (place.row is some(row) and row < pages.rows) or place.row is none {
+      result.has(place) == any problem in problems { place.is_named_by(problem, pages) }
+    }
+  }
+
+  var places = Set<Place>()
+  for index, problem in problems {
+    invariant every place: Place {
+      if (place.row is some(row) and row < pages.rows) or place.row is none {
+        places.has(place) == any done in problems[..index] { place.is_named_by(done, pages) }
+      }
+    }
+
+    if problem.line is none {
+      places.add(Place { name: problem.field })
+    } else if problem.line is some(line) and pages.is_on_page(line) {
+      places.add(Place { name: problem.field, row: line - pages.line_on(0) })
+    }
+  }
+
+  places
+}
+
 // Returns the line with a value for every column, in their order.
 internal fn Form.completed(self, line: Record) -> Record {
   claim @completes(line, result)

@@ -105,7 +105,7 @@ pub type Session {
   claim if @shown is some(buffer) {
     @form.can_show(@record)
       and @form.has_frame(buffer.cells)
-      and (@is_stale or @form.shows_bright(buffer.cells, @record, @pages, @bright))
+      and (@is_stale or @form.shows(buffer.cells, @record, @pages, @bright))
       and buffer.columns == @form.template.columns
   }
 
@@ -213,7 +213,7 @@ fn Session.redraw(edit self, take heading: Screen, cursor: Address?) -> List<u8>
     }
   }
 
-  var wanted = @form.with_bright_page(heading, @pages, @rejected)
+  var wanted = @form.draw_page(heading, @pages, @rejected)
   proof drawing_is_concealed(@form, wanted.cells, @record, @pages, @rejected)
   if cursor is some(address) { wanted.cursor = address }
   message = if @shown is some(buffer) {
@@ -418,7 +418,7 @@ pub fn Session.refresh(
   }
 
   buffer = @shown else return @redraw(heading, cursor)
-  wanted = @form.with_bright_page(heading, @pages, @bright)
+  wanted = @form.draw_page(heading, @pages, @bright)
   control: u8 = if @is_answer_due { unlock_keyboard_bit } else { 0 }
 
   // A write only stores cells of fields that have a change, so it can't reach an input field.
@@ -526,7 +526,7 @@ fn Session.brighten_rejected(edit self, edit message: List<u8>) {
   @has_all_typing = false
   if @rejected != @bright and edit @shown is some(buffer) {
     known = copy buffer.cells
-    @form.set_displays(edit buffer, @pages, @rejected)
+    @form.restyle(edit buffer, @pages, @rejected)
     changes.put_attributes(edit message, known, buffer.cells, @came_back)
     prove every station: Screen {
       if station.has_shape_of(@form.template)
@@ -668,7 +668,7 @@ pub fn Session.receive(edit self, bytes: [u8]) -> Outcome fails Malformed | Mism
 
   // Only flagged fields have new values, so the station still differs from `shown` in just those.
   @shown = if outcome.is_accepted() {
-    @form.with_bright_page(@form.draw_heading(@record), @pages, @bright)
+    @form.draw_page(@form.draw_heading(@record), @pages, @bright)
   } else {
     shown
   }

@@ -18,14 +18,9 @@ internal spec fn Span.shows(self, cells: [Code], characters: [Int]) -> Bool {
   }
 }
 
-// Whether each field shows its own value, rows past the last line are protected, and every other
-// cell is the template's.
-internal spec fn Form.shows(self, cells: [Code], record: Record, pages: Pages) -> Bool {
-  @shows_bright(cells, record, pages, Set())
-}
-
-// The same, but with some fields brightened.
-internal spec fn Form.shows_bright(
+// Whether each field shows its own value and has the attribute that it should, and every other cell
+// is the template's.
+internal spec fn Form.shows(
   self,
   cells: [Code],
   record: Record,
@@ -61,17 +56,28 @@ internal spec fn Form.has_attributes(
   pages: Pages,
   bright: Set<Place>,
 ) -> Bool {
-  cells.size == @template.cells.size and every place, slot in @slots {
-    at = slot.span.attribute_at(cells.size)
-    cells[at]
-      == if place.is_spare(pages) {
-        filler.code()
-      } else if bright.has(place) {
-        brightened(@template.cells[at])
-      } else {
-        @template.cells[at]
-      }
-  }
+  cells.size == @template.cells.size
+    and every place, slot in @slots { @has_attribute(cells, place, slot, pages, bright) }
+}
+
+// A row past the last line is protected. Any other field is brightened, or is as it was laid out.
+spec fn Form.has_attribute(
+  self,
+  cells: [Code],
+  place: Place,
+  slot: Slot,
+  pages: Pages,
+  bright: Set<Place>,
+) -> Bool {
+  at = slot.span.attribute_at(cells.size)
+  cells[at]
+    == if place.is_spare(pages) {
+      filler.code()
+    } else if bright.has(place) {
+      brightened(@template.cells[at])
+    } else {
+      @template.cells[at]
+    }
 }
 
 // Whether the cells only differ from the template's in the text of its slots, and in protecting

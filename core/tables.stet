@@ -1,4 +1,4 @@
-// Lays out a form's table, and checks and draws its lines.
+// Lays out a form's table, and checks its lines.
 
 part of form
 
@@ -120,57 +120,4 @@ internal fn Form.paginate(self, take lines: List<Record>) -> Pages fails Problem
 
   for index, line in lines { check_showable(@columns, line, index + 1) }
   Pages.new(lines, @table_rows)
-}
-
-// Adds a page's lines to a screen that has just the heading.
-internal fn Form.with_page(self, take heading: Screen, pages: Pages) -> Screen {
-  require heading.size() == @template.size()
-  proved require @can_list(pages.lines)
-    and @has_frame(heading.cells)
-    and @has_template_attributes(heading.cells)
-  claim result.has_shape_of(old heading) and if @table_rows == 0 { result == old heading }
-  claim every record: Record {
-    if @is_heading(old heading, record) { @shows(result.cells, record, pages) }
-  }
-
-  if @table_rows == 0 { return heading }
-  var buffer = take heading
-  for place, slot in @slots {
-    invariant buffer.has_shape_of(old heading) and @has_frame(buffer.cells)
-    invariant every other, its in @slots {
-      at = its.span.attribute_at(buffer.cells.size)
-      buffer.cells[at]
-        == if not _rest.has(other) and other.is_spare(pages) {
-          filler.code()
-        } else {
-          @template.cells[at]
-        }
-    }
-
-    invariant every other, its in @slots {
-      if other.line_in(pages) is some(line) and not _rest.has(other) {
-        if its.span.shows(old heading.cells, []) {
-          its.span.shows(buffer.cells, (pages.get(line, other.name) else :empty).spelling())
-        }
-      } else {
-        every at in 0..buffer.cells.size {
-          if its.span.has(at, buffer.cells.size) { buffer.cells[at] == (old heading.cells)[at] }
-        }
-      }
-    }
-
-    line = place.line_in(pages) else continue
-    spec before = buffer.cells
-    if not pages.has_line(line) {
-      buffer.cells[buffer.behind(slot.span.start)] = filler.code()
-      proof protecting_spares_others(self, place, before, buffer.cells)
-    } else if pages.get(line, place.name) is some(value) {
-      proof slot_is_its_field(self, place, slot)
-      write_value(edit buffer, slot, value)
-      proof writing_spares_others(self, place, before, buffer.cells)
-    }
-  }
-
-  buffer.cursor = first_input(buffer)
-  buffer
 }

@@ -112,10 +112,14 @@ proof fn writing_spares_others(form: Form, place: Place, before: [Code], after: 
   }
 }
 
-proof fn protecting_spares_others(form: Form, place: Place, before: [Code], after: [Code]) {
+proof fn styling_spares_others(form: Form, place: Place, before: [Code], after: [Code]) {
   require form.has_frame(before), after.size == before.size
   require form.slots.get(place) is some(slot) and every at, code in after {
-    code == if at == slot.span.attribute_at(after.size) { filler.code() } else { before[at] }
+    if at == slot.span.attribute_at(after.size) {
+      code == filler.code() or code == spec_brightened(form.template.cells[at])
+    } else {
+      code == before[at]
+    }
   }
 
   claim form.has_frame(after)

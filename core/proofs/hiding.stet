@@ -64,7 +64,7 @@ proof fn drawing_is_concealed(
   pages: Pages,
   bright: Set<Place>,
 ) {
-  require form.shows_bright(cells, record, pages, bright)
+  require form.shows(cells, record, pages, bright)
   claim form.is_concealed(cells)
 }
 

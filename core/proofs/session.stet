@@ -164,8 +164,8 @@ proof fn inputs_are_unchanged(
   pages: Pages,
   bright: Set<Place>,
 ) {
-  require form.shows_bright(shown, earlier, earlier_pages, bright),
-    form.shows_bright(wanted, record, pages, bright)
+  require form.shows(shown, earlier, earlier_pages, bright),
+    form.shows(wanted, record, pages, bright)
   require pages.is_at_page_of(earlier_pages)
   require every place, slot in form.slots {
     slot.field.is_protected
@@ -341,8 +341,8 @@ proof fn new_values_are_flagged(
   bright: Set<Place>,
   on_station: [Code],
 ) {
-  require form.shows_bright(shown, earlier, earlier_pages, bright),
-    form.shows_bright(drawn, record, pages, bright),
+  require form.shows(shown, earlier, earlier_pages, bright),
+    form.shows(drawn, record, pages, bright),
     is_typing(shown, on_station)
   require pages.is_at_page_of(earlier_pages)
   require every place, slot in form.slots {
