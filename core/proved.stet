@@ -34,9 +34,9 @@ pub type Conversation {
 }
   // The host is never wrong about the station's screen.
   claim @host.matches(@station.screen) and @host.knows_came_back(@station.screen)
-  claim (not @host.has_all_typing and not @host.is_stale) or @station.is_locked
+  claim (not @host.phase.has_all_typing() and not @host.phase.has_turned()) or @station.is_locked
   // An operator who is waiting is owed an answer, so the next message unlocks the keyboard.
-  claim @host.is_answer_due or not @station.is_locked
+  claim @host.phase.is_answer_due() or not @station.is_locked
   // Its earlier values are never those of an older record.
   claim every name, field in @host.form.fields {
     field.is_protected or @host.record.get(name) == @latest.get(name)
@@ -47,25 +47,25 @@ pub type Conversation {
 
   // The fields that will be sent back are just those that the operator touched.
   claim @touched.size == @station.screen.size() and @came_back.size == @touched.size
-  claim if @host.shown is not none {
+  claim if @host.phase.shown() is not none {
     every at, code in @station.screen.cells {
       if is_attribute(code) { is_flagged(code) == @touched[at] }
     }
   }
 
   // The host forgets none that has come back.
-  claim if @host.shown is not none {
+  claim if @host.phase.shown() is not none {
     every _, slot in @host.form.slots {
       if @came_back[slot.span.attribute_at(@came_back.size)] {
-        @host.came_back.has(slot.span.start)
+        @host.phase.came_back().has(slot.span.start)
       }
     }
   }
 
   // Once a reply is answered, and whatever is then typed, just those fields are brightened.
-  claim @host.is_answer_due or @points_out(@problems)
+  claim @host.phase.is_answer_due() or @points_out(@problems)
   claim every place, _ in @host.form.slots {
-    @host.next_bright().has(place)
+    @host.phase.next_bright().has(place)
       == any problem in @problems { place.is_named_by(problem, @host.pages) }
   }
 
@@ -149,7 +149,7 @@ pub fn Conversation.refresh(
   claim @problems == old @problems
   claim if succeeds {
     every place, slot in @host.form.slots {
-      if slot.field.is_protected or not (old @host).is_showing() {
+      if slot.field.is_protected or not (old @host).phase.is_showing() {
         slot.span.shows(
           @station.screen.cells,
           (place.value_in(@host.record, @host.pages) else :empty).spelling(),
@@ -165,7 +165,7 @@ pub fn Conversation.refresh(
   }
 
   // If it draws an input field at all, it's with the latest record's value, and with no flag.
-  claim if succeeds and not (old @host).is_showing() {
+  claim if succeeds and not (old @host).phase.is_showing() {
     @touched == untouched(@station) and every place, slot in @host.form.slots {
       slot.field.is_protected
         or slot.span.shows(
@@ -175,19 +175,21 @@ pub fn Conversation.refresh(
     }
   }
 
-  spec is_repainted = not @host.is_showing()
+  spec is_repainted = not @host.phase.is_showing()
   spec before = @station.screen
   message = @host.refresh(outputs, focus, line, lines)
   @station.receive(message)
-  prove if is_repainted { @host.shown == @station.screen }
-  proof if not is_repainted and (old @host).shown is some(shown) and @host.shown is some(drawn) {
+  prove if is_repainted { @host.phase.shown() == @station.screen }
+  proof if not is_repainted
+      and (old @host).phase.shown() is some(shown)
+      and @host.phase.shown() is some(drawn) {
     overlay_keeps_flags(@host.form, shown.cells, before.cells, drawn.cells, @station.screen.cells)
     overlay_keeps_fields(
       @host.form,
       @host.record,
       @host.pages,
-      (old @host).bright,
-      @host.bright,
+      (old @host).phase.bright(),
+      @host.phase.bright(),
       shown.cells,
       before.cells,
       drawn.cells,
@@ -227,7 +229,7 @@ pub fn Conversation.press(edit self, key: Keystroke) fails Refusal {
 
 pub fn Conversation.send(edit self, key: Attention) -> Outcome
     fails Refusal | Malformed | Mismatch | Problem {
-  claim if not old @station.is_locked and old @host.shown is not none { succeeds }
+  claim if not old @station.is_locked and old @host.phase.shown() is not none { succeeds }
   claim if succeeds { (result is :interrupted(_)) == not key.sends_fields() }
   claim if succeeds { result.key() == key }
 
@@ -296,7 +298,7 @@ pub fn Conversation.send(edit self, key: Attention) -> Outcome
         and if slot.span.shows(cells, []) { is_erased(cells, owner) }
     }
   } by {
-    if key.sends_fields() and @host.shown is some(shown) {
+    if key.sends_fields() and @host.phase.shown() is some(shown) {
       slot_is_field_on_station(@host.form, slot, shown.cells, @station.screen.cells)
     }
   }

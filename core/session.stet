@@ -4,7 +4,7 @@
 // The host never learns exactly what's in a field that was typed in, since a reply leaves out its
 // nulls. So such a field is either rewritten whole, or left alone.
 
-part hiding, tracking, proofs/hiding, proofs/session
+part phase, messages, hiding, tracking, proofs/hiding, proofs/session
 
 must not panic
 
@@ -73,49 +73,20 @@ pub type Session {
   // The record's lines, which hold their earlier values in the same way.
   internal readonly pages: Pages,
 
-  // The screen that shows the record, or none if the station has to be repainted. The station's
-  // only differs in the fields that are flagged.
-  internal readonly shown: Screen? = none,
-
-  // Whether the record or the page has changed since `shown` was drawn, so that the next message
-  // has to replace the typing.
-  internal readonly is_stale: Bool = false,
-
-  // The addresses of the fields that have come back since the form was drawn. They're still
-  // flagged, so each later reply has to have them.
-  internal readonly came_back: Set<Address> = Set(),
-
-  // Whether no other field was typed in. That's only known from a reply until the next message,
-  // which is while the keyboard is locked.
-  internal readonly has_all_typing: Bool = false,
-
-  // The fields that are brightened in `shown`. A hidden one may be here, but stays hidden.
-  internal readonly bright: Set<Place> = Set(),
-
-  // The fields on this page that the last reply was rejected for, until it's answered.
-  internal readonly rejected: Set<Place> = Set(),
-
-  // Whether the station is waiting for a message, as it is at first and once its reply is read.
-  internal readonly is_answer_due: Bool = true,
+  internal readonly phase: Phase = :lost,
 }
-  claim @is_answer_due or (@is_showing() and not @has_all_typing)
-  claim @rejected.is_empty() or (@has_all_typing and @shown is not none)
   claim @pages.rows == @form.table_rows and @form.can_list(@pages.lines)
-  claim if @shown is some(buffer) { buffer.size() == @form.template.size() }
-  claim if @shown is some(buffer) {
-    @form.can_show(@record)
+  claim if @phase.shown() is some(buffer) {
+    buffer.has_shape_of(@form.template)
+      and @form.can_show(@record)
       and @form.has_frame(buffer.cells)
-      and (@is_stale or @form.shows(buffer.cells, @record, @pages, @bright))
-      and buffer.columns == @form.template.columns
+      and (@phase.has_turned() or @form.shows(buffer.cells, @record, @pages, @phase.bright()))
   }
 
 pub fn Session.new(take form: Form) -> Session {
   pages = Pages.new([], form.table_rows)
   Session { form, pages }
 }
-
-// Whether the station has this record and this page, apart from typing.
-internal fn Session.is_showing(self) -> Bool { @shown is not none and not @is_stale }
 
 // Pages are counted from 1, and a form with no lines has one.
 pub fn Session.page(self) -> Int { @pages.number() }
@@ -136,9 +107,9 @@ pub fn Session.show(
 ) -> List<u8> fails OutOfTurn | Problem {
   claim terminates
   claim if fails { identical(self, old self) }
-  claim fails OutOfTurn(_) == not old @is_answer_due
+  claim fails OutOfTurn(_) == not old @phase.is_answer_due()
   claim succeeds
-    == (old @is_answer_due
+    == (old @phase.is_answer_due()
       and @form.can_show(old record)
       and @form.can_list(old lines)
       and @form.can_focus((old lines).size, focus, line))
@@ -147,11 +118,9 @@ pub fn Session.show(
     identical(@record, old record)
       and identical(@pages.lines, old lines)
       and (if line is some(number) { @pages.is_on_page(number) } else { @pages.skipped == 0 })
-      and @is_showing()
-      and @came_back.is_empty()
-      and not @has_all_typing
-      and @bright.is_empty()
-      and not @is_answer_due
+      and @phase is :typing(drawing)
+      and drawing.came_back.is_empty()
+      and drawing.bright.is_empty()
       and orders.unlocks_keyboard(result)
   }
 
@@ -159,7 +128,7 @@ pub fn Session.show(
   claim every station: Screen {
     if succeeds and (old self).matches(station) {
       orders.apply(station, result) returns after
-        and @shown == after
+        and @phase.shown() == after
         and match @form.focused(@pages, focus, line) {
           some(cursor) => after.cursor == cursor
           none => if @form.table_rows == 0 { after.cursor == @form.template.cursor }
@@ -174,7 +143,7 @@ pub fn Session.show(
     }
   }
 
-  if not @is_answer_due { fail OutOfTurn {} }
+  if not @phase.is_answer_due() { fail OutOfTurn {} }
   heading = @form.draw_heading(record)
   var pages = @form.paginate(lines)
   if line is some(number) and pages.has_line(number) { pages.turn_to(number) }
@@ -182,95 +151,7 @@ pub fn Session.show(
 
   @record = record
   @pages = pages
-  @is_stale = true
-  @rejected = Set()
-  @redraw(heading, cursor)
-}
-
-// Returns a message that draws the earlier values in place of any typing, with no field flagged.
-// Only those that were just rejected are brightened.
-fn Session.redraw(edit self, take heading: Screen, cursor: Address?) -> List<u8> {
-  require if cursor is some(address) { address < @form.template.size() }
-  proved require @form.can_show(@record) and @form.is_heading(heading, @record)
-  claim identical(@form, old @form)
-    and identical(@record, old @record)
-    and identical(@pages, old @pages)
-  claim identical(@bright, old @rejected)
-  claim @is_showing() and @came_back.is_empty() and not @has_all_typing
-  claim not @is_answer_due and orders.unlocks_keyboard(result)
-  claim every station: Screen {
-    if (old self).matches(station) {
-      orders.apply(station, result) returns after and @shown == after and match cursor {
-        some(address) => after.cursor == address
-        none => if @form.table_rows == 0 { after.cursor == @form.template.cursor }
-      }
-    }
-  }
-
-  claim every station: Screen {
-    if station.has_shape_of(@form.template) {
-      orders.apply(station, result) returns after and @form.keeps_hidden(station.cells, after.cells)
-    }
-  }
-
-  var wanted = @form.draw_page(heading, @pages, @rejected)
-  proof drawing_is_concealed(@form, wanted.cells, @record, @pages, @rejected)
-  if cursor is some(address) { wanted.cursor = address }
-  message = if @shown is some(buffer) {
-    known = @known_cells(buffer)
-    spec remembered = known
-    control = reset_flags_bit | unlock_keyboard_bit
-    edits = write_covered(@form, known, wanted.cells, control, wanted.cursor)
-    prove every station: Screen {
-      if @matches(station) { orders.apply(station, edits) == wanted }
-    } by {
-      known_cells_are_right(self, station, remembered, wanted.cells)
-    }
-
-    changes.or_repaint(edits, wanted)
-  } else {
-    changes.repaint(wanted)
-  }
-
-  @shown = wanted
-  @bright = replace(edit @rejected, Set())
-  @is_stale = false
-  @came_back = Set()
-  @has_all_typing = false
-  @is_answer_due = false
-  message
-}
-
-fn Session.known_cells(self, buffer: Screen) -> List<Code> {
-  require buffer.size() == @form.template.size()
-  claim result.size == buffer.size()
-  claim @forgets_typing(buffer.cells, result)
-
-  var known = copy buffer.cells
-  for _, slot in @form.slots {
-    invariant every at, code in known {
-      code == buffer.cells[at]
-        or (code == unknown and any _, its in @form.slots { its.span.has(at, known.size) })
-    }
-
-    if slot.field.is_protected { continue }
-    if @has_all_typing and not @came_back.has(slot.span.start) { continue }
-    forget(edit known, slot.span)
-  }
-
-  known
-}
-
-fn forget(edit known: [Code], span: Span) {
-  require span.start < known.size, span.width < known.size
-  claim known.size == old known.size
-  claim every at, code in old known {
-    known[at] == if span.has(at, known.size) { unknown } else { code }
-  }
-
-  end = span.start + span.width
-  known[span.start..min(end, known.size)].fill(unknown)
-  if end > known.size { known[..end - known.size].fill(unknown) }
+  @phase.redraw(@form, heading, @pages, Set(), cursor)
 }
 
 // Returns a message that changes some protected fields, such as a status line. What the operator
@@ -294,27 +175,29 @@ pub fn Session.refresh(
   claim terminates
   claim if fails { identical(self, old self) }
 
-  spec is_out_of_turn = not old @is_answer_due and (focus is not none or line is not none)
+  spec is_out_of_turn = not old @phase.is_answer_due() and (focus is not none or line is not none)
   claim fails OutOfTurn(_) == is_out_of_turn
   claim identical(@form, old @form)
-  claim if succeeds { @is_showing() and not @has_all_typing and not @is_answer_due }
+  claim if succeeds { @phase is :typing(_) }
   claim if succeeds {
-    if (old self).is_showing() {
-      identical(@came_back, old @came_back)
+    if old @phase.is_showing() {
+      identical(@phase.came_back(), old @phase.came_back())
     } else {
-      @came_back.is_empty()
+      @phase.came_back().is_empty()
     }
   }
 
-  claim if succeeds { identical(@bright, (old self).next_bright()) }
+  claim if succeeds { identical(@phase.bright(), old @phase.next_bright()) }
 
   // An unasked one may cross a reply on the link. If it unlocked the keyboard, the operator could
   // then change fields that the host takes for untouched, or send the same typing again.
-  claim if succeeds { orders.unlocks_keyboard(result) == old @is_answer_due }
+  claim if succeeds {
+    orders.unlocks_keyboard(result) == old @phase.is_answer_due()
+  }
 
   // Nor does it move the cursor, whatever the station shows, since the operator may be typing.
   claim every station: Screen {
-    if succeeds and not old @is_answer_due and station.has_shape_of(@form.template) {
+    if succeeds and not old @phase.is_answer_due() and station.has_shape_of(@form.template) {
       orders.apply(station, result) returns after and after.cursor == station.cursor
     }
   }
@@ -341,7 +224,7 @@ pub fn Session.refresh(
     every name, field in @form.fields { field.is_protected or not outputs.has(name) }
   }
 
-  claim if old @shown is not none
+  claim if old @phase.shown() is not none
       and not is_out_of_turn
       and @form.can_output(old @pages, lines)
       and @form.can_focus(@pages.lines.size, focus, line)
@@ -359,10 +242,10 @@ pub fn Session.refresh(
   claim every station: Screen {
     if succeeds
         and (old self).matches(station)
-        and (old self).is_showing()
-        and (@bright == old @bright or (old self).knows_came_back(station)) {
+        and old @phase.is_showing()
+        and (@phase.bright() == old @phase.bright() or (old self).knows_came_back(station)) {
       orders.apply(station, result) returns after
-        and @shown is some(drawn)
+        and @phase.shown() is some(drawn)
         and is_overlay(@form, after.cells, station.cells, drawn.cells)
         and after.cursor == (@form.focused(@pages, focus, line) else station.cursor)
         and @matches(after)
@@ -371,8 +254,8 @@ pub fn Session.refresh(
 
   // After Clear, a reply that was refused or a turn, it draws the page afresh.
   claim every station: Screen {
-    if succeeds and (old self).matches(station) and not (old self).is_showing() {
-      orders.apply(station, result) returns after and @shown == after
+    if succeeds and (old self).matches(station) and not old @phase.is_showing() {
+      orders.apply(station, result) returns after and @phase.shown() == after
     }
   }
 
@@ -383,7 +266,7 @@ pub fn Session.refresh(
     }
   }
 
-  if not @is_answer_due and (focus is not none or line is not none) { fail OutOfTurn {} }
+  if not @phase.is_answer_due() and (focus is not none or line is not none) { fail OutOfTurn {} }
   var record = copy @record
   for name, value in outputs {
     invariant every other: Text {
@@ -413,17 +296,19 @@ pub fn Session.refresh(
   @record = record
   @pages.set(lines)
   proof outputs_are_showable(@form, old @pages, lines, @pages)
-  if @is_stale {
-    return @redraw(heading, cursor else @form.first_table_input(@pages))
+  if not @phase.is_showing() {
+    start = if @phase.has_turned() { cursor else @form.first_table_input(@pages) } else { cursor }
+    rejected = @phase.take_rejected()
+    return @phase.redraw(@form, heading, @pages, rejected, start)
   }
 
-  buffer = @shown else return @redraw(heading, cursor)
-  wanted = @form.draw_page(heading, @pages, @bright)
-  control: u8 = if @is_answer_due { unlock_keyboard_bit } else { 0 }
+  buffer = @phase.drawing()?.screen else panic("the station is showing the form")
+  wanted = @form.draw_page(heading, @pages, @phase.drawing()?.bright else Set())
+  control: u8 = if @phase.is_answer_due() { unlock_keyboard_bit } else { 0 }
 
   // A write only stores cells of fields that have a change, so it can't reach an input field.
   var message = write_covered(@form, buffer.cells, wanted.cells, control, cursor)
-  proof drawing_is_concealed(@form, wanted.cells, @record, @pages, @bright)
+  proof drawing_is_concealed(@form, wanted.cells, @record, @pages, @phase.bright())
   prove every place, slot in @form.slots {
     slot.field.is_protected
       or place.value_in(@record, @pages) == place.value_in(old @record, old @pages)
@@ -431,7 +316,7 @@ pub fn Session.refresh(
     slot_is_its_field(@form, place, slot)
   }
 
-  proof attributes_are_alike(@form, buffer.cells, old @pages, wanted.cells, @pages, @bright)
+  proof attributes_are_alike(@form, buffer.cells, old @pages, wanted.cells, @pages, @phase.bright())
   proof inputs_are_unchanged(
     @form,
     buffer.cells,
@@ -440,7 +325,7 @@ pub fn Session.refresh(
     wanted.cells,
     @record,
     @pages,
-    @bright,
+    @phase.bright(),
   )
   prove every station: Screen {
     if (old self).matches(station) {
@@ -455,112 +340,17 @@ pub fn Session.refresh(
     }
   }
 
-  spec before = buffer
-  spec overlaid = wanted
-  @shown = wanted
-  spec written = message
-  spec host = self
-  @brighten_rejected(edit message)
-  prove every station: Screen {
-    if (old self).matches(station)
-        and (@bright == old @bright or (old self).knows_came_back(station)) {
-      orders.apply(station, message) returns after
-        and @shown is some(drawn)
-        and is_overlay(@form, after.cells, station.cells, drawn.cells)
-        and after.cursor == (cursor else station.cursor)
-        and @matches(after)
-    }
-  } by {
-    if orders.apply(station, written) returns middle {
-      overlay_keeps_flags(@form, before.cells, station.cells, overlaid.cells, middle.cells)
-      prove host.matches(middle)
-      prove if (old self).knows_came_back(station) { host.knows_came_back(middle) }
+  has_all_typing = @phase.has_all_typing()
+  rejected = @phase.take_rejected()
+  @phase.resume()
+  if edit @phase is :typing(drawing) {
+    drawing.screen = wanted
+    if has_all_typing {
+      drawing.write_displays(edit message, @form, @pages, rejected)
     }
   }
 
-  @is_answer_due = false
   message
-}
-
-// Adds the changes of display to a message, if it answers a reply that had fields. Storing an
-// attribute overwrites its flag, and only then does the host know what that should be.
-fn Session.brighten_rejected(edit self, edit message: List<u8>) {
-  proved require @shown is not none and not @is_stale and message.size >= 2
-  claim identical(@form, old @form)
-    and identical(@record, old @record)
-    and identical(@pages, old @pages)
-    and identical(@came_back, old @came_back)
-  claim @is_showing() and not @has_all_typing and identical(@bright, (old self).next_bright())
-  claim orders.unlocks_keyboard(message) == orders.unlocks_keyboard(old message)
-  claim old @has_all_typing or message == old message
-  claim every station: Screen {
-    if orders.apply(station, old message) returns middle
-        and (old self).matches(middle)
-        and (@bright == old @bright or (old self).knows_came_back(middle)) {
-      orders.apply(station, message) returns after
-        and @shown is some(drawn)
-        and is_overlay(@form, after.cells, middle.cells, drawn.cells)
-        and after.cursor == middle.cursor
-        and @matches(after)
-    }
-  }
-
-  claim every station: Screen {
-    if station.has_shape_of(@form.template) and orders.apply(station, old message) returns middle {
-      orders.apply(station, message) returns after
-        and if @form.keeps_hidden(station.cells, middle.cells) {
-          @form.keeps_hidden(station.cells, after.cells)
-        }
-    }
-  }
-
-  prove every middle: Screen {
-    if @matches(middle) and @shown is some(drawn) {
-      is_overlay(@form, middle.cells, middle.cells, drawn.cells)
-    }
-  } by {
-    if @shown is some(drawn) { typing_is_overlay(@form, drawn.cells, middle.cells) }
-  }
-
-  if not @has_all_typing { return }
-  @has_all_typing = false
-  if @rejected != @bright and edit @shown is some(buffer) {
-    known = copy buffer.cells
-    @form.restyle(edit buffer, @pages, @rejected)
-    changes.put_attributes(edit message, known, buffer.cells, @came_back)
-    prove every station: Screen {
-      if station.has_shape_of(@form.template)
-          and orders.apply(station, old message) returns middle
-          and orders.apply(station, message) returns after
-          and @form.keeps_hidden(station.cells, middle.cells) {
-        @form.keeps_hidden(station.cells, after.cells)
-      }
-    } by {
-      if orders.apply(station, old message) returns middle
-          and orders.apply(station, message) returns after {
-        restyling_spares_hidden(@form, known, buffer.cells, @pages, @bright, @rejected)
-        sparing_keeps_hidden(@form, station.cells, middle.cells, after.cells)
-      }
-    }
-
-    prove every station: Screen {
-      if orders.apply(station, old message) returns middle
-          and (old self).matches(middle)
-          and (old self).knows_came_back(middle) {
-        orders.apply(station, message) returns after
-          and is_overlay(@form, after.cells, middle.cells, buffer.cells)
-          and is_typing(buffer.cells, after.cells)
-      }
-    } by {
-      if orders.apply(station, old message) returns middle
-          and orders.apply(station, message) returns after {
-        restyling_keeps_typing(@form, known, buffer.cells, @came_back, middle.cells, after.cells)
-        typing_is_overlay(@form, buffer.cells, after.cells)
-      }
-    }
-  }
-
-  @bright = replace(edit @rejected, Set())
 }
 
 // Reads the station's reply. Its keyboard then stays locked until the next `show` or `refresh`,
@@ -572,33 +362,26 @@ fn Session.brighten_rejected(edit self, edit message: List<u8>) {
 pub fn Session.receive(edit self, bytes: [u8]) -> Outcome fails Malformed | Mismatch | Problem {
   claim terminates
   claim identical(@form, old @form)
-  claim @is_answer_due
-  claim if fails { @shown is none }
-  claim if fails or result is :interrupted(:clear) { @came_back.is_empty() }
+  claim @phase.is_answer_due()
+  claim if fails or result is :interrupted(:clear) { @phase.shown() is none }
 
   // Only an accepted record or a turn changes an earlier value, and only a turn changes the page.
   claim if fails or not @has_kept(result) {
     identical(@record, old @record) and identical(@pages, old @pages)
   }
 
-  claim @is_stale or @pages.skipped == old @pages.skipped
+  claim @phase.has_turned() or @pages.skipped == old @pages.skipped
 
   // Its answer is to brighten just the fields on the page that a rejection names.
-  claim identical(@bright, old @bright)
-  claim if succeeds and result is :rejected(_, problems) {
-    every place, _ in @form.slots {
-      @rejected.has(place) == any problem in problems { place.is_named_by(problem, @pages) }
-    }
-  } else {
-    @rejected.is_empty()
-  }
+  claim @phase.shown() is none or identical(@phase.bright(), old @phase.bright())
+  claim if succeeds { @will_brighten(result) } else { @phase.rejected().is_empty() }
 
   // A true report of the station's screen is never refused, and gives each field the value that the
   // operator left there.
   claim every station: Screen {
     if (old self).matches(station)
         and (old self).knows_came_back(station)
-        and (old self).is_showing()
+        and old @phase.is_showing()
         and is_report_of(bytes, station) {
       succeeds
         and @matches(station)
@@ -615,80 +398,39 @@ pub fn Session.receive(edit self, bytes: [u8]) -> Outcome fails Malformed | Mism
         @form.could_send(old @pages, reply) and (old self).follows_reply(reply.fields, result, self)
       } else {
         result is :interrupted(_)
-          and @is_stale == old @is_stale
-          and (reply.key is :clear or identical(@came_back, old @came_back))
+          and @phase.has_turned() == old @phase.has_turned()
+          and (reply.key is :clear or identical(@phase.came_back(), old @phase.came_back()))
       }
   }
 
   claim if Reply.parse(bytes, @form.template.size()) returns reply {
-    succeeds
-        == (not reply.key.sends_fields()
-          or ((old self).is_showing()
-            and @form.could_send(old @pages, reply)
-            and has_each(reply.fields, old @came_back)))
+    succeeds == (not reply.key.sends_fields() or (old self).can_take(reply))
       and if succeeds {
         (if result.is_accepted() {
-          @is_showing()
+          @phase.is_showing()
         } else {
-          @shown == (if reply.key is :clear { none } else { old @shown })
+          @phase.shown() == (if reply.key is :clear { none } else { old @phase.shown() })
         })
-          and @has_all_typing == reply.key.sends_fields()
-          and every sent in reply.fields { @came_back.has(sent.address) }
+          and @phase.has_all_typing() == reply.key.sends_fields()
+          and every sent in reply.fields { @phase.came_back().has(sent.address) }
       }
   }
 
-  @is_answer_due = true
-  shown = @shown.take()
-  came_back = replace(edit @came_back, Set())
-  @has_all_typing = false
-  @rejected = Set()
-  reply = Reply.parse(bytes, @form.template.size())
-  if not reply.key.sends_fields() {
-    if reply.key is not :clear {
-      @shown = shown
-      @came_back = came_back
+  {
+    reply = Reply.parse(bytes, @form.template.size())
+    if not reply.key.sends_fields() {
+      if reply.key is :clear { @phase.lose() } else { @phase.interrupt() }
+      return :interrupted(reply.key)
     }
 
-    return :interrupted(reply.key)
+    proof reports_are_read(self, reply)
+    outcome = @take_fields(reply)
+    proof outcome_tracks_station(old self, reply, outcome, self)
+    outcome
+  } catch failure {
+    @phase.lose()
+    fail failure
   }
-
-  prove every station: Screen {
-    if (old self).matches(station) and (old self).is_showing() and reply.reports(station) {
-      @form.could_send(@pages, reply)
-        and is_read_alike(@form, station.cells, reply.fields)
-        and if (old self).knows_came_back(station) { has_each(reply.fields, came_back) }
-    }
-  } by {
-    report_is_read(old self, station, reply)
-  }
-
-  // Until a turn is answered the station has the last page, so its typing would go to other lines.
-  if shown is none or @is_stale { fail Mismatch.not_shown }
-  outcome = @take_typing(reply, came_back)
-
-  // Only flagged fields have new values, so the station still differs from `shown` in just those.
-  @shown = if outcome.is_accepted() {
-    @form.draw_page(@form.draw_heading(@record), @pages, @bright)
-  } else {
-    shown
-  }
-
-  @came_back = Set.of(reply.fields.map(field => field.address))
-  @has_all_typing = true
-  if outcome is :rejected(_, problems) { @rejected = places_named(problems, @pages) }
-  prove every station: Screen {
-    if (old self).matches(station) and reply.reports(station) {
-      @matches(station)
-        and @knows_came_back(station)
-        and (old self).follows_screen(station.cells, outcome, self)
-    }
-  } by {
-    outcome_follows_screen(old self, station.cells, reply.fields, outcome, self)
-    flags_are_remembered(old self, self, station, reply.fields)
-    if outcome.is_accepted() { accepting_keeps_match(old self, self, station, outcome) }
-  }
-
-  outcome
 }
 
 internal fn Session.is_turn(self, key: Attention) -> Bool {
@@ -696,24 +438,14 @@ internal fn Session.is_turn(self, key: Attention) -> Bool {
 }
 
 // Checks a reply's fields, and makes them the earlier values if nothing on the screen is wrong.
-fn Session.take_typing(edit self, reply: Reply, came_back: Set<Address>) -> Outcome fails Mismatch {
-  proved require @shown is none and not @is_stale and @is_answer_due and @form.can_show(@record)
-  claim identical(@form, old @form)
-    and @shown is none
-    and @is_answer_due
-    and identical(@came_back, old @came_back)
-    and @has_all_typing == old @has_all_typing
-    and identical(@bright, old @bright)
-    and identical(@rejected, old @rejected)
-  claim succeeds == (@form.could_send(old @pages, reply) and has_each(reply.fields, came_back))
-  claim if fails or not @has_kept(result) { identical(self, old self) }
-  claim @is_stale or @pages.skipped == old @pages.skipped
-  claim if succeeds {
-    result.key() == reply.key and (old self).follows_reply(reply.fields, result, self)
-  }
+fn Session.take_fields(edit self, reply: Reply) -> Outcome fails Mismatch | Problem {
+  claim if fails { identical(self, old self) }
+  claim succeeds == (old self).can_take(reply)
+  claim if succeeds { (old self).leads_to(reply, result, self) }
 
-  claim if succeeds and result.is_accepted() { not @is_stale }
-  claim @form.can_show(@record)
+  // Until a turn is answered the station has the last page, so its typing would go to other lines.
+  (:typing(drawing) | :interrupted(drawing) | :checked(drawing, _)) =
+    @phase else fail Mismatch.not_shown
 
   is_turn = @is_turn(reply.key)
   elsewhere = if is_turn { List<Problem>() } else { @form.faults_off_page(@pages) }
@@ -721,25 +453,30 @@ fn Session.take_typing(edit self, reply: Reply, came_back: Set<Address>) -> Outc
     @record,
     edit @pages,
     reply,
-    came_back,
+    drawing.came_back,
     is_turn,
   ) catch Rejected(rejected) {
-    return :rejected(reply.key, rejected.problems + elsewhere)
+    problems = rejected.problems + elsewhere
+    @phase.reject(reply, places_named(problems, @pages))
+    return :rejected(reply.key, problems)
   }
 
   proof answer_is_showable(@form, old @record, old @pages, reply.fields, is_turn, @record, @pages)
   if is_turn {
     if reply.key is :pf(7) { @pages.turn_back() } else { @pages.turn_forward() }
-    @is_stale = true
+    @phase.turn(reply, Set())
     return :turned(reply.key)
   }
 
   if elsewhere.first()?.line is some(line) {
     @pages.turn_to(line)
-    @is_stale = true
+    @phase.turn(reply, places_named(elsewhere, @pages))
     return :rejected(reply.key, elsewhere)
   }
 
+  // Only flagged fields have new values, so the station still differs from this in just those.
+  accepted = @form.draw_page(@form.draw_heading(@record), @pages, drawing.bright)
+  @phase.accept(reply, accepted)
   if @form.table_rows == 0 { return :accepted(reply.key, @record) }
   :accepted_with_lines(reply.key, @record, @pages.lines.map(line => @form.completed(line)))
 }

@@ -44,7 +44,7 @@ internal spec fn Form.is_heading(self, buffer: Screen, record: Record) -> Bool {
     }
 }
 
-spec fn Form.has_template_attributes(self, cells: [Code]) -> Bool {
+internal spec fn Form.has_template_attributes(self, cells: [Code]) -> Bool {
   cells.size == @template.cells.size and every _, slot in @slots {
     cells[slot.span.attribute_at(cells.size)] == @template.cells[slot.span.attribute_at(cells.size)]
   }

@@ -2,47 +2,72 @@
 
 part of session
 
-// Whether the session is right about what a station with this screen shows. That's its record,
-// apart from typing, which it may know to be in just some of the fields.
-internal spec fn Session.matches(self, station: Screen) -> Bool {
-  station.has_shape_of(@form.template)
-    and if @shown is some(buffer) {
-      is_typing(buffer.cells, station.cells) and @knows_flags(station)
-    }
+// These four give the parts of a phase. One that it doesn't have is none, or empty.
+internal spec fn Phase.shown(self) -> Screen? { @spec_drawing()?.screen }
+internal spec fn Phase.bright(self) -> Set<Place> { @spec_drawing()?.bright else Set() }
+internal spec fn Phase.came_back(self) -> Set<Address> { @spec_drawing()?.came_back else Set() }
+
+internal spec fn Phase.rejected(self) -> Set<Place> {
+  if self is :checked(_, places) | :turned(_, places) { places } else { Set() }
 }
 
-spec fn Session.knows_flags(self, station: Screen) -> Bool {
-  station.cells.size == @form.template.cells.size and every _, slot in @form.slots {
-    if is_flagged(station.cells[slot.span.attribute_at(station.cells.size)]) {
-      @may_be_typed(slot.span)
-    }
-  }
-}
-
-// Whether each field that the session has had back is flagged.
-internal spec fn Session.knows_came_back(self, station: Screen) -> Bool {
-  station.cells.size == @form.template.cells.size and every address in @came_back {
-    address < station.cells.size and is_sent(station.cells, station.behind(address))
+// Stands in for `drawing`, which a `proved require` mustn't reach (AGENTS.md).
+spec fn Phase.spec_drawing(self) -> Drawing? {
+  match self {
+    :typing(drawing)
+      | :interrupted(drawing)
+      | :checked(drawing, _)
+      | :turned(drawing, _)
+      | :turned_then_interrupted(drawing) => drawing
+    :lost | :turned_then_lost => none
   }
 }
 
 // The fields that a refresh would leave brightened.
-internal spec fn Session.next_bright(self) -> Set<Place> {
-  if not @has_all_typing and @is_showing() { @bright } else { @rejected }
+internal spec fn Phase.next_bright(self) -> Set<Place> {
+  if self is :typing(drawing) | :interrupted(drawing) { drawing.bright } else { @rejected() }
 }
 
-spec fn Session.may_be_typed(self, span: Span) -> Bool {
-  if @has_all_typing { @came_back.has(span.start) }
+// Whether the session is right about what a station with this screen shows. That's its record,
+// apart from typing, which it may know to be in just some of the fields.
+internal spec fn Session.matches(self, station: Screen) -> Bool { @phase.matches(@form, station) }
+
+spec fn Phase.matches(self, form: Form, station: Screen) -> Bool {
+  station.has_shape_of(form.template)
+    and if @spec_drawing() is some(drawing) {
+      is_typing(drawing.screen.cells, station.cells)
+        and if @has_all_typing() { drawing.knows_flags(form, station) }
+    }
 }
 
-spec fn Session.forgets_typing(self, shown: [Code], known: [Code]) -> Bool {
-  known.size == shown.size
+// Whether each field that's flagged has come back.
+spec fn Drawing.knows_flags(self, form: Form, station: Screen) -> Bool {
+  station.cells.size == form.template.cells.size and every _, slot in form.slots {
+    if is_flagged(station.cells[slot.span.attribute_at(station.cells.size)]) {
+      @came_back.has(slot.span.start)
+    }
+  }
+}
+
+// Whether each field that has come back is flagged.
+internal spec fn Session.knows_came_back(self, station: Screen) -> Bool {
+  station.cells.size == @form.template.cells.size and are_flagged(@phase.came_back(), station)
+}
+
+spec fn are_flagged(addresses: Set<Address>, station: Screen) -> Bool {
+  every address in addresses {
+    address < station.cells.size and is_sent(station.cells, station.behind(address))
+  }
+}
+
+spec fn Drawing.forgets_typing(self, form: Form, has_all_typing: Bool, known: [Code]) -> Bool {
+  known.size == @screen.cells.size
     and (every at, code in known {
-      code == shown[at]
-        or (code == unknown and any _, slot in @form.slots { slot.span.has(at, known.size) })
+      code == @screen.cells[at]
+        or (code == unknown and any _, slot in form.slots { slot.span.has(at, known.size) })
     })
-    and every _, slot in @form.slots {
-      if not slot.field.is_protected and @may_be_typed(slot.span) {
+    and every _, slot in form.slots {
+      if not slot.field.is_protected and (not has_all_typing or @came_back.has(slot.span.start)) {
         every at, code in known {
           if slot.span.has(at, known.size) { code == unknown }
         }
@@ -74,7 +99,44 @@ internal spec fn is_report_of(bytes: [u8], station: Screen) -> Bool {
 
 // Whether the reply that had this outcome made its typing the earlier values.
 internal spec fn Session.has_kept(self, outcome: Outcome) -> Bool {
-  outcome.is_accepted() or (@is_stale and outcome is not :interrupted(_))
+  outcome.is_accepted() or @phase is :turned(_, _)
+}
+
+// Whether a reply to Enter or a PF key could have come from the form that's showing.
+spec fn Session.can_take(self, reply: Reply) -> Bool {
+  @phase.is_showing()
+    and @form.could_send(@pages, reply)
+    and has_each(reply.fields, @phase.came_back())
+}
+
+// All that such a reply does to a session.
+spec fn Session.leads_to(self, reply: Reply, outcome: Outcome, later: Session) -> Bool {
+  outcome.key() == reply.key
+    and @follows_reply(reply.fields, outcome, later)
+    and identical(later.form, @form)
+    and (later.has_kept(outcome)
+      or (identical(later.record, @record) and identical(later.pages, @pages)))
+    and (later.phase.has_turned() or later.pages.skipped == @pages.skipped)
+    and later.phase.has_all_typing()
+    and (if outcome.is_accepted() {
+      later.phase.is_showing()
+    } else {
+      later.phase.shown() == @phase.shown()
+    })
+    and identical(later.phase.bright(), @phase.bright())
+    and (every sent in reply.fields { later.phase.came_back().has(sent.address) })
+    and (every address in later.phase.came_back() {
+      any sent in reply.fields { sent.address == address }
+    })
+    and later.will_brighten(outcome)
+}
+
+// Whether the next refresh is to brighten just the fields on the page that a rejection names.
+spec fn Session.will_brighten(self, outcome: Outcome) -> Bool {
+  :rejected(_, problems) = outcome else return @phase.rejected().is_empty()
+  every place, _ in @form.slots {
+    @phase.rejected().has(place) == any problem in problems { place.is_named_by(problem, @pages) }
+  }
 }
 
 // Whether an outcome, and the session that it leaves, are right for the fields that came back.
@@ -95,12 +157,12 @@ spec fn Session.follows_reply(
         and identical(record, later.record)
         and @form.are_checked(later.pages.lines, lines)
       :rejected(_, problems) => @form.are_faults(@record, @pages, returned, is_turn, problems)
-        and later.is_stale == (every problem in problems {
+        and later.phase.has_turned() == (every problem in problems {
           problem.line is some(line) and not @pages.is_on_page(line)
         })
         and if problems[0].line is some(line) { later.pages.is_on_page(line) }
       :turned(key) => is_turn
-        and later.is_stale
+        and later.phase.has_turned()
         and later.pages.skipped
           == @pages.skipped
             + if key is :pf(7) {

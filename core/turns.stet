@@ -25,11 +25,11 @@ pub type Link {
   // There's always just one turn. It's the operator's, the host's, or on its way to one of them.
   claim Int(not @station.is_locked)
       + @to_host.size
-      + Int(@host.is_answer_due)
+      + Int(@host.phase.is_answer_due())
       + @to_station.count(message => unlocks_keyboard(message))
     == 1
   // From a turn of the page until its answer, the operator can't type, and no reply is unread.
-  claim @host.is_showing() or (@station.is_locked and @to_host.is_empty())
+  claim @host.phase.is_showing() or (@station.is_locked and @to_host.is_empty())
 
 // The operator can't type, and won't be able to until the host sends more. No reply is unread.
 spec fn Link.is_waiting(self) -> Bool {

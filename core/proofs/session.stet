@@ -28,18 +28,26 @@ spec fn owner_of(cells: [Code], at: Int) -> Int {
 }
 
 // Wherever a cell is taken to be right already, it is, once the flags are reset.
-proof fn known_cells_are_right(host: Session, station: Screen, known: [Code], wanted: [Code]) {
-  require host.matches(station), host.form.has_frame(wanted)
-  require host.shown is some(buffer) and host.forgets_typing(buffer.cells, known)
+proof fn known_cells_are_right(
+  form: Form,
+  phase: Phase,
+  station: Screen,
+  known: [Code],
+  wanted: [Code],
+) {
+  require phase.matches(form, station), form.has_frame(wanted)
+  require phase.drawing() is some(drawing)
+    and form.has_frame(drawing.screen.cells)
+    and drawing.forgets_typing(form, phase.has_all_typing(), known)
   claim every at, code in wanted {
     if known[at] == code { unflagged(station.cells[at]) == code }
   }
 
-  if host.shown is some(buffer) {
+  if phase.shown() is some(buffer) {
     prove every at, code in wanted {
       if known[at] == code { unflagged(station.cells[at]) == code }
     } by {
-      typing_is_in_fields(host.form, buffer.cells, station.cells, at)
+      typing_is_in_fields(form, buffer.cells, station.cells, at)
     }
   }
 }
@@ -197,11 +205,46 @@ spec fn is_returned_right(slot: Slot, cells: [Code], returned: [Returned]) -> Bo
   }
 }
 
+// A true report of the station's screen is never refused.
+proof fn reports_are_read(host: Session, reply: Reply) {
+  require reply.key.sends_fields()
+  claim every station: Screen {
+    if host.matches(station)
+        and host.knows_came_back(station)
+        and host.phase.is_showing()
+        and reply.reports(station) {
+      host.can_take(reply)
+    }
+  } by {
+    report_is_read(host, station, reply)
+  }
+}
+
+// Once such a report is read, the session is still right about the station.
+proof fn outcome_tracks_station(host: Session, reply: Reply, outcome: Outcome, later: Session) {
+  require host.can_take(reply), host.leads_to(reply, outcome, later)
+  claim every station: Screen {
+    if host.matches(station) and reply.reports(station) {
+      later.matches(station)
+        and later.knows_came_back(station)
+        and host.follows_screen(station.cells, outcome, later)
+    }
+  } by {
+    report_is_read(host, station, reply)
+    outcome_follows_screen(host, station.cells, reply.fields, outcome, later)
+    flags_are_remembered(host, later, station, reply.fields)
+    if outcome.is_accepted() { accepting_keeps_match(host, later, station, outcome) }
+  }
+}
+
 proof fn report_is_read(host: Session, station: Screen, reply: Reply) {
-  require host.matches(station), host.is_showing(), reply.key.sends_fields(), reply.reports(station)
+  require host.matches(station),
+    host.phase.is_showing(),
+    reply.key.sends_fields(),
+    reply.reports(station)
   claim host.form.could_send(host.pages, reply)
     and is_read_alike(host.form, station.cells, reply.fields)
-  claim if host.knows_came_back(station) { has_each(reply.fields, host.came_back) }
+  claim if host.knows_came_back(station) { has_each(reply.fields, host.phase.came_back()) }
 
   cells = station.cells
   prove every at, code in host.form.template.cells {
@@ -212,7 +255,9 @@ proof fn report_is_read(host: Session, station: Screen, reply: Reply) {
         }
       }
   } by {
-    if host.shown is some(buffer) { typing_is_in_fields(host.form, buffer.cells, cells, at) }
+    if host.phase.shown() is some(buffer) {
+      typing_is_in_fields(host.form, buffer.cells, cells, at)
+    }
   }
 
   prove every _, slot in host.form.slots { is_returned_right(slot, cells, reply.fields) } by {
@@ -225,7 +270,7 @@ proof fn report_is_read(host: Session, station: Screen, reply: Reply) {
   prove every place, slot in host.form.slots {
     if place.is_spare(host.pages) { not is_sent(cells, slot.span.attribute_at(cells.size)) }
   } by {
-    if host.shown is some(buffer) {
+    if host.phase.shown() is some(buffer) {
       owner = slot.span.attribute_at(cells.size)
       prove is_protected(buffer.cells[owner])
         and not is_flagged(buffer.cells[owner])
@@ -279,15 +324,20 @@ proof fn flags_are_remembered(
   station: Screen,
   returned: [Returned],
 ) {
-  require before.matches(station), identical(after.form, before.form), before.shown is not none
+  require before.matches(station),
+    identical(after.form, before.form),
+    before.phase.shown() is not none
+  require after.phase.shown() is not none
   require is_read_alike(after.form, station.cells, returned)
   require as_sent(returned) == modified_fields(station.cells, station.cells.size)
-  require every sent in returned { after.came_back.has(sent.address) }
-  require every address in after.came_back {
+  require every sent in returned { after.phase.came_back().has(sent.address) }
+  require every address in after.phase.came_back() {
     any sent in returned { sent.address == address }
   }
 
-  claim after.knows_flags(station) and after.knows_came_back(station)
+  claim after.phase.drawing() is some(drawing)
+    and drawing.knows_flags(after.form, station)
+    and after.knows_came_back(station)
 
   prove every _, slot in after.form.slots {
     is_attribute(station.cells[slot.span.attribute_at(station.size())])
@@ -316,16 +366,26 @@ proof fn outcome_follows_screen(
 
 // An accepted record only has new values in flagged fields, which may hold anything.
 proof fn accepting_keeps_match(before: Session, after: Session, station: Screen, outcome: Outcome) {
-  require before.matches(station), before.is_showing(), after.is_showing(), outcome.is_accepted()
+  require before.matches(station),
+    before.phase.is_showing(),
+    after.phase.is_showing(),
+    outcome.is_accepted()
   require identical(after.form, before.form), after.pages.is_at_page_of(before.pages)
-  require identical(after.bright, before.bright)
+  require identical(after.phase.bright(), before.phase.bright())
   require before.follows_screen(station.cells, outcome, after)
-  claim if after.shown is some(drawn) { is_typing(drawn.cells, station.cells) }
+  claim if after.phase.shown() is some(drawn) { is_typing(drawn.cells, station.cells) }
 
-  if before.shown is some(shown) and after.shown is some(drawn) {
+  if before.phase.shown() is some(shown) and after.phase.shown() is some(drawn) {
     new_values_are_flagged(
-      before.form, shown.cells, before.record, before.pages, drawn.cells, after.record, after.pages,
-      before.bright, station.cells,
+      before.form,
+      shown.cells,
+      before.record,
+      before.pages,
+      drawn.cells,
+      after.record,
+      after.pages,
+      before.phase.bright(),
+      station.cells,
     )
   }
 }
