@@ -151,15 +151,7 @@ internal fn put_attributes(
   proved require message.size >= 2
   proved require every at, code in wanted { code == known[at] or spec_is_attribute(code) }
   claim orders.unlocks_keyboard(message) == orders.unlocks_keyboard(old message)
-  claim every before: Screen {
-    if before.size() == wanted.size and orders.apply(before, old message) returns middle {
-      orders.apply(before, message) returns after
-        and after.cursor == middle.cursor
-        and every at, code in after.cells {
-          code == (attribute_store(known, wanted, came_back, at) else middle.cells[at])
-        }
-    }
-  }
+  claim adds_attributes(old message, message, known, wanted, came_back)
 
   size: CellCount = wanted.size
   var at = next_change(known, wanted, 0)
@@ -217,6 +209,27 @@ fn put_attribute(edit message: List<u8>, address: Address, attribute: Code, size
   } by {
     order_is_added(old message, positioned, size, orders.first_address(before, message))
     order_is_added(positioned, message, size, orders.first_address(before, message))
+  }
+}
+
+// Whether the longer message does all that the shorter does, and then stores the new attributes.
+internal spec fn adds_attributes(
+  shorter: List<u8>,
+  longer: List<u8>,
+  known: [Code],
+  wanted: [Code],
+  came_back: Set<Address>,
+) -> Bool {
+  require known.size == wanted.size <= max_cells
+
+  every before: Screen {
+    if before.size() == wanted.size and orders.apply(before, shorter) returns middle {
+      orders.apply(before, longer) returns after
+        and after.cursor == middle.cursor
+        and every at, code in after.cells {
+          code == (attribute_store(known, wanted, came_back, at) else middle.cells[at])
+        }
+    }
   }
 }
 

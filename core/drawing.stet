@@ -55,13 +55,13 @@ internal fn Form.draw_heading(self, record: Record) -> Screen fails Problem {
 // Finishes a screen that has just the heading. The places in `bright` are brightened.
 internal fn Form.draw_page(self, take heading: Screen, pages: Pages, bright: Set<Place>) -> Screen {
   require heading.size() == @template.size()
-  proved require @can_list(pages.lines)
-    and @has_frame(heading.cells)
-    and @has_template_attributes(heading.cells)
+  proved require @can_draw(heading, pages)
   claim result.has_shape_of(old heading)
     and if @table_rows == 0 { result.cursor == old heading.cursor }
   claim every record: Record {
-    if @is_heading(old heading, record) { @shows(result.cells, record, pages, bright) }
+    if @is_heading(old heading, record) {
+      @shows(result.cells, record, pages, bright) and @is_concealed(result.cells)
+    }
   }
 
   // The heading came with the attributes that were laid out, so there may be nothing to add.

@@ -16,20 +16,8 @@ fn write_covered(
   proved require form.has_frame(wanted)
   claim result.size >= 2 and result[0] == orders.write_command and result[1] % 2 == control % 2
   claim orders.unlocks_keyboard(result) == (control & unlock_keyboard_bit != 0)
-  claim every station: Screen {
-    if station.size() == wanted.size {
-      orders.effect_of(station, result) is some(effect)
-        and draws(effect.stored, old known, wanted, wanted.size)
-        and spares_unchanged(form, effect.stored, old known, wanted)
-        and effect.cursor == cursor
-    }
-  }
-
-  claim every station: Screen {
-    if station.size() == wanted.size and form.is_concealed(wanted) {
-      orders.apply(station, result) returns after and form.keeps_hidden(station.cells, after.cells)
-    }
-  }
+  claim writes_changes(form, result, old known, wanted, cursor)
+  claim if form.is_concealed(wanted) { keeps_values_hidden(form, result) }
 
   spec before = known
   mark_covers(form, edit known, wanted)

@@ -105,8 +105,7 @@ fn Phase.turn(edit self, reply: Reply, take rejected: Set<Place>) {
   self = :turned(replace(edit self, :lost).drawing_after(reply), rejected)
 }
 
-// The move for a refresh that leaves the typing on the screen. `Phase.redraw` makes the other move
-// to typing, which has a new drawing.
+// The move for `write_over`, which keeps the drawing. `redraw` goes to typing with a new one.
 fn Phase.resume(edit self) {
   require @is_showing()
 

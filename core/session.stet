@@ -4,11 +4,11 @@
 // The host never learns exactly what's in a field that was typed in, since a reply leaves out its
 // nulls. So such a field is either rewritten whole, or left alone.
 
-part phase, messages, hiding, tracking, proofs/hiding, proofs/session
+part phase, messages, hiding, promises, tracking, proofs/hiding, proofs/session
 
 must not panic
 
-import ./changes { attribute_store, draws, keeps_to_changed_fields }
+import ./changes { adds_attributes, attribute_store, draws, keeps_to_changed_fields }
 import ./effects { Effect }
 import ./fields { Problem, Record, Value }
 import ./form {
@@ -76,12 +76,9 @@ pub type Session {
   internal readonly phase: Phase = :lost,
 }
   claim @pages.rows == @form.table_rows and @form.can_list(@pages.lines)
-  claim if @phase.shown() is some(buffer) {
-    buffer.has_shape_of(@form.template)
-      and @form.can_show(@record)
-      and @form.has_frame(buffer.cells)
-      and (@phase.has_turned() or @form.shows(buffer.cells, @record, @pages, @phase.bright()))
-  }
+  claim @phase.is_for(@form)
+  claim @phase.shown() is none or @form.can_show(@record)
+  claim if @phase.is_showing() { @phase.shows(@form, @record, @pages) }
 
 pub fn Session.new(take form: Form) -> Session {
   pages = Pages.new([], form.table_rows)
@@ -119,29 +116,13 @@ pub fn Session.show(
       and identical(@pages.lines, old lines)
       and (if line is some(number) { @pages.is_on_page(number) } else { @pages.skipped == 0 })
       and @phase is :typing(drawing)
-      and drawing.came_back.is_empty()
       and drawing.bright.is_empty()
       and orders.unlocks_keyboard(result)
   }
 
-  // Whatever was typed, the station then shows just the record, with no field flagged.
-  claim every station: Screen {
-    if succeeds and (old self).matches(station) {
-      orders.apply(station, result) returns after
-        and @phase.shown() == after
-        and match @form.focused(@pages, focus, line) {
-          some(cursor) => after.cursor == cursor
-          none => if @form.table_rows == 0 { after.cursor == @form.template.cursor }
-        }
-    }
-  }
-
-  // It makes no part of a hidden value readable, whatever the station shows.
-  claim every station: Screen {
-    if succeeds and station.has_shape_of(@form.template) {
-      orders.apply(station, result) returns after and @form.keeps_hidden(station.cells, after.cells)
-    }
-  }
+  claim if succeeds { (old @phase).is_redrawn_by(@form, result, @phase) }
+  claim if succeeds { @phase.has_cursor(@form, @form.focused(@pages, focus, line)) }
+  claim if succeeds { keeps_values_hidden(@form, result) }
 
   if not @phase.is_answer_due() { fail OutOfTurn {} }
   heading = @form.draw_heading(record)
@@ -178,117 +159,48 @@ pub fn Session.refresh(
   spec is_out_of_turn = not old @phase.is_answer_due() and (focus is not none or line is not none)
   claim fails OutOfTurn(_) == is_out_of_turn
   claim identical(@form, old @form)
-  claim if succeeds { @phase is :typing(_) }
+  claim @pages.is_at_page_of(old @pages)
+  claim if succeeds { @has_outputs(old self, outputs, lines) }
+  claim if succeeds {
+    @phase is :typing(drawing) and identical(drawing.bright, old @phase.next_bright())
+  }
+
+  claim if succeeds { keeps_values_hidden(@form, result) }
+
+  // It keeps the typing, unless Clear, a reply that was refused or a turn has made it draw afresh.
   claim if succeeds {
     if old @phase.is_showing() {
-      identical(@phase.came_back(), old @phase.came_back())
+      (old @phase).is_written_over_by(@form, result, @phase)
+        and puts_cursor(@form, result, @form.focused(@pages, focus, line))
     } else {
-      @phase.came_back().is_empty()
+      (old @phase).is_redrawn_by(@form, result, @phase)
     }
   }
 
-  claim if succeeds { identical(@phase.bright(), old @phase.next_bright()) }
-
   // An unasked one may cross a reply on the link. If it unlocked the keyboard, the operator could
-  // then change fields that the host takes for untouched, or send the same typing again.
+  // then change fields that the host takes for untouched, or send the same typing again. Nor does
+  // it move the cursor, since the operator may be typing.
   claim if succeeds {
     orders.unlocks_keyboard(result) == old @phase.is_answer_due()
   }
 
-  // Nor does it move the cursor, whatever the station shows, since the operator may be typing.
-  claim every station: Screen {
-    if succeeds and not old @phase.is_answer_due() and station.has_shape_of(@form.template) {
-      orders.apply(station, result) returns after and after.cursor == station.cursor
-    }
-  }
-
-  claim if succeeds {
-    every name: Text {
-      @record.get(name) == (outputs.get(name) else (old @record).get(name))
-    }
-  }
-
-  claim @pages.skipped == old @pages.skipped and @pages.lines.size == (old @pages.lines).size
-  claim if succeeds {
-    @form.can_output(old @pages, lines) and every number: Int, name: Text {
-      @pages.get(number, name) == (lines.get((number, name)) else (old @pages).get(number, name))
-    }
-  }
+  claim if succeeds and not old @phase.is_answer_due() { puts_cursor(@form, result, none) }
 
   // A focus is never on another page, or in a line that doesn't exist.
   claim if succeeds and line is some(number) {
     @pages.has_line(number) and @pages.is_on_page(number)
   }
 
-  claim if succeeds {
-    every name, field in @form.fields { field.is_protected or not outputs.has(name) }
-  }
-
   claim if old @phase.shown() is not none
       and not is_out_of_turn
-      and @form.can_output(old @pages, lines)
+      and @form.can_output_lines(old @pages, lines)
       and @form.can_focus(@pages.lines.size, focus, line)
       and (if line is some(number) { @pages.is_on_page(number) }) {
-    succeeds == every name, value in outputs {
-      @form.fields.get(name) is some(field)
-        and field.is_protected
-        and field.fits(value)
-        and field.allows(value)
-    }
-  }
-
-  // The input fields keep their cells and their flags, and the rest of the screen shows the record.
-  // A change of display relies on the reply for the flags.
-  claim every station: Screen {
-    if succeeds
-        and (old self).matches(station)
-        and old @phase.is_showing()
-        and (@phase.bright() == old @phase.bright() or (old self).knows_came_back(station)) {
-      orders.apply(station, result) returns after
-        and @phase.shown() is some(drawn)
-        and is_overlay(@form, after.cells, station.cells, drawn.cells)
-        and after.cursor == (@form.focused(@pages, focus, line) else station.cursor)
-        and @matches(after)
-    }
-  }
-
-  // After Clear, a reply that was refused or a turn, it draws the page afresh.
-  claim every station: Screen {
-    if succeeds and (old self).matches(station) and not old @phase.is_showing() {
-      orders.apply(station, result) returns after and @phase.shown() == after
-    }
-  }
-
-  // It makes no part of a hidden value readable, whatever the station shows.
-  claim every station: Screen {
-    if succeeds and station.has_shape_of(@form.template) {
-      orders.apply(station, result) returns after and @form.keeps_hidden(station.cells, after.cells)
-    }
+    succeeds == @form.can_output_fields(outputs)
   }
 
   if not @phase.is_answer_due() and (focus is not none or line is not none) { fail OutOfTurn {} }
-  var record = copy @record
-  for name, value in outputs {
-    invariant every other: Text {
-      record.get(other)
-        == if outputs.has(other) and not _rest.has(other) {
-          outputs.get(other)
-        } else {
-          @record.get(other)
-        }
-    }
-
-    invariant every other, field in @form.fields {
-      field.is_protected or not outputs.has(other) or _rest.has(other)
-    }
-
-    if @form.fields.get(name) is some(field) and not field.is_protected {
-      fail Problem { field: name, reason: :not_protected }
-    }
-
-    record[name] = value
-  }
-
+  record = @form.with_outputs(@record, outputs)
   heading = @form.draw_heading(record)
   @form.check_outputs(@pages, lines)
   cursor = @form.cursor_for(@pages, focus, line)
@@ -296,61 +208,14 @@ pub fn Session.refresh(
   @record = record
   @pages.set(lines)
   proof outputs_are_showable(@form, old @pages, lines, @pages)
-  if not @phase.is_showing() {
+  proof outputs_spare_inputs(old self, @record, @pages)
+  if @phase.is_showing() {
+    @phase.write_over(@form, heading, @pages, cursor)
+  } else {
     start = if @phase.has_turned() { cursor else @form.first_table_input(@pages) } else { cursor }
     rejected = @phase.take_rejected()
-    return @phase.redraw(@form, heading, @pages, rejected, start)
+    @phase.redraw(@form, heading, @pages, rejected, start)
   }
-
-  buffer = @phase.drawing()?.screen else panic("the station is showing the form")
-  wanted = @form.draw_page(heading, @pages, @phase.drawing()?.bright else Set())
-  control: u8 = if @phase.is_answer_due() { unlock_keyboard_bit } else { 0 }
-
-  // A write only stores cells of fields that have a change, so it can't reach an input field.
-  var message = write_covered(@form, buffer.cells, wanted.cells, control, cursor)
-  proof drawing_is_concealed(@form, wanted.cells, @record, @pages, @phase.bright())
-  prove every place, slot in @form.slots {
-    slot.field.is_protected
-      or place.value_in(@record, @pages) == place.value_in(old @record, old @pages)
-  } by {
-    slot_is_its_field(@form, place, slot)
-  }
-
-  proof attributes_are_alike(@form, buffer.cells, old @pages, wanted.cells, @pages, @phase.bright())
-  proof inputs_are_unchanged(
-    @form,
-    buffer.cells,
-    old @record,
-    old @pages,
-    wanted.cells,
-    @record,
-    @pages,
-    @phase.bright(),
-  )
-  prove every station: Screen {
-    if (old self).matches(station) {
-      orders.apply(station, message) returns after
-        and is_overlay(@form, after.cells, station.cells, wanted.cells)
-        and is_typing(wanted.cells, after.cells)
-    }
-  } by {
-    if orders.effect_of(station, message) is some(effect)
-        and orders.apply(station, message) returns after {
-      refresh_is_overlay(@form, buffer.cells, wanted.cells, station.cells, effect, after.cells)
-    }
-  }
-
-  has_all_typing = @phase.has_all_typing()
-  rejected = @phase.take_rejected()
-  @phase.resume()
-  if edit @phase is :typing(drawing) {
-    drawing.screen = wanted
-    if has_all_typing {
-      drawing.write_displays(edit message, @form, @pages, rejected)
-    }
-  }
-
-  message
 }
 
 // Reads the station's reply. Its keyboard then stays locked until the next `show` or `refresh`,

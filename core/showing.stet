@@ -32,6 +32,20 @@ internal spec fn Form.shows(
   }
 }
 
+// The same, but whatever is in the protected fields.
+internal spec fn Form.shows_inputs(
+  self,
+  cells: [Code],
+  record: Record,
+  pages: Pages,
+  bright: Set<Place>,
+) -> Bool {
+  @has_frame(cells) and @has_attributes(cells, pages, bright) and every place, slot in @slots {
+    slot.field.is_protected
+      or slot.span.shows(cells, (place.value_in(record, pages) else :empty).spelling())
+  }
+}
+
 // Whether the screen is the template with the record's values, so that a table is still blank.
 internal spec fn Form.is_heading(self, buffer: Screen, record: Record) -> Bool {
   buffer.has_shape_of(@template)
@@ -44,7 +58,12 @@ internal spec fn Form.is_heading(self, buffer: Screen, record: Record) -> Bool {
     }
 }
 
-internal spec fn Form.has_template_attributes(self, cells: [Code]) -> Bool {
+// Whether the lines can be drawn on this screen, which should have just a heading.
+internal spec fn Form.can_draw(self, heading: Screen, pages: Pages) -> Bool {
+  @can_list(pages.lines) and @has_frame(heading.cells) and @has_template_attributes(heading.cells)
+}
+
+spec fn Form.has_template_attributes(self, cells: [Code]) -> Bool {
   cells.size == @template.cells.size and every _, slot in @slots {
     cells[slot.span.attribute_at(cells.size)] == @template.cells[slot.span.attribute_at(cells.size)]
   }

@@ -28,16 +28,32 @@ internal spec fn Phase.next_bright(self) -> Set<Place> {
   if self is :typing(drawing) | :interrupted(drawing) { drawing.bright } else { @rejected() }
 }
 
+// Whether the drawing, if there is one, is of this form.
+spec fn Phase.is_for(self, form: Form) -> Bool {
+  if @shown() is some(drawn) {
+    drawn.has_shape_of(form.template) and form.has_frame(drawn.cells)
+  }
+}
+
+spec fn Phase.shows(self, form: Form, record: Record, pages: Pages) -> Bool {
+  @shown() is some(drawn) and form.shows(drawn.cells, record, pages, @bright())
+}
+
+spec fn Phase.shows_inputs(self, form: Form, record: Record, pages: Pages) -> Bool {
+  @shown() is some(drawn) and form.shows_inputs(drawn.cells, record, pages, @bright())
+}
+
 // Whether the session is right about what a station with this screen shows. That's its record,
 // apart from typing, which it may know to be in just some of the fields.
 internal spec fn Session.matches(self, station: Screen) -> Bool { @phase.matches(@form, station) }
 
 spec fn Phase.matches(self, form: Form, station: Screen) -> Bool {
   station.has_shape_of(form.template)
-    and if @spec_drawing() is some(drawing) {
-      is_typing(drawing.screen.cells, station.cells)
-        and if @has_all_typing() { drawing.knows_flags(form, station) }
-    }
+    and if @spec_drawing() is some(drawing) { drawing.matches(form, station, @has_all_typing()) }
+}
+
+spec fn Drawing.matches(self, form: Form, station: Screen, has_all_typing: Bool) -> Bool {
+  is_typing(@screen.cells, station.cells) and if has_all_typing { @knows_flags(form, station) }
 }
 
 // Whether each field that's flagged has come back.
@@ -87,6 +103,43 @@ internal spec fn is_overlay(form: Form, cells: [Code], inputs: [Code], rest: [Co
       } else {
         rest[at] + flag_of(inputs[at])
       }
+  }
+}
+
+// Whether a longer message keeps any typing that a shorter one did, though it leaves a later
+// drawing.
+spec fn Drawing.still_keeps_typing(
+  self,
+  form: Form,
+  shorter: List<u8>,
+  longer: List<u8>,
+  later: Drawing,
+) -> Bool {
+  every station: Screen {
+    if orders.apply(station, shorter) returns middle
+        and keeps_typing(form, station.cells, middle.cells, @screen.cells)
+        and (later.bright == @bright
+          or (@knows_flags(form, station) and are_flagged(@came_back, station))) {
+      orders.apply(station, longer) returns after
+        and keeps_typing(form, station.cells, after.cells, later.screen.cells)
+    }
+  }
+}
+
+// Whether both have their attributes in the same cells, and the same ones are flagged.
+spec fn has_same_flags(before: [Code], after: [Code]) -> Bool {
+  after.size == before.size and every at, code in after {
+    is_attribute(code) == is_attribute(before[at])
+      and if is_attribute(code) { is_flagged(code) == is_flagged(before[at]) }
+  }
+}
+
+// Whether both have the same attributes, and the same text in their input fields.
+spec fn differ_only_in_outputs(form: Form, first: [Code], second: [Code]) -> Bool {
+  first.size == second.size and every at in 0..first.size {
+    if form.is_for_input(at) or is_attribute(first[at]) or is_attribute(second[at]) {
+      first[at] == second[at]
+    }
   }
 }
 

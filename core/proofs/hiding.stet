@@ -30,6 +30,24 @@ spec fn spares_unchanged(form: Form, stored: [u8?], known: [Code], wanted: [Code
   }
 }
 
+// Whether the message stores the wanted cells, and nothing in a field that has no change.
+spec fn writes_changes(
+  form: Form,
+  message: List<u8>,
+  known: [Code],
+  wanted: [Code],
+  cursor: Address?,
+) -> Bool {
+  every station: Screen {
+    if station.size() == wanted.size {
+      orders.effect_of(station, message) is some(effect)
+        and draws(effect.stored, known, wanted, wanted.size)
+        and spares_unchanged(form, effect.stored, known, wanted)
+        and effect.cursor == cursor
+    }
+  }
+}
+
 // A write stores nothing in a field that has no change, nor in its attribute.
 proof fn field_is_spared(span: Span, stored: [u8?], known: [Code], wanted: [Code]) {
   require keeps_to_changed_fields(stored, known, wanted), span.is_field_of(wanted)
@@ -57,17 +75,6 @@ proof fn fields_are_spared(form: Form, stored: [u8?], known: [Code], wanted: [Co
   }
 }
 
-proof fn drawing_is_concealed(
-  form: Form,
-  cells: [Code],
-  record: Record,
-  pages: Pages,
-  bright: Set<Place>,
-) {
-  require form.shows(cells, record, pages, bright)
-  claim form.is_concealed(cells)
-}
-
 proof fn covers_keep_hidden(
   form: Form,
   stored: [u8?],
@@ -92,6 +99,36 @@ proof fn covers_keep_hidden(
   }
 
   claim form.keeps_hidden(before, after)
+}
+
+// Orders that change displays don't uncover a hidden field, since that's never brightened.
+proof fn displays_keep_hidden(
+  form: Form,
+  shown: Drawing,
+  drawn: [Code],
+  pages: Pages,
+  bright: Set<Place>,
+  shorter: List<u8>,
+  longer: List<u8>,
+) {
+  require drawn.size == shown.screen.size(),
+    adds_attributes(shorter, longer, shown.screen.cells, drawn, shown.came_back)
+  claim every station: Screen {
+    if form.has_frame(shown.screen.cells)
+        and is_restyled(shown.screen.cells, drawn)
+        and form.has_attributes(shown.screen.cells, pages, shown.bright)
+        and form.has_attributes(drawn, pages, bright)
+        and keeps_values_hidden(form, shorter)
+        and station.has_shape_of(form.template) {
+      orders.apply(station, longer) returns after and form.keeps_hidden(station.cells, after.cells)
+    }
+  } by {
+    restyling_spares_hidden(form, shown.screen.cells, drawn, pages, shown.bright, bright)
+    if orders.apply(station, shorter) returns middle
+        and orders.apply(station, longer) returns after {
+      sparing_keeps_hidden(form, station.cells, middle.cells, after.cells)
+    }
+  }
 }
 
 proof fn restyling_spares_hidden(

@@ -98,7 +98,9 @@ internal proof fn outputs_are_showable(
   outputs: LineValues,
   later: Pages,
 ) {
-  require form.can_list(pages.lines), form.can_output(pages, outputs), later.is_at_page_of(pages)
+  require form.can_list(pages.lines),
+    form.can_output_lines(pages, outputs),
+    later.is_at_page_of(pages)
   require every line: Int, name: Text {
     later.get(line, name) == (outputs.get((line, name)) else pages.get(line, name))
   }

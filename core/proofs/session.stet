@@ -30,24 +30,50 @@ spec fn owner_of(cells: [Code], at: Int) -> Int {
 // Wherever a cell is taken to be right already, it is, once the flags are reset.
 proof fn known_cells_are_right(
   form: Form,
-  phase: Phase,
-  station: Screen,
+  drawing: Drawing,
+  has_all_typing: Bool,
   known: [Code],
   wanted: [Code],
 ) {
-  require phase.matches(form, station), form.has_frame(wanted)
-  require phase.drawing() is some(drawing)
-    and form.has_frame(drawing.screen.cells)
-    and drawing.forgets_typing(form, phase.has_all_typing(), known)
-  claim every at, code in wanted {
-    if known[at] == code { unflagged(station.cells[at]) == code }
-  }
-
-  if phase.shown() is some(buffer) {
+  require form.has_frame(drawing.screen.cells), form.has_frame(wanted)
+  require drawing.forgets_typing(form, has_all_typing, known)
+  claim every station: Screen {
+    if drawing.matches(form, station, has_all_typing) {
+      every at, code in wanted {
+        if known[at] == code { unflagged(station.cells[at]) == code }
+      }
+    }
+  } by {
     prove every at, code in wanted {
       if known[at] == code { unflagged(station.cells[at]) == code }
     } by {
-      typing_is_in_fields(form, buffer.cells, station.cells, at)
+      typing_is_in_fields(form, drawing.screen.cells, station.cells, at)
+    }
+  }
+}
+
+// A write that only changes protected fields keeps whatever was typed.
+proof fn outputs_keep_typing(
+  form: Form,
+  shown: [Code],
+  wanted: [Code],
+  message: List<u8>,
+  cursor: Address?,
+) {
+  require form.has_frame(shown),
+    form.has_frame(wanted),
+    writes_changes(form, message, shown, wanted, cursor)
+  require message.size >= 2, message[0] == orders.write_command, message[1] % 2 == 0
+  claim every station: Screen {
+    if differ_only_in_outputs(form, shown, wanted) and is_typing(shown, station.cells) {
+      orders.apply(station, message) returns after
+        and keeps_typing(form, station.cells, after.cells, wanted)
+    }
+  } by {
+    if orders.effect_of(station, message) is some(effect)
+        and orders.apply(station, message) returns after {
+      refresh_is_overlay(form, shown, wanted, station.cells, effect, after.cells)
+      overlay_keeps_flags(form, shown, station.cells, wanted, after.cells)
     }
   }
 }
@@ -61,12 +87,7 @@ proof fn refresh_is_overlay(
   after: [Code],
 ) {
   require form.has_frame(shown), form.has_frame(wanted), is_typing(shown, on_station)
-  require every at in 0..shown.size {
-    if form.is_for_input(at) or is_attribute(shown[at]) or is_attribute(wanted[at]) {
-      shown[at] == wanted[at]
-    }
-  }
-
+  require differ_only_in_outputs(form, shown, wanted)
   require draws(effect.stored, shown, wanted, wanted.size),
     spares_unchanged(form, effect.stored, shown, wanted)
   require effect.turns(on_station, after)
@@ -118,12 +139,41 @@ internal proof fn overlay_keeps_flags(
     form.has_frame(drawn),
     is_typing(shown, on_station),
     is_overlay(form, after, on_station, drawn)
-  claim every at, code in after {
-    is_attribute(code) == is_attribute(on_station[at])
-      and if is_attribute(code) { is_flagged(code) == is_flagged(on_station[at]) }
-  }
+  claim has_same_flags(on_station, after)
 
   typing_is_overlay(form, shown, on_station)
+}
+
+// So do the orders that then change displays, if the flagged fields are just those that came back.
+proof fn displays_keep_typing(
+  form: Form,
+  shown: Drawing,
+  drawn: [Code],
+  shorter: List<u8>,
+  longer: List<u8>,
+) {
+  require drawn.size == shown.screen.size(),
+    adds_attributes(shorter, longer, shown.screen.cells, drawn, shown.came_back)
+  claim every station: Screen {
+    if form.has_frame(shown.screen.cells)
+        and form.has_frame(drawn)
+        and is_restyled(shown.screen.cells, drawn)
+        and orders.apply(station, shorter) returns middle
+        and keeps_typing(form, station.cells, middle.cells, shown.screen.cells)
+        and shown.knows_flags(form, station)
+        and are_flagged(shown.came_back, station) {
+      orders.apply(station, longer) returns after
+        and keeps_typing(form, station.cells, after.cells, drawn)
+    }
+  } by {
+    if orders.apply(station, shorter) returns middle
+        and orders.apply(station, longer) returns after {
+      restyling_keeps_typing(
+        form, shown.screen.cells, drawn, shown.came_back, middle.cells, after.cells,
+      )
+      typing_is_overlay(form, drawn, after.cells)
+    }
+  }
 }
 
 // New attributes that have the station's own flags leave the same typing on the new screen.
@@ -162,26 +212,37 @@ proof fn restyling_keeps_typing(
   }
 }
 
-proof fn inputs_are_unchanged(
+// Outputs leave the drawing right about the input fields.
+proof fn outputs_spare_inputs(host: Session, record: Record, pages: Pages) {
+  require pages.is_at_page_of(host.pages), host.form.has_same_inputs(pages, host.pages)
+  require every name, field in host.form.fields {
+    field.is_protected or record.get(name) == host.record.get(name)
+  }
+
+  claim if host.phase.is_showing() { host.phase.shows_inputs(host.form, record, pages) }
+
+  prove every place, slot in host.form.slots {
+    slot.field.is_protected
+      or place.value_in(record, pages) == place.value_in(host.record, host.pages)
+  } by {
+    slot_is_its_field(host.form, place, slot)
+  }
+}
+
+proof fn only_outputs_differ(
   form: Form,
   shown: [Code],
-  earlier: Record,
-  earlier_pages: Pages,
   wanted: [Code],
-  record: Record,
   pages: Pages,
   bright: Set<Place>,
 ) {
-  require form.shows(shown, earlier, earlier_pages, bright),
-    form.shows(wanted, record, pages, bright)
-  require pages.is_at_page_of(earlier_pages)
-  require every place, slot in form.slots {
-    slot.field.is_protected
-      or (place.value_in(record, pages) == place.value_in(earlier, earlier_pages))
-  }
-
-  claim every at in 0..shown.size {
-    if form.is_for_input(at) { shown[at] == wanted[at] }
+  claim every record: Record {
+    if form.shows_inputs(shown, record, pages, bright)
+        and form.shows(wanted, record, pages, bright) {
+      differ_only_in_outputs(form, shown, wanted)
+    }
+  } by {
+    attributes_are_alike(form, shown, pages, wanted, pages, bright)
   }
 }
 
