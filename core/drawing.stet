@@ -98,7 +98,8 @@ internal fn Form.draw_page(self, take heading: Screen, pages: Pages, bright: Set
       proof styling_spares_others(self, place, before, buffer.cells)
     }
 
-    if place.line_in(pages) is some(line) and pages.get(line, place.name) is some(value) {
+    line = place.line_in(pages) else continue
+    if pages.get(line, place.name) is some(value) {
       spec before = buffer.cells
       proof slot_is_its_field(self, place, slot)
       write_value(edit buffer, slot, value)
@@ -106,8 +107,11 @@ internal fn Form.draw_page(self, take heading: Screen, pages: Pages, bright: Set
     }
   }
 
-  // The template's first input field may be on a row past the last line.
-  if @table_rows > 0 { buffer.cursor = first_input(buffer) }
+  // The cursor is in the template's first input field, which may be on a row past the last line.
+  if @table_rows > 0 and not starts_input(buffer, buffer.cursor) {
+    buffer.cursor = first_input(buffer)
+  }
+
   buffer
 }
 
