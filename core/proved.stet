@@ -7,7 +7,7 @@ import ./fields { Problem, Record, Value }
 import ./form { Form, Mismatch, Place, Slot, slot_is_its_field }
 import ./pages { LineValues, Pages }
 import ./replies { Attention, Reply, is_sent, text_after }
-import ./screen { Code, is_attribute, is_flagged, is_numeric, is_protected, owns }
+import ./screen { Code, Screen, is_attribute, is_flagged, is_numeric, is_protected, owns }
 import ./session { OutOfTurn, Outcome, Session, is_overlay, is_report_of, overlay_keeps_flags }
 import ./terminal { Keystroke, Terminal }
 import ./typing { Refusal, is_erased, is_typing }
@@ -204,6 +204,7 @@ pub fn Conversation.refresh(
     slot_is_its_field(@host.form, place, slot)
   }
 
+  proof displays_are_as_drawn(@host, @station.screen)
   @touched = proof_only(if is_repainted { untouched(@station) } else { @touched })
   @came_back = proof_only(if is_repainted { untouched(@station) } else { @came_back })
 }
@@ -357,6 +358,22 @@ proof fn overlay_keeps_fields(
         if slot.span.takes(at, after.size) { is_kept(code, after[at]) }
       }
     }
+  }
+}
+
+// Typing leaves each field with the display that the session drew it with.
+proof fn displays_are_as_drawn(host: Session, station: Screen) {
+  require host.phase.is_showing(), host.matches(station)
+  claim every place, slot in host.form.slots {
+    station.cell(slot.span.attribute_at(station.size())) is :attribute(attribute)
+      and attribute.display
+        == if place.is_spare(host.pages) {
+          :normal
+        } else if host.phase.bright().has(place) and slot.field.display is not :hidden {
+          :bright
+        } else {
+          slot.field.display
+        }
   }
 }
 

@@ -263,7 +263,7 @@ internal spec fn Screen.spec_behind(self, address: Int) -> Int {
 }
 
 // Each stand-in gives the same answer as the function that it stands in for.
-proof fn stand_ins_agree(code: Code, buffer: Screen, address: Address) {
+pub proof fn stand_ins_agree(code: Code, buffer: Screen, address: Address) {
   require address < buffer.size()
   claim spec_is_attribute(code) == is_attribute(code) and spec_is_flagged(code) == is_flagged(code)
   claim if is_attribute(code) {

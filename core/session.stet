@@ -322,6 +322,7 @@ fn Session.take_fields(edit self, reply: Reply) -> Outcome fails Mismatch | Prob
     is_turn,
   ) catch Rejected(rejected) {
     problems = rejected.problems + elsewhere
+    prove if problems[0].line is some(line) { @pages.is_on_page(line) }
     @phase.reject(reply, places_named(problems, @pages))
     return :rejected(reply.key, problems)
   }

@@ -111,6 +111,7 @@ proof fn displays_keep_hidden(
   shorter: List<u8>,
   longer: List<u8>,
 ) {
+  require shorter.size <= Size.max_items(), longer.size <= Size.max_items()
   require drawn.size == shown.screen.size(),
     adds_attributes(shorter, longer, shown.screen.cells, drawn, shown.came_back)
   claim every station: Screen {

@@ -60,10 +60,11 @@ proof fn outputs_keep_typing(
   message: List<u8>,
   cursor: Address?,
 ) {
+  require 2 <= message.size <= Size.max_items()
   require form.has_frame(shown),
     form.has_frame(wanted),
     writes_changes(form, message, shown, wanted, cursor)
-  require message.size >= 2, message[0] == orders.write_command, message[1] % 2 == 0
+  require message[0] == orders.write_command, message[1] % 2 == 0
   claim every station: Screen {
     if differ_only_in_outputs(form, shown, wanted) and is_typing(shown, station.cells) {
       orders.apply(station, message) returns after
@@ -152,6 +153,7 @@ proof fn displays_keep_typing(
   shorter: List<u8>,
   longer: List<u8>,
 ) {
+  require shorter.size <= Size.max_items(), longer.size <= Size.max_items()
   require drawn.size == shown.screen.size(),
     adds_attributes(shorter, longer, shown.screen.cells, drawn, shown.came_back)
   claim every station: Screen {
@@ -168,6 +170,13 @@ proof fn displays_keep_typing(
   } by {
     if orders.apply(station, shorter) returns middle
         and orders.apply(station, longer) returns after {
+      prove every _, slot in form.slots {
+        owner = slot.span.attribute_at(drawn.size)
+        is_attribute(middle.cells[owner])
+          and is_flagged(middle.cells[owner]) == is_flagged(station.cells[owner])
+          and shown.came_back.has(slot.span.start) == is_flagged(station.cells[owner])
+      }
+
       restyling_keeps_typing(
         form, shown.screen.cells, drawn, shown.came_back, middle.cells, after.cells,
       )
@@ -242,7 +251,10 @@ proof fn only_outputs_differ(
       differ_only_in_outputs(form, shown, wanted)
     }
   } by {
-    attributes_are_alike(form, shown, pages, wanted, pages, bright)
+    if form.shows_inputs(shown, record, pages, bright)
+        and form.shows(wanted, record, pages, bright) {
+      attributes_are_alike(form, shown, pages, wanted, pages, bright)
+    }
   }
 }
 
