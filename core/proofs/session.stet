@@ -95,14 +95,6 @@ proof fn refresh_is_overlay(
   claim is_overlay(form, after, on_station, wanted)
   claim is_typing(wanted, after)
 
-  prove every _, slot in form.slots {
-    if not slot.field.is_protected {
-      every at in 0..shown.size {
-        if slot.span.takes(at, shown.size) { effect.stored[at] is none }
-      }
-    }
-  }
-
   prove every at in 0..shown.size { form.is_for_input(at) or on_station[at] == shown[at] } by {
     typing_is_in_fields(form, shown, on_station, at)
   }
@@ -233,8 +225,6 @@ proof fn outputs_spare_inputs(host: Session, record: Record, pages: Pages) {
   prove every place, slot in host.form.slots {
     slot.field.is_protected
       or place.value_in(record, pages) == place.value_in(host.record, host.pages)
-  } by {
-    slot_is_its_field(host.form, place, slot)
   }
 }
 
@@ -249,11 +239,6 @@ proof fn only_outputs_differ(
     if form.shows_inputs(shown, record, pages, bright)
         and form.shows(wanted, record, pages, bright) {
       differ_only_in_outputs(form, shown, wanted)
-    }
-  } by {
-    if form.shows_inputs(shown, record, pages, bright)
-        and form.shows(wanted, record, pages, bright) {
-      attributes_are_alike(form, shown, pages, wanted, pages, bright)
     }
   }
 }
