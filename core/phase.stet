@@ -15,7 +15,7 @@
 
 part of session
 
-// The screen that the session last sent. The station's only differs in the fields that are flagged.
+// What the station shows, apart from typing. Its screen only differs in fields that are flagged.
 internal data Drawing {
   screen: Screen,
 
