@@ -1,6 +1,7 @@
 #!/bin/sh
-# Runs each program in README.md from a new project, and compares what it prints with the text
-# that follows it there.
+# Runs each program in README.md, and compares what it prints with the text that follows it there.
+# They're built inside a copy of the package, since `stet add` would prove it all again. So their
+# imports lose the scope that a user gives it.
 set -eu
 
 package=$PWD
@@ -8,8 +9,8 @@ project=$(mktemp -d)
 trap 'rm -rf "$project"' EXIT
 
 cd "$project"
-stet new . tool empty > /dev/null
-stet add "$package" factory/blockform > /dev/null
+cp -R "$package/package.stet" "$package/blockform.stet" "$package/core" .
+mkdir example
 
 # Prints the README's block that has this language and this number, counted from 1.
 block() {
@@ -22,7 +23,8 @@ block() {
 
 programs=$(grep -c '^```stet$' "$package/README.md")
 for number in $(seq "$programs"); do
-  block stet "$number" > src/main.stet
-  stet run src/main.stet > printed
+  block stet "$number" | sed 's|^import factory/|import |' > example/main.stet
+  stet build example/main.stet --dev -o program > /dev/null
+  ./program > printed
   block text "$number" | diff - printed
 done
