@@ -151,6 +151,7 @@ inline fn Form.attribute_on_page(
   bright: Set<Place>,
 ) -> Code? {
   require slot.span.is_on(@template)
+  proved require spec_is_attribute(@template.cells[slot.span.attribute_at(@template.cells.size)])
 
   if place.is_spare(pages) { return filler.code() }
 
